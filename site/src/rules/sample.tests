@@ -1,0 +1,31 @@
+import ./helpers { columns, lines_of }
+
+test "any line ending ends a line, and an empty line keeps its number" {
+  sample = Sample.read("a.txt", "\u{feff}AB\r\n\r\nCDE \rF\n")
+  expect sample.lines.map(line => "{line.number}:{line.text()}") == ["1:AB", "2:", "3:CDE ", "4:F"]
+  expect sample.width == 4
+}
+
+test "a column is a character and not a byte" {
+  expect lines_of(["MÜLLER007"])[0].cell(columns(7, 9)) == "007"
+}
+
+test "a line reads as spaces past its end" {
+  line = lines_of(["ABC"])[0]
+  expect line.cell(columns(3, 5)) == "C  "
+  expect line.cell(columns(7, 8)) == "  "
+}
+
+test "a sample is read whole or refused" {
+  expect Sample.read("", " \n\n") fails Refusal.empty
+  expect Sample.read("", "A\n".repeat(10_000)).lines.size == 10_000
+  expect Sample.read("", "A\n".repeat(10_001)) fails Refusal.too_many_lines(10_001)
+  expect Sample.read("", "é".repeat(2000)).width == 2000
+  expect Sample.read("", "A\n" + "é".repeat(2001)) fails Refusal.too_wide(2, 2001)
+}
+
+test "a spread reaches across the whole sample" {
+  lines = lines_of(List.filled(10, "A"))
+  expect spread(lines, 3).map(line => line.number) == [1, 4, 7]
+  expect spread(lines, 10) == lines
+}
