@@ -1,0 +1,55 @@
+// Reads a date by a pattern such as YYYYMMDD, DD/MM/YY, DDMMMYY (14MAR26) or YYYYDDD, where DDD is
+// the day of the year. Any of - / . is taken where the pattern has one of them.
+import time
+
+const month_names: List<Text> = [
+  "JAN", "FEB", "MAR", "APR", "MAY", "JUN", "JUL", "AUG", "SEP", "OCT", "NOV", "DEC",
+]
+
+// A two-digit year is taken to be in the hundred years that begin with this one.
+pub const first_short_year = 1950
+
+pub fn read(pattern: Str, cell: Str) -> time.Date? {
+  if cell.size != pattern.size or not has_separators(pattern, cell) { return none }
+
+  year = try read_year(try part(pattern, cell, 'Y'))
+  day = try (try part(pattern, cell, 'D')).parse_digits(10)
+  if not pattern.has('M') { return nth_day(year, day) }
+  time.Date.of(year, try read_month(try part(pattern, cell, 'M')), day)
+}
+
+fn is_separator(byte: u8) -> Bool { byte is '-' | '/' | '.' }
+
+fn has_separators(pattern: Str, cell: Str) -> Bool {
+  for at in 0..pattern.size {
+    if is_separator(pattern[at]) and not is_separator(cell[at]) { return false }
+  }
+
+  true
+}
+
+// The part of the cell that lies under one of the pattern's letters.
+fn part(pattern: Str, cell: Str, letter: u8) -> Str? {
+  cell.slice(try pattern.bytes.find(letter), (try pattern.bytes.find_last(letter)) + 1)
+}
+
+// A far-off year is much likelier to be a boundary in the wrong place than a real date. The
+// exception is 9999, which old systems use for "never".
+fn read_year(digits: Str) -> Int? {
+  year = try digits.parse_digits(10)
+  if digits.size == 2 {
+    return first_short_year + (year - first_short_year).floor_mod(100)
+  }
+
+  if 1900 <= year <= 2099 or year == 9999 { year } else { none }
+}
+
+fn read_month(text: Str) -> Int? {
+  if text.size == 2 { return text.parse_digits(10) }
+  (try month_names.find(text.upper_ascii())) + 1
+}
+
+fn nth_day(year: Int, day: Int) -> time.Date? {
+  date = try (try time.Date.of(year, 1, 1)).plus_days(day - 1)
+  if date.year == year { date } else { none }
+}
