@@ -1,0 +1,152 @@
+// An amount is kept as its digits and never becomes a number, so none is too long or gets rounded.
+
+// How a file writes its amounts.
+pub type Notation =
+  | sign_first  // 0012345, or with a sign and spaces, as in "  -12345".
+  | sign_last   // 0012345-, where the last column is +, - or a space.
+  | overpunch   // 001234N, where the last character stands for both a digit and the sign.
+  | point       // 1,234.56
+  | comma       // 1.234,56
+
+// The last `places` digits come after the decimal point.
+pub data Amount { is_negative: Bool, digits: List<Ascii>, places: Size }
+  where digits.all(byte => byte.is_digit())
+
+// The overpunched forms of the digits 0 to 9.
+const positive_punches = "\{ABCDEFGHI"
+const negative_punches = "}JKLMNOPQR"
+
+// Where the notation has no decimal mark, `implied_places` says where the point goes.
+pub fn read(notation: Notation, cell: Str, implied_places: Size) -> Amount? {
+  // The amount has every digit of the cell, in order. An overpunch may add one at the end.
+  claim if result is some(amount) {
+    written = cell.bytes.filter(byte => byte.is_digit())
+    if notation == :overpunch {
+      written.is_prefix_of(amount.digits) and amount.digits.size <= written.size + 1
+    } else {
+      amount.digits == written
+    }
+  }
+
+  places = try places_in(notation, cell, implied_places)
+  var digits = digits_of(cell.bytes), is_negative = cell.has('-')
+  if notation == :overpunch and punched(try cell.bytes.last()) is some((digit, is_minus)) {
+    digits.push(digit)
+    is_negative = is_minus
+  }
+
+  Amount { is_negative, digits, places }
+}
+
+// Writes the amount plainly, as in -1234.50.
+pub fn Amount.text(self) -> Text {
+  // The digits that are written are the amount's own, apart from zeros in front.
+  claim is_same_but_for_padding(result.bytes.filter(byte => byte.is_digit()), @digits)
+
+  // The point has just `places` digits after it, and the sign is the amount's.
+  claim if @places == 0 {
+    not result.has('.')
+  } else {
+    at = result.size - @places - 1
+    at > 0 and result[at] == '.' and result.bytes[at + 1..].all(byte => byte.is_digit())
+  }
+
+  claim (result[0] == '-') == @is_negative
+
+  digits = padded_to(@digits, @places + 1)
+  whole = digits[..digits.size - @places]
+  fraction = digits[digits.size - @places..]
+  proof filter_all(whole.as_str().bytes, byte => byte.is_digit())
+  proof filter_all(fraction.as_str().bytes, byte => byte.is_digit())
+
+  sign = if @is_negative { "-" } else { "" }
+  point = if @places > 0 { "." } else { "" }
+  text = "{sign}{whole.as_str()}{point}{fraction.as_str()}"
+  prove text.bytes.filter(byte => byte.is_digit()) == digits
+  text
+}
+
+// Whether one row of digits is the other with only zeros put in front.
+pub spec fn is_same_but_for_padding(one: [u8], other: [u8]) -> Bool {
+  is_padded(one, other) or is_padded(other, one)
+}
+
+spec fn is_padded(longer: [u8], shorter: [u8]) -> Bool {
+  extra = longer.size - shorter.size
+  extra >= 0 and longer[extra..] == shorter and every at in 0..extra { longer[at] == '0' }
+}
+
+// Adds or drops zeros in front, to come as near to `size` digits as it can.
+fn padded_to(digits: [Ascii], size: Int) -> List<Ascii> {
+  claim result.size >= size and is_same_but_for_padding(result, digits)
+
+  if digits.size <= size {
+    return List.filled(size - digits.size, Ascii('0')) + digits.list()
+  }
+
+  spare = digits.size - size
+  digits[(digits[..spare].find_where(digit => digit != '0') else spare)..].list()
+}
+
+fn digits_of(bytes: [u8]) -> List<Ascii> {
+  var digits = List<Ascii>()
+  for byte in bytes {
+    if byte.is_digit() { digits.push(Ascii(byte)) }
+  }
+
+  digits
+}
+
+// The digit that a character stands for, and whether it makes the amount negative.
+fn punched(byte: u8) -> (Ascii, Bool)? {
+  if positive_punches.bytes.find(byte) is some(digit) { return (Ascii('0' + digit), false) }
+  (Ascii('0' + try negative_punches.bytes.find(byte)), true)
+}
+
+// Checks the cell's shape, and gives its number of decimal places if that's right. Without a
+// decimal mark an amount has to reach the cell's last column, or a line cut short would read as
+// less money.
+fn places_in(notation: Notation, cell: Str, implied_places: Size) -> Size? {
+  body = cell.bytes.trim_start_chars(spaces)
+  last = try body.last()
+  front = body[..body.size - 1]
+  is_right = match notation {
+    :sign_first => is_digits(without_sign(body))
+    :sign_last => is_digits(front) and last is '+' | '-' | ' '
+    :overpunch =>
+      front.all(byte => byte.is_digit()) and (last.is_digit() or punched(last) is not none)
+    :point => return written_places(body, '.', ',')
+    :comma => return written_places(body, ',', '.')
+  }
+
+  if is_right { implied_places } else { none }
+}
+
+const spaces = ascii_set(" ")
+
+fn is_digits(bytes: [u8]) -> Bool { not bytes.is_empty() and bytes.all(byte => byte.is_digit()) }
+
+fn without_sign(bytes: [u8]) -> [u8] {
+  if bytes.first() is some('+' | '-') { bytes[1..].trim_start_chars(spaces) } else { bytes }
+}
+
+// Reads the shape of an amount such as 1,234.56, whose one sign may be at either end.
+fn written_places(body: [u8], decimal_mark: u8, group_mark: u8) -> Size? {
+  signed = body.trim_end_chars(spaces)
+  number = if signed.last() is some('+' | '-') {
+    signed[..signed.size - 1]
+  } else {
+    without_sign(signed)
+  }
+
+  (whole, fraction) = number.cut(decimal_mark)
+  decimals = fraction else return if is_grouped(whole, group_mark) { 0 } else { none }
+  is_right = is_digits(decimals) and (whole.is_empty() or is_grouped(whole, group_mark))
+  if is_right { decimals.size } else { none }
+}
+
+// Marks between thousands are optional, but have to be three digits apart.
+fn is_grouped(whole: [u8], mark: u8) -> Bool {
+  groups = whole.split(mark).list()
+  groups.all(is_digits) and groups[1..].all(group => group.size == 3)
+}

@@ -1,0 +1,59 @@
+fn shown(notation: Notation, cell: Str, places: Size = 2) -> Text {
+  read(notation, cell, places).map(amount => amount.text()) else "none"
+}
+
+test "the point is put in, and only the zeros in front are dropped" {
+  expect shown(:sign_first, "0012300") == "123.00"
+  expect shown(:sign_first, "0000005") == "0.05"
+  expect shown(:sign_first, "5", places: 3) == "0.005"
+  expect shown(:sign_first, "0000000") == "0.00"
+  expect shown(:sign_first, "0012300", places: 0) == "12300"
+}
+
+test "an amount too long for any number keeps every digit" {
+  expect shown(:sign_first, "0123456789012345678901234567890123456789012")
+    == "1234567890123456789012345678901234567890.12"
+}
+
+test "each notation has its own way to be negative" {
+  expect shown(:sign_first, "  -12345") == "-123.45"
+  expect shown(:sign_first, "-  12345") == "-123.45"
+  expect shown(:sign_first, "+0012345") == "123.45"
+  expect shown(:sign_last, "0012345-") == "-123.45"
+  expect shown(:sign_last, "0012345 ") == "123.45"
+  expect shown(:point, " 1,234.5- ") == "-1234.5"
+  expect shown(:comma, "-1.234,567") == "-1234.567"
+}
+
+test "an overpunch is a digit and a sign" {
+  expect "\{ABCDEFGHI".char_list().map(last => shown(:overpunch, "01{last}", places: 0))
+    == ["10", "11", "12", "13", "14", "15", "16", "17", "18", "19"]
+  expect "}JKLMNOPQR".char_list().map(last => shown(:overpunch, "01{last}", places: 0))
+    == ["-10", "-11", "-12", "-13", "-14", "-15", "-16", "-17", "-18", "-19"]
+  expect shown(:overpunch, "00123") == "1.23"
+}
+
+test "a written mark overrules the implied places" {
+  expect shown(:point, "1,234") == "1234"
+  expect shown(:point, ".50", places: 0) == "0.50"
+}
+
+test "an amount that stops short of its last column is refused" {
+  expect shown(:sign_first, "001234 ") == "none"
+  expect shown(:sign_last, "00123  ") == "none"
+  expect shown(:overpunch, "00123 ") == "none"
+}
+
+test "no notation takes a malformed amount" (notation: Notation) {
+  cell = each("", "   ", "-", "12 34", "1O34", "-12-", "--12", "1.2.3", "1,2,3", ".", "12é")
+  expect shown(notation, cell) == "none"
+}
+
+test "an amount agrees with whole-number arithmetic" (cents: i32) {
+  size = Int(cents).abs()
+  sign = if cents < 0 { "-" } else { "" }
+  expected = "{sign}{size / 100}.{(size % 100).zero_pad(2)}"
+  expect shown(:sign_first, "{cents}".pad_start(14)) == expected
+  expect shown(:sign_last, size.zero_pad(12) + sign.pad_end(1)) == expected
+  expect shown(:point, expected.with_commas()) == expected
+}
