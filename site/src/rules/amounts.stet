@@ -20,7 +20,7 @@ const negative_punches = "}JKLMNOPQR"
 pub fn read(notation: Notation, cell: Str, implied_places: Size) -> Amount? {
   // The amount has every digit of the cell, in order. An overpunch may add one at the end.
   claim if result is some(amount) {
-    written = cell.bytes.filter(byte => byte.is_digit())
+    written = digits_in(cell)
     if notation == :overpunch {
       written.is_prefix_of(amount.digits) and amount.digits.size <= written.size + 1
     } else {
@@ -41,7 +41,7 @@ pub fn read(notation: Notation, cell: Str, implied_places: Size) -> Amount? {
 // Writes the amount plainly, as in -1234.50.
 pub fn Amount.text(self) -> Text {
   // The digits that are written are the amount's own, apart from zeros in front.
-  claim is_same_but_for_padding(result.bytes.filter(byte => byte.is_digit()), @digits)
+  claim is_same_but_for_padding(digits_in(result), @digits)
 
   // The point has just `places` digits after it, and the sign is the amount's.
   claim if @places == 0 {
@@ -62,9 +62,11 @@ pub fn Amount.text(self) -> Text {
   sign = if @is_negative { "-" } else { "" }
   point = if @places > 0 { "." } else { "" }
   text = "{sign}{whole.as_str()}{point}{fraction.as_str()}"
-  prove text.bytes.filter(byte => byte.is_digit()) == digits
+  prove digits_in(text) == digits
   text
 }
+
+pub spec fn digits_in(text: Str) -> [u8] { text.bytes.filter(byte => byte.is_digit()) }
 
 // Whether one row of digits is the other with only zeros put in front.
 pub spec fn is_same_but_for_padding(one: [u8], other: [u8]) -> Bool {

@@ -1,0 +1,86 @@
+// A painted field, and the test of whether a cell fits it.
+import ./amounts
+import ./dates
+import ./formats { Format, notation_of }
+import ./sample { Line }
+import ./span { Span }
+
+pub type Places = Int where 0 <= it <= 18, "must be from 0 to 18"
+
+pub data Field {
+  span: Span,
+  format: Format,
+  name: Text = "",
+  places: Places = 2,
+  may_be_blank: Bool = false,
+}
+
+const spaces = ascii_set(" ")
+
+// Until it's named, a field goes by its kind and its first column, as in "date_19".
+pub fn Field.title(self) -> Text {
+  if @name.is_blank() { "{@format.kind.name}_{@span.start + 1}" } else { @name.trim() }
+}
+
+// The cell's value as it's shown and exported, or none if the cell doesn't fit.
+pub fn Field.value_of(self, cell: Str) -> Text? {
+  // A code is its cell without the spaces around it, so it keeps its leading zeros.
+  claim if @format.kind == :code and result is some(code) { code == cell.trim_chars(spaces) }
+
+  claim if @format.kind == :code and result is some(code) {
+    amounts.digits_in(code) == amounts.digits_in(cell)
+  }
+  // An amount has the digits of its cell, apart from zeros in front.
+  claim if @format.kind == :amount and @format != :overpunch and result is some(amount) {
+    amounts.is_same_but_for_padding(amounts.digits_in(amount), amounts.digits_in(cell))
+  }
+
+  if @may_be_blank and @is_blank(cell) { return "" }
+  match @format.kind {
+    :date => "{try dates.read(@format.label, cell)}"
+    :amount => (try amounts.read(try notation_of(@format), cell, @places)).text()
+    :code => if is_code(@format, cell) { Text(cell.trim_chars(spaces)) } else { none }
+    :text => if cell.has_controls() { none } else { Text(cell.trim_chars(spaces)) }
+    :filler => if @format == :ignored or is_unused(cell) { "" } else { none }
+  }
+}
+
+pub fn Field.fits(self, line: Line) -> Bool { @value_of(line.cell(@span)) is not none }
+
+pub fn Field.failures(self, lines: [Line]) -> Int { lines.count(line => not @fits(line)) }
+
+// Old systems write a missing date as zeros, but in a code or an amount zeros are a value.
+pub fn Field.is_blank(self, cell: Str) -> Bool {
+  if @format.kind == :date { is_unused(cell) } else { cell.trim_chars(spaces).is_empty() }
+}
+
+// Says what's wrong with a cell that doesn't fit.
+pub fn Field.complaint(self, cell: Str) -> Text {
+  if @is_blank(cell) { return "is blank" }
+  if @format.kind == :date and @span.width() != @format.label.size {
+    return "has {@span.width().with_noun("character", "characters")}, and {@format.label} needs {@format.label.size}"
+  }
+
+  match @format {
+    :digits => "isn't all digits"
+    :letters => "isn't all letters"
+    :mixed => "isn't one run of letters or digits"
+    :printable => "has a control character"
+    :unused => "isn't just spaces or zeros"
+    else => if @format.kind == :date { "isn't a {@format.label} date" } else { "isn't an amount" }
+  }
+}
+
+fn is_unused(cell: Str) -> Bool { cell.bytes.all(byte => byte is ' ' | '0' | 0) }
+
+// The two strict formats fill their cell, so that a boundary that's out by one shows up.
+fn is_code(format: Format, cell: Str) -> Bool {
+  if format == :digits { return cell.bytes.all(byte => byte.is_digit()) }
+  if format == :letters { return cell.bytes.all(is_letter) }
+
+  code = cell.trim_chars(spaces).bytes
+  not code.is_empty()
+    and code.all(byte => is_letter(byte) or byte.is_digit() or byte is '-' | '/' | '.' | '_')
+}
+
+fn is_letter(byte: u8) -> Bool { byte is 'A'..='Z' | 'a'..='z' }

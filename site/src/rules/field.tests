@@ -1,0 +1,48 @@
+import ./helpers { columns }
+
+fn shown(format: Format, cell: Str, may_be_blank: Bool = false) -> Text {
+  field = Field { span: columns(1, cell.char_count()), format, may_be_blank }
+  field.value_of(cell) else field.complaint(cell)
+}
+
+test "a code keeps its leading zeros" {
+  expect shown(:digits, "000420") == "000420"
+  expect shown(:mixed, " 007-A ") == "007-A"
+  expect shown(:digits, "0000", may_be_blank: true) == "0000"
+}
+
+test "each format says what's wrong with a cell" {
+  expect shown(:digits, "0042 ") == "isn't all digits"
+  expect shown(:letters, "EU1") == "isn't all letters"
+  expect shown(:mixed, "AB 12") == "isn't one run of letters or digits"
+  expect shown(:printable, "A\tB") == "has a control character"
+  expect shown(:unused, "  X") == "isn't just spaces or zeros"
+  expect shown(:yyyymmdd, "20260230") == "isn't a YYYYMMDD date"
+  expect shown(:yyyymmdd, "2026023") == "has 7 characters, and YYYYMMDD needs 8"
+  expect shown(:sign_first, "12O4") == "isn't an amount"
+}
+
+test "a blank date, amount or code fits only where that's allowed" {
+  format = each(Format.yyyymmdd, Format.sign_first, Format.digits, Format.mixed)
+  expect shown(format, "        ") == "is blank"
+  expect shown(format, "        ", may_be_blank: true) == ""
+}
+
+test "zeros are a missing date, but a real amount" {
+  expect shown(:yyyymmdd, "00000000", may_be_blank: true) == ""
+  expect shown(:sign_first, "00000000", may_be_blank: true) == "0.00"
+}
+
+test "text is trimmed, and filler has no value" {
+  expect shown(:printable, " J MÜLLER  ") == "J MÜLLER"
+  expect shown(:printable, "   ") == ""
+  expect shown(:unused, "00 ") == ""
+  expect shown(:ignored, "X1") == ""
+}
+
+test "an amount is read in its own notation" {
+  expect shown(:sign_last, "01250-") == "-12.50"
+  expect shown(:overpunch, "0125}") == "-12.50"
+  expect shown(:point, "1,250") == "1250"
+  expect shown(:comma, "1,250") == "1.250"
+}

@@ -1,0 +1,32 @@
+// Chooses a format for a span that has just been painted.
+import ./field { Field }
+import ./formats { Format, Kind }
+import ./sample { Line, spread }
+import ./span { Span }
+
+const lines_to_try = 200
+
+// The strictest format that nearly all the cells fit, so that one typo doesn't loosen a field and
+// hide itself. If there's none, it's the one that most cells fit.
+pub fn field_for(kind: Kind, span: Span, lines: [Line]) -> Field {
+  tried = spread(lines, lines_to_try)
+  choices = kind.formats()
+    .filter(format => is_plausible(format, span, tried))
+    .map(format => Field { span, format })
+  fewest = choices.map(field => field.failures(tried)).min() else 0
+  choices.first_where(field => field.failures(tried) <= fewest + tried.size / 20)
+    else Field { span, format: kind.formats()[0] }
+}
+
+// Some formats would fit an amount or a filler that has run into its neighbor, and so hide the
+// wrong boundary. Those are only guessed on evidence.
+fn is_plausible(format: Format, span: Span, lines: [Line]) -> Bool {
+  match format {
+    :overpunch => lines.any(line => line.at(span.end - 1) is '{' | '}')
+    :sign_last => lines.any(line => line.at(span.end - 1) is '+' | '-')
+    :point => lines.any(line => line.cell(span).has('.'))
+    :comma => lines.any(line => line.cell(span).has(','))
+    :ignored => false
+    else => format.kind != :date or format.label.size == span.width()
+  }
+}
