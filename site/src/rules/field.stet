@@ -22,6 +22,8 @@ pub fn Field.title(self) -> Text {
   if @name.is_blank() { "{@format.kind.name}_{@span.start + 1}" } else { @name.trim() }
 }
 
+pub fn Field.moved_to(self, span: Span) -> Field { Field { ..self, span } }
+
 // The cell's value as it's shown and exported, or none if the cell doesn't fit.
 pub fn Field.value_of(self, cell: Str) -> Text? {
   // A code is its cell without the spaces around it, so it keeps its leading zeros.
@@ -30,6 +32,7 @@ pub fn Field.value_of(self, cell: Str) -> Text? {
   claim if @format.kind == :code and result is some(code) {
     amounts.digits_in(code) == amounts.digits_in(cell)
   }
+
   // An amount has the digits of its cell, apart from zeros in front.
   claim if @format.kind == :amount and @format != :overpunch and result is some(amount) {
     amounts.is_same_but_for_padding(amounts.digits_in(amount), amounts.digits_in(cell))

@@ -1,4 +1,7 @@
-import ./sample { Line, Sample }
+import ./field { Field }
+import ./formats { Format }
+import ./layout { Layout }
+import ./sample { Line }
 import ./span { Span }
 
 pub fn lines_of(rows: [Text]) -> List<Line> {
@@ -7,3 +10,14 @@ pub fn lines_of(rows: [Text]) -> List<Line> {
 
 // Tests name columns as the page does: from 1, with both ends included.
 pub fn columns(first: Int, last: Int) -> Span { Span { start: first - 1, end: last } }
+
+pub fn layout_of(fields: [(Format, Int, Int)]) -> Layout {
+  Layout.checked(fields.map(((format, first, last)) => Field {
+    span: columns(first, last),
+    format,
+  })) else panic("the test's fields overlap")
+}
+
+pub fn described(layout: Layout) -> List<Text> {
+  layout.fields.map(field => "{field.format.name} {field.span.label()}")
+}

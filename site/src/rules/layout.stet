@@ -1,0 +1,118 @@
+// The fields of one kind of record.
+import ./field { Field }
+import ./sample { Line }
+import ./span { Span }
+
+// The fields are in order from left to right.
+pub type Layout { pub readonly fields: List<Field> }
+  claim is_in_order(@fields)
+
+spec fn is_in_order(fields: [Field]) -> Bool {
+  every later in 0..fields.size {
+    every earlier in 0..later { fields[earlier].span.end <= fields[later].span.start }
+  }
+}
+
+// The brief's rule, in its own words: each character position belongs to at most one field.
+pub proof fn no_column_is_shared(layout: Layout, column: Int, one: Int, other: Int) {
+  require 0 <= one < layout.fields.size and 0 <= other < layout.fields.size
+  claim if layout.fields[one].span.has(column) and layout.fields[other].span.has(column) {
+    one == other
+  }
+}
+
+pub fn Layout.empty() -> Layout { Layout { fields: [] } }
+
+// This is none if any of the fields overlap, or are out of order.
+pub fn Layout.checked(take fields: List<Field>) -> Layout? {
+  claim (result is not none) == is_in_order(fields)
+
+  for index in 1..fields.size {
+    invariant is_in_order(fields.first_items(index))
+
+    if fields[index - 1].span.end > fields[index].span.start { return none }
+  }
+
+  Layout { fields }
+}
+
+pub fn Layout.index_at(self, column: Int) -> Int? {
+  @fields.find_where(field => field.span.has(column))
+}
+
+pub fn Layout.field_at(self, column: Int) -> Field? { @fields[try @index_at(column)] }
+
+// How many cells don't fit their fields.
+pub fn Layout.failures(self, lines: [Line]) -> Int { @fields.sum(field => field.failures(lines)) }
+
+// Takes the span's columns from the fields that had them. A field may be shortened, cut in two or
+// removed, and what's left of it keeps its settings.
+pub fn Layout.erase(edit self, span: Span) {
+  claim every field in @fields { field.span.end <= span.start or span.end <= field.span.start }
+
+  @fields = parts_before(@fields, span.start) + parts_after(@fields, span.end)
+}
+
+// Like paint, a new field covers whatever was under it.
+pub fn Layout.paint(edit self, field: Field) {
+  claim @fields.has(field)
+
+  // A field that the new one doesn't touch is left as it was.
+  claim every other in old @fields {
+    if other.span.end <= field.span.start or field.span.end <= other.span.start {
+      @fields.has(other)
+    }
+  }
+
+  @fields = parts_before(@fields, field.span.start) + [field] + parts_after(@fields, field.span.end)
+}
+
+fn parts_before(fields: [Field], column: Int) -> List<Field> {
+  proved require is_in_order(fields)
+  claim is_in_order(result) and every part in result { part.span.end <= column }
+  claim every field in fields {
+    if field.span.end <= column { result.has(field) }
+  }
+
+  count = fields.find_where(field => field.span.start >= column) else fields.size
+  fields[..count].map(field => field.moved_to(Span {
+    ..field.span,
+    end: min(field.span.end, column),
+  }))
+}
+
+fn parts_after(fields: [Field], column: Int) -> List<Field> {
+  proved require is_in_order(fields)
+  claim is_in_order(result) and every part in result { part.span.start >= column }
+  claim every field in fields {
+    if field.span.start >= column { result.has(field) }
+  }
+
+  first = fields.find_where(field => field.span.end > column) else fields.size
+  fields[first..].map(field => field.moved_to(Span {
+    ..field.span,
+    start: max(field.span.start, column),
+  }))
+}
+
+// Gives one field new boundaries. A neighbor that's in the way is shortened, and with
+// `pulls_neighbors` one that touched the field still does. It's none if a neighbor would vanish.
+pub fn Layout.reshaped(self, index: Int, span: Span, pulls_neighbors: Bool) -> Layout? {
+  was = @fields[index].span
+  var fields = @fields
+  fields[index].span = span
+
+  if edit fields.get(index - 1) is some(left) {
+    if left.span.end > span.start or (pulls_neighbors and left.span.end == was.start) {
+      left.span = try Span.checked(left.span.start, span.start)
+    }
+  }
+
+  if edit fields.get(index + 1) is some(right) {
+    if right.span.start < span.end or (pulls_neighbors and right.span.start == was.end) {
+      right.span = try Span.checked(span.end, right.span.end)
+    }
+  }
+
+  Layout.checked(fields)
+}
