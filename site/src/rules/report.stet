@@ -1,0 +1,80 @@
+// Sorts the lines into a table for each record type, and a list of strays, which fit no layout.
+import ./field { Field }
+import ./plan { Plan, shown_mark }
+import ./sample { Line }
+
+// What it means for a line to fit a layout. One with no fields yet fits nothing.
+spec fn fits_layout(plan: Plan, index: Int, line: Line) -> Bool {
+  if not plan.is_of_type(index, line) { return false }
+  fields = plan.types[index].layout.fields
+  fields.size > 0 and every field in fields { field.value_of(line.cell(field.span)) is not none }
+}
+
+// The record type in whose table the line goes.
+fn table_for(plan: Plan, line: Line) -> Int? {
+  claim every index: Int { (result == some(index)) == fits_layout(plan, index, line) }
+
+  index = try plan.type_of(line)
+  fields = plan.types[index].layout.fields
+  if not fields.is_empty() and fields.all(field => field.fits(line)) { index } else { none }
+}
+
+pub fn fitting_lines(plan: Plan, index: Int, lines: [Line]) -> List<Line> {
+  claim result == lines.filter(line => fits_layout(plan, index, line))
+
+  lines.filter(line => table_for(plan, line) == some(index))
+}
+
+pub fn strays(plan: Plan, lines: [Line]) -> List<Line> {
+  claim result
+    == lines.filter(line => not any index in 0..plan.types.size { fits_layout(plan, index, line) })
+
+  lines.filter(line => table_for(plan, line) is none)
+}
+
+// No line is lost or counted twice. A stray is in no table, and any other line is in just one.
+pub proof fn every_line_is_somewhere(plan: Plan, lines: [Line], line: Line, index: Int) {
+  require lines.has(line)
+  claim strays(plan, lines).has(line) == (table_for(plan, line) is none)
+  claim fitting_lines(plan, index, lines).has(line) == (table_for(plan, line) == some(index))
+}
+
+// Says why a stray fits no layout.
+pub fn reason(plan: Plan, line: Line) -> Text {
+  if line.is_blank() { return "The line is blank" }
+  index = plan.type_of(line) else {
+    marker = plan.marker else panic("without a marker, every line has a type")
+    return "No layout has the marker “{shown_mark(line.cell(marker))}”"
+  }
+
+  record = plan.types[index]
+  misfits = record.layout.fields.filter(field => not field.fits(line))
+  first = misfits.first() else return "Nothing is painted for {record.title()}"
+  cell = line.cell(first.span)
+  others = if misfits.size > 1 { ", and {misfits.size - 1} more" } else { "" }
+  quoted = if first.is_blank(cell) { "" } else { " “{cell}”" }
+  "{first.title()}{quoted} {first.complaint(cell)}{others}"
+}
+
+pub data Row { line_number: Int, values: List<Text> }
+
+// A row has a value for each of the `fields`, which leave out filler.
+pub data Table { title: Text, fields: List<Field>, rows: List<Row> }
+
+pub fn table_of(plan: Plan, index: Int, lines: [Line]) -> Table {
+  claim result.rows.map(row => row.line_number)
+    == fitting_lines(plan, index, lines).map(line => line.number)
+
+  record = plan.types[index]
+  fields = record.layout.fields.filter(field => field.format.kind != :filler)
+  rows = fitting_lines(plan, index, lines).map(line => row_of(fields, line))
+  Table { title: record.title(), fields, rows }
+}
+
+fn row_of(fields: [Field], line: Line) -> Row {
+  claim result.line_number == line.number and result.values.size == fields.size
+  claim every at, field in fields { field.value_of(line.cell(field.span)) == result.values[at] }
+
+  values = fields.map(field => field.value_of(line.cell(field.span)) else panic("the line fits"))
+  Row { line_number: line.number, values }
+}
