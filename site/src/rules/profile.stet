@@ -1,0 +1,20 @@
+// What sort of characters each column holds, which is often enough to see where the fields are.
+import ./sample { Line }
+
+// The rest of a column's characters are spaces.
+pub data Tally { digits: Int = 0, others: Int = 0 }
+
+pub fn profile(lines: [Line], width: Int) -> List<Tally> {
+  var tallies = List.filled(width, Tally {})
+  for line in lines {
+    for column, char in line.chars {
+      if char.is_digit() {
+        tallies[column].digits += 1
+      } else if char != ' ' {
+        tallies[column].others += 1
+      }
+    }
+  }
+
+  tallies
+}

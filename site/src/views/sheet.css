@@ -1,0 +1,125 @@
+.sheet {
+  flex: 1;
+  min-height: 0;
+  overflow: auto;
+  background: var(--card);
+  outline-offset: -2px;
+}
+
+.paper {
+  position: relative;
+  width: calc(var(--gutter) + var(--columns) * var(--column) + 16px);
+  min-width: 100%;
+  min-height: 100%;
+  font: 14px / 22px var(--mono);
+  font-variant-ligatures: none;
+  cursor: crosshair;
+  user-select: none;
+}
+
+.gutter {
+  position: sticky;
+  left: 0;
+  z-index: 2;
+  flex: 0 0 var(--gutter);
+  padding-right: 10px;
+  background: var(--card);
+  color: var(--muted-foreground);
+  font-size: 11px;
+  text-align: right;
+  cursor: default;
+}
+
+.placed {
+  position: absolute;
+  left: calc(var(--start) * var(--column));
+  width: calc(var(--width) * var(--column));
+}
+
+/* The fields' tags, the profile and the ruler */
+
+.head {
+  position: sticky;
+  top: 0;
+  z-index: 3;
+  display: flex;
+  border-bottom: 1px solid var(--border);
+  background: var(--card);
+}
+
+.strip { flex: 0 0 calc(var(--columns) * var(--column)); padding-top: 10px }
+
+.tags {
+  position: relative;
+  height: 38px;
+  border-radius: 5px;
+  background: repeating-linear-gradient(135deg, var(--border) 0 1px, transparent 1px 7px);
+}
+
+.tag {
+  display: grid;
+  align-content: center;
+  height: 100%;
+  border-radius: 5px;
+  background: var(--paint);
+  box-shadow: inset -1px 0 var(--card);
+  color: var(--on-paint);
+  font: 600 12px / 15px var(--font-sans);
+}
+
+.tag > span { overflow: hidden; padding-left: 5px; white-space: nowrap; text-overflow: ellipsis }
+
+.profile { display: flex; height: 20px; margin-top: 6px }
+
+.profile i {
+  flex: 0 0 calc(var(--column) - 2px);
+  margin: 0 1px;
+  background: linear-gradient(
+    to top,
+    var(--profile-digits) var(--digits),
+    var(--profile-others) var(--digits) var(--filled),
+    var(--muted) var(--filled)
+  );
+}
+
+.ruler {
+  display: flex;
+  overflow: hidden;
+  background: linear-gradient(to right, var(--input) 1px, transparent 0) 0 100% / var(--column) 3px repeat-x;
+  color: var(--muted-foreground);
+  font-size: 10px;
+  line-height: 18px;
+}
+
+.ruler span {
+  flex: 0 0 calc(10 * var(--column));
+  padding-left: 2px;
+  border-left: 1px solid var(--input);
+}
+
+/* The lines */
+
+.line { display: flex; height: 22px }
+.line:hover { background: var(--muted) }
+.line.failing .gutter { color: var(--bad); font-weight: 700 }
+
+.cell {
+  flex: 0 0 calc(var(--width) * var(--column));
+  overflow: hidden;
+  background: color-mix(in srgb, var(--paint) 15%, transparent);
+  box-shadow: inset 1px 0 color-mix(in srgb, var(--paint) 55%, transparent);
+  letter-spacing: calc(var(--column) - 1ch);
+  text-indent: calc((var(--column) - 1ch) / 2);
+  white-space: pre;
+}
+
+.cell.gap { background: none; box-shadow: none; color: var(--muted-foreground) }
+
+.cell.bad {
+  background: var(--bad-wash);
+  box-shadow: inset 2px 0 var(--bad), inset 0 -1px var(--card);
+  color: var(--bad-ink);
+  font-weight: 700;
+}
+
+.cell b { display: inline-block; width: var(--column); font-weight: inherit; text-indent: 0 }
