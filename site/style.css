@@ -21,5 +21,8 @@
 .code { --paint: light-dark(#1a6cc0, #7ab8f7) }
 .text { --paint: light-dark(#9a6a00, #edc15a) }
 .filler { --paint: light-dark(#6f6c68, #a8a49e) }
+.neutral { --paint: var(--foreground) }
+
+.swatch { flex: none; width: 11px; height: 11px; border-radius: 3px; background: var(--paint) }
 
 .app { display: flex; flex-direction: column; height: 100dvh }

@@ -1,10 +1,59 @@
-// The analyst's work: her sample, and the plan that she's making of it.
+// The analyst's work: her sample, the plan that she's making of it, and her place in them. Every
+// change to the first two goes through this file, so that it can be undone.
+import extra/undo
 import ./example { example_plan, example_sample }
+import ./rules/layout { Layout }
+import ./rules/plan { Plan }
+import ./rules/sample { Sample }
+
+data Snapshot { sample: Frozen<Sample>, plan: Plan, active: Int }
 
 pub var sample = Frozen.of(example_sample())
 pub var plan = example_plan()
 
-// The record type that's being painted.
-pub live active = 0
+// The position in the plan of the record type that's being painted.
+pub var active = 0
+
+// The field in this column is the selected one, so a selection can't outlive its field.
+pub var cursor: Int? = none
+
+var history = undo.History<Snapshot>.new(max_steps: 200)
+
 pub live layout = @plan.types[@active].layout
 pub live lines = @plan.lines_of(@active, @sample.lines)
+pub live selected = @layout.field_at(try @cursor)
+pub live can_undo = @history.can_undo()
+pub live can_redo = @history.can_redo()
+
+// A layout that was made for another file may reach past this one's lines.
+pub live width = max(@sample.width, @layout.fields.last()?.span.end else 0)
+
+pub fn select(column: Int?) { @cursor = column }
+
+pub fn set_layout(changed: Layout) {
+  var next = copy @plan
+  next.set_layout(@active, changed)
+  set_plan(next, @active)
+}
+
+pub fn set_plan(next: Plan, next_active: Int) {
+  if next == @plan { return }
+  @history.record(snapshot())
+  restore(Snapshot { sample: @sample, plan: next, active: next_active })
+}
+
+pub fn undo_step() {
+  var shown = snapshot()
+  if @history.undo(edit shown) { restore(shown) }
+}
+
+pub fn redo_step() {
+  var shown = snapshot()
+  if @history.redo(edit shown) { restore(shown) }
+}
+
+fn snapshot() -> Snapshot { Snapshot { sample: @sample, plan: @plan, active: @active } }
+
+fn restore(next: Snapshot) {
+  (@sample, @plan, @active) = (next.sample, next.plan, next.active)
+}

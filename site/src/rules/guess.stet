@@ -1,6 +1,7 @@
 // Chooses a format for a span that has just been painted.
 import ./field { Field }
 import ./formats { Format, Kind }
+import ./layout { Layout }
 import ./sample { Line, spread }
 import ./span { Span }
 
@@ -16,6 +17,21 @@ pub fn field_for(kind: Kind, span: Span, lines: [Line]) -> Field {
   fewest = choices.map(field => field.failures(tried)).min() else 0
   choices.first_where(field => field.failures(tried) <= fewest + tried.size / 20)
     else Field { span, format: kind.formats()[0] }
+}
+
+// Painting over exactly one field changes its kind and keeps its name. If it's of that kind
+// already, it keeps its settings too.
+pub fn repainted(layout: Layout, kind: Kind, span: Span, lines: [Line]) -> Field {
+  under =
+    layout.fields.first_where(field => field.span == span) else return field_for(kind, span, lines)
+  if under.format.kind == kind { return under }
+  Field { ..field_for(kind, span, lines), name: under.name }
+}
+
+// A date's format goes with its width, so a date that has been resized needs another.
+pub fn refitted(field: Field, lines: [Line]) -> Field {
+  if field.format.kind != :date or field.format.label.size == field.span.width() { return field }
+  Field { ..field, format: field_for(:date, field.span, lines).format }
 }
 
 // Some formats would fit an amount or a filler that has run into its neighbor, and so hide the

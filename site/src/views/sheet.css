@@ -47,7 +47,23 @@
   background: var(--card);
 }
 
-.strip { flex: 0 0 calc(var(--columns) * var(--column)); padding-top: 10px }
+/* A finger paints on this strip, and scrolls anywhere else. */
+.strip {
+  position: relative;
+  flex: 0 0 calc(var(--columns) * var(--column));
+  min-width: 0;
+  padding-top: 10px;
+  touch-action: none;
+}
+
+.readout { display: block; margin: 18px -6px 0 0; color: var(--foreground); font-weight: 700 }
+
+.pointer {
+  --width: 1;
+  bottom: 0;
+  height: 40px;
+  background: color-mix(in srgb, var(--foreground) 22%, transparent);
+}
 
 .tags {
   position: relative;
@@ -68,6 +84,14 @@
 }
 
 .tag > span { overflow: hidden; padding-left: 5px; white-space: nowrap; text-overflow: ellipsis }
+
+.tag .format { font-size: 10px; font-weight: 400 }
+.tag.selected { z-index: 1; outline: 2px solid var(--foreground) }
+
+.grip { position: absolute; top: 0; width: min(7px, 30%); height: 100%; cursor: col-resize }
+.grip.left { left: 0 }
+.grip.right { right: 0 }
+.grip:hover { background: color-mix(in srgb, var(--on-paint) 55%, transparent) }
 
 .profile { display: flex; height: 20px; margin-top: 6px }
 
@@ -123,3 +147,12 @@
 }
 
 .cell b { display: inline-block; width: var(--column); font-weight: inherit; text-indent: 0 }
+
+.outline {
+  position: absolute;
+  inset-block: 0;
+  left: calc(var(--gutter) + var(--start) * var(--column) - 1px);
+  width: calc(var(--width) * var(--column) + 2px);
+  border-inline: 2px solid var(--foreground);
+  pointer-events: none;
+}

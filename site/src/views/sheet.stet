@@ -1,17 +1,54 @@
 // The sample's lines, under a ruler and the painted fields.
+import ../brush
 import ../rules/field { Field }
 import ../rules/layout { Layout }
 import ../rules/pieces { Piece, pieces_of }
 import ../rules/profile { profile }
 import ../rules/sample { Line }
+import ../rules/span { Span }
+import ../rules/strokes { Edge }
 import ../work
 
 // These are in pixels, and are handed to the style sheet.
 const column_width = 11
 const gutter_width = 56
 
-// Layouts that were made for another file may reach past this one's lines.
-live width = max(work.sample.width, work.layout.fields.last()?.span.end else 0)
+// The pointer that's making the stroke. Any other that comes down meanwhile is ignored.
+var pointer: Int? = none
+
+// The column that the pointer is over.
+var hovered: Int? = none
+
+fn column_at(event: PointerEvent) -> Int {
+  ((event.x - F64(gutter_width)) / F64(column_width)).floor().to_int_clamped(0, work.width - 1)
+}
+
+fn can_begin(event: PointerEvent) -> Bool {
+  event.button == 0 and (@pointer is none or brush.stroke is none)
+}
+
+fn press(event: PointerEvent) {
+  if not can_begin(event) { return }
+  @pointer = event.id
+  brush.begin_sweep(column_at(event))
+}
+
+fn grab(event: PointerEvent, field: Field, edge: Edge) {
+  if not can_begin(event) { return }
+  @pointer = event.id
+  brush.begin_pull(field.span, edge)
+}
+
+fn move(event: PointerEvent) {
+  @hovered = column_at(event)
+  if @pointer == event.id { brush.move_to(column_at(event)) }
+}
+
+fn release(event: PointerEvent, is_canceled: Bool) {
+  if @pointer != event.id { return }
+  @pointer = none
+  if is_canceled { brush.cancel() } else { brush.finish() }
+}
 
 pub view Sheet() {
   <div id="sheet" class="sheet" role="group" aria-label="Lines of the sample" tabindex="0">
@@ -19,36 +56,71 @@ pub view Sheet() {
       class="paper"
       style.--column="{column_width}px"
       style.--gutter="{gutter_width}px"
-      style.--columns="{@width}"
+      style.--columns="{work.width}"
+      on.pointerdown={press(event)}
+      on.pointermove={move(event)}
+      on.pointerup={release(event, false)}
+      on.pointercancel={release(event, true)}
+      on.pointerleave={@hovered = none}
     >
-      <div class="head">
-        <div class="gutter"></div>
-        <div class="strip">
-          <div class="tags">
-            for field in work.layout.fields key field.span.start { <Tag field={field}/> }
-          </div>
-          <Profile/>
-          <Ruler/>
-        </div>
-      </div>
-      for line in work.lines row_height 22 { <SheetLine line={line} layout={work.layout}/> }
+      <Head/>
+      for line in work.lines row_height 22 { <SheetLine line={line} layout={brush.layout}/> }
+      if @outlined is some(span) { <Outline span={span}/> }
     </div>
   </div>
+}
+
+live outlined = brush.stroke?.span() else work.selected?.span
+
+view Outline(span: Span) {
+  <div class="outline" style.--start="{span.start}" style.--width="{span.width()}"></div>
+}
+
+view Head() {
+  <div class="head">
+    <Gutter>
+      <output class="readout" aria-label="Column">
+        if brush.stroke is some(stroke) {
+          {stroke.span().label()}
+        } else if @hovered is some(column) {
+          "{column + 1}"
+        }
+      </output>
+    </Gutter>
+    <div class="strip">
+      <div class="tags">
+        for index, field in brush.layout.fields key index { <Tag field={field}/> }
+      </div>
+      <Profile/>
+      <Ruler/>
+      if @hovered is some(column) { <div class="pointer placed" style.--start="{column}"></div> }
+    </div>
+  </div>
+}
+
+// The gutter stays put while the columns scroll under it, so a press on it isn't on any of them.
+view Gutter(children: view()) {
+  <div class="gutter" on.pointerdown={event.stop_propagation()}>children()</div>
 }
 
 view Tag(field: Field) {
   <div
     class="tag placed {field.format.kind.name}"
+    class.selected={work.selected?.span == field.span}
     style.--start="{field.span.start}"
     style.--width="{field.span.width()}"
+    title="{field.title()}, {field.span.in_words()}"
   >
     <span class="name">{field.title()}</span>
+    <span class="format">{field.span.label()}</span>
+    <i class="grip left" on.pointerdown={grab(event, field, :left)}></i>
+    <i class="grip right" on.pointerdown={grab(event, field, :right)}></i>
   </div>
 }
 
 // A bar for each column, which shows its share of digits and of other characters.
 view Profile() {
-  live tallies = profile(work.lines, @width)
+  live tallies = profile(work.lines, work.width)
   live count = max(work.lines.size, 1)
 
   <div class="profile" aria-hidden="true">
@@ -63,7 +135,7 @@ view Profile() {
 
 view Ruler() {
   <div class="ruler" aria-hidden="true">
-    for start in 0..@width by 10 { <span>"{start + 1}"</span> }
+    for start in 0..work.width by 10 { <span>"{start + 1}"</span> }
   </div>
 }
 
@@ -71,7 +143,7 @@ view SheetLine(line: Line, layout: Layout) {
   live pieces = pieces_of(layout, line)
 
   <div class="line" class.failing={@pieces.any(piece => piece.complaint is not none)}>
-    <div class="gutter">"{line.number}"</div>
+    <Gutter>"{line.number}"</Gutter>
     for piece in @pieces key piece.span.start { <Cell piece={piece}/> }
   </div>
 }

@@ -1,0 +1,62 @@
+// The tool in hand, and the stroke that's under way. A stroke only changes the work when it ends.
+import ./rules/span { Span }
+import ./rules/strokes { Edge, Stroke, Tool }
+import ./work
+
+pub var tool = Tool.paint(:date)
+pub var stroke: Stroke? = none
+
+// A press that never leaves its column is a click.
+var has_moved = false
+
+// The layout as it will be if the stroke ends here, so that cells light up during a drag.
+pub live layout = if @has_moved and @stroke is some(stroke) {
+  stroke.applied(work.layout, work.lines) else work.layout
+} else {
+  work.layout
+}
+
+pub fn pick(next: Tool) {
+  @tool = next
+  if @stroke is some(:sweep(_, from, to)) { @stroke = :sweep(next, from, to) }
+}
+
+pub fn begin_sweep(column: Int) {
+  @stroke = :sweep(@tool, column, column)
+  @has_moved = false
+}
+
+pub fn begin_pull(span: Span, edge: Edge) {
+  @stroke = :pull(span, edge, if edge == :left { span.start } else { span.end - 1 })
+  @has_moved = false
+}
+
+pub fn move_to(column: Int) {
+  current = @stroke else return
+  next = current.moved_to(column)
+  if next == current or next.applied(work.layout, work.lines) is none { return }
+  @stroke = next
+  @has_moved = true
+}
+
+pub fn cancel() { @stroke = none }
+
+// A click on a field selects it, or erases all of it. Anywhere else, a click is a short sweep.
+pub fn finish() {
+  ended = @stroke else return
+  column = ended.span().start
+  if not @has_moved and work.layout.field_at(column) is some(field) {
+    if ended is :sweep(:erase, _, _) { erase(field.span) } else { work.select(column) }
+  } else {
+    apply(ended)
+  }
+
+  cancel()
+}
+
+pub fn erase(span: Span) { apply(:sweep(:erase, span.start, span.end - 1)) }
+
+pub fn apply(ended: Stroke) {
+  work.set_layout(ended.applied(work.layout, work.lines) else return)
+  work.select(ended.span().start)
+}

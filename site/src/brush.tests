@@ -1,0 +1,69 @@
+import test_tabs { css, open_tab }
+import ./steps { paint, point_at_column, spans, sweep }
+
+with test_tabs
+
+const at_first: List<Text> = ["1–6", "8–17", "19–26", "40–63"]
+
+test "a drag paints a field, which is one step to undo and redo" {
+  tab = open_tab("/")
+  expect tab.is_disabled("Undo")
+  paint(tab, "Amount", 36, 26)
+  expect spans(tab) == ["1–6", "8–17", "19–25", "26–36", "40–63"]
+  expect tab.texts(css(".tag.amount .name")) == ["amount_26"]
+  tab.click("Undo")
+  expect spans(tab) == at_first and tab.is_disabled("Undo")
+  tab.press("ctrl+shift+z")
+  expect spans(tab).has("26–36")
+}
+
+test "cells light up during a drag, and Escape drops it" {
+  tab = open_tab("/")
+  point_at_column(tab, 37)
+  tab.pointer_down()
+  point_at_column(tab, 39)
+  expect tab.texts(css(".readout")) == ["37–39"]
+  expect tab.texts(css(".cell.bad")).has("POS")
+  tab.press("escape")
+  point_at_column(tab, 45)
+  tab.pointer_up()
+  expect spans(tab) == at_first and tab.is_disabled("Undo")
+}
+
+test "Undo in the middle of a drag ends the drag" {
+  tab = open_tab("/")
+  paint(tab, "Code", 37, 39)
+  point_at_column(tab, 64)
+  tab.pointer_down()
+  point_at_column(tab, 70)
+  tab.press("ctrl+z")
+  tab.pointer_up()
+  expect spans(tab) == at_first
+}
+
+test "a click selects a field, and paints one column where there's none" {
+  tab = open_tab("/")
+  sweep(tab, 12, 12)
+  expect spans(tab) == at_first and tab.texts(css(".tag.selected .name")) == ["account"]
+  tab.press("delete")
+  tab.press("c")
+  sweep(tab, 7, 7)
+  expect spans(tab) == ["1–6", "7", "19–26", "40–63"]
+}
+
+test "the eraser takes the columns that it's dragged over, or the whole field that's clicked" {
+  tab = open_tab("/")
+  paint(tab, "Erase", 45, 50)
+  sweep(tab, 3, 3)
+  expect spans(tab) == ["8–17", "19–26", "40–44", "51–63"]
+}
+
+test "dragging a field's edge moves it, and stops short of swallowing a neighbor" {
+  tab = open_tab("/")
+  tab.hover(css(".tag.date .grip.left"))
+  tab.pointer_down()
+  point_at_column(tab, 15)
+  point_at_column(tab, 2)
+  tab.pointer_up()
+  expect spans(tab) == ["1–6", "8–14", "15–26", "40–63"]
+}

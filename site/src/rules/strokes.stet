@@ -1,0 +1,47 @@
+// What a gesture on the sheet does to a layout.
+import ./formats { Kind }
+import ./guess
+import ./layout { Layout }
+import ./sample { Line }
+import ./span { Span }
+
+pub type Tool = paint(Kind) | erase
+
+pub type Edge = left | right
+
+pub type Stroke =
+  | sweep(tool: Tool, from: Int, to: Int)
+  // `column` is the one that the field with this span should now begin or end with.
+  | pull(span: Span, edge: Edge, column: Int)
+
+pub fn Stroke.moved_to(self, column: Int) -> Stroke {
+  match self {
+    :sweep(tool, from, _) => :sweep(tool, from, column)
+    :pull(span, edge, _) => :pull(span, edge, column)
+  }
+}
+
+// The columns that the stroke is about. A field can't be pulled to less than one column.
+pub fn Stroke.span(self) -> Span {
+  match self {
+    :sweep(_, from, to) => Span.between(from, to)
+    :pull(span, :left, column) => Span { ..span, start: min(column, span.end - 1) }
+    :pull(span, :right, column) => Span { ..span, end: max(column, span.start) + 1 }
+  }
+}
+
+// This is none for an edge that can't go that far.
+pub fn Stroke.applied(self, layout: Layout, lines: [Line]) -> Layout? {
+  var changed = layout
+  match self {
+    :sweep(:paint(kind), _, _) => changed.paint(guess.repainted(layout, kind, @span(), lines))
+    :sweep(:erase, _, _) => changed.erase(@span())
+    :pull(span, _, _) => {
+      index = try layout.fields.find_where(field => field.span == span)
+      changed = try layout.reshaped(index, @span(), true)
+      changed.paint(guess.refitted(changed.fields[index], lines))
+    }
+  }
+
+  changed
+}

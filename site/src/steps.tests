@@ -1,0 +1,20 @@
+// Steps that the page tests share. Columns count from 1, as they do on the page.
+import test_tabs { BrowserTab, css }
+
+pub fn point_at_column(tab: BrowserTab, column: Int) {
+  tab.point_at(css(".ruler"), F64(column) * 11.0 - 5.0, 8.0)
+}
+
+pub fn sweep(tab: BrowserTab, first: Int, last: Int) {
+  point_at_column(tab, first)
+  tab.pointer_down()
+  point_at_column(tab, last)
+  tab.pointer_up()
+}
+
+pub fn paint(tab: BrowserTab, tool: Str, first: Int, last: Int) {
+  tab.click(css(".tool[aria-label={tool}]"))
+  sweep(tab, first, last)
+}
+
+pub fn spans(tab: BrowserTab) -> List<Text> { tab.texts(css(".tag .format")) }
