@@ -28,21 +28,29 @@ pub fn repainted(layout: Layout, kind: Kind, span: Span, lines: [Line]) -> Field
   Field { ..field_for(kind, span, lines), name: under.name }
 }
 
-// A date's format goes with its width, so a date that has been resized needs another.
-pub fn refitted(field: Field, lines: [Line]) -> Field {
-  if field.format.kind != :date or field.format.label.size == field.span.width() { return field }
-  Field { ..field, format: field_for(:date, field.span, lines).format }
+// A date's format goes with its width, and an amount's with its last column. So when one of those
+// moves, it takes another format if more cells fit that.
+pub fn moved(field: Field, span: Span, lines: [Line]) -> Field {
+  kept = field.moved_to(span)
+  if field.format.kind is not (:date | :amount) { return kept }
+  tried = spread(lines, lines_to_try)
+  other = Field { ..kept, format: field_for(field.format.kind, span, tried).format }
+  if other.failures(tried) < kept.failures(tried) { other } else { kept }
 }
 
 // Some formats would fit an amount or a filler that has run into its neighbor, and so hide the
 // wrong boundary. Those are only guessed on evidence.
 fn is_plausible(format: Format, span: Span, lines: [Line]) -> Bool {
+  if format.kind == :date and format.label.size != span.width() { return false }
   match format {
     :overpunch => lines.any(line => line.at(span.end - 1) is '{' | '}')
     :sign_last => lines.any(line => line.at(span.end - 1) is '+' | '-')
     :point => lines.any(line => line.cell(span).has('.'))
     :comma => lines.any(line => line.cell(span).has(','))
+    :ddmmmyy => lines.any(line => line.at(span.start + 2).upper_ascii() is 'A'..='Z')
+    // YYYYMMDD without its last column always reads as one of the year's first 123 days.
+    :yyyyddd | :yyddd => lines.any(line => line.cell(Span { ..span, start: span.end - 3 }) > "123")
     :ignored => false
-    else => format.kind != :date or format.label.size == span.width()
+    else => true
   }
 }

@@ -28,3 +28,8 @@ test "one typo doesn't loosen a code" {
 }
 
 test "filler that holds data is left to fail" { expect guessed(:filler, ["AB"]) == :unused }
+
+test "a date that's a column short isn't taken for a day of the year" {
+  expect guessed(:date, ["2026031", "2026123"]) == :yyyymmdd
+  expect guessed(:date, ["2026031", "2026124"]) == :yyyyddd
+}

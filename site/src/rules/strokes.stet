@@ -39,7 +39,7 @@ pub fn Stroke.applied(self, layout: Layout, lines: [Line]) -> Layout? {
     :pull(span, _, _) => {
       index = try layout.fields.find_where(field => field.span == span)
       changed = try layout.reshaped(index, @span(), true)
-      changed.paint(guess.refitted(changed.fields[index], lines))
+      changed.paint(guess.moved(layout.fields[index], @span(), lines))
     }
   }
 
