@@ -26,3 +26,20 @@
 .swatch { flex: none; width: 11px; height: 11px; border-radius: 3px; background: var(--paint) }
 
 .app { display: flex; flex-direction: column; height: 100dvh }
+
+.bench { display: flex; flex: 1; height: 100%; min-height: 0 }
+.easel { display: flex; flex: 1; flex-direction: column; min-width: 0 }
+
+.side-panel { flex: 0 0 350px; overflow-y: auto; border-left: 1px solid var(--border) }
+
+.side-panel > section {
+  display: grid;
+  grid-template-columns: minmax(0, 1fr);
+  gap: 10px;
+  padding: 14px 16px;
+}
+
+.side-panel > section + section { border-top: 1px solid var(--border) }
+
+.app h2 { font-size: 14px; font-weight: 650 }
+.app code { font-family: var(--mono) }

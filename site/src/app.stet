@@ -1,6 +1,7 @@
 import widgets/shortcuts
 import widgets/tooltips
 import ./commands { commands, run }
+import ./views/inspector { Inspector }
 import ./views/sheet { Sheet }
 import ./views/toolbar { Toolbar }
 
@@ -11,8 +12,13 @@ view Page() {
     class="app"
     on.keydown={if @listener.press(event, commands) is some(action) { run(action) }}
   >
-    <Toolbar/>
-    <Sheet/>
+    <div class="bench">
+      <section class="easel" aria-label="Sample">
+        <Toolbar/>
+        <Sheet/>
+      </section>
+      <aside class="side-panel"><Inspector/></aside>
+    </div>
     <tooltips.Tooltips/>
   </main>
 }

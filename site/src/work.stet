@@ -2,9 +2,12 @@
 // change to the first two goes through this file, so that it can be undone.
 import extra/undo
 import ./example { example_plan, example_sample }
+import ./rules/field { Field }
 import ./rules/layout { Layout }
 import ./rules/plan { Plan }
 import ./rules/sample { Sample }
+import ./rules/span { Span }
+import ./rules/strokes
 
 data Snapshot { sample: Frozen<Sample>, plan: Plan, active: Int }
 
@@ -18,6 +21,9 @@ pub var active = 0
 pub var cursor: Int? = none
 
 var history = undo.History<Snapshot>.new(max_steps: 200)
+
+// What's being renamed, so that a name that's typed a letter at a time is one step to undo.
+var renaming: Text? = none
 
 pub live layout = @plan.types[@active].layout
 pub live lines = @plan.lines_of(@active, @sample.lines)
@@ -42,6 +48,28 @@ pub fn set_plan(next: Plan, next_active: Int) {
   restore(Snapshot { sample: @sample, plan: next, active: next_active })
 }
 
+pub fn rename_field(name: Str) {
+  field = @selected else return
+  var changed = copy @layout, next = copy @plan
+  changed.paint(Field { ..field, name })
+  next.set_layout(@active, changed)
+  rename("field {@active} {field.span.start}", next)
+}
+
+fn rename(subject: Str, next: Plan) {
+  if @renaming != subject { @history.record(snapshot()) }
+  restore(Snapshot { ..snapshot(), plan: next })
+  @renaming = subject
+}
+
+// Returns false, and does nothing, if the selected field would swallow a neighbor.
+pub fn resize_field(span: Span) -> Bool {
+  index = @layout.index_at(@cursor else return false) else return false
+  set_layout(strokes.resized(@layout, index, span, @lines) else return false)
+  select(span.start)
+  true
+}
+
 pub fn undo_step() {
   var shown = snapshot()
   if @history.undo(edit shown) { restore(shown) }
@@ -56,4 +84,5 @@ fn snapshot() -> Snapshot { Snapshot { sample: @sample, plan: @plan, active: @ac
 
 fn restore(next: Snapshot) {
   (@sample, @plan, @active) = (next.sample, next.plan, next.active)
+  @renaming = none
 }

@@ -38,10 +38,16 @@ pub fn Stroke.applied(self, layout: Layout, lines: [Line]) -> Layout? {
     :sweep(:erase, _, _) => changed.erase(@span())
     :pull(span, _, _) => {
       index = try layout.fields.find_where(field => field.span == span)
-      changed = try layout.reshaped(index, @span(), true)
-      changed.paint(guess.moved(layout.fields[index], @span(), lines))
+      return resized(layout, index, @span(), lines)
     }
   }
 
+  changed
+}
+
+// A neighbor that touched the field goes on touching it. This is none if one would vanish.
+pub fn resized(layout: Layout, index: Int, span: Span, lines: [Line]) -> Layout? {
+  var changed = try layout.reshaped(index, span, true)
+  changed.paint(guess.moved(layout.fields[index], span, lines))
   changed
 }

@@ -1,0 +1,61 @@
+import test_tabs { css, open_tab, role }
+import ../steps { paint, spans, sweep }
+
+with test_tabs
+
+test "a field's failures are counted, and change as its columns are typed" {
+  tab = open_tab("/")
+  sweep(tab, 20, 20)
+  expect tab.texts(css(".verdict p"))
+    == ["52 of 52 don't fit.", "Line 1: TMARCH S isn't a YYYYMMDD date."]
+  tab.type("From", "18")
+  tab.press("enter")
+  tab.type("To", "25")
+  tab.press("enter")
+
+  // The header, six accounts, the trailer and the 31st of November.
+  expect tab.texts(css(".verdict p"))[0] == "9 of 52 don't fit."
+  expect tab.texts(css(".verdict p"))[2] == "Line 3: 20261102 reads as 2026-11-02"
+}
+
+test "columns that make no sense are refused, and the field stays as it was" {
+  tab = open_tab("/")
+  sweep(tab, 20, 20)
+  (field, typed) = each(("From", ""), ("From", "27"), ("To", "77"), ("From", "8"), ("To", "70"))
+  tab.type(field, typed)
+  tab.press("enter")
+  expect tab.is_visible(role(:alert)) and spans(tab) == ["1–6", "8–17", "19–26", "40–63"]
+  sweep(tab, 2, 2)
+  expect not tab.is_visible(role(:alert)) and (tab.value("From"), tab.value("To")) == ("1", "6")
+}
+
+test "a name is typed without picking brushes, and is undone in one step" {
+  tab = open_tab("/")
+  sweep(tab, 2, 2)
+  tab.type("Name", "face")
+  expect tab.texts(css(".tag.selected .name")) == ["face"]
+  expect tab.texts(css(".tool[aria-pressed=true] kbd")) == ["D"]
+  tab.click("Undo")
+  expect tab.value("Name") == "sequence" and tab.is_disabled("Undo")
+}
+
+test "an amount's decimals and format change how it reads" {
+  tab = open_tab("/")
+  paint(tab, "Amount", 26, 36)
+  expect tab.value("Format") == "overpunch"
+  expect tab.texts(css(".verdict p"))[2] == "Line 3: 0000000462N reads as -46.25"
+  tab.type("Decimals", "3")
+  expect tab.texts(css(".verdict p"))[2] == "Line 3: 0000000462N reads as -4.625"
+  tab.type("Kind", "Text")
+  expect tab.texts(css(".verdict p"))[0] == "Every cell fits."
+  tab.click("Remove field")
+  expect not spans(tab).has("26–36")
+}
+
+test "blank cells stop failing once they're allowed" {
+  tab = open_tab("/")
+  paint(tab, "Code", 68, 72)
+  expect tab.texts(css(".verdict p"))[0] == "8 of 52 don't fit."
+  tab.click("May be blank")
+  expect tab.texts(css(".verdict p"))[0] == "Every cell fits."
+}
