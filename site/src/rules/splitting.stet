@@ -1,0 +1,54 @@
+// Splits a file into record types by the values in a marker's columns.
+import ./layout { Layout }
+import ./markers { most_types }
+import ./plan { Plan, RecordType }
+import ./sample { Line }
+import ./span { Span }
+
+pub data Group { key mark: Text, lines: List<Line> }
+
+// The groups are in the order that they first appear.
+pub fn groups(marker: Span, lines: [Line]) -> List<Group> {
+  lines
+    .filter(line => not line.is_blank())
+    .group_by(line => line.cell(marker))
+    .map((mark, same) => Group { mark, lines: same })
+}
+
+// The commonest marks each get a type, and any other lines become strays. No painting is thrown
+// away while there's a type to take it: each layout goes to the type that it fits best.
+pub fn split(plan: Plan, marker: Span, lines: [Line]) -> Plan? {
+  kept = commonest(groups(marker, lines))
+  var layouts: List<Layout?> = List.filled(kept.size, none)
+  for index, record in plan.types {
+    if record.layout.fields.is_empty() { continue }
+    free = List.filled_by(kept.size, at => at).filter(at => layouts[at] is none)
+    heir =
+      free.min_by(at => shortfall(record.layout, plan.lines_of(index, kept[at].lines))) else break
+    layouts[heir] = record.layout
+  }
+
+  types = List.filled_by(kept.size, at => {
+    RecordType { name: "", marks: [kept[at].mark], layout: layouts[at] else Layout.empty() }
+  })
+
+  Plan.checked(marker, types)
+}
+
+// The lines that a layout was painted for have the most whole lines that fit, or else the most
+// cells.
+fn shortfall(layout: Layout, lines: [Line]) -> (Int, Int) {
+  fitting_cells = layout.fields.size * lines.size - layout.failures(lines)
+  (-lines.count(line => layout.fields.all(field => field.fits(line))), -fitting_cells)
+}
+
+fn commonest(take all: List<Group>) -> List<Group> {
+  var kept = all.sorted_by(group => -group.lines.size)
+  kept.truncate(most_types)
+  kept.sorted_by(group => group.lines[0].number)
+}
+
+// The groups whose mark no type has.
+pub fn unclaimed(plan: Plan, lines: [Line]) -> List<Group> {
+  groups(plan.marker else return [], lines.filter(line => plan.type_of(line) is none))
+}

@@ -1,0 +1,31 @@
+import ./helpers { columns, described, layout_of, lines_of }
+
+fn summary(plan: Plan?) -> List<Text> {
+  (plan else return []).types.map(
+    record => "{record.title()}: {described(record.layout).join(", ")}"
+  )
+}
+
+test "each mark gets a type, and the painting goes to the one that it fits" {
+  plan = Plan.single(layout_of([(:printable, 1, 1), (:digits, 2, 3)]))
+  lines = lines_of(["HAB", "NAB", "D12", "", "NCD", "NEF", "D34"])
+  expect summary(split(plan, columns(1, 1), lines))
+    == ["Type H: ", "Type N: ", "Type D: printable 1, digits 2–3"]
+}
+
+test "splitting again by a wider marker keeps each layout with its lines" {
+  types: List<RecordType> = [
+    RecordType { name: "", marks: ["A"], layout: layout_of([(:digits, 3, 3)]) },
+    RecordType { name: "", marks: ["B"], layout: layout_of([(:mixed, 3, 3)]) },
+  ]
+  plan = Plan.checked(columns(1, 1), types) else panic("the marks differ")
+  expect summary(split(plan, columns(1, 2), lines_of(["BY1", "AX2", "AZQ"])))
+    == ["Type BY: mixed 3", "Type AX: digits 3", "Type AZ: "]
+}
+
+test "past twelve marks, the rarest are left unclaimed" {
+  lines = lines_of("ABCDEFGHIJKLMNN".char_list().map(char => "{char}"))
+  plan = split(Plan.single(Layout.empty()), columns(1, 1), lines) else panic("there are lines")
+  expect plan.types.size == 12
+  expect unclaimed(plan, lines).map(group => group.mark) == ["L", "M"]
+}
