@@ -30,6 +30,10 @@
 .bench { display: flex; flex: 1; height: 100%; min-height: 0 }
 .easel { display: flex; flex: 1; flex-direction: column; min-width: 0 }
 
+.type-bar { display: flex; gap: 12px; align-items: center; padding: 0 12px; border-bottom: 1px solid var(--border) }
+.type-bar [role="tablist"] { flex: 1; min-width: 0; margin: 0; border: 0; box-shadow: none }
+.sheet-panel { display: flex; flex: 1; flex-direction: column; min-height: 0; margin: 0; padding: 0 }
+
 .side-panel { flex: 0 0 350px; overflow-y: auto; border-left: 1px solid var(--border) }
 
 .side-panel > section {

@@ -1,9 +1,12 @@
 import widgets/shortcuts
+import widgets/tabs
 import widgets/tooltips
 import ./commands { commands, run }
+import ./views/hints { Hints }
 import ./views/inspector { Inspector }
 import ./views/sheet { Sheet }
 import ./views/toolbar { Toolbar }
+import ./views/types { TypeTabs }
 
 view Page() {
   var listener = shortcuts.Listener()
@@ -15,9 +18,10 @@ view Page() {
     <div class="bench">
       <section class="easel" aria-label="Sample">
         <Toolbar/>
-        <Sheet/>
+        <div class="type-bar"><TypeTabs/></div>
+        <tabs.Panel id="types" class="sheet-panel"><Sheet/></tabs.Panel>
       </section>
-      <aside class="side-panel"><Inspector/></aside>
+      <aside class="side-panel"><Hints/><Inspector/></aside>
     </div>
     <tooltips.Tooltips/>
   </main>

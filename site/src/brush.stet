@@ -45,7 +45,8 @@ pub fn cancel() { @stroke = none }
 pub fn finish() {
   ended = @stroke else return
   column = ended.span().start
-  if not @has_moved and work.layout.field_at(column) is some(field) {
+  is_marking = ended is :sweep(:marker, _, _)
+  if not @has_moved and not is_marking and work.layout.field_at(column) is some(field) {
     if ended is :sweep(:erase, _, _) { erase(field.span) } else { work.select(column) }
   } else {
     apply(ended)
@@ -57,6 +58,14 @@ pub fn finish() {
 pub fn erase(span: Span) { apply(:sweep(:erase, span.start, span.end - 1)) }
 
 pub fn apply(ended: Stroke) {
+  if ended is :sweep(:marker, _, _) {
+    work.split(ended.span())
+
+    // A file has one marker, so the next stroke is much likelier to be meant for a field.
+    @tool = :paint(:code)
+    return
+  }
+
   work.set_layout(ended.applied(work.layout, work.lines) else return)
   work.select(ended.span().start)
 }

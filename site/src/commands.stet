@@ -13,6 +13,7 @@ pub const commands: List<Command<Action>> = [
   Command { id: :pick(:paint(:text)), label: "Text", keys: "t" },
   Command { id: :pick(:paint(:filler)), label: "Filler", keys: "f" },
   Command { id: :pick(:erase), label: "Erase", keys: "e" },
+  Command { id: :pick(:marker), label: "Marker", keys: "m" },
   Command { id: :delete_field, label: "Remove the selected field", keys: "delete" },
   Command { id: :cancel, label: "Drop the stroke or the selection", keys: "escape" },
   Command { id: :undo, label: "Undo", keys: "mod+z" },

@@ -18,3 +18,11 @@ pub fn paint(tab: BrowserTab, tool: Str, first: Int, last: Int) {
 }
 
 pub fn spans(tab: BrowserTab) -> List<Text> { tab.texts(css(".tag .format")) }
+
+pub fn type_tabs(tab: BrowserTab) -> List<Text> {
+  counts = tab.texts(css("[role=tab] .count"))
+  titles = tab.texts(css("[role=tab] .title"))
+  List.filled_by(titles.size, index => "{titles[index]} ({counts[index]})")
+}
+
+pub fn open_type(tab: BrowserTab, title: Str) { tab.click(css("[role=tab] .title", text: title)) }

@@ -7,6 +7,7 @@ import ./rules/layout { Layout }
 import ./rules/plan { Plan }
 import ./rules/sample { Sample }
 import ./rules/span { Span }
+import ./rules/splitting
 import ./rules/strokes
 
 data Snapshot { sample: Frozen<Sample>, plan: Plan, active: Int }
@@ -27,6 +28,7 @@ var renaming: Text? = none
 
 pub live layout = @plan.types[@active].layout
 pub live lines = @plan.lines_of(@active, @sample.lines)
+pub live failing_lines = @lines.filter(line => @layout.fields.any(field => not field.fits(line)))
 pub live selected = @layout.field_at(try @cursor)
 pub live can_undo = @history.can_undo()
 pub live can_redo = @history.can_redo()
@@ -35,6 +37,24 @@ pub live can_redo = @history.can_redo()
 pub live width = max(@sample.width, @layout.fields.last()?.span.end else 0)
 
 pub fn select(column: Int?) { @cursor = column }
+
+pub fn open_type(index: Int) {
+  if index == @active { return }
+  @active = index
+  @cursor = none
+}
+
+// Afterward, the type with the most fields is open, or else the one with the most lines.
+pub fn split(marker: Span) {
+  if @plan.marker == marker { return }
+  next = splitting.split(@plan, marker, @sample.lines) else return
+  main_type = List.filled_by(next.types.size, index => index).max_by(index => {
+    (next.types[index].layout.fields.size, next.lines_of(index, @sample.lines).size)
+  })
+
+  set_plan(next, main_type else 0)
+  select(none)
+}
 
 pub fn set_layout(changed: Layout) {
   var next = copy @plan

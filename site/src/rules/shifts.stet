@@ -62,7 +62,7 @@ fn proposals(layout: Layout, lines: [Line]) -> List<Proposal> {
   found
 }
 
-// The move of one field that mends the most cells, and of those the first that's tried.
+// The move of one field that mends the most cells. One that's tried later has to be clearly better.
 fn best_move(layout: Layout, index: Int, lines: [Line]) -> Proposal? {
   was = layout.fields[index]
   tried = trial_lines(was, lines)
@@ -76,7 +76,8 @@ fn best_move(layout: Layout, index: Int, lines: [Line]) -> Proposal? {
       var changed = layout.reshaped(index, span, pulls_neighbors) else continue
       changed.paint(now)
       gain = failures_near(layout, index, tried) - failures_near(changed, index, tried)
-      if gain > (best?.gain else 0) { best = Proposal { was, now, layout: changed, gain } }
+      to_beat = best.map(it => it.gain + guess.likely_typos(tried)) else 0
+      if gain > to_beat { best = Proposal { was, now, layout: changed, gain } }
     }
   }
 

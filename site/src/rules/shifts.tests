@@ -40,6 +40,12 @@ test "an amount isn't cut short to dodge typos" {
   expect suggested([(:sign_first, 1, 5)], ["00345", "O0345", "00456"]) == []
 }
 
+test "a far-fetched move doesn't win by explaining one typo" {
+  rows: List<Text> = List.filled(30, "A20260314B") + ["A20260399B", "A20261301B"]
+  expect suggested([(:yyyymmdd, 3, 10)], rows + List.filled(10, "A20260315B"))
+    == ["yyyymmdd 2–9: 42 to 2"]
+}
+
 test "a few failures in a long sample are still noticed" {
   long: List<Text> =
     List.filled_by(3000, index => if index % 1000 == 7 { "X00123" } else { " 00123" })

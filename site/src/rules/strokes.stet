@@ -5,7 +5,7 @@ import ./layout { Layout }
 import ./sample { Line }
 import ./span { Span }
 
-pub type Tool = paint(Kind) | erase
+pub type Tool = paint(Kind) | erase | marker
 
 pub type Edge = left | right
 
@@ -36,6 +36,7 @@ pub fn Stroke.applied(self, layout: Layout, lines: [Line]) -> Layout? {
   match self {
     :sweep(:paint(kind), _, _) => changed.paint(guess.repainted(layout, kind, @span(), lines))
     :sweep(:erase, _, _) => changed.erase(@span())
+    :sweep(:marker, _, _) => {}  // A marker belongs to the plan, and not to one layout.
     :pull(span, _, _) => {
       index = try layout.fields.find_where(field => field.span == span)
       return resized(layout, index, @span(), lines)

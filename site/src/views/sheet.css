@@ -65,6 +65,13 @@
   background: color-mix(in srgb, var(--foreground) 22%, transparent);
 }
 
+.marker-flag {
+  bottom: 0;
+  height: 9px;
+  background: var(--foreground);
+  clip-path: polygon(0 0, 100% 0, 50% 100%);
+}
+
 .tags {
   position: relative;
   height: 38px;

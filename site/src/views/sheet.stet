@@ -93,6 +93,14 @@ view Head() {
       </div>
       <Profile/>
       <Ruler/>
+      if work.plan.marker is some(span) {
+        <div
+          class="marker-flag placed"
+          style.--start="{span.start}"
+          style.--width="{span.width()}"
+          title="The marker, in {span.in_words()}"
+        ></div>
+      }
       if @hovered is some(column) { <div class="pointer placed" style.--start="{column}"></div> }
     </div>
   </div>

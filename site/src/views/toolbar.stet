@@ -48,6 +48,7 @@ view ToolButton(tool: Tool, label: Str, keys: Str) {
     match tool {
       :paint(_) => <i class="swatch"></i>
       :erase => <Icon name={icons.eraser}/>
+      :marker => <Icon name={icons.split}/>
     }
     {label}
     <kbd class="wide-only">{keys.upper_ascii()}</kbd>

@@ -1,0 +1,19 @@
+.hints:focus { outline: none }
+
+.hint {
+  display: grid;
+  gap: 8px;
+  padding: 10px 12px;
+  border: 1px solid color-mix(in srgb, var(--paint) 25%, transparent);
+  border-radius: var(--radius);
+  background: color-mix(in srgb, var(--paint) 6%, var(--card));
+  overflow-wrap: anywhere;
+}
+
+.hint footer { flex-wrap: nowrap }
+.hint button { flex: none }
+.gain { font-size: 13px }
+
+.marks { display: flex; flex-wrap: wrap; gap: 4px 8px; margin: 0; padding: 0; font-size: 12px; list-style: none }
+.marks li { margin: 0 }
+.marks code { font-size: 12px; font-weight: 700 }

@@ -1,0 +1,90 @@
+// What the page has noticed: boundaries that would fit better, and columns that may be a marker.
+import icons { Icon }
+import ../rules/markers { Candidate, most_types }
+import ../rules/plan { shown_mark }
+import ../rules/shifts { Shift }
+import ../rules/splitting
+import ../work
+
+live suggested = shifts.suggest(work.layout, work.lines)
+live candidates = markers.find(work.sample.lines, work.sample.width)
+live offered = if work.plan.marker is none { @candidates } else { [] }
+
+pub view Hints() {
+  <section class="hints" aria-label="Suggestions" tabindex="-1">
+    <h2>"Suggestions"</h2>
+    for shift in @suggested key shift.was.span.start { <ShiftHint shift={shift}/> }
+    for candidate in @offered key candidate.span { <MarkerHint candidate={candidate}/> }
+    if @suggested.is_empty() { <p class="muted no-shift">{why_no_shift()}</p> }
+    if work.plan.marker is none and @candidates.is_empty() {
+      <p class="muted no-marker">
+        "No column looks like a marker. If you can see one, drag the Marker brush over it."
+      </p>
+    }
+  </section>
+}
+
+fn why_no_shift() -> Str {
+  if work.layout.fields.is_empty() { return "Paint a field, and every line is tested against it." }
+  if work.lines.is_empty() { return "This sample has no lines for this layout." }
+  if work.failing_lines.is_empty() { return "Every painted cell fits." }
+  "Moving a boundary doesn't explain the cells that still fail. They may be bad data, or another kind of record."
+}
+
+fn accept(shift: Shift) {
+  work.set_layout(shift.layout)
+  work.select(shift.now.span.start)
+}
+
+view ShiftHint(shift: Shift) {
+  live is_moved = shift.now.span != shift.was.span
+
+  <article class="hint shift {shift.was.format.kind.name}">
+    <p class="what">
+      if @is_moved {
+        "Move " <strong>{shift.was.title()}</strong> " from {shift.was.span.label()} to "
+        <strong>{shift.now.span.label()}</strong>
+        if shift.now.format != shift.was.format { ", as {shift.now.format.label}" }
+      } else {
+        "Read "
+        <strong>{shift.was.title()}</strong>
+        " as "
+        <strong>{shift.now.format.label}</strong>
+      }
+    </p>
+    <footer class="row">
+      <span class="gain">
+        "Failing cells: " <b class="danger">{shift.failures_before.with_commas()}</b> " → "
+        <b>{shift.failures_after.with_commas()}</b>
+      </span>
+      <button class="small end" aria-label="Apply to {shift.was.title()}" on.click={accept(shift)}>
+        <Icon name={icons.move_horizontal}/>"Apply"
+      </button>
+    </footer>
+  </article>
+}
+
+view MarkerHint(candidate: Candidate) {
+  live groups = splitting.groups(candidate.span, work.sample.lines)
+
+  <article class="hint marker neutral">
+    <p class="what">
+      "There may be {@groups.size} kinds of record, marked in "
+      <strong>{candidate.span.in_words()}</strong>
+    </p>
+    <footer class="row">
+      <ul class="marks">
+        for group in @groups.first_items(most_types) {
+          <li><code>{shown_mark(group.mark)}</code>" ×{group.lines.size.with_commas()}"</li>
+        }
+      </ul>
+      <button
+        class="small end"
+        aria-label="Split by {candidate.span.in_words()}"
+        on.click={work.split(candidate.span)}
+      >
+        <Icon name={icons.split}/>"Split"
+      </button>
+    </footer>
+  </article>
+}

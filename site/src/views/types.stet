@@ -1,0 +1,24 @@
+// A tab for each record type, above the lines of the one that's being painted.
+import widgets/tabs
+import ../brush
+import ../work
+
+pub view TypeTabs() {
+  <tabs.Tabs
+    id="types"
+    aria-label="Layouts"
+    items={List.filled_by(work.plan.types.size, index => index)}
+    selected={work.active}
+    on.select={
+      brush.cancel()
+      work.open_type(value)
+    }
+  >
+    view label(index) {
+      if work.plan.types.get(index) is some(record) {
+        <span class="title">{record.title()}</span>
+        <span class="count">{work.plan.lines_of(index, work.sample.lines).size.with_commas()}</span>
+      }
+    }
+  </tabs.Tabs>
+}
