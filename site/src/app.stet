@@ -4,6 +4,7 @@ import widgets/tooltips
 import ./commands { commands, run }
 import ./views/hints { Hints }
 import ./views/inspector { Inspector }
+import ./views/record_type { TypeSettings }
 import ./views/sheet { Sheet }
 import ./views/toolbar { Toolbar }
 import ./views/types { TypeTabs }
@@ -21,7 +22,7 @@ view Page() {
         <div class="type-bar"><TypeTabs/></div>
         <tabs.Panel id="types" class="sheet-panel"><Sheet/></tabs.Panel>
       </section>
-      <aside class="side-panel"><Hints/><Inspector/></aside>
+      <aside class="side-panel"><Hints/><Inspector/><TypeSettings/></aside>
     </div>
     <tooltips.Tooltips/>
   </main>

@@ -76,6 +76,12 @@ pub fn rename_field(name: Str) {
   rename("field {@active} {field.span.start}", next)
 }
 
+pub fn rename_type(name: Str) {
+  var next = copy @plan
+  next.rename(@active, name)
+  rename("type {@active}", next)
+}
+
 fn rename(subject: Str, next: Plan) {
   if @renaming != subject { @history.record(snapshot()) }
   restore(Snapshot { ..snapshot(), plan: next })
@@ -103,6 +109,7 @@ pub fn redo_step() {
 fn snapshot() -> Snapshot { Snapshot { sample: @sample, plan: @plan, active: @active } }
 
 fn restore(next: Snapshot) {
+  if next.active != @active or next.plan.types.size != @plan.types.size { @cursor = none }
   (@sample, @plan, @active) = (next.sample, next.plan, next.active)
   @renaming = none
 }

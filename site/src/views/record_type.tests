@@ -1,0 +1,38 @@
+import test_tabs { BrowserTab, css, open_tab }
+import ../steps { open_type, spans, type_tabs }
+
+with test_tabs
+
+fn choose(tab: BrowserTab, item: Str) {
+  tab.click("More for this layout")
+  tab.click(item)
+}
+
+test "a layout is renamed, and takes over another's lines" {
+  tab = open_tab("/")
+  tab.click("Split by column 7")
+  tab.type("Layout name", "Postings")
+  open_type(tab, "Type A")
+  choose(tab, "Read these lines as Postings")
+  expect type_tabs(tab) == ["Type H (1)", "Postings (50)", "Type Z (1)"]
+  expect tab.texts(css(".marked")) == ["For lines with “T” or “A” in column 7."]
+  expect spans(tab).size == 4
+}
+
+test "a removed layout's value is offered again" {
+  tab = open_tab("/")
+  tab.click("Split by column 7")
+  open_type(tab, "Type A")
+  choose(tab, "Remove this layout")
+  expect type_tabs(tab) == ["Type H (1)", "Type T (44)", "Type Z (1)"]
+  tab.click("Add a layout for A")
+  expect type_tabs(tab).last() == "Type A (6)" and not tab.is_visible("Add a layout for A")
+}
+
+test "removing the marker keeps the open layout for every line" {
+  tab = open_tab("/")
+  tab.click("Split by column 7")
+  choose(tab, "Remove the marker, and keep only this layout")
+  expect type_tabs(tab) == ["Records (52)"] and spans(tab).size == 4
+  expect tab.is_visible("Split by column 7")
+}
