@@ -28,7 +28,8 @@
 .app { display: flex; flex-direction: column; height: 100dvh }
 
 .bench { display: flex; flex: 1; height: 100%; min-height: 0 }
-.easel { display: flex; flex: 1; flex-direction: column; min-width: 0 }
+.desk { flex: 1; min-width: 0 }
+.easel { display: flex; flex-direction: column; height: 100% }
 
 .type-bar { display: flex; gap: 12px; align-items: center; padding: 0 12px; border-bottom: 1px solid var(--border) }
 .type-bar [role="tablist"] { flex: 1; min-width: 0; margin: 0; border: 0; box-shadow: none }
@@ -45,5 +46,7 @@
 
 .side-panel > section + section { border-top: 1px solid var(--border) }
 
-.app h2 { font-size: 14px; font-weight: 650 }
+.side-panel p { margin: 0 }
+
+.app h2 { margin: 0; font-size: 14px; font-weight: 650 }
 .app code { font-family: var(--mono) }

@@ -1,3 +1,4 @@
+import extra/panes { Pane, Panes }
 import widgets/shortcuts
 import widgets/tabs
 import widgets/tooltips
@@ -5,9 +6,16 @@ import ./commands { commands, run }
 import ./views/hints { Hints }
 import ./views/inspector { Inspector }
 import ./views/record_type { TypeSettings }
+import ./views/results { Results }
 import ./views/sheet { Sheet }
 import ./views/toolbar { Toolbar }
-import ./views/types { TypeTabs }
+import ./views/types { ScopeChoice, TypeTabs }
+
+// The results can't be collapsed, since the lines that fit no layout are always to be listed.
+const layout = [
+  Pane { label: "Sample", least: 240 },
+  Pane { label: "Results", size: 240, least: 120 },
+]
 
 view Page() {
   var listener = shortcuts.Listener()
@@ -17,13 +25,23 @@ view Page() {
     on.keydown={if @listener.press(event, commands) is some(action) { run(action) }}
   >
     <div class="bench">
-      <section class="easel" aria-label="Sample">
-        <Toolbar/>
-        <div class="type-bar"><TypeTabs/></div>
-        <tabs.Panel id="types" class="sheet-panel"><Sheet/></tabs.Panel>
-      </section>
+      <div class="desk">
+        <Panes panes={layout} is_stacked={true}>
+          view pane(index) {
+            if index == 0 { <Easel/> } else { <Results/> }
+          }
+        </Panes>
+      </div>
       <aside class="side-panel"><Hints/><Inspector/><TypeSettings/></aside>
     </div>
     <tooltips.Tooltips/>
   </main>
+}
+
+view Easel() {
+  <section class="easel" aria-label="Sample">
+    <Toolbar/>
+    <div class="type-bar"><TypeTabs/><ScopeChoice/></div>
+    <tabs.Panel id="types" class="sheet-panel"><Sheet/></tabs.Panel>
+  </section>
 }

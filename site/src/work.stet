@@ -5,6 +5,7 @@ import ./example { example_plan, example_sample }
 import ./rules/field { Field }
 import ./rules/layout { Layout }
 import ./rules/plan { Plan }
+import ./rules/report
 import ./rules/sample { Sample }
 import ./rules/span { Span }
 import ./rules/splitting
@@ -29,6 +30,7 @@ var renaming: Text? = none
 pub live layout = @plan.types[@active].layout
 pub live lines = @plan.lines_of(@active, @sample.lines)
 pub live failing_lines = @lines.filter(line => @layout.fields.any(field => not field.fits(line)))
+pub live strays = report.strays(@plan, @sample.lines)
 pub live selected = @layout.field_at(try @cursor)
 pub live can_undo = @history.can_undo()
 pub live can_redo = @history.can_redo()

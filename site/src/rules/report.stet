@@ -1,4 +1,5 @@
 // Sorts the lines into a table for each record type, and a list of strays, which fit no layout.
+import fields { Fields }
 import ./field { Field }
 import ./plan { Plan, shown_mark }
 import ./sample { Line }
@@ -57,6 +58,7 @@ pub fn reason(plan: Plan, line: Line) -> Text {
 }
 
 pub data Row { line_number: Int, values: List<Text> }
+pub Row is Fields
 
 // A row has a value for each of the `fields`, which leave out filler.
 pub data Table { title: Text, fields: List<Field>, rows: List<Row> }

@@ -20,13 +20,14 @@ test "a field's failures are counted, and change as its columns are typed" {
 
 test "columns that make no sense are refused, and the field stays as it was" {
   tab = open_tab("/")
-  sweep(tab, 20, 20)
-  (field, typed) = each(("From", ""), ("From", "27"), ("To", "77"), ("From", "8"), ("To", "70"))
-  tab.type(field, typed)
-  tab.press("enter")
-  expect tab.is_visible(role(:alert)) and spans(tab) == ["1–6", "8–17", "19–26", "40–63"]
-  sweep(tab, 2, 2)
-  expect not tab.is_visible(role(:alert)) and (tab.value("From"), tab.value("To")) == ("1", "6")
+  for (field, typed) in [("From", ""), ("From", "27"), ("To", "77"), ("From", "8"), ("To", "70")] {
+    sweep(tab, 20, 20)
+    tab.type(field, typed)
+    tab.press("enter")
+    expect tab.is_visible(role(:alert)) and spans(tab) == ["1–6", "8–17", "19–26", "40–63"]
+    sweep(tab, 2, 2)
+    expect not tab.is_visible(role(:alert)) and (tab.value("From"), tab.value("To")) == ("1", "6")
+  }
 }
 
 test "a name is typed without picking brushes, and is undone in one step" {

@@ -93,7 +93,7 @@
 .tag > span { overflow: hidden; padding-left: 5px; white-space: nowrap; text-overflow: ellipsis }
 
 .tag .format { font-size: 10px; font-weight: 400 }
-.tag.selected { z-index: 1; outline: 2px solid var(--foreground) }
+.tag.selected { z-index: 1; scroll-margin-inline: var(--gutter); outline: 2px solid var(--foreground) }
 
 .grip { position: absolute; top: 0; width: min(7px, 30%); height: 100%; cursor: col-resize }
 .grip.left { left: 0 }
@@ -132,6 +132,9 @@
 
 .line { display: flex; height: 22px }
 .line:hover { background: var(--muted) }
+.line.other:not(.spotted) .cell { opacity: 0.35 }
+.line.spotted, .line.spotted .gutter { background: light-dark(#fff0a8, #574a10) }
+.nothing { padding: 16px var(--gutter); font-family: var(--font-sans) }
 .line.failing .gutter { color: var(--bad); font-weight: 700 }
 
 .cell {

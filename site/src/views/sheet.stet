@@ -7,6 +7,7 @@ import ../rules/profile { profile }
 import ../rules/sample { Line }
 import ../rules/span { Span }
 import ../rules/strokes { Edge }
+import ../viewport
 import ../work
 
 // These are in pixels, and are handed to the style sheet.
@@ -64,7 +65,16 @@ pub view Sheet() {
       on.pointerleave={@hovered = none}
     >
       <Head/>
-      for line in work.lines row_height 22 { <SheetLine line={line} layout={brush.layout}/> }
+      for line in viewport.lines row_height 22 { <SheetLine line={line}/> }
+      if viewport.lines.is_empty() {
+        <p class="nothing muted">
+          if work.lines.is_empty() {
+            "This sample has no lines for this layout."
+          } else {
+            "No line has a failing cell."
+          }
+        </p>
+      }
       if @outlined is some(span) { <Outline span={span}/> }
     </div>
   </div>
@@ -112,9 +122,12 @@ view Gutter(children: view()) {
 }
 
 view Tag(field: Field) {
+  live is_selected = work.selected?.span == field.span
+
   <div
     class="tag placed {field.format.kind.name}"
-    class.selected={work.selected?.span == field.span}
+    id={if @is_selected { some("selected-tag") } else { none }}
+    class.selected={@is_selected}
     style.--start="{field.span.start}"
     style.--width="{field.span.width()}"
     title="{field.title()}, {field.span.in_words()}"
@@ -147,10 +160,21 @@ view Ruler() {
   </div>
 }
 
-view SheetLine(line: Line, layout: Layout) {
-  live pieces = pieces_of(layout, line)
+// A line of another type is drawn faintly, in its own layout.
+view SheetLine(line: Line) {
+  live index = work.plan.type_of(line)
+  live pieces = match @index {
+    some(own) if own == work.active => pieces_of(brush.layout, line)
+    some(other) => pieces_of(work.plan.types[other].layout, line)
+    none => pieces_of(Layout.empty(), line)
+  }
 
-  <div class="line" class.failing={@pieces.any(piece => piece.complaint is not none)}>
+  <div
+    class="line"
+    class.failing={@index is none or @pieces.any(piece => piece.complaint is not none)}
+    class.other={@index != work.active}
+    class.spotted={viewport.spotted_line == line.number}
+  >
     <Gutter>"{line.number}"</Gutter>
     for piece in @pieces key piece.span.start { <Cell piece={piece}/> }
   </div>

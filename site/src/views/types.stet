@@ -1,6 +1,7 @@
 // A tab for each record type, above the lines of the one that's being painted.
 import widgets/tabs
 import ../brush
+import ../viewport { Scope }
 import ../work
 
 pub view TypeTabs() {
@@ -21,4 +22,14 @@ pub view TypeTabs() {
       }
     }
   </tabs.Tabs>
+}
+
+pub view ScopeChoice() {
+  <div class="segmented" role="group" aria-label="Lines to show">
+    for scope in Scope.all {
+      <button class="small" aria-pressed={viewport.scope == scope} on.click={viewport.show(scope)}>
+        {scope.label}
+      </button>
+    }
+  </div>
 }

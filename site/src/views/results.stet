@@ -1,0 +1,105 @@
+// What comes of the painting: the open layout's table, and the lines that fit no layout.
+import icons { Icon }
+import extra/data_table { Column }
+import ../rules/field { Field }
+import ../rules/pieces { visible }
+import ../rules/report { Table }
+import ../rules/sample { Line }
+import ../viewport
+import ../work
+
+pub view Results() {
+  <div class="results">
+    <ParsedTable/>
+    <Strays/>
+  </div>
+}
+
+live parsed = report.table_of(work.plan, work.active, work.sample.lines)
+
+// Rows stay in the file's order. The table would sort an amount as text, so nothing is sortable.
+fn columns_of(parsed_table: Table) -> List<Column> {
+  var columns: List<Column> = [data_table.column("line_number", "Line", sortable: false, width: 72)]
+  for index, field in parsed_table.fields {
+    numeric = field.format.kind == :amount
+    width = width_of(field)
+    columns.push(
+      data_table.column("{index}", field.title(), width: width, numeric: numeric, has_data: false)
+    )
+  }
+
+  columns
+}
+
+// Enough pixels for the heading and for the longest value that the field could have, so that no
+// digit is ever cut off.
+fn width_of(field: Field) -> data_table.Width {
+  longest = match field.format.kind {
+    :date => "YYYY-MM-DD".size
+    :amount => max(field.span.width(), field.places + 1) + "-.".size
+    else => field.span.width()
+  }
+
+  (max(longest, field.title().char_count()) * 15 / 2 + 34).clamp(48, 16_000)
+}
+
+view ParsedTable() {
+  live columns = columns_of(@parsed)
+  live table = data_table.table(@parsed.rows, row => "{row.line_number}", @columns, is_paged: false)
+
+  <section class="parsed" aria-label="Parsed table">
+    <header>
+      <h2>{@parsed.title}</h2>
+      <span class="muted tally">
+        "{@parsed.rows.size.with_commas()} of {work.lines.size.with_noun("line", "lines")} parsed"
+      </span>
+    </header>
+    <data_table.Table
+      table={@table}
+      label="Parsed rows"
+      empty="A line appears here once it fits every painted field."
+      cards={false}
+      class="rows"
+    >
+      view cell(row, column) {
+        if column.to_int() is some(index) {
+          <span class="value">{row.values.get(index) else ""}</span>
+        } else {
+          <span class="muted">"{row.line_number}"</span>
+        }
+      }
+    </data_table.Table>
+  </section>
+}
+
+view Strays() {
+  <section class="strays" aria-label="Lines that fit no layout">
+    <header>
+      <h2>"Lines that fit no layout"</h2>
+      <span
+        class="badge"
+        class.danger={not work.strays.is_empty()}
+        class.success={work.strays.is_empty()}
+      >
+        {work.strays.size.with_commas()}
+      </span>
+    </header>
+    if work.strays.is_empty() {
+      <p class="all-fit"><Icon name={icons.circle_check}/>"Every line fits a layout."</p>
+    } else {
+      <ul>
+        for line in work.strays row_height 46 { <Stray line={line}/> }
+      </ul>
+    }
+  </section>
+}
+
+view Stray(line: Line) {
+  <li>
+    <button class="plain stray" title="Show this line in the sheet" on.click={viewport.spot(line)}>
+      <span class="number">"{line.number}"</span>
+      <span class="reason">{visible(report.reason(work.plan, line))}</span>
+      <span class="raw">{visible(line.text()).trim_end()}</span>
+    </button>
+  </li>
+}
