@@ -48,5 +48,6 @@
 
 .side-panel p { margin: 0 }
 
+.app dialog h2 { font-size: 18px }
 .app h2 { margin: 0; font-size: 14px; font-weight: 650 }
 .app code { font-family: var(--mono) }

@@ -1,10 +1,14 @@
 import extra/panes { Pane, Panes }
 import widgets/shortcuts
 import widgets/tabs
+import widgets/toasts
 import widgets/tooltips
 import ./commands { commands, run }
+import ./intake
 import ./views/hints { Hints }
 import ./views/inspector { Inspector }
+import ./views/intake_dialog { IntakeDialog }
+import ./views/masthead { Masthead }
 import ./views/record_type { TypeSettings }
 import ./views/results { Results }
 import ./views/sheet { Sheet }
@@ -23,7 +27,10 @@ view Page() {
   <main
     class="app"
     on.keydown={if @listener.press(event, commands) is some(action) { run(action) }}
+    on.paste={if not event.in_text_field and not event.text.is_blank() { paste(event) }}
+    on.drop={if event.files.first() is some(file) { intake.read_file(file) }}
   >
+    <Masthead/>
     <div class="bench">
       <div class="desk">
         <Panes panes={layout} is_stacked={true}>
@@ -34,8 +41,16 @@ view Page() {
       </div>
       <aside class="side-panel"><Hints/><Inspector/><TypeSettings/></aside>
     </div>
+    if intake.draft is some(draft) { <IntakeDialog draft={draft}/> }
+    <toasts.ToastList/>
     <tooltips.Tooltips/>
   </main>
+}
+
+// The dialog's field takes the focus at once, and mustn't get the same paste again.
+fn paste(event: TextEvent) {
+  event.prevent_default()
+  intake.begin(event.text)
 }
 
 view Easel() {

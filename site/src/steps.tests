@@ -26,3 +26,8 @@ pub fn type_tabs(tab: BrowserTab) -> List<Text> {
 }
 
 pub fn open_type(tab: BrowserTab, title: Str) { tab.click(css("[role=tab] .title", text: title)) }
+
+pub fn open_sample(tab: BrowserTab, text: Str) {
+  tab.paste(css("h1"), text)
+  tab.click("Open these lines")
+}

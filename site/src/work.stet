@@ -70,6 +70,12 @@ pub fn set_plan(next: Plan, next_active: Int) {
   restore(Snapshot { sample: @sample, plan: next, active: next_active })
 }
 
+pub fn open(take next_sample: Sample, next_plan: Plan) {
+  @history.record(snapshot())
+  restore(Snapshot { sample: Frozen.of(next_sample), plan: next_plan, active: 0 })
+  select(none)
+}
+
 pub fn rename_field(name: Str) {
   field = @selected else return
   var changed = copy @layout, next = copy @plan

@@ -6,7 +6,7 @@ h2 { overflow: hidden; white-space: nowrap; text-overflow: ellipsis }
 
 .tally { flex: none; font-size: 13px }
 .rows { flex: 1; min-height: 0; border-width: 1px 0 0; border-radius: 0; font-size: 12.5px }
-.rows :global(:is(td, th)) { height: 28px; padding-block: 2px }
+.rows :global(:is(td, th)) { height: 28px; padding: 2px 12px }
 .value { font: 12px var(--mono); white-space: pre }
 
 .strays { border-left: 1px solid var(--border) }

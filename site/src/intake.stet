@@ -1,0 +1,55 @@
+// A sample on its way in. However it arrives, it's shown for a look before it replaces the work.
+import ./rules/layout { Layout }
+import ./rules/plan { Plan }
+import ./rules/sample { Sample }
+import ./work
+
+// No file that's larger could be within the limits on lines and columns.
+const most_bytes = 80_000_000
+
+// `note` is anything that she should know about how a file was read.
+pub data Draft { name: Text = "Pasted sample", text: Text = "", note: Text = "" }
+
+pub var draft: Draft? = none
+
+pub fn begin(text: Str) {
+  read_file.stop()
+  @draft = Draft { text }
+}
+
+pub fn edit_text(text: Str) { @draft = Draft { name: @draft?.name else return, text } }
+
+pub fn close() {
+  read_file.stop()
+  @draft = none
+}
+
+pub action read_file(file: File) {
+  restart if running
+
+  name = Files.name(file)
+  if Files.size(file) > most_bytes {
+    @draft = Draft { note: "{name} is too large. Take a sample of its lines." }
+    return
+  }
+
+  @draft = match await Files.read_bytes(file) {
+    some(bytes) => decoded(name, bytes)
+    none => Draft { note: "{name} couldn't be read." }
+  }
+}
+
+// Old systems write one byte to a character, and Latin-1 keeps those in their columns.
+fn decoded(name: Str, bytes: [u8]) -> Draft {
+  if bytes.utf8() is some(text) { return Draft { name, text } }
+  Draft {
+    name,
+    text: Text.from_latin1(bytes),
+    note: "{name} isn't UTF-8, so it was read as Latin-1.",
+  }
+}
+
+pub fn accept(take sample: Sample, keeps_layouts: Bool) {
+  work.open(sample, if keeps_layouts { work.plan } else { Plan.single(Layout.empty()) })
+  close()
+}
