@@ -1,0 +1,47 @@
+import ./helpers { columns, layout_of }
+
+const written = `{"marker":{"from":1,"to":1},"layouts":[{"name":"Fees","marks":["F"],"fields":[`
+  + `{"name":"code_2","from":2,"to":4,"kind":"code","format":"digits","may_be_blank":false},`
+  + `{"name":"fee","from":5,"to":9,"kind":"amount","format":"overpunch","decimals":3,"may_be_blank":true}`
+  + `]},{"name":"Type H","marks":["H"],"fields":[]}]}`
+
+fn fees() -> Plan {
+  var layout = layout_of([(:digits, 2, 4)])
+  layout.paint(Field {
+    name: "fee",
+    span: columns(5, 9),
+    format: :overpunch,
+    places: 3,
+    may_be_blank: true,
+  })
+
+  types: List<RecordType> = [
+    RecordType { name: "Fees", marks: ["F"], layout },
+    RecordType { name: "", marks: ["H"] },
+  ]
+  Plan.checked(columns(1, 1), types) else panic("the marks differ")
+}
+
+test "a plan is written with its columns from 1, and reads back the same" {
+  expect json.encode(LayoutFile.of(fees())) == written
+  expect read(write(fees())) == fees()
+}
+
+test "a file that would break a rule is refused" {
+  (part, damaged, reason) = each(
+    (`"from":5`, `"from":4`, "two fields of Fees overlap"),
+    (`"to":9`, `"to":3`, "column 5 comes after column 3"),
+    (`["H"]`, `["F"]`, "its layouts can't be told apart by a marker"),
+    (`["H"]`, `["HH"]`, "a mark of Type H isn't as wide as the marker"),
+    (`"digits"`, `"yymmdd"`, "code_2 is of the kind code, but its format isn't"),
+  )
+  _ = read(written.replace(part, damaged)) catch problem {
+    expect problem.reason == reason
+    return
+  }
+
+  panic("the file was accepted")
+}
+
+expect read("LEDGER") fails Unusable { .. }
+expect read(`{"layouts":[]}`) fails Unusable { .. }
