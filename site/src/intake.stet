@@ -1,5 +1,7 @@
 // A sample on its way in. However it arrives, it's shown for a look before it replaces the work.
+import widgets/toasts
 import ./rules/layout { Layout }
+import ./rules/layout_file
 import ./rules/plan { Plan }
 import ./rules/sample { Sample }
 import ./work
@@ -33,10 +35,30 @@ pub action read_file(file: File) {
     return
   }
 
-  @draft = match await Files.read_bytes(file) {
-    some(bytes) => decoded(name, bytes)
-    none => Draft { note: "{name} couldn't be read." }
+  bytes = await Files.read_bytes(file) else {
+    @draft = Draft { note: "{name} couldn't be read." }
+    return
   }
+
+  if name.lower_ascii().ends_with(".json") {
+    load_layouts(name, bytes.utf8_lossy())
+  } else {
+    @draft = decoded(name, bytes)
+  }
+}
+
+// Layouts that were exported earlier take the place of the current ones, over the same sample.
+fn load_layouts(name: Str, text: Str) {
+  plan = layout_file.read(text) catch problem {
+    toasts.show("{name} wasn't loaded: {problem.reason}.", kind: :error, duration: 12s)
+    return
+  }
+
+  work.set_plan(plan, 0)
+  toasts.show("Loaded {plan.types.size.with_noun("layout", "layouts")}.", kind: :success)
+
+  // A sample that's been pasted but not yet opened isn't thrown away.
+  if @draft?.text.is_empty() == true { @draft = none }
 }
 
 // Old systems write one byte to a character, and Latin-1 keeps those in their columns.

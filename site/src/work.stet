@@ -1,7 +1,6 @@
 // The analyst's work: her sample, the plan that she's making of it, and her place in them. Every
-// change to the first two goes through this file, so that it can be undone.
+// change to the first two goes through this file, so that it's saved and can be undone.
 import extra/undo
-import ./example { example_plan, example_sample }
 import ./rules/field { Field }
 import ./rules/layout { Layout }
 import ./rules/plan { Plan }
@@ -10,11 +9,12 @@ import ./rules/sample { Sample }
 import ./rules/span { Span }
 import ./rules/splitting
 import ./rules/strokes
+import ./saved
 
 data Snapshot { sample: Frozen<Sample>, plan: Plan, active: Int }
 
-pub var sample = Frozen.of(example_sample())
-pub var plan = example_plan()
+pub var sample = Frozen.of(saved.load_sample())
+pub var plan = saved.load_plan()
 
 // The position in the plan of the record type that's being painted.
 pub var active = 0
@@ -67,12 +67,12 @@ pub fn set_layout(changed: Layout) {
 pub fn set_plan(next: Plan, next_active: Int) {
   if next == @plan { return }
   @history.record(snapshot())
-  restore(Snapshot { sample: @sample, plan: next, active: next_active })
+  commit(Snapshot { sample: @sample, plan: next, active: next_active })
 }
 
 pub fn open(take next_sample: Sample, next_plan: Plan) {
   @history.record(snapshot())
-  restore(Snapshot { sample: Frozen.of(next_sample), plan: next_plan, active: 0 })
+  commit(Snapshot { sample: Frozen.of(next_sample), plan: next_plan, active: 0 })
   select(none)
 }
 
@@ -92,7 +92,7 @@ pub fn rename_type(name: Str) {
 
 fn rename(subject: Str, next: Plan) {
   if @renaming != subject { @history.record(snapshot()) }
-  restore(Snapshot { ..snapshot(), plan: next })
+  commit(Snapshot { ..snapshot(), plan: next })
   @renaming = subject
 }
 
@@ -106,17 +106,36 @@ pub fn resize_field(span: Span) -> Bool {
 
 pub fn undo_step() {
   var shown = snapshot()
-  if @history.undo(edit shown) { restore(shown) }
+  if @history.undo(edit shown) { commit(shown) }
 }
 
 pub fn redo_step() {
   var shown = snapshot()
-  if @history.redo(edit shown) { restore(shown) }
+  if @history.redo(edit shown) { commit(shown) }
 }
 
 fn snapshot() -> Snapshot { Snapshot { sample: @sample, plan: @plan, active: @active } }
 
-fn restore(next: Snapshot) {
+// Another tab has saved. Undo would now erase that tab's work, so the history goes.
+pub fn take_over(take next_sample: Sample, next_plan: Plan) {
+  @history.clear()
+  show(Snapshot {
+    sample: Frozen.of(next_sample),
+    plan: next_plan,
+    active: min(@active, next_plan.types.size - 1),
+  })
+}
+
+fn commit(next: Snapshot) {
+  if (next.sample.name, next.sample.text) != (@sample.name, @sample.text) {
+    saved.save_sample(next.sample.value)
+  }
+
+  saved.save_plan(next.plan)
+  show(next)
+}
+
+fn show(next: Snapshot) {
   if next.active != @active or next.plan.types.size != @plan.types.size { @cursor = none }
   (@sample, @plan, @active) = (next.sample, next.plan, next.active)
   @renaming = none

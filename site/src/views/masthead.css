@@ -17,3 +17,5 @@ h1 { margin: 0; font-size: 17px; font-weight: 700; white-space: nowrap }
 .file strong { color: var(--foreground); font: 13px var(--mono) }
 
 .actions { display: flex; flex: none; gap: 6px; margin-left: auto }
+
+.unsaved { max-width: none; margin: 0; border-radius: 0 }
