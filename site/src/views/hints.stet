@@ -1,5 +1,8 @@
-// What the page has noticed: boundaries that would fit better, and columns that may be a marker.
+// What the page has noticed: boundaries that would fit better, columns that may be a marker, and
+// data that isn't painted yet.
 import icons { Icon }
+import ../rules/draft
+import ../rules/gaps
 import ../rules/markers { Candidate, most_types }
 import ../rules/plan { shown_mark }
 import ../rules/shifts { Shift }
@@ -9,12 +12,14 @@ import ../work
 live suggested = shifts.suggest(work.layout, work.lines)
 live candidates = markers.find(work.sample.lines, work.sample.width)
 live offered = if work.plan.marker is none { @candidates } else { [] }
+live unpainted = gaps.gaps_with_data(work.layout, work.lines, work.sample.width)
 
 pub view Hints() {
   <section class="hints" aria-label="Suggestions" tabindex="-1">
     <h2>"Suggestions"</h2>
     for shift in @suggested key shift.was.span.start { <ShiftHint shift={shift}/> }
     for candidate in @offered key candidate.span { <MarkerHint candidate={candidate}/> }
+    if not @unpainted.is_empty() { <DraftHint/> }
     if @suggested.is_empty() { <p class="muted no-shift">{why_no_shift()}</p> }
     if work.plan.marker is none and @candidates.is_empty() {
       <p class="muted no-marker">
@@ -84,6 +89,23 @@ view MarkerHint(candidate: Candidate) {
         on.click={work.split(candidate.span)}
       >
         <Icon name={icons.split}/>"Split"
+      </button>
+    </footer>
+  </article>
+}
+
+view DraftHint() {
+  <article class="hint draft neutral">
+    <footer class="row">
+      <p class="what">"Data in " <strong>{gaps.listed(@unpainted)}</strong> " isn't painted yet"</p>
+      <button
+        class="small end"
+        data-tip="Guess fields for these columns, for you to correct"
+        on.click={work.set_layout(
+          draft.drafted(work.layout, work.plan.marker, work.lines, work.sample.width)
+        )}
+      >
+        <Icon name={icons.wand_sparkles}/>"Draft"
       </button>
     </footer>
   </article>

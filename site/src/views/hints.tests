@@ -38,3 +38,17 @@ test "a marker can be painted by hand, even inside a field" {
     == ["Type 0 (9)", "Type 1 (10)", "Type 2 (10)", "Type 3 (10)", "Type 4 (10)", "Type 5 (3)"]
   expect tab.texts(css(".tool[aria-pressed=true] kbd")) == ["C"]
 }
+
+test "drafting each layout leaves just the two lines that have typos" {
+  tab = open_tab("/")
+  tab.click("Apply to posted")
+  tab.click("Split by column 7")
+  expect tab.texts(css(".draft .what")) == ["Data in 7, 26–39 and 64–76 isn't painted yet"]
+  for title in ["Type T", "Type A", "Type H", "Type Z"] {
+    open_type(tab, title)
+    tab.click("Draft")
+    expect not tab.is_visible("Draft")
+  }
+
+  expect tab.texts(css(".stray .number")) == ["14", "31"]
+}
