@@ -39,6 +39,26 @@ pub fn move_to(column: Int) {
   @has_moved = true
 }
 
+// The arrow keys move the cursor, and with Shift they sweep from where it was.
+pub fn step(by: Int, is_sweeping: Bool) {
+  from = work.cursor.map(column => min(column, work.width - 1))
+  to = from.map(column => (column + by).clamp(0, work.width - 1)) else 0
+  if not is_sweeping {
+    cancel()
+  } else {
+    if @stroke is none { begin_sweep(from else 0) }
+    move_to(to)
+  }
+
+  work.select(to)
+}
+
+// Enter ends a sweep, or is a click at the cursor.
+pub fn enter() {
+  if @stroke is none { begin_sweep(min(work.cursor else return, work.width - 1)) }
+  finish()
+}
+
 pub fn cancel() { @stroke = none }
 
 // A click on a field selects it, or erases all of it. Anywhere else, a click is a short sweep.
@@ -67,5 +87,5 @@ pub fn apply(ended: Stroke) {
   }
 
   work.set_layout(ended.applied(work.layout, work.lines) else return)
-  work.select(ended.span().start)
+  work.select(ended.span().end - 1)
 }

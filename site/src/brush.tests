@@ -67,3 +67,32 @@ test "dragging a field's edge moves it, and stops short of swallowing a neighbor
   tab.pointer_up()
   expect spans(tab) == ["1–6", "8–14", "15–26", "40–63"]
 }
+
+test "the keyboard alone can paint a field" {
+  tab = open_tab("/")
+  tab.focus(css(".sheet"))
+  tab.press("c")
+  for _ in 0..5 { tab.press("right") }
+  expect tab.texts(css(".readout")) == ["5"]
+    and tab.texts(css(".tag.selected .name")) == ["sequence"]
+  tab.press("shift+right")
+  tab.press("shift+right")
+  expect tab.is_disabled("Undo")
+  tab.press("enter")
+  expect spans(tab) == ["1–4", "5–7", "8–17", "19–26", "40–63"]
+}
+
+test "a finger paints on the ruler, unless it's interrupted or joined by another" {
+  tab = open_tab("/")
+  tab.finger_down(css(".ruler"), 402.0, 8.0)
+  tab.finger_move(css(".ruler"), 424.0, 8.0)
+  tab.cancel_touch()
+  expect spans(tab) == at_first
+
+  tab.finger_down(css(".ruler"), 402.0, 8.0)
+  tab.finger_down(css(".ruler"), 50.0, 8.0, finger: 2)
+  tab.finger_up(2)
+  tab.finger_move(css(".ruler"), 424.0, 8.0)
+  tab.finger_up()
+  expect spans(tab) == ["1–6", "8–17", "19–26", "37–39", "40–63"]
+}

@@ -9,9 +9,11 @@ import ../saved
 import ../viewport
 import ../work
 import ./export_dialog { ExportDialog }
+import ./help_dialog { HelpDialog }
 
 pub view Masthead() {
   var is_exporting = false
+  var is_helping = false
 
   <header class="masthead">
     <span class="logo" aria-hidden="true">
@@ -37,6 +39,7 @@ pub view Masthead() {
       </button>
       <menus.Menu class="ghost icon" aria-label="More">
         view label() { <Icon name={icons.ellipsis_vertical}/> }
+        <menus.MenuItem on.click={@is_helping = true}>"How it works"</menus.MenuItem>
         <menus.MenuItem on.click={open_example()}>"Start over with the example"</menus.MenuItem>
       </menus.Menu>
     </div>
@@ -50,6 +53,7 @@ pub view Masthead() {
       "This sample is too large for the browser to keep. Your layouts are saved, but you'll need to open the file again."
     </p>
   }
+  if @is_helping { <HelpDialog on.close={@is_helping = false}/> }
   if @is_exporting { <ExportDialog on.close={@is_exporting = false}/> }
 }
 

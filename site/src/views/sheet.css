@@ -60,6 +60,7 @@
 
 .pointer {
   --width: 1;
+  scroll-margin-inline: calc(var(--gutter) + 30px);
   bottom: 0;
   height: 40px;
   background: color-mix(in srgb, var(--foreground) 22%, transparent);

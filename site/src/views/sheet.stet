@@ -17,7 +17,7 @@ const gutter_width = 56
 // The pointer that's making the stroke. Any other that comes down meanwhile is ignored.
 var pointer: Int? = none
 
-// The column that the pointer is over.
+// The column that the pointer is over, or that the arrow keys have reached.
 var hovered: Int? = none
 
 fn column_at(event: PointerEvent) -> Int {
@@ -51,8 +51,37 @@ fn release(event: PointerEvent, is_canceled: Bool) {
   if is_canceled { brush.cancel() } else { brush.finish() }
 }
 
+fn press_key(event: KeyEvent) {
+  if event.ctrl or event.meta or event.alt { return }
+  match event.key {
+    "ArrowLeft" => brush.step(-1, event.shift)
+    "ArrowRight" => brush.step(1, event.shift)
+    "Enter" => brush.enter()
+    else => return
+  }
+
+  event.prevent_default()
+  @pointer = none
+  @hovered = work.cursor
+  reveal_cursor()
+}
+
+action reveal_cursor() {
+  restart if running
+
+  await next_draw()
+  Window.scroll_into_view("pointer")
+}
+
 pub view Sheet() {
-  <div id="sheet" class="sheet" role="group" aria-label="Lines of the sample" tabindex="0">
+  <div
+    id="sheet"
+    class="sheet"
+    role="group"
+    aria-label="Lines of the sample. Shift and the arrow keys sweep columns, and Enter paints them."
+    tabindex="0"
+    on.keydown={press_key(event)}
+  >
     <div
       class="paper"
       style.--column="{column_width}px"
@@ -111,7 +140,9 @@ view Head() {
           title="The marker, in {span.in_words()}"
         ></div>
       }
-      if @hovered is some(column) { <div class="pointer placed" style.--start="{column}"></div> }
+      if @hovered is some(column) {
+        <div id="pointer" class="pointer placed" style.--start="{column}"></div>
+      }
     </div>
   </div>
 }
