@@ -51,3 +51,13 @@
 .app dialog h2 { font-size: 18px }
 .app h2 { margin: 0; font-size: 14px; font-weight: 650 }
 .app code { font-family: var(--mono) }
+
+/* On a phone the page scrolls, with the suggestions under the sheet and the results last. */
+@media (max-width: 900px) {
+  .app { display: block; height: auto }
+  .bench { display: block }
+  .easel { height: 72dvh }
+  .type-bar { flex-wrap: wrap; gap: 0 12px; padding-bottom: 6px }
+  .type-bar [role="tablist"] { flex-basis: 100% }
+  .side-panel { border: 0; border-block: 1px solid var(--border) }
+}

@@ -21,6 +21,18 @@ const layout = [
   Pane { label: "Results", size: 240, least: 120 },
 ]
 
+// The style sheets change at the same width.
+const narrow = "(max-width: 900px)"
+
+var is_narrow = Window.matches_media(narrow)
+
+task follow_window {
+  loop {
+    await Window.wait_for(["resize"])
+    @is_narrow = Window.matches_media(narrow)
+  }
+}
+
 view Page() {
   var listener = shortcuts.Listener()
 
@@ -32,14 +44,20 @@ view Page() {
   >
     <Masthead/>
     <div class="bench">
-      <div class="desk">
-        <Panes panes={layout} is_stacked={true}>
-          view pane(index) {
-            if index == 0 { <Easel/> } else { <Results/> }
-          }
-        </Panes>
-      </div>
-      <aside class="side-panel"><Hints/><Inspector/><TypeSettings/></aside>
+      if @is_narrow {
+        <Easel/>
+        <SidePanel/>
+        <Results/>
+      } else {
+        <div class="desk">
+          <Panes panes={layout} is_stacked={true}>
+            view pane(index) {
+              if index == 0 { <Easel/> } else { <Results/> }
+            }
+          </Panes>
+        </div>
+        <SidePanel/>
+      }
     </div>
     if intake.draft is some(draft) { <IntakeDialog draft={draft}/> }
     <toasts.ToastList/>
@@ -59,4 +77,8 @@ view Easel() {
     <div class="type-bar"><TypeTabs/><ScopeChoice/></div>
     <tabs.Panel id="types" class="sheet-panel"><Sheet/></tabs.Panel>
   </section>
+}
+
+view SidePanel() {
+  <aside class="side-panel"><Hints/><Inspector/><TypeSettings/></aside>
 }

@@ -1,7 +1,29 @@
 import test_tabs { css, open_tab }
+import ./steps { open_sample, paint }
 
-test "the example opens painted, with the cells that don't fit lit" with test_tabs {
+with test_tabs
+
+test "the example opens painted, with the cells that don't fit lit" {
   tab = open_tab("/")
   expect tab.texts(css(".tag .name")) == ["sequence", "account", "posted", "narrative"]
   expect tab.texts(css(".cell.bad"))[..3] == ["20261201WE", "TMARCH S", "DEYEMI,"]
+}
+
+test "a cell is drawn under its field's tag, whatever characters come before it" {
+  tab = open_tab("/")
+  open_sample(tab, "ABCD123\n東京\tü456\n")
+  paint(tab, "Code", 5, 7)
+  tag = tab.bounding_box(css(".tag"))
+  expect tab.texts(css(".cell.code")) == ["123", "456"]
+  expect tab.bounding_boxes(css(".cell.code"))
+    .all(cell => (cell.x, cell.width) == (tag.x, tag.width))
+}
+
+test "the page fits a phone, and still lists the lines that fit no layout" {
+  tab = open_tab("/")
+  tab.resize(390, 800)
+  tab.click("Apply to posted")
+  tab.click("Split by column 7")
+  expect not tab.overflows_horizontally(css("html"))
+  expect tab.texts(css(".strays .badge")) == ["9"]
 }

@@ -11,7 +11,9 @@
 }
 
 .hint footer { flex-wrap: nowrap }
-.hint button { flex: none }
+.hint button { flex: none; border: 1px solid var(--input); background: var(--card) }
+.hint button:hover { background: var(--muted) }
+.hint.neutral { border-color: var(--border); background: var(--card) }
 .gain { font-size: 13px }
 
 .marks { display: flex; flex-wrap: wrap; gap: 4px 8px; margin: 0; padding: 0; font-size: 12px; list-style: none }

@@ -5,7 +5,7 @@ header h2 { overflow: hidden; white-space: nowrap; text-overflow: ellipsis }
 .settings label { gap: 2px; font-size: 12px }
 .settings :is(select, input:not([type="checkbox"])) { width: 100%; min-width: 0 }
 .settings input[type="number"] { padding-inline: 8px 2px }
-.settings .check { gap: 8px; min-height: 30px; align-items: center }
+.settings .check { gap: 8px; padding-block: 6px }
 
 .quarter { grid-column: span 3 }
 .third { grid-column: span 4 }

@@ -11,6 +11,8 @@ import ../work
 import ./export_dialog { ExportDialog }
 import ./help_dialog { HelpDialog }
 
+live example_text = example_sample().text
+
 pub view Masthead() {
   var is_exporting = false
   var is_helping = false
@@ -24,6 +26,9 @@ pub view Masthead() {
       <strong>{work.sample.name}</strong>
       " · {work.sample.lines.size.with_noun("line", "lines")} · {work.sample.width.with_noun("column", "columns")}"
     </p>
+    if work.sample.text == @example_text {
+      <p class="badge invitation">"An example. Paste your own lines anywhere."</p>
+    }
     <div class="actions">
       <uploads.FileButton
         class="ghost wide-only"
@@ -33,7 +38,9 @@ pub view Masthead() {
       >
         "Load layouts"
       </uploads.FileButton>
-      <button on.click={intake.begin("")}><Icon name={icons.clipboard_paste}/>"New sample"</button>
+      <button aria-label="New sample" on.click={intake.begin("")}>
+        <Icon name={icons.clipboard_paste}/><span class="wide-only">"New sample"</span>
+      </button>
       <button class="primary" on.click={@is_exporting = true}>
         <Icon name={icons.download}/>"Export"
       </button>

@@ -1,11 +1,11 @@
-.results { display: grid; grid-template-columns: minmax(0, 1fr) minmax(0, 340px); height: 100% }
+.results { display: grid; grid-template-columns: minmax(0, 1fr) min(340px, 42%); height: 100% }
 
 section { display: flex; flex-direction: column; min-height: 0 }
 header { display: flex; gap: 8px; align-items: center; padding: 9px 14px }
 h2 { overflow: hidden; white-space: nowrap; text-overflow: ellipsis }
 
 .tally { flex: none; font-size: 13px }
-.rows { flex: 1; min-height: 0; border-width: 1px 0 0; border-radius: 0; font-size: 12.5px }
+.rows { flex: 1; margin: 0; min-height: 0; border-width: 1px 0 0; border-radius: 0; font-size: 12.5px }
 .rows :global(:is(td, th)) { height: 28px; padding: 2px 12px }
 .value { font: 12px var(--mono); white-space: pre }
 
@@ -40,7 +40,7 @@ h2 { overflow: hidden; white-space: nowrap; text-overflow: ellipsis }
 
 .all-fit { display: flex; flex: 1; gap: 8px; align-items: center; justify-content: center; color: var(--success-text) }
 
-@media (max-width: 760px) {
+@media (max-width: 900px) {
   .results { grid-template: 300px 300px / minmax(0, 1fr) }
   .strays { border-top: 1px solid var(--border); border-left: 0 }
 }

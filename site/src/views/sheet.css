@@ -91,7 +91,7 @@
   font: 600 12px / 15px var(--font-sans);
 }
 
-.tag > span { overflow: hidden; padding-left: 5px; white-space: nowrap; text-overflow: ellipsis }
+.tag > span { overflow: hidden; padding-left: min(5px, 15%); white-space: nowrap; text-overflow: ellipsis }
 
 .tag .format { font-size: 10px; font-weight: 400 }
 .tag.selected { z-index: 1; scroll-margin-inline: var(--gutter); outline: 2px solid var(--foreground) }

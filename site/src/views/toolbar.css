@@ -19,3 +19,9 @@
 
 .tool[aria-pressed="true"] .swatch { background: var(--on-paint) }
 .tool kbd { padding: 0; border: 0; background: none; box-shadow: none; color: inherit; opacity: 0.7 }
+
+@media (max-width: 760px) {
+  .toolbar { gap: 2px; padding-inline: 8px 2px }
+  .tools { gap: 4px }
+  .tool { gap: 5px; padding-inline: 7px; font-size: 13px }
+}
