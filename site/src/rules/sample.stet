@@ -1,5 +1,6 @@
 // The file under study, as lines of characters. A column is one character, however many bytes that
 // takes.
+import random
 import ./span { Span, max_width }
 
 pub const max_lines = 10_000
@@ -50,8 +51,14 @@ pub fn Sample.read(name: Str, text: Str) -> Sample {
   Sample { name, text: unix_text, lines, width }
 }
 
-// Up to `count` lines, taken at even steps, for a search that would be slow on all of them.
+// Up to `count` lines from across the sample, for a search that would be slow on all of them. Kinds
+// of record often come in a repeating pattern, which even steps could miss altogether. So after the
+// first line, each is picked from its stretch at random, though in the same way every time.
 pub fn spread(lines: [Line], count: Int) -> List<Line> {
   if lines.size <= count { return lines.list() }
-  List.filled_by(count, step => lines[step * lines.size / count])
+  var rng = random.new(1)
+  List.filled_by(count, step => {
+    (start, end) = (step * lines.size / count, (step + 1) * lines.size / count)
+    lines[if step == 0 { 0 } else { start + rng.below(end - start) }]
+  })
 }

@@ -26,6 +26,11 @@ test "a sample is read whole or refused" {
 
 test "a spread reaches across the whole sample" {
   lines = lines_of(List.filled(10, "A"))
-  expect spread(lines, 3).map(line => line.number) == [1, 4, 7]
+  expect spread(lines, 3).map(line => line.number)[..] is [1, 4..=6, 7..=10]
   expect spread(lines, 10) == lines
+}
+
+test "a spread sees both kinds of record where they alternate" {
+  lines = lines_of(List.filled_by(600, index => if index % 2 == 0 { "A" } else { "B" }))
+  expect 20 <= spread(lines, 60).count(line => line.text() == "B") <= 40
 }
