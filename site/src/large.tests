@@ -27,3 +27,21 @@ test "ten thousand lines are split, drafted and exported" with test_tabs {
   tab.click("Export")
   expect tab.texts(css(".entry small"))[3..] == ["8,400 rows", "1,600 lines fit no layout"]
 }
+
+test "the widest lines are drafted" with test_tabs {
+  set_time_limit(120s)
+  postings = example_sample().lines.filter(line => line.at(6) == 'T' and line.number > 31)
+  text = List.filled_by(400, index => postings[index % postings.size].text().repeat(26)).join("\n")
+
+  tab = open_tab("/")
+  tab.add_file("WIDE.DAT", "text/plain", text.bytes)
+  tab.drop_files(css(".sheet"), ["WIDE.DAT"])
+  tab.click("Open these lines")
+  expect tab.texts(css(".file")) == ["WIDE.DAT · 400 lines · 1,976 columns"]
+  tab.click("Draft")
+  expect tab.count(css(".tag.date")) == 26 and tab.count(css(".tag.amount")) == 26
+  paint(tab, "Date", 20, 20)
+  tab.type("To", "26")
+  tab.press("enter")
+  expect tab.texts(css(".gain")) == ["Failing cells: 400 → 0"]
+}
