@@ -96,3 +96,19 @@ test "a finger paints on the ruler, unless it's interrupted or joined by another
   tab.finger_up()
   expect spans(tab) == ["1–6", "8–17", "19–26", "37–39", "40–63"]
 }
+
+test "a sweep that's left unfinished is dropped when the focus goes elsewhere" {
+  tab = open_tab("/")
+  sweep(tab, 2, 2)
+  tab.press("shift+right")
+  expect spans(tab) != at_first
+  tab.click("Failing")
+  expect spans(tab) == at_first
+}
+
+test "Backspace removes the selected field, as it's the Delete key of a Mac" {
+  tab = open_tab("/")
+  sweep(tab, 2, 2)
+  tab.press("backspace")
+  expect spans(tab) == at_first[1..]
+}

@@ -6,72 +6,9 @@ import ../rules/pieces { Piece, pieces_of }
 import ../rules/profile { profile }
 import ../rules/sample { Line }
 import ../rules/span { Span }
-import ../rules/strokes { Edge }
 import ../viewport
 import ../work
-
-// These are in pixels, and are handed to the style sheet.
-const column_width = 11
-const gutter_width = 56
-
-// The pointer that's making the stroke. Any other that comes down meanwhile is ignored.
-var pointer: Int? = none
-
-// The column that the pointer is over, or that the arrow keys have reached.
-var hovered: Int? = none
-
-fn column_at(event: PointerEvent) -> Int {
-  ((event.x - F64(gutter_width)) / F64(column_width)).floor().to_int_clamped(0, work.width - 1)
-}
-
-fn can_begin(event: PointerEvent) -> Bool {
-  event.button == 0 and (@pointer is none or brush.stroke is none)
-}
-
-fn press(event: PointerEvent) {
-  if not can_begin(event) { return }
-  @pointer = event.id
-  brush.begin_sweep(column_at(event))
-}
-
-fn grab(event: PointerEvent, field: Field, edge: Edge) {
-  if not can_begin(event) { return }
-  @pointer = event.id
-  brush.begin_pull(field.span, edge)
-}
-
-fn move(event: PointerEvent) {
-  @hovered = column_at(event)
-  if @pointer == event.id { brush.move_to(column_at(event)) }
-}
-
-fn release(event: PointerEvent, is_canceled: Bool) {
-  if @pointer != event.id { return }
-  @pointer = none
-  if is_canceled { brush.cancel() } else { brush.finish() }
-}
-
-fn press_key(event: KeyEvent) {
-  if event.ctrl or event.meta or event.alt { return }
-  match event.key {
-    "ArrowLeft" => brush.step(-1, event.shift)
-    "ArrowRight" => brush.step(1, event.shift)
-    "Enter" => brush.enter()
-    else => return
-  }
-
-  event.prevent_default()
-  @pointer = none
-  @hovered = work.cursor
-  reveal_cursor()
-}
-
-action reveal_cursor() {
-  restart if running
-
-  await next_draw()
-  Window.scroll_into_view("pointer")
-}
+import ./gestures { column_width, gutter_width }
 
 pub view Sheet() {
   <div
@@ -80,18 +17,19 @@ pub view Sheet() {
     role="group"
     aria-label="Lines of the sample. Shift and the arrow keys sweep columns, and Enter paints them."
     tabindex="0"
-    on.keydown={press_key(event)}
+    on.keydown={gestures.press_key(event)}
+    on.blur={brush.cancel()}
   >
     <div
       class="paper"
       style.--column="{column_width}px"
       style.--gutter="{gutter_width}px"
       style.--columns="{work.width}"
-      on.pointerdown={press(event)}
-      on.pointermove={move(event)}
-      on.pointerup={release(event, false)}
-      on.pointercancel={release(event, true)}
-      on.pointerleave={@hovered = none}
+      on.pointerdown={gestures.press(event)}
+      on.pointermove={gestures.move(event)}
+      on.pointerup={gestures.release(event, false)}
+      on.pointercancel={gestures.release(event, true)}
+      on.pointerleave={gestures.leave()}
     >
       <Head/>
       for line in viewport.lines row_height 22 { <SheetLine line={line}/> }
@@ -121,7 +59,7 @@ view Head() {
       <output class="readout" aria-label="Column">
         if brush.stroke is some(stroke) {
           {stroke.span().label()}
-        } else if @hovered is some(column) {
+        } else if gestures.hovered is some(column) {
           "{column + 1}"
         }
       </output>
@@ -140,7 +78,7 @@ view Head() {
           title="The marker, in {span.in_words()}"
         ></div>
       }
-      if @hovered is some(column) {
+      if gestures.hovered is some(column) {
         <div id="pointer" class="pointer placed" style.--start="{column}"></div>
       }
     </div>
@@ -165,8 +103,8 @@ view Tag(field: Field) {
   >
     <span class="name">{field.title()}</span>
     <span class="format">{field.span.label()}</span>
-    <i class="grip left" on.pointerdown={grab(event, field, :left)}></i>
-    <i class="grip right" on.pointerdown={grab(event, field, :right)}></i>
+    <i class="grip left" on.pointerdown={gestures.grab(event, field, :left)}></i>
+    <i class="grip right" on.pointerdown={gestures.grab(event, field, :right)}></i>
   </div>
 }
 
