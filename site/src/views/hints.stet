@@ -1,7 +1,6 @@
-// What the page has noticed: boundaries that would fit better, columns that may be a marker, and
-// data that isn't painted yet.
+// A card for each of the page's suggestions.
 import icons { Icon }
-import ../rules/draft
+import ../advice
 import ../rules/gaps
 import ../rules/markers { Candidate, most_types }
 import ../rules/plan { shown_mark }
@@ -9,19 +8,16 @@ import ../rules/shifts { Shift }
 import ../rules/splitting
 import ../work
 
-live suggested = shifts.suggest(work.layout, work.lines)
-live candidates = markers.find(work.sample.lines, work.sample.width)
-live offered = if work.plan.marker is none { @candidates } else { [] }
-live unpainted = gaps.gaps_with_data(work.layout, work.lines, work.sample.width)
-
 pub view Hints() {
   <section class="hints" aria-label="Suggestions" tabindex="-1">
     <h2>"Suggestions"</h2>
-    for shift in @suggested key shift.was.span.start { <ShiftHint shift={shift}/> }
-    for candidate in @offered key candidate.span { <MarkerHint candidate={candidate}/> }
-    if not @unpainted.is_empty() { <DraftHint/> }
-    if @suggested.is_empty() { <p class="muted no-shift">{why_no_shift()}</p> }
-    if work.plan.marker is none and @candidates.is_empty() {
+    for shift in advice.suggested_shifts key shift.was.span.start { <ShiftHint shift={shift}/> }
+    for candidate in advice.suggested_markers key candidate.span {
+      <MarkerHint candidate={candidate}/>
+    }
+    if not advice.unpainted.is_empty() { <DraftHint/> }
+    if advice.suggested_shifts.is_empty() { <p class="muted no-shift">{why_no_shift()}</p> }
+    if work.plan.marker is none and advice.suggested_markers.is_empty() {
       <p class="muted no-marker">
         "No column looks like a marker. If you can see one, drag the Marker brush over it."
       </p>
@@ -36,15 +32,14 @@ fn why_no_shift() -> Str {
   "Moving a boundary doesn't explain the cells that still fail. They may be bad data, or another kind of record."
 }
 
-fn accept(shift: Shift) {
-  work.set_layout(shift.layout)
-  work.select(shift.now.span.start)
-}
-
 view ShiftHint(shift: Shift) {
   live is_moved = shift.now.span != shift.was.span
 
-  <article class="hint shift {shift.was.format.kind.name}">
+  <article
+    class="hint shift {shift.was.format.kind.name}"
+    on.pointerenter={if not event.touch { advice.preview(shift.was.span) }}
+    on.pointerleave={advice.preview(none)}
+  >
     <p class="what">
       if @is_moved {
         "Move " <strong>{shift.was.title()}</strong> " from {shift.was.span.label()} to "
@@ -62,7 +57,11 @@ view ShiftHint(shift: Shift) {
         "Failing cells: " <b class="danger">{shift.failures_before.with_commas()}</b> " → "
         <b>{shift.failures_after.with_commas()}</b>
       </span>
-      <button class="small end" aria-label="Apply to {shift.was.title()}" on.click={accept(shift)}>
+      <button
+        class="small end"
+        aria-label="Apply to {shift.was.title()}"
+        on.click={advice.accept(shift)}
+      >
         <Icon name={icons.move_horizontal}/>"Apply"
       </button>
     </footer>
@@ -97,13 +96,13 @@ view MarkerHint(candidate: Candidate) {
 view DraftHint() {
   <article class="hint draft neutral">
     <footer class="row">
-      <p class="what">"Data in " <strong>{gaps.listed(@unpainted)}</strong> " isn't painted yet"</p>
+      <p class="what">
+        "Data in " <strong>{gaps.listed(advice.unpainted)}</strong> " isn't painted yet"
+      </p>
       <button
         class="small end"
         data-tip="Guess fields for these columns, for you to correct"
-        on.click={work.set_layout(
-          draft.drafted(work.layout, work.plan.marker, work.lines, work.sample.width)
-        )}
+        on.click={advice.draft_fields()}
       >
         <Icon name={icons.wand_sparkles}/>"Draft"
       </button>

@@ -52,3 +52,11 @@ test "drafting each layout leaves just the two lines that have typos" {
 
   expect tab.texts(css(".stray .number")) == ["14", "31"]
 }
+
+test "pointing at a suggestion shows it on the sheet, and changes nothing" {
+  tab = open_tab("/")
+  tab.hover(css(".shift .what"))
+  expect spans(tab)[2] == "18–25" and tab.texts(css(".cell.date:not(.bad)"))[0] == "20261102"
+  tab.hover(css("h1"))
+  expect spans(tab)[2] == "19–26" and tab.is_disabled("Undo")
+}

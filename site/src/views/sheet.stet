@@ -1,4 +1,5 @@
 // The sample's lines, under a ruler and the painted fields.
+import ../advice
 import ../brush
 import ../rules/field { Field }
 import ../rules/layout { Layout }
@@ -47,7 +48,9 @@ pub view Sheet() {
   </div>
 }
 
-live outlined = brush.stroke?.span() else work.selected?.span
+// The sheet shows what a suggestion or a stroke would do before it's done.
+live drawn_layout = advice.previewed?.layout else brush.layout
+live outlined = advice.previewed?.now.span else brush.stroke?.span() else work.selected?.span
 
 view Outline(span: Span) {
   <div class="outline" style.--start="{span.start}" style.--width="{span.width()}"></div>
@@ -66,7 +69,7 @@ view Head() {
     </Gutter>
     <div class="strip">
       <div class="tags">
-        for index, field in brush.layout.fields key index { <Tag field={field}/> }
+        for index, field in @drawn_layout.fields key index { <Tag field={field}/> }
       </div>
       <Profile/>
       <Ruler/>
@@ -133,7 +136,7 @@ view Ruler() {
 view SheetLine(line: Line) {
   live index = work.plan.type_of(line)
   live pieces = match @index {
-    some(own) if own == work.active => pieces_of(brush.layout, line)
+    some(own) if own == work.active => pieces_of(@drawn_layout, line)
     some(other) => pieces_of(work.plan.types[other].layout, line)
     none => pieces_of(Layout.empty(), line)
   }

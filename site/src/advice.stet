@@ -1,0 +1,31 @@
+// What the page has noticed: boundaries that would fit better, columns that may be a marker, and
+// data that isn't painted yet.
+import ./rules/draft
+import ./rules/gaps
+import ./rules/markers
+import ./rules/shifts { Shift }
+import ./rules/span { Span }
+import ./work
+
+// The search for a marker depends on the sample alone, so painting doesn't repeat it.
+live found_markers = markers.find(work.sample.lines, work.sample.width)
+
+pub live suggested_shifts = shifts.suggest(work.layout, work.lines)
+pub live suggested_markers = if work.plan.marker is none { @found_markers } else { [] }
+pub live unpainted = gaps.gaps_with_data(work.layout, work.lines, work.sample.width)
+
+// The field whose suggestion the pointer is on. The shift is looked up, so it's never a stale one.
+var pointed_at: Span? = none
+pub live previewed = @suggested_shifts.first_where(shift => shift.was.span == @pointed_at)
+
+pub fn preview(field_span: Span?) { @pointed_at = field_span }
+
+pub fn accept(shift: Shift) {
+  preview(none)
+  work.set_layout(shift.layout)
+  work.select(shift.now.span.start)
+}
+
+pub fn draft_fields() {
+  work.set_layout(draft.drafted(work.layout, work.plan.marker, work.lines, work.sample.width))
+}
