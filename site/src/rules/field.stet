@@ -1,5 +1,5 @@
 // A painted field, and the test of whether a cell fits it.
-import ./amounts
+import ./amounts { digits_in, is_same_but_for_padding }
 import ./dates
 import ./formats { Format, notation_of }
 import ./sample { Line }
@@ -29,13 +29,21 @@ pub fn Field.value_of(self, cell: Str) -> Text? {
   // A code is its cell without the spaces around it, so it keeps its leading zeros.
   claim if @format.kind == :code and result is some(code) { code == cell.trim_chars(spaces) }
 
-  claim if @format.kind == :code and result is some(code) {
-    amounts.digits_in(code) == amounts.digits_in(cell)
+  claim if @format.kind == :code and result is some(code) { digits_in(code) == digits_in(cell) }
+
+  // A row of digits is always taken as a code, just as it stands.
+  claim if @format == :digits and cell.size > 0 and cell.bytes.all(byte => byte.is_digit()) {
+    result is some(code) and code == cell
   }
 
-  // An amount has the digits of its cell, apart from zeros in front.
-  claim if @format.kind == :amount and @format != :overpunch and result is some(amount) {
-    amounts.is_same_but_for_padding(amounts.digits_in(amount), amounts.digits_in(cell))
+  // An amount has the digits of its cell, apart from zeros in front. An overpunch may add a last
+  // one.
+  claim if @format.kind == :amount and result is some(amount) {
+    digits = digits_in(amount)
+    is_same_but_for_padding(digits, digits_in(cell))
+      or (@format == :overpunch
+        and digits.size > 0
+        and is_same_but_for_padding(digits[..digits.size - 1], digits_in(cell)))
   }
 
   if @may_be_blank and @is_blank(cell) { return "" }

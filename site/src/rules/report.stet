@@ -64,8 +64,7 @@ pub Row is Fields
 pub data Table { title: Text, fields: List<Field>, rows: List<Row> }
 
 pub fn table_of(plan: Plan, index: Int, lines: [Line]) -> Table {
-  claim result.rows.map(row => row.line_number)
-    == fitting_lines(plan, index, lines).map(line => line.number)
+  claim result.rows == fitting_lines(plan, index, lines).map(line => row_of(result.fields, line))
 
   record = plan.types[index]
   fields = record.layout.fields.filter(field => field.format.kind != :filler)
