@@ -35,13 +35,21 @@
 .type-bar [role="tablist"] { flex: 1; min-width: 0; margin: 0; border: 0; box-shadow: none }
 .sheet-panel { display: flex; flex: 1; flex-direction: column; min-height: 0; margin: 0; padding: 0 }
 
-.side-panel { flex: 0 0 350px; overflow-y: auto; border-left: 1px solid var(--border) }
+.side-panel {
+  display: flex;
+  flex: 0 0 350px;
+  flex-direction: column;
+  overflow-y: auto;
+  border-left: 1px solid var(--border);
+}
 
 .side-panel > section {
   display: grid;
   grid-template-columns: minmax(0, 1fr);
-  gap: 10px;
-  padding: 14px 16px;
+  flex-shrink: 0;
+  gap: 8px;
+  align-content: start;
+  padding: 12px 16px;
 }
 
 .side-panel > section + section { border-top: 1px solid var(--border) }

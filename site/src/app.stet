@@ -80,5 +80,5 @@ view Easel() {
 }
 
 view SidePanel() {
-  <aside class="side-panel"><Hints/><Inspector/><TypeSettings/></aside>
+  <aside class="side-panel"><Inspector/><Hints/><TypeSettings/></aside>
 }

@@ -27,3 +27,18 @@ test "the page fits a phone, and still lists the lines that fit no layout" {
   expect not tab.overflows_horizontally(css("html"))
   expect tab.texts(css(".strays .badge")) == ["9"]
 }
+
+test "the bars above the ruler show each column's share of digits and of other characters" {
+  tab = open_tab("/")
+  open_sample(tab, "11\n2A\n3B\n4\n")
+  bar = tab.attribute(css(".profile i:nth-child(2)"), "style") else ""
+  expect bar.contains("--digits: 25%") and bar.contains("--filled: 75%")
+}
+
+test "random use never breaks the page" {
+  set_time_limit(120s)
+  tab = open_tab("/")
+  if each(true, false) { tab.click("Split by column 7") }
+  paint(tab, "Amount", 26, 36)
+  tab.run_random_steps(80)
+}

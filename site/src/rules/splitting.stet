@@ -16,21 +16,17 @@ pub fn groups(marker: Span, lines: [Line]) -> List<Group> {
 }
 
 // The commonest marks each get a type, and any other lines become strays. No painting is thrown
-// away while there's a type to take it: each layout goes to the type that it fits best.
+// away while there's a type to take it: each layout goes, with its name, to the type it fits best.
 pub fn split(plan: Plan, marker: Span, lines: [Line]) -> Plan? {
   kept = commonest(groups(marker, lines))
-  var layouts: List<Layout?> = List.filled(kept.size, none)
+  var types = kept.map(group => RecordType { name: "", marks: [group.mark] })
   for index, record in plan.types {
     if record.layout.fields.is_empty() { continue }
-    free = List.filled_by(kept.size, at => at).filter(at => layouts[at] is none)
+    free = List.filled_by(kept.size, at => at).filter(at => types[at].layout.fields.is_empty())
     heir =
       free.min_by(at => shortfall(record.layout, plan.lines_of(index, kept[at].lines))) else break
-    layouts[heir] = record.layout
+    types[heir] = RecordType { ..record, marks: [kept[heir].mark] }
   }
-
-  types = List.filled_by(kept.size, at => {
-    RecordType { name: "", marks: [kept[at].mark], layout: layouts[at] else Layout.empty() }
-  })
 
   Plan.checked(marker, types)
 }

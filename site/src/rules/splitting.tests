@@ -15,12 +15,12 @@ test "each mark gets a type, and the painting goes to the one that it fits" {
 
 test "splitting again by a wider marker keeps each layout with its lines" {
   types: List<RecordType> = [
-    RecordType { name: "", marks: ["A"], layout: layout_of([(:digits, 3, 3)]) },
+    RecordType { name: "Fees", marks: ["A"], layout: layout_of([(:digits, 3, 3)]) },
     RecordType { name: "", marks: ["B"], layout: layout_of([(:mixed, 3, 3)]) },
   ]
   plan = Plan.checked(columns(1, 1), types) else panic("the marks differ")
   expect summary(split(plan, columns(1, 2), lines_of(["BY1", "AX2", "AZQ"])))
-    == ["Type BY: mixed 3", "Type AX: digits 3", "Type AZ: "]
+    == ["Type BY: mixed 3", "Fees: digits 3", "Type AZ: "]
 }
 
 test "past twelve marks, the rarest are left unclaimed" {

@@ -1,4 +1,5 @@
 // Turns the pointer and the keys on the sheet into strokes of the brush.
+import ../advice
 import ../brush
 import ../commands { run }
 import ../rules/field { Field }
@@ -36,6 +37,8 @@ pub fn grab(event: PointerEvent, field: Field, edge: Edge) {
 }
 
 pub fn move(event: PointerEvent) {
+  // A card that goes while the pointer is on it never hears the pointer leave.
+  advice.preview(none)
   @hovered = column_at(event)
   if @pointer == event.id { brush.move_to(column_at(event)) }
 }

@@ -1,3 +1,9 @@
+.hints { flex: 1 1 0; min-height: 150px; overflow-y: auto }
+
+@media (max-width: 900px) {
+  .hints { flex: none }
+}
+
 .hints:focus { outline: none }
 
 .hint {

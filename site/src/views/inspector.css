@@ -1,3 +1,6 @@
+/* Its height stays the same from one field to the next, so that what's below doesn't jump. */
+.inspector { min-height: 292px }
+
 header { --gap: 8px; flex-wrap: nowrap }
 header h2 { overflow: hidden; white-space: nowrap; text-overflow: ellipsis }
 
@@ -15,3 +18,11 @@ header h2 { overflow: hidden; white-space: nowrap; text-overflow: ellipsis }
 
 .verdict { display: grid; gap: 3px; font-size: 13px; overflow-wrap: anywhere }
 code { white-space: pre-wrap }
+
+.signs { display: grid; grid-template-columns: auto 1fr; gap: 6px 10px; align-items: center; margin: 0 }
+.signs :is(dt, dd) { margin: 0; font-size: 13px }
+
+.sign { --red: color-mix(in srgb, var(--bad) 70%, var(--card)); display: block; width: 22px; height: 28px; border: 1px solid var(--input); border-radius: 3px }
+.sign.solid { background: var(--red) }
+.sign.striped { background: repeating-linear-gradient(var(--red) 0 4px, var(--card) 4px 11px) }
+.sign.lone { background: linear-gradient(var(--card) 14px, var(--red) 14px 18px, var(--card) 18px) }

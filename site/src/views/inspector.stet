@@ -15,12 +15,25 @@ pub view Inspector() {
       <Settings field={field}/>
       <Verdict field={field}/>
     } else {
-      <h2>"Field"</h2>
-      <p class="muted">
-        "Pick a brush and drag across some columns to paint a field. Click a field to name it, or drag the edge of its tag to resize it."
-      </p>
+      <Welcome/>
     }
   </section>
+}
+
+view Welcome() {
+  <h2>"Work out a fixed-width file"</h2>
+  <p>
+    "Pick a brush, and drag across some columns to paint a field. Every line is tested against it, and the cells that don't fit turn red."
+  </p>
+  <dl class="signs">
+    <dt><i class="sign solid"></i></dt>
+    <dd>"A whole column suggests a wrong boundary."</dd>
+    <dt><i class="sign striped"></i></dt>
+    <dd>"Stripes suggest another kind of record."</dd>
+    <dt><i class="sign lone"></i></dt>
+    <dd>"A lone cell suggests bad data."</dd>
+  </dl>
+  <p class="muted">"Click a field to name it, or drag the edge of its tag to resize it."</p>
 }
 
 // Changes the field that's selected now, which may be newer than the one that was last drawn.
@@ -148,6 +161,7 @@ view Bounds(span: Span) {
 
 view Verdict(field: Field) {
   live failing = work.lines.filter(line => not field.fits(line))
+  live verb = if @failing.size == 1 { "doesn't" } else { "don't" }
   live example = work.lines.first_where(line => field.fits(line))
 
   <div class="verdict">
@@ -155,7 +169,7 @@ view Verdict(field: Field) {
       cell = line.cell(field.span)
       <p class="danger">
         <strong>
-          "{@failing.size.with_commas()} of {work.lines.size.with_commas()} don't fit."
+          "{@failing.size.with_commas()} of {work.lines.size.with_commas()} {@verb} fit."
         </strong>
       </p>
       <p>"Line {line.number}: " <code>{visible(cell)}</code> " {field.complaint(cell)}."</p>

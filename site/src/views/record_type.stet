@@ -12,15 +12,15 @@ pub view TypeSettings() {
   <section aria-label="Layout">
     <header class="row">
       <h2>"Layout"</h2>
+      <input
+        aria-label="Layout name"
+        value={@record.name}
+        placeholder={@record.title()}
+        autocomplete="off"
+        on.input={work.rename_type(value)}
+      />
       if work.plan.marker is not none { <TypeMenu/> }
     </header>
-    <input
-      aria-label="Layout name"
-      value={@record.name}
-      placeholder={@record.title()}
-      autocomplete="off"
-      on.input={work.rename_type(value)}
-    />
     if work.plan.marker is some(marker) {
       <p class="marked">
         "For lines with {@record.marks.map(mark => "“{shown_mark(mark)}”").join(" or ")} in {marker.in_words()}."

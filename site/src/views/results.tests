@@ -75,3 +75,13 @@ test "the sheet shows a layout's lines, its failing ones or the whole file" {
   tab.click("Whole file")
   expect tab.texts(css(".line.other .gutter"))[..3] == ["1", "2", "10"]
 }
+
+test "no digit of a value is cut off in the table" {
+  tab = mended_example()
+  open_type(tab, "Type A")
+  tab.click("Draft")
+  cells = tab.bounding_boxes(css(".parsed td:has(.value)"))
+  values = tab.bounding_boxes(css(".parsed .value"))
+  expect tab.texts(css(".parsed .value")).has("987654321098.76")
+  for index, value in values { expect value.width <= cells[index].width - 24.0 }
+}
