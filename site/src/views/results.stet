@@ -47,6 +47,19 @@ view ParsedTable() {
   live columns = columns_of(@parsed)
   live table = data_table.table(@parsed.rows, row => "{row.line_number}", @columns, is_paged: false)
 
+  // The table is often wider than its box, so it follows the selected field.
+  task follow_selection {
+    restart on work.selected?.span
+
+    index = @parsed.fields.find_where(field => field.span == work.selected?.span) else return
+    await next_draw()
+    Window.scroll(
+      "parsed-rows",
+      @parsed.fields.first_items(index).sum(field => Int(width_of(field))) - 60,
+      0,
+    )
+  }
+
   <section class="parsed" aria-label="Parsed table">
     <header>
       <h2>{@parsed.title}</h2>
@@ -59,6 +72,7 @@ view ParsedTable() {
       label="Parsed rows"
       empty="A line appears here once it fits every painted field."
       cards={false}
+      id="parsed-rows"
       class="rows"
     >
       view cell(row, column) {

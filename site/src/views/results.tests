@@ -85,3 +85,13 @@ test "no digit of a value is cut off in the table" {
   expect tab.texts(css(".parsed .value")).has("987654321098.76")
   for index, value in values { expect value.width <= cells[index].width - 24.0 }
 }
+
+test "the table scrolls to the selected field" {
+  tab = mended_example()
+  tab.click("Draft")
+  paint(tab, "Code", 70, 70)
+  wait(100ms)
+  box = tab.bounding_box(css(".parsed"))
+  heading = tab.bounding_box(css(".parsed th", text: "code_64"))
+  expect box.x <= heading.x and heading.x + heading.width <= box.x + box.width
+}
