@@ -91,8 +91,12 @@ fn padded_to(digits: [Ascii], size: Int) -> List<Ascii> {
 }
 
 fn digits_of(bytes: [u8]) -> List<Ascii> {
+  claim result == bytes.filter(byte => byte.is_digit())
+
   var digits = List<Ascii>()
-  for byte in bytes {
+  for at, byte in bytes {
+    invariant digits == bytes[..at].filter(it => it.is_digit())
+
     if byte.is_digit() { digits.push(Ascii(byte)) }
   }
 

@@ -11,9 +11,14 @@ spec fn fits_layout(plan: Plan, index: Int, line: Line) -> Bool {
   fields.size > 0 and every field in fields { field.value_of(line.cell(field.span)) is not none }
 }
 
+spec fn fits_some_layout(plan: Plan, line: Line) -> Bool {
+  any index in 0..plan.types.size { fits_layout(plan, index, line) }
+}
+
 // The record type in whose table the line goes.
 fn table_for(plan: Plan, line: Line) -> Int? {
   claim every index: Int { (result == some(index)) == fits_layout(plan, index, line) }
+  claim (result is none) == not fits_some_layout(plan, line)
 
   index = try plan.type_of(line)
   fields = plan.types[index].layout.fields
@@ -23,14 +28,23 @@ fn table_for(plan: Plan, line: Line) -> Int? {
 pub fn fitting_lines(plan: Plan, index: Int, lines: [Line]) -> List<Line> {
   claim result == lines.filter(line => fits_layout(plan, index, line))
 
-  lines.filter(line => table_for(plan, line) == some(index))
+  var fitting = List<Line>()
+  for line in lines {
+    if table_for(plan, line) == some(index) { fitting.push(line) }
+  }
+
+  fitting
 }
 
 pub fn strays(plan: Plan, lines: [Line]) -> List<Line> {
-  claim result
-    == lines.filter(line => not any index in 0..plan.types.size { fits_layout(plan, index, line) })
+  claim result == lines.filter(line => not fits_some_layout(plan, line))
 
-  lines.filter(line => table_for(plan, line) is none)
+  var unfit = List<Line>()
+  for line in lines {
+    if table_for(plan, line) is none { unfit.push(line) }
+  }
+
+  unfit
 }
 
 // No line is lost or counted twice. A stray is in no table, and any other line is in just one.
