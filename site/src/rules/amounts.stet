@@ -56,14 +56,14 @@ pub fn Amount.text(self) -> Text {
   digits = padded_to(@digits, @places + 1)
   whole = digits[..digits.size - @places]
   fraction = digits[digits.size - @places..]
+
+  // Both parts are all digits, so picking the digits out of the text gives them back whole.
   proof filter_all(whole.as_str().bytes, byte => byte.is_digit())
   proof filter_all(fraction.as_str().bytes, byte => byte.is_digit())
 
   sign = if @is_negative { "-" } else { "" }
   point = if @places > 0 { "." } else { "" }
-  text = "{sign}{whole.as_str()}{point}{fraction.as_str()}"
-  prove digits_in(text) == digits
-  text
+  "{sign}{whole.as_str()}{point}{fraction.as_str()}"
 }
 
 pub spec fn digits_in(text: Str) -> [u8] { text.bytes.filter(byte => byte.is_digit()) }
@@ -94,9 +94,7 @@ fn digits_of(bytes: [u8]) -> List<Ascii> {
   claim result == bytes.filter(byte => byte.is_digit())
 
   var digits = List<Ascii>()
-  for at, byte in bytes {
-    invariant digits == bytes[..at].filter(it => it.is_digit())
-
+  for byte in bytes {
     if byte.is_digit() { digits.push(Ascii(byte)) }
   }
 

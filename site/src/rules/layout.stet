@@ -28,6 +28,7 @@ pub fn Layout.checked(take fields: List<Field>) -> Layout? {
   claim (result is not none) == is_in_order(fields)
 
   for index in 1..fields.size {
+    // Comparing neighbors is enough, since each field starts before it ends.
     invariant is_in_order(fields.first_items(index))
 
     if fields[index - 1].span.end > fields[index].span.start { return none }

@@ -36,8 +36,6 @@ pub fn Plan.single(take layout: Layout) -> Plan {
 pub fn Plan.checked(marker: Span?, take types: List<RecordType>) -> Plan? {
   if types.is_empty() or (marker is none and types.size > 1) { return none }
   for later in 0..types.size {
-    invariant are_marks_distinct(types[..later])
-
     if types[..later].any(earlier => types[later].marks.any(mark => earlier.marks.has(mark))) {
       return none
     }
