@@ -19,7 +19,7 @@ It opens on a made-up bank file, with one field painted a column out.
 4. **Split** by a suggested marker column, or paint one with the Marker brush. Each kind of record gets its own layout.
 5. **Export** the layouts as JSON or CSV, a CSV table for each, and the lines that fit none. The JSON can be loaded again, to test another file.
 
-Every change can be undone.
+Undo takes back your last 200 changes, including a new sample.
 
 ## The rules that it keeps
 

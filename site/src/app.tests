@@ -30,7 +30,11 @@ test "the page fits a phone, and still lists the lines that fit no layout" {
 
 test "the bars above the ruler show each column's share of digits and of other characters" {
   tab = open_tab("/")
-  open_sample(tab, "11\n2A\n3B\n4\n")
+  expect tab.texts(css(".ruler span"))[..3] == ["1", "11", "21"]
+
+  // The last line is of another type, so it doesn't count.
+  open_sample(tab, "X1\nXA\nXB\nX\nY1\n")
+  paint(tab, "Marker", 1, 1)
   bar = tab.attribute(css(".profile i:nth-child(2)"), "style") else ""
   expect bar.contains("--digits: 25%") and bar.contains("--filled: 75%")
 }

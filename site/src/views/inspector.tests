@@ -60,3 +60,11 @@ test "blank cells stop failing once they're allowed" {
   tab.click("May be blank")
   expect tab.texts(css(".verdict p"))[0] == "Every cell fits."
 }
+
+test "only the open layout's lines are counted" {
+  tab = open_tab("/")
+  tab.click("Split by column 7")
+  tab.click("Apply to posted")
+  expect tab.texts(css(".verdict p"))[..2]
+    == ["1 of 44 doesn't fit.", "Line 14: 20261131 isn't a YYYYMMDD date."]
+}
