@@ -43,3 +43,16 @@ test "a paste into a field's name doesn't open a sample" {
   tab.paste("Layout name", "Ledger")
   expect type_tabs(tab) == ["Ledger (52)"] and tab.count(css("dialog[open]")) == 0
 }
+
+test "a file that's chosen in the dialog is shown before it's opened" {
+  tab = open_tab("/")
+  tab.click("New sample")
+  tab.type("Lines", "typed")
+  tab.click("Choose a file")
+  expect tab.is_disabled("Undo")
+  tab.add_file("NEW.DAT", "text/plain", "A1\r\nB2\r\n".bytes)
+  tab.type(css("dialog input[type=file]"), "NEW.DAT")
+  expect tab.value("Lines") == "A1\nB2\n"
+  tab.click("Open these lines")
+  expect tab.texts(css(".file")) == ["NEW.DAT · 2 lines · 2 columns"]
+}
