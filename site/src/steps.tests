@@ -31,3 +31,10 @@ pub fn open_sample(tab: BrowserTab, text: Str) {
   tab.paste(css("h1"), text)
   tab.click("Open these lines")
 }
+
+pub fn open_painted(tab: BrowserTab, rows: [Text], tool: Str, first: Int, last: Int) {
+  open_sample(tab, rows.join("\n"))
+  paint(tab, tool, first, last)
+}
+
+pub fn parsed_values(tab: BrowserTab) -> List<Text> { tab.texts(css(".parsed .value")) }

@@ -1,5 +1,5 @@
 import test_tabs { css, open_tab }
-import ../steps { open_type, paint, spans, type_tabs }
+import ../steps { open_painted, open_type, paint, parsed_values, spans, type_tabs }
 
 with test_tabs
 
@@ -59,4 +59,49 @@ test "pointing at a suggestion shows it on the sheet, and changes nothing" {
   expect spans(tab)[2] == "18–25" and tab.texts(css(".cell.date:not(.bad)"))[0] == "20261102"
   tab.hover(css("h1"))
   expect spans(tab)[2] == "19–26" and tab.is_disabled("Undo")
+}
+
+const as_overpunch = "Read amount_1 as Overpunch (001234N)"
+const cut_short = "Move amount_1 from 1–8 to 1–7"
+
+test "amounts that end in letters are offered as Overpunch first, and cut short second" {
+  tab = open_tab("/")
+  open_painted(tab, ["0012345N", "0004021A", "0099999R"], "Amount", 1, 8)
+  expect tab.value("Format") == "sign_first"
+  expect tab.texts(css(".shift .what")) == [as_overpunch, cut_short]
+  expect tab.texts(css(".gain")) == ["Failing cells: 3 → 0", "Failing cells: 3 → 0"]
+  tab.click(css(".shift:nth-of-type(1) button"))
+  expect parsed_values(tab) == ["-1234.55", "402.11", "-9999.99"] and spans(tab) == ["1–8"]
+}
+
+test "a trailer's total is offered as Overpunch, though it's the only line" {
+  tab = open_tab("/")
+  open_painted(tab, ["99000042000001234567N"], "Amount", 9, 21)
+  expect tab.texts(css(".shift .what"))[0] == "Read amount_9 as Overpunch (001234N)"
+  expect tab.texts(css(".gain"))[0] == "Failing cells: 1 → 0"
+  tab.click(css(".shift:nth-of-type(1) button"))
+  expect parsed_values(tab) == ["-123456.75"]
+}
+
+test "balances with only their debits overpunched are offered as Overpunch" {
+  tab = open_tab("/")
+  open_painted(tab, ["0012345", "000402J", "0009990", "000150N", "0003141"], "Amount", 1, 7)
+  expect tab.texts(css(".shift .what")) == [as_overpunch]
+  expect tab.texts(css(".gain")) == ["Failing cells: 2 → 0"]
+  tab.click("Apply to amount_1")
+  expect parsed_values(tab) == ["123.45", "-40.21", "99.90", "-15.05", "31.41"]
+}
+
+test "each of a field's two cards previews and applies itself" {
+  tab = open_tab("/")
+  open_painted(tab, ["0012345D", "0004021C", "0099999D"], "Amount", 1, 8)
+  expect tab.texts(css(".shift .what")) == [as_overpunch, cut_short]
+  tab.hover(css(".shift:nth-of-type(1) .what"))
+  expect spans(tab) == ["1–8"] and tab.count(css(".cell.bad")) == 0
+  tab.hover(css(".shift:nth-of-type(2) .what"))
+  expect spans(tab) == ["1–7"] and tab.count(css(".cell.bad")) == 0
+  tab.hover(css("h1"))
+  expect spans(tab) == ["1–8"] and tab.count(css(".cell.bad")) == 3
+  tab.click(css(".shift:nth-of-type(2) button"))
+  expect parsed_values(tab) == ["123.45", "40.21", "999.99"] and spans(tab) == ["1–7"]
 }
