@@ -59,3 +59,49 @@ test "a date that's painted within three columns of its place is found" (start: 
   lines: List<Text> = ["ABCD20260314EFGH", "ABCD20261125EFGH", "ABCD19991231EFGH"]
   expect suggested([(:yyyymmdd, 5 + start, 12 + end)], lines) == ["yyyymmdd 5–12: 3 to 0"]
 }
+
+type Cents = Int where -999_999 <= it <= 999_999
+type Slack = Int where 0 <= it <= 2
+type Copies = Int where 1 <= it <= 5
+
+fn overpunched(cents: Cents) -> Text {
+  punches = if cents < 0 { "}JKLMNOPQR" } else { "\{ABCDEFGHI" }
+  "{(cents.abs() / 10).zero_pad(6)}{Char(punches[cents.abs() % 10])}"
+}
+
+fn in_pounds(cents: Cents) -> Text {
+  "{if cents < 0 { "-" } else { "" }}{cents.abs() / 100}.{(cents.abs() % 100).zero_pad(2)}"
+}
+
+// A line has several copies of its amount, each in columns 3–9 of a block of 16. They may be
+// painted too wide at either end, and may have a code next door that would fit if it took the
+// overpunch.
+test "no suggestion cuts off an overpunch, unless an earlier one gives the true amounts" (
+  ledger: List<Cents>,
+  copies: Copies,
+  before: Slack,
+  after: Slack,
+  has_currency: Bool,
+  has_neighbor: Bool,
+  is_known: Bool,
+) {
+  tail = if has_currency { "EU     " } else { "       " }
+  lines = lines_of(ledger.map(cents => "##{overpunched(cents)}{tail}".repeat(copies)))
+  var fields = List<(Format, Int, Int)>()
+  for at in 0..copies * 16 by 16 {
+    fields.push((if is_known { :overpunch } else { :sign_first }, at + 3 - before, at + 9 + after))
+    if has_neighbor { fields.push((:mixed, at + 10 + after, at + 12 + after)) }
+  }
+
+  layout = layout_of(fields)
+  shifts = suggest(layout, lines)
+  for index, field in layout.fields {
+    if field.format.kind != :amount { continue }
+    last = field.span.end - after
+    cut = shifts.find_where(shift => shift.layout.fields[index].span.end < last) else continue
+    expect shifts[..cut].any(shift => {
+      now = shift.layout.fields[index]
+      lines.map(line => now.value_of(line.cell(now.span)) else "") == ledger.map(in_pounds)
+    })
+  }
+}
