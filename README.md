@@ -33,6 +33,15 @@ Undo takes back your last 200 changes, including a new sample.
 
 Dates, the search for a marker, guessed formats, Draft, saving and everything that's drawn are only tested.
 
+## Where the cells can't settle it
+
+**A letter after an amount's digits** may be an overpunch, a flag or the start of a currency, so the page shows both readings.
+
+- Overpunch is suggested for every amount where, in the columns that it has, that would reduce the failures and alter no value that fits now. It isn't suggested to mend one lone cell among several.
+- That card comes before any move of the amount, and the move is still suggested after it.
+- If an amount is painted too wide, and a suggested move would cut off what could be an overpunch, a move that keeps it comes first, on the same terms. No move takes an overpunch from a neighbor that's reading it already.
+- It can be wrong both ways. Debit and credit flags, or the E of EUR, get an Overpunch card too, and it comes first. And if even one cell fits now that Overpunch would alter, such as `-0001234` on a line of another kind, only the move is offered.
+
 ## Choices where the brief is silent
 
 - An amount drops the zeros that pad it, so `0012300` with two decimals is `123.00`. It's never turned into a number.
@@ -42,7 +51,7 @@ Dates, the search for a marker, guessed formats, Draft, saving and everything th
 - Years run from 1900 to 2099, with 9999 too. Two-digit years are 1950 to 2049.
 - A column is a character, not a byte, and a short line reads as if padded with spaces. A file that isn't UTF-8 is read as Latin-1. EBCDIC and packed decimals have to be converted first.
 - A sample may have 10,000 lines of 2,000 characters, and a larger one is refused whole. A split makes layouts for the 12 commonest marks, and you can add others.
-- A boundary is suggested up to three columns away. It isn't suggested to mend one lone cell among several, or if it would alter as many good values as it mends.
+- A boundary is suggested up to three columns away, for up to three fields at a time, not counting the Overpunch cards. It isn't suggested to mend one lone cell among several, or if it would alter as many good values as it mends.
 - CSV is written exactly, for programs. A spreadsheet would drop zeros, round long amounts or run formulas as it opened such a file, so tick "For a spreadsheet" for one.
 - Two tabs show the same work, and a change in one clears the other's Undo.
 

@@ -3,8 +3,7 @@
 import ./rules/draft
 import ./rules/gaps
 import ./rules/markers
-import ./rules/shifts { Shift }
-import ./rules/span { Span }
+import ./rules/shifts { Shift, ShiftId }
 import ./work
 
 // The search for a marker depends on the sample alone, so painting doesn't repeat it.
@@ -14,11 +13,11 @@ pub live suggested_shifts = shifts.suggest(work.layout, work.lines)
 pub live suggested_markers = if work.plan.marker is none { @found_markers } else { [] }
 pub live unpainted = gaps.gaps_with_data(work.layout, work.lines, work.sample.width)
 
-// The field whose suggestion the pointer is on. The shift is looked up, so it's never a stale one.
-var pointed_at: Span? = none
-pub live previewed = @suggested_shifts.first_where(shift => shift.was.span == @pointed_at)
+// The suggestion that the pointer is on. It's looked up, so it's never a stale one.
+var pointed_at: ShiftId? = none
+pub live previewed = @suggested_shifts.first_where(shift => shift.id() == @pointed_at)
 
-pub fn preview(field_span: Span?) { @pointed_at = field_span }
+pub fn preview(id: ShiftId?) { @pointed_at = id }
 
 pub fn accept(shift: Shift) {
   preview(none)

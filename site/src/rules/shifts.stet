@@ -8,7 +8,7 @@ import ./span { Span }
 
 // How many columns a boundary may move.
 const reach = 3
-const most_suggestions = 3
+const most_moves = 3
 const lines_to_try = 60
 
 // `layout` is what the layout becomes, with the field `was` turned into `now`.
@@ -23,7 +23,13 @@ pub type Shift {
 
 data Proposal { was: Field, now: Field, layout: Layout, gain: Int }
 
-// The best suggestion comes first.
+// No two suggestions have the same id, though a field may have two suggestions.
+pub data ShiftId { was: Span, now: Field }
+
+pub fn Shift.id(self) -> ShiftId { ShiftId { was: @was.span, now: @now } }
+
+// The best suggestion comes first, except that an amount is offered as Overpunch before any move
+// that changes it.
 pub fn suggest(layout: Layout, lines: [Line]) -> List<Shift> {
   // Each suggestion reduces the failures of the whole layout, and its two counts are the true ones.
   claim every shift in result { shift.layout.failures(lines) < layout.failures(lines) }
@@ -32,15 +38,48 @@ pub fn suggest(layout: Layout, lines: [Line]) -> List<Shift> {
       and shift.failures_after == shift.layout.failures(lines)
   }
 
-  failures = layout.failures(lines)
+  counted = Map.of(layout.fields, field => (field, field.failures(lines)))
+  failures = recount(layout, counted, lines)
   if failures == 0 { return [] }
-  proposals(layout, lines)
-    .filter_map(proposal => Shift.checked(proposal, failures, lines))
+  moves = proposals(layout, lines)
+    .filter_map(proposal => Shift.checked(proposal, failures, counted, lines))
     .sorted_by(shift => shift.failures_after)
+
+  var shifts = moves
+  for index, field in layout.fields {
+    if field.format.kind != :amount or counted.get(field) == 0 { continue }
+    proposal = overpunch_in_place(layout, index, lines)
+      else overpunch_moved(layout, index, moves, lines)
+      else continue
+    overpunch = Shift.checked(proposal, failures, counted, lines) else continue
+    shifts.retain(shift => shift.id() != overpunch.id())
+    next = shifts.find_where(shift => {
+      shift.failures_after > overpunch.failures_after or shift.layout.fields[index] != field
+    })
+
+    shifts.insert(next else shifts.size, overpunch)
+  }
+
+  shifts
 }
 
-fn Shift.checked(proposal: Proposal, failures_before: Int, lines: [Line]) -> Shift? {
-  failures_after = proposal.layout.failures(lines)
+// Every amount may have a suggestion, so the fields that one leaves alone aren't counted again.
+fn recount(layout: Layout, counted: Map<Field, Int>, lines: [Line]) -> Int {
+  proved require every field, failures in counted { failures == field.failures(lines) }
+  claim result == layout.failures(lines)
+
+  layout.fields.sum(field => counted.get(field) else field.failures(lines))
+}
+
+fn Shift.checked(
+  proposal: Proposal,
+  failures_before: Int,
+  counted: Map<Field, Int>,
+  lines: [Line],
+) -> Shift? {
+  proved require every field, failures in counted { failures == field.failures(lines) }
+
+  failures_after = recount(proposal.layout, counted, lines)
   if failures_after >= failures_before { return none }
   Shift {
     was: proposal.was,
@@ -58,26 +97,77 @@ fn proposals(layout: Layout, lines: [Line]) -> List<Proposal> {
   }
 
   found.sort_by(proposal => -proposal.gain)
-  found.truncate(most_suggestions)
+  found.truncate(most_moves)
   found
 }
 
-// The move of one field that mends the most cells. One that's tried later has to be clearly better.
+// The move of one field that mends the most cells.
 fn best_move(layout: Layout, index: Int, lines: [Line]) -> Proposal? {
   was = layout.fields[index]
   tried = trial_lines(was, lines)
   if was.failures(tried) == 0 { return none }
 
+  // No move takes an overpunch that's being read already, since there'd be nothing to offer first.
+  left = layout.fields.get(index - 1)
+  first_free = if left is some(amount) and reads_overpunch(amount, lines) {
+    amount.span.end
+  } else {
+    0
+  }
+
+  candidates = nearby_spans(was)
+    .filter(span => span.start >= first_free)
+    .map(span => guess.moved(was, span, tried))
+    .filter(now => Effect.of(was, now, tried).is_convincing())
+  best_of(candidates, layout, index, tried)
+}
+
+// A letter after digits may be an overpunch, a flag or the start of a currency, and the cells can't
+// settle which. So this is offered as well as any move, and not weighed against it.
+fn overpunch_in_place(layout: Layout, index: Int, lines: [Line]) -> Proposal? {
+  was = layout.fields[index]
+  now = Field { ..was, format: :overpunch }
+  effect = Effect.of(was, now, lines)
+  if not effect.only_mends() { return none }
+
+  var changed = layout
+  changed.paint(now)
+  Proposal { was, now, layout: changed, gain: effect.mended }
+}
+
+// An amount that's painted too wide isn't an Overpunch as it stands. If one of the moves shortens
+// it, this looks for an overpunch in the columns that it would lose.
+fn overpunch_moved(layout: Layout, index: Int, moves: [Shift], lines: [Line]) -> Proposal? {
+  was = layout.fields[index]
+  cut = try moves.map(move => move.layout.fields[index].span.end).min()
+  tried = trial_lines(was, lines)
+  candidates = nearby_spans(was)
+    .filter(span => cut < span.end <= was.span.end)
+    .map(span => Field { ..was, span, format: :overpunch })
+    .filter(now => reads_overpunch(now, tried) and Effect.of(was, now, tried).only_mends())
+  best = try best_of(candidates, layout, index, tried)
+  if Effect.of(was, best.now, lines).only_mends() { best } else { none }
+}
+
+// Whether the field takes a digit and a sign from the last character of any of its cells.
+fn reads_overpunch(field: Field, lines: [Line]) -> Bool {
+  field.format == :overpunch and lines.any(line => {
+    line.at(field.span.end - 1) is not ('0'..='9' | ' ') and field.fits(line)
+  })
+}
+
+// The candidate for a field that mends the most cells. A later one has to be clearly better.
+fn best_of(candidates: [Field], layout: Layout, index: Int, tried: [Line]) -> Proposal? {
   var best: Proposal? = none
-  for span in nearby_spans(was) {
-    now = guess.moved(was, span, tried)
-    if not is_convincing(was, now, tried) { continue }
+  for now in candidates {
     for pulls_neighbors in [true, false] {
-      var changed = layout.reshaped(index, span, pulls_neighbors) else continue
+      var changed = layout.reshaped(index, now.span, pulls_neighbors) else continue
       changed.paint(now)
       gain = failures_near(layout, index, tried) - failures_near(changed, index, tried)
       to_beat = best.map(it => it.gain + guess.likely_typos(tried)) else 0
-      if gain > to_beat { best = Proposal { was, now, layout: changed, gain } }
+      if gain > to_beat {
+        best = Proposal { was: layout.fields[index], now, layout: changed, gain }
+      }
     }
   }
 
@@ -115,9 +205,11 @@ fn nearby_spans(field: Field) -> List<Span> {
   })
 }
 
-// Cutting a field down until it dodges a typo would reduce the failures too, but would lose digits
-// from the good cells. So a move has to mend more cells than it alters, and more than a lone one.
-fn is_convincing(was: Field, now: Field, lines: [Line]) -> Bool {
+// What changing a field does to its own cells, on `tried` lines. One that fit is altered if it gets
+// another value, or none.
+data Effect { tried: Int, mended: Int, altered: Int }
+
+fn Effect.of(was: Field, now: Field, lines: [Line]) -> Effect {
   var mended = Set<Int>(), altered = 0
   for line in lines {
     before = was.value_of(line.cell(was.span))
@@ -126,5 +218,11 @@ fn is_convincing(was: Field, now: Field, lines: [Line]) -> Bool {
     if before is not none and after != before { altered += 1 }
   }
 
-  mended.size > altered and mended.size >= min(2, lines.size)
+  Effect { tried: lines.size, mended: mended.size, altered }
 }
+
+// Cutting a field down until it dodges a typo would reduce the failures too, but would lose digits
+// from the good cells. So a move has to mend more cells than it alters, and more than a lone one.
+fn Effect.is_convincing(self) -> Bool { @mended > @altered and @mended >= min(2, @tried) }
+
+fn Effect.only_mends(self) -> Bool { @altered == 0 and @is_convincing() }

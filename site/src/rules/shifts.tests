@@ -60,6 +60,53 @@ test "a date that's painted within three columns of its place is found" (start: 
   expect suggested([(:yyyymmdd, 5 + start, 12 + end)], lines) == ["yyyymmdd 5–12: 3 to 0"]
 }
 
+const punched: List<Text> = ["0012345N", "0004021A", "0099999R"]
+
+test "Overpunch comes before a move of its field, even one that mends more" {
+  expect suggested([(:sign_first, 1, 8)], punched + ["0000001X"])
+    == ["overpunch 1–8: 4 to 1", "sign_first 1–7: 4 to 0"]
+}
+
+test "Overpunch is suggested once, though the search for a move finds it too" {
+  expect suggested([(:sign_first, 1, 8)], punched + ["0000001}"]) == ["overpunch 1–8: 4 to 0"]
+}
+
+test "Overpunch isn't suggested for one lone cell among several" {
+  expect suggested([(:sign_first, 1, 7)], ["0012345", "000402J", "0009990"]) == []
+}
+
+test "Overpunch isn't suggested if it would alter a value that fits, on any line" {
+  expect suggested([(:sign_first, 1, 8)], punched + ["-0001234"]) == ["sign_first 1–7: 3 to 0"]
+  expect suggested([(:point, 1, 7)], ["0012345", "000402J", "000150N"]) == ["point 1–6: 2 to 0"]
+
+  long: List<Text> =
+    List.filled_by(3000, index => if index % 1000 == 7 { "000402J" } else { "0012345" })
+  expect suggested([(:sign_first, 1, 7)], long) == ["overpunch 1–7: 3 to 0"]
+  expect suggested([(:sign_first, 1, 7)], long + ["-012345"] + long) == []
+}
+
+test "Overpunch takes no move's place, and is offered for every amount" {
+  shifts = suggest(
+    layout_of(List.filled_by(4, at => (Format.sign_first, at * 10 + 1, at * 10 + 8))),
+    lines_of(punched.map(cell => "{cell}  ".repeat(4))),
+  )
+  expect shifts.map(shift => "{shift.now.format.name} {shift.now.span.label()}") == [
+    "overpunch 1–8", "sign_first 1–7", "overpunch 11–18", "sign_first 11–17", "overpunch 21–28",
+    "sign_first 21–27", "overpunch 31–38",
+  ]
+}
+
+test "an amount that's painted too wide is offered its overpunch too" {
+  expect suggested([(:sign_first, 1, 9)], punched.map(cell => "{cell}EUR"))
+    == ["overpunch 1–8: 3 to 0", "sign_first 1–7: 3 to 0"]
+  expect suggested([(:sign_first, 1, 9)], punched.map(cell => "T{cell}"))
+    == ["overpunch 2–9: 3 to 0", "sign_first 2–8: 3 to 0"]
+}
+
+test "a blank code isn't mended by taking its neighbor's overpunch" {
+  expect suggested([(:overpunch, 1, 8), (:mixed, 9, 11)], punched) == []
+}
+
 type Cents = Int where -999_999 <= it <= 999_999
 type Slack = Int where 0 <= it <= 2
 type Copies = Int where 1 <= it <= 5

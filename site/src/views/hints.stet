@@ -11,7 +11,7 @@ import ../work
 pub view Hints() {
   <section class="hints" aria-label="Suggestions" tabindex="-1">
     <h2>"Suggestions"</h2>
-    for shift in advice.suggested_shifts key shift.was.span.start { <ShiftHint shift={shift}/> }
+    for shift in advice.suggested_shifts key shift.id() { <ShiftHint shift={shift}/> }
     for candidate in advice.suggested_markers key candidate.span {
       <MarkerHint candidate={candidate}/>
     }
@@ -35,9 +35,17 @@ fn why_no_shift() -> Str {
 view ShiftHint(shift: Shift) {
   live is_moved = shift.now.span != shift.was.span
 
+  // When a field has two cards, their buttons need different names.
+  live has_rival = advice.suggested_shifts.count(other => other.was == shift.was) > 1
+  live which = if @has_rival {
+    ": {shift.now.span.in_words()}, as {shift.now.format.label}"
+  } else {
+    ""
+  }
+
   <article
     class="hint shift {shift.was.format.kind.name}"
-    on.pointerenter={if not event.touch { advice.preview(shift.was.span) }}
+    on.pointerenter={if not event.touch { advice.preview(shift.id()) }}
     on.pointerleave={advice.preview(none)}
   >
     <p class="what">
@@ -59,7 +67,7 @@ view ShiftHint(shift: Shift) {
       </span>
       <button
         class="small end"
-        aria-label="Apply to {shift.was.title()}"
+        aria-label="Apply to {shift.was.title()}{@which}"
         on.click={advice.accept(shift)}
       >
         <Icon name={icons.move_horizontal}/>"Apply"

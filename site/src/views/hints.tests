@@ -102,6 +102,6 @@ test "each of a field's two cards previews and applies itself" {
   expect spans(tab) == ["1–7"] and tab.count(css(".cell.bad")) == 0
   tab.hover(css("h1"))
   expect spans(tab) == ["1–8"] and tab.count(css(".cell.bad")) == 3
-  tab.click(css(".shift:nth-of-type(2) button"))
+  tab.click("Apply to amount_1: columns 1–7, as Digits (0012345)")
   expect parsed_values(tab) == ["123.45", "40.21", "999.99"] and spans(tab) == ["1–7"]
 }
