@@ -28,7 +28,8 @@ Undo takes back your last 200 changes, including a new sample.
 | Within a layout, each character position belongs to at most one field. | No layout that breaks this can be made, whether by painting, resizing, a suggestion or a loaded file. Painting adds its field, and leaves alone those that it doesn't touch. | What's left of a field that's partly painted over. |
 | Codes keep their leading zeros. | A code's value is its cell without the spaces around it, and a cell of digits is always accepted as a Digits code. | Cutting the cell from its line, and writing the value to the screen and to CSV. |
 | Amounts keep every digit. | An amount's value has all of its cell's digits, in order and however many there are, apart from zeros in front. The only other digit it can gain is an overpunched last one. | The same, and also which cells count as amounts, their sign, the number of decimals, and which digit an overpunch stands for. |
-| A suggested boundary reduces the failures. | The suggested layout has fewer failing cells than the current one, over all of that layout's lines, and the two counts that come with it are the true ones. This holds because each suggestion is checked, by counting, before it's offered. | That the search finds the right boundary, or any. |
+| A suggested boundary reduces the failures. | The suggested layout has fewer failing cells than the current one, over all of that layout's lines, and the two counts that come with it are the true ones. Its example is the first line whose cell doesn't fit now and would fit afterward. This holds for Overpunch cards too, because each suggestion is checked, by counting, before it's offered. | That the search finds the right boundary, or any, and that the card shows its example's value. |
+| An amount that could end in an overpunch is never offered only the move that cuts it off. | | All of it, with the limits that are given below. |
 | Lines that fit no layout are always listed. | The list has exactly the lines that fit no layout, and every other line is in just one table. | Reading the file into lines, and drawing and exporting the list. |
 
 Dates, the search for a marker, guessed formats, Draft, saving and everything that's drawn are only tested.
@@ -39,6 +40,7 @@ Dates, the search for a marker, guessed formats, Draft, saving and everything th
 
 - Overpunch is suggested for every amount where, in the columns that it has, that would reduce the failures and alter no value that fits now. It isn't suggested to mend one lone cell among several.
 - That card comes before any move of the amount, and the move is still suggested after it.
+- Each card for an amount shows the first cell that it mends, and the value that it would get.
 - If an amount is painted too wide, and a suggested move would cut off what could be an overpunch, a move that keeps it comes first, on the same terms. No move takes an overpunch from a neighbor that's reading it already.
 - It can be wrong both ways. Debit and credit flags, or the E of EUR, get an Overpunch card too, and it comes first. And if even one cell fits now that Overpunch would alter, such as `-0001234` on a line of another kind, only the move is offered.
 

@@ -56,7 +56,9 @@ pub fn Field.value_of(self, cell: Str) -> Text? {
   }
 }
 
-pub fn Field.fits(self, line: Line) -> Bool { @value_of(line.cell(@span)) is not none }
+pub fn Field.value_in(self, line: Line) -> Text? { @value_of(line.cell(@span)) }
+
+pub fn Field.fits(self, line: Line) -> Bool { @value_in(line) is not none }
 
 pub fn Field.failures(self, lines: [Line]) -> Int { lines.count(line => not @fits(line)) }
 

@@ -11,17 +11,25 @@ const reach = 3
 const most_moves = 3
 const lines_to_try = 60
 
-// `layout` is what the layout becomes, with the field `was` turned into `now`.
+// `layout` is what the layout becomes, with the field `was` turned into `now`. `example` is the
+// first line whose cell that mends.
 pub type Shift {
   pub readonly was: Field,
   pub readonly now: Field,
   pub readonly layout: Layout,
   pub readonly failures_before: Int,
   pub readonly failures_after: Int,
+  pub readonly example: Line,
 }
   claim @failures_after < @failures_before
+  claim @layout.fields.has(@now) and not @was.fits(@example) and @now.fits(@example)
 
-data Proposal { was: Field, now: Field, layout: Layout, gain: Int }
+type Proposal { was: Field, now: Field, layout: Layout, gain: Int }
+  claim @layout.fields.has(@now)
+
+fn first_mended(was: Field, now: Field, lines: [Line]) -> Line? {
+  lines.first_where(line => not was.fits(line) and now.fits(line))
+}
 
 // No two suggestions have the same id, though a field may have two suggestions.
 pub data ShiftId { was: Span, now: Field }
@@ -31,27 +39,31 @@ pub fn Shift.id(self) -> ShiftId { ShiftId { was: @was.span, now: @now } }
 // The best suggestion comes first, except that an amount is offered as Overpunch before any move
 // that changes it.
 pub fn suggest(layout: Layout, lines: [Line]) -> List<Shift> {
-  // Each suggestion reduces the failures of the whole layout, and its two counts are the true ones.
+  // Each suggestion reduces the failures of the whole layout, and what it says of itself is true.
   claim every shift in result { shift.layout.failures(lines) < layout.failures(lines) }
-  claim every shift in result {
-    shift.failures_before == layout.failures(lines)
-      and shift.failures_after == shift.layout.failures(lines)
-  }
+  claim every shift in result { is_true_of(shift, layout, lines) }
 
   counted = Map.of(layout.fields, field => (field, field.failures(lines)))
-  failures = recount(layout, counted, lines)
-  if failures == 0 { return [] }
-  moves = proposals(layout, lines)
-    .filter_map(proposal => Shift.checked(proposal, failures, counted, lines))
-    .sorted_by(shift => shift.failures_after)
+  if recount(layout, counted, lines) == 0 { return [] }
+
+  var moves = List<Shift>()
+  for proposal in proposals(layout, lines) {
+    invariant every move in moves { is_true_of(move, layout, lines) }
+
+    moves.push(Shift.checked(proposal, layout, counted, lines) else continue)
+  }
+
+  moves.sort_by(move => move.failures_after)
 
   var shifts = moves
   for index, field in layout.fields {
+    invariant every shift in shifts { is_true_of(shift, layout, lines) }
+
     if field.format.kind != :amount or counted.get(field) == 0 { continue }
     proposal = overpunch_in_place(layout, index, lines)
       else overpunch_moved(layout, index, moves, lines)
       else continue
-    overpunch = Shift.checked(proposal, failures, counted, lines) else continue
+    overpunch = Shift.checked(proposal, layout, counted, lines) else continue
     shifts.retain(shift => shift.id() != overpunch.id())
     next = shifts.find_where(shift => {
       shift.failures_after > overpunch.failures_after or shift.layout.fields[index] != field
@@ -61,6 +73,14 @@ pub fn suggest(layout: Layout, lines: [Line]) -> List<Shift> {
   }
 
   shifts
+}
+
+// Its two counts are the true ones, and its example is the first line that it mends.
+spec fn is_true_of(shift: Shift, layout: Layout, lines: [Line]) -> Bool {
+  shift.failures_before == layout.failures(lines)
+    and shift.failures_after == shift.layout.failures(lines)
+    and layout.fields.has(shift.was)
+    and first_mended(shift.was, shift.now, lines) == shift.example
 }
 
 // Every amount may have a suggestion, so the fields that one leaves alone aren't counted again.
@@ -73,12 +93,15 @@ fn recount(layout: Layout, counted: Map<Field, Int>, lines: [Line]) -> Int {
 
 fn Shift.checked(
   proposal: Proposal,
-  failures_before: Int,
+  layout: Layout,
   counted: Map<Field, Int>,
   lines: [Line],
 ) -> Shift? {
   proved require every field, failures in counted { failures == field.failures(lines) }
+  proved require layout.fields.has(proposal.was)
+  claim if result is some(shift) { is_true_of(shift, layout, lines) }
 
+  failures_before = recount(layout, counted, lines)
   failures_after = recount(proposal.layout, counted, lines)
   if failures_after >= failures_before { return none }
   Shift {
@@ -87,10 +110,13 @@ fn Shift.checked(
     layout: proposal.layout,
     failures_before,
     failures_after,
+    example: try first_mended(proposal.was, proposal.now, lines),
   }
 }
 
 fn proposals(layout: Layout, lines: [Line]) -> List<Proposal> {
+  claim every proposal in result { layout.fields.has(proposal.was) }
+
   var found = List<Proposal>()
   for index in 0..layout.fields.size {
     if best_move(layout, index, lines) is some(proposal) { found.push(proposal) }
@@ -158,6 +184,8 @@ fn reads_overpunch(field: Field, lines: [Line]) -> Bool {
 
 // The candidate for a field that mends the most cells. A later one has to be clearly better.
 fn best_of(candidates: [Field], layout: Layout, index: Int, tried: [Line]) -> Proposal? {
+  claim if result is some(proposal) { layout.fields.has(proposal.was) }
+
   var best: Proposal? = none
   for now in candidates {
     for pulls_neighbors in [true, false] {
@@ -212,8 +240,7 @@ data Effect { tried: Int, mended: Int, altered: Int }
 fn Effect.of(was: Field, now: Field, lines: [Line]) -> Effect {
   var mended = Set<Int>(), altered = 0
   for line in lines {
-    before = was.value_of(line.cell(was.span))
-    after = now.value_of(line.cell(now.span))
+    (before, after) = (was.value_in(line), now.value_in(line))
     if before is none and after is not none { mended.add(line.number) }
     if before is not none and after != before { altered += 1 }
   }

@@ -107,6 +107,15 @@ test "a blank code isn't mended by taking its neighbor's overpunch" {
   expect suggested([(:overpunch, 1, 8), (:mixed, 9, 11)], punched) == []
 }
 
+test "the example is the first line that's mended, even if the search didn't try it" {
+  long: List<Text> = List.filled_by(3000, index => {
+    if index < 70 { "??????" } else if index < 73 { " 00123" } else { "X00123" }
+  })
+
+  shifts = suggest(layout_of([(:sign_first, 1, 6)]), lines_of(long))
+  expect shifts.map(shift => shift.example.number) == [74]
+}
+
 type Cents = Int where -999_999 <= it <= 999_999
 type Slack = Int where 0 <= it <= 2
 type Copies = Int where 1 <= it <= 5

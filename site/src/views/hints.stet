@@ -60,6 +60,7 @@ view ShiftHint(shift: Shift) {
         <strong>{shift.now.format.label}</strong>
       }
     </p>
+    if shift.now.format.kind == :amount { <Example shift={shift}/> }
     <footer class="row">
       <span class="gain">
         "Failing cells: " <b class="danger">{shift.failures_before.with_commas()}</b> " → "
@@ -74,6 +75,16 @@ view ShiftHint(shift: Shift) {
       </button>
     </footer>
   </article>
+}
+
+// Two cards may mend the same cells, and only their values tell which is right.
+view Example(shift: Shift) {
+  value = shift.now.value_in(shift.example) else panic("a shift mends its example")
+
+  <p class="example">
+    "Line {shift.example.number}: " <code>{shift.example.cell(shift.now.span)}</code>
+    if value.is_empty() { " would be blank" } else { " would read as " <code>{value}</code> }
+  </p>
 }
 
 view MarkerHint(candidate: Candidate) {

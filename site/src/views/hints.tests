@@ -70,6 +70,8 @@ test "amounts that end in letters are offered as Overpunch first, and cut short 
   expect tab.value("Format") == "sign_first"
   expect tab.texts(css(".shift .what")) == [as_overpunch, cut_short]
   expect tab.texts(css(".gain")) == ["Failing cells: 3 → 0", "Failing cells: 3 → 0"]
+  expect tab.texts(css(".shift .example"))
+    == ["Line 1: 0012345N would read as -1234.55", "Line 1: 0012345 would read as 123.45"]
   tab.click(css(".shift:nth-of-type(1) button"))
   expect parsed_values(tab) == ["-1234.55", "402.11", "-9999.99"] and spans(tab) == ["1–8"]
 }
@@ -88,6 +90,7 @@ test "balances with only their debits overpunched are offered as Overpunch" {
   open_painted(tab, ["0012345", "000402J", "0009990", "000150N", "0003141"], "Amount", 1, 7)
   expect tab.texts(css(".shift .what")) == [as_overpunch]
   expect tab.texts(css(".gain")) == ["Failing cells: 2 → 0"]
+  expect tab.texts(css(".shift .example")) == ["Line 2: 000402J would read as -40.21"]
   tab.click("Apply to amount_1")
   expect parsed_values(tab) == ["123.45", "-40.21", "99.90", "-15.05", "31.41"]
 }
@@ -104,4 +107,19 @@ test "each of a field's two cards previews and applies itself" {
   expect spans(tab) == ["1–8"] and tab.count(css(".cell.bad")) == 3
   tab.click("Apply to amount_1: columns 1–7, as Digits (0012345)")
   expect parsed_values(tab) == ["123.45", "40.21", "999.99"] and spans(tab) == ["1–7"]
+}
+
+test "a card's example follows the field's decimals, and is numbered as in the file" {
+  tab = open_tab("/")
+  open_painted(tab, ["T0012345", "HEADER", "T000402J", "T000150N"], "Marker", 1, 1)
+  paint(tab, "Amount", 2, 8)
+  tab.type("Decimals", "0")
+  expect tab.texts(css(".shift .example"))[0] == "Line 3: 000402J would read as -4021"
+}
+
+test "an example that would be blank says so" {
+  tab = open_tab("/")
+  open_painted(tab, ["    X", "0012X"], "Amount", 1, 5)
+  tab.click("May be blank")
+  expect tab.texts(css(".shift .example")) == ["Line 1: would be blank"]
 }
