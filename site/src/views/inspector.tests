@@ -1,5 +1,5 @@
 import test_tabs { css, open_tab, role }
-import ../steps { paint, spans, sweep }
+import ../steps { open_painted, open_sample, paint, parsed_values, spans, sweep }
 
 with test_tabs
 
@@ -67,4 +67,56 @@ test "only the open layout's lines are counted" {
   tab.click("Apply to posted")
   expect tab.texts(css(".verdict p"))[..2]
     == ["1 of 44 doesn't fit.", "Line 14: 20261131 isn't a YYYYMMDD date."]
+}
+
+const day_first: List<Text> = ["021126", "131126", "271126", "011226"]
+const in_2026: List<Text> = ["2026-11-02", "2026-11-13", "2026-11-27", "2026-12-01"]
+
+test "dates that are written day first are read that way, whether painted or drafted" {
+  tab = open_tab("/")
+  open_sample(tab, day_first.join("\n"))
+  if each(true, false) { paint(tab, "Date", 1, 6) } else { tab.click("Draft") }
+  sweep(tab, 1, 1)
+  expect tab.value("Format") == "ddmmyy" and parsed_values(tab) == in_2026
+  expect tab.texts(css(".other-reading"))
+    == ["YYMMDD fits too, and would read line 1 as 2002-11-26"]
+}
+
+test "a date's format that was chosen stays, and the panel names the other" {
+  tab = open_tab("/")
+  open_painted(tab, day_first, "Date", 1, 6)
+  tab.type("Format", "YYMMDD")
+  if each(true, false) { tab.reload() }
+  sweep(tab, 1, 1)
+  expect tab.value("Format") == "yymmdd" and parsed_values(tab)[0] == "2002-11-26"
+  expect tab.texts(css(".other-reading"))
+    == ["DDMMYY fits too, and would read line 1 as 2026-11-02"]
+}
+
+test "dates that are written year first are still read that way" {
+  tab = open_tab("/")
+  open_painted(tab, ["261102", "261113", "261127", "261201"], "Date", 1, 6)
+  expect tab.value("Format") == "yymmdd" and parsed_values(tab) == in_2026
+}
+
+test "the month comes first if that brings the dates closer, until a cell rules it out" {
+  tab = open_tab("/")
+  march: List<Text> = ["03/01/2026", "03/04/2026", "03/09/2026", "03/12/2026"]
+  open_painted(tab, march, "Date", 1, 10)
+  expect tab.value("Format") == "mm_dd_yyyy"
+  expect tab.texts(css(".other-reading"))
+    == ["DD/MM/YYYY fits too, and would read line 1 as 2026-01-03"]
+
+  open_painted(tab, march + ["25/03/2026"], "Date", 1, 10)
+  expect tab.value("Format") == "dd_mm_yyyy" and tab.count(css(".other-reading")) == 0
+}
+
+test "a lone date is a tie, and the panel names both other readings" {
+  tab = open_tab("/")
+  open_painted(tab, ["021126"], "Date", 1, 6)
+  expect tab.value("Format") == "yymmdd" and parsed_values(tab) == ["2002-11-26"]
+  expect tab.texts(css(".other-reading")) == [
+    "DDMMYY fits too, and would read line 1 as 2026-11-02",
+    "MMDDYY fits too, and would read line 1 as 2026-02-11",
+  ]
 }
