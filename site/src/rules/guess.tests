@@ -1,4 +1,8 @@
+import time
+import ./draft
 import ./helpers { columns, lines_of }
+import ./shifts
+import ./strokes
 
 fn guessed(kind: Kind, cells: [Text]) -> Format {
   field_for(kind, columns(1, cells[0].size), lines_of(cells)).format
@@ -32,4 +36,57 @@ test "filler that holds data is left to fail" { expect guessed(:filler, ["AB"]) 
 test "a date that's a column short isn't taken for a day of the year" {
   expect guessed(:date, ["2026031", "2026123"]) == :yyyymmdd
   expect guessed(:date, ["2026031", "2026124"]) == :yyyyddd
+}
+
+// Every way in which the page comes to pick a date's format.
+type Way = painted | drafted | widened | slid | suggested
+
+// The date is in `span`, and has a letter on each side of it.
+fn picked(way: Way, span: Span, lines: [Line]) -> Field {
+  if way == :painted { return field_for(:date, span, lines) }
+
+  var layout = Layout.empty()
+  end = if way == :widened { span.end - 1 } else { span.end + 1 }
+  layout.paint(field_for(:date, Span { start: span.start + 1, end }, lines))
+  changed = match way {
+    :drafted => some(draft.drafted(Layout.empty(), none, lines, span.end + 1))
+    :suggested => shifts.suggest(layout, lines).first()?.layout
+    else => strokes.resized(layout, 0, span, lines)
+  }
+
+  changed?.fields.first_where(field => field.span == span) else panic("the date wasn't found")
+}
+
+fn written(format: Format, date: time.Date) -> Text {
+  format.label
+    .replace("YYYY", "{date.year}")
+    .replace("YY", Int(date.year % 100).zero_pad(2))
+    .replace("MM", Int(date.month).zero_pad(2))
+    .replace("DD", Int(date.day).zero_pad(2))
+}
+
+fn days_across(days: [Int]) -> Int { (days.max() else 0) - (days.min() else 0) }
+
+type Start = Int where 0 <= it < 10_000
+type Offset = Int where 0 <= it < 365
+
+test "however a date's format is picked, its dates are no further apart than the true ones" (
+  way: Way,
+  format: Format,
+  start: Start,
+  offsets: List<Offset>,
+  is_long: Bool,
+) {
+  if format.kind != :date or format.label.contains("MMM") or format.label.contains("DDD") { return }
+
+  // A long file is mostly of one day, so that a few lines from across it would miss the others.
+  days = List.filled(if is_long { 600 } else { 1 }, 0) + offsets.map(offset => Int(offset))
+  first = time.Date.of(2001, 1, 1) else panic("it's a date")
+  dates = days.map(day => first.plus_days(start + day) else panic("it's before 2030"))
+  lines = lines_of(dates.map(date => "X{written(format, date)}Y"))
+
+  field = picked(way, columns(2, format.label.size + 1), lines)
+  read = lines.filter_map(line => time.Date.parse(try field.value_in(line)))
+  expect read.size >= lines.size - lines.size / 20
+  expect days_across(read.map(date => Int(date.day_number()))) <= days_across(days)
 }
