@@ -44,6 +44,13 @@ Dates, the search for a marker, guessed formats, Draft, saving and everything th
 - If an amount is painted too wide, and a suggested move would cut off what could be an overpunch, a move that keeps it comes first, on the same terms. No move takes an overpunch from a neighbor that's reading it already.
 - It can be wrong both ways. Debit and credit flags, or the E of EUR, get an Overpunch card too, and it comes first. And if even one cell fits now that Overpunch would alter, such as `-0001234` on a line of another kind, only the move is offered.
 
+**A date such as `021126`** may be written year, day or month first.
+
+- Wherever the page picks a date's format and several fit equally well, it takes the one with the fewest days from its earliest date to its latest, over all the layout's lines. Dates in 9999 don't count, and a format that's left with no dates comes last. A tie goes by the order of the Format list.
+- A format that clearly fits more cells still wins. That means more by over one line in twenty, or at least twice as many.
+- The page picks when you paint or draft a date, and picks again when you resize it or apply a suggestion. A format that you chose or loaded is left as it is, unless you move the field to where another clearly fits more. After a reload, every format counts as loaded.
+- It can be wrong when the true dates are far apart, or few. The first of each month, `01/01/2026` to `01/12/2026`, is read as twelve days in January. Birthdays or a lone date may be misread, and a two-digit "never" such as `991231` counts as 1999.
+
 ## Choices where the brief is silent
 
 - An amount drops the zeros that pad it, so `0012300` with two decimals is `123.00`. It's never turned into a number.

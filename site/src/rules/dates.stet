@@ -9,6 +9,9 @@ const month_names: List<Text> = [
 // A two-digit year is taken to be in the hundred years that begin with this one.
 pub const first_short_year = 1950
 
+// Old systems use this year for "never".
+const never_year = 9999
+
 pub fn read(pattern: Str, cell: Str) -> time.Date? {
   if cell.size != pattern.size or not has_separators(pattern, cell) { return none }
 
@@ -16,6 +19,12 @@ pub fn read(pattern: Str, cell: Str) -> time.Date? {
   day = try (try part(pattern, cell, 'D')).parse_digits(10)
   if not pattern.has('M') { return nth_day(year, day) }
   time.Date.of(year, try read_month(try part(pattern, cell, 'M')), day)
+}
+
+// The days from the earliest date to the latest. It's none if there are no dates but "never".
+pub fn days_across(dates: [time.Date]) -> Int? {
+  real = dates.filter(date => date.year != never_year)
+  Int((try real.max()).day_number()) - (try real.min()).day_number()
 }
 
 fn is_separator(byte: u8) -> Bool { byte is '-' | '/' | '.' }
@@ -33,15 +42,14 @@ fn part(pattern: Str, cell: Str, letter: u8) -> Str? {
   cell.slice(try pattern.bytes.find(letter), (try pattern.bytes.find_last(letter)) + 1)
 }
 
-// A far-off year is much likelier to be a boundary in the wrong place than a real date. The
-// exception is 9999, which old systems use for "never".
+// A far-off year is much likelier to be a boundary in the wrong place than a real date.
 fn read_year(digits: Str) -> Int? {
   year = try digits.parse_digits(10)
   if digits.size == 2 {
     return first_short_year + (year - first_short_year).floor_mod(100)
   }
 
-  if 1900 <= year <= 2099 or year == 9999 { year } else { none }
+  if 1900 <= year <= 2099 or year == never_year { year } else { none }
 }
 
 fn read_month(text: Str) -> Int? {

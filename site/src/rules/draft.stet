@@ -23,7 +23,7 @@ pub fn drafted(layout: Layout, marker: Span?, lines: [Line], width: Int) -> Layo
 
   // Dates are the easiest to be sure of, and they cut long runs of digits apart.
   for gap in gaps(draft, width) {
-    for date in dates_in(gap, tried) { draft.paint(date) }
+    for span in dates_in(gap, tried) { draft.paint(guess.field_for(:date, span, lines)) }
   }
 
   for gap in gaps(draft, width) {
@@ -37,11 +37,11 @@ fn mostly_fits(field: Field, lines: [Line]) -> Bool {
   field.failures(lines) <= guess.likely_typos(lines)
 }
 
-fn dates_in(gap: Span, lines: [Line]) -> List<Field> {
-  var dates = List<Field>(), start = gap.start
+fn dates_in(gap: Span, lines: [Line]) -> List<Span> {
+  var dates = List<Span>(), start = gap.start
   while start < gap.end {
     date = date_at(Span { ..gap, start }, lines)
-    start = date?.span.end else (start + 1)
+    start = date?.end else (start + 1)
     if date is some(found) { dates.push(found) }
   }
 
@@ -50,7 +50,7 @@ fn dates_in(gap: Span, lines: [Line]) -> List<Field> {
 
 // Six digits make a date by chance too often, so they count only with no other digit beside them,
 // and days of the year aren't looked for at all.
-fn date_at(room: Span, lines: [Line]) -> Field? {
+fn date_at(room: Span, lines: [Line]) -> Span? {
   if texture(room.start, lines) != :digits { return none }
   for width in [11, 10, 8, 7, 6] {
     if width > room.width() { continue }
@@ -59,10 +59,11 @@ fn date_at(room: Span, lines: [Line]) -> Field? {
       continue
     }
 
-    date = guess.field_for(:date, span, lines)
-    if date.format != :yyyyddd and mostly_fits(date, lines) and not is_counter(span, lines) {
-      return date
-    }
+    is_date = guess.best_formats(:date, span, lines).any(format => {
+      format != :yyyyddd and mostly_fits(Field { span, format }, lines)
+    })
+
+    if is_date and not is_counter(span, lines) { return span }
   }
 
   none

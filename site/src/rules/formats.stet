@@ -10,7 +10,8 @@ pub table Kind | label: Str {
 }
 
 // A date's label is also the pattern that it's read by. When several formats of a kind fit equally
-// well, the earliest is chosen, so the stricter and commoner ones come first.
+// well, the earliest is chosen, so the stricter and commoner ones come first. For a date, that only
+// breaks a tie.
 pub table Format | kind: Kind | label: Str {
   yyyymmdd       | :date      | "YYYYMMDD"
   ddmmyyyy       | :date      | "DDMMYYYY"

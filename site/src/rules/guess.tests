@@ -38,6 +38,28 @@ test "a date that's a column short isn't taken for a day of the year" {
   expect guessed(:date, ["2026031", "2026124"]) == :yyyyddd
 }
 
+test "a year of day-first dates isn't read as 28 years" {
+  cells = List.filled_by(336, at => "{(at % 28 + 1).zero_pad(2)}{(at / 28 + 1).zero_pad(2)}26")
+  expect guessed(:date, cells) == :ddmmyy
+}
+
+test "dates in 9999 don't count toward how far apart the dates are" {
+  expect guessed(:date, ["03012026", "03042026", "12019999"]) == :mmddyyyy
+  expect guessed(:date, ["01029999", "12019999"]) == :ddmmyyyy
+}
+
+test "closer dates outweigh a likely typo, but not a format that clearly fits more" {
+  march: List<Text> = List.filled_by(38, at => "03{(at % 12 + 1).zero_pad(2)}2026")
+  expect guessed(:date, march + List.filled(2, "25032026")) == :mmddyyyy
+  expect guessed(:date, march + List.filled(3, "25032026")) == :ddmmyyyy
+}
+
+test "among many blanks, a format doesn't win by reading one date or none" {
+  blanks: List<Text> = List.filled(100, "      ")
+  expect guessed(:date, blanks + ["261102", "261113", "121127", "261201"]) == :yymmdd
+  expect guessed(:date, blanks + ["021199", "131199"]) == :ddmmyy
+}
+
 // Every way in which the page comes to pick a date's format.
 type Way = painted | drafted | widened | slid | suggested
 

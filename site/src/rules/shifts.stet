@@ -145,7 +145,16 @@ fn best_move(layout: Layout, index: Int, lines: [Line]) -> Proposal? {
     .filter(span => span.start >= first_free)
     .map(span => guess.moved(was, span, tried))
     .filter(now => Effect.of(was, now, tried).is_convincing())
-  best_of(candidates, layout, index, tried)
+  best = try best_of(candidates, layout, index, tried)
+  if not best.now.is_guessed { return best }
+
+  // A date's format is picked by all of its dates, and the search has only seen a few.
+  date = guess.moved(best.now, best.now.span, lines)
+  if Effect.of(was, date, tried).is_convincing() {
+    best_of([date], layout, index, tried)
+  } else {
+    none
+  }
 }
 
 // A letter after digits may be an overpunch, a flag or the start of a currency, and the cells can't

@@ -46,7 +46,11 @@ fn change(make_change: fn(edit Field)) {
 }
 
 fn set_kind(kind: Kind) {
-  change(field => field.format = guess.field_for(kind, field.span, work.lines).format)
+  change(field => field = guess.reformatted(field, kind, work.lines))
+}
+
+fn set_format(format: Format) {
+  change(field => field = Field { ..field, format, is_guessed: false })
 }
 
 view Settings(field: Field) {
@@ -85,7 +89,7 @@ view Settings(field: Field) {
       <select
         value={field.format}
         key={field.format.kind}
-        on.change={change(it => it.format = value)}
+        on.change={set_format(value)}
       >
         for format in field.format.kind.formats() {
           <option value={format.name}>{format.label}</option>

@@ -120,3 +120,25 @@ test "a lone date is a tie, and the panel names both other readings" {
     "MMDDYY fits too, and would read line 1 as 2026-02-11",
   ]
 }
+
+test "a date that's moved into place is picked again, unless its format was chosen or loaded" {
+  tab = open_tab("/")
+  open_painted(tab, day_first.map(cell => "{cell}X"), "Date", 2, 7)
+  origin = each("picked", "chosen", "loaded")
+  if origin == "chosen" {
+    tab.type("Format", "MMDDYY")
+    tab.type("Format", "YYMMDD")
+  }
+
+  if origin == "loaded" { tab.reload() }
+  tab.click("Apply to date_2")
+  expect spans(tab) == ["1–6"]
+  expect tab.value("Format") == if origin == "picked" { "ddmmyy" } else { "yymmdd" }
+}
+
+test "a field that's made a date in its panel is read day first too" {
+  tab = open_tab("/")
+  open_painted(tab, day_first, "Code", 1, 6)
+  tab.type("Kind", "Date")
+  expect parsed_values(tab) == in_2026
+}
