@@ -30,9 +30,10 @@ Undo takes back your last 200 changes, including a new sample.
 | Amounts keep every digit. | An amount's value has all of its cell's digits, in order and however many there are, apart from zeros in front. The only other digit it can gain is an overpunched last one. | The same, and also which cells count as amounts, their sign, the number of decimals, and which digit an overpunch stands for. |
 | A suggested boundary reduces the failures. | The suggested layout has fewer failing cells than the current one, over all of that layout's lines, and the two counts that come with it are the true ones. Its example is the first line whose cell doesn't fit now and would fit afterward. This holds for Overpunch cards too, because each suggestion is checked, by counting, before it's offered. | That the search finds the right boundary, or any, and that the card shows its example's value. |
 | An amount that could end in an overpunch is never offered only the move that cuts it off. | | All of it, with the limits that are given below. |
+| A date field that can be read in two ways says so. | The formats that are found are exactly those that fit every cell that the field's own does, and give a different date for some. Each comes with a line that it reads differently, and its true value there. | That it's the first such line, how each format reads a cell, and drawing them in the panel. |
 | Lines that fit no layout are always listed. | The list has exactly the lines that fit no layout, and every other line is in just one table. | Reading the file into lines, and drawing and exporting the list. |
 
-Dates, the search for a marker, guessed formats, Draft, saving and everything that's drawn are only tested.
+Reading dates, the search for a marker, guessed formats, Draft, saving and everything that's drawn are only tested.
 
 ## Where the cells can't settle it
 
@@ -49,7 +50,8 @@ Dates, the search for a marker, guessed formats, Draft, saving and everything th
 - Wherever the page picks a date's format and several fit equally well, it takes the one with the fewest days from its earliest date to its latest, over all the layout's lines. Dates in 9999 don't count, and a format that's left with no dates comes last. A tie goes by the order of the Format list.
 - A format that clearly fits more cells still wins. That means more by over one line in twenty, or at least twice as many.
 - The page picks when you paint or draft a date, and picks again when you resize it or apply a suggestion. A format that you chose or loaded is left as it is, unless you move the field to where another clearly fits more. After a reload, every format counts as loaded.
-- It can be wrong when the true dates are far apart, or few. The first of each month, `01/01/2026` to `01/12/2026`, is read as twelve days in January. Birthdays or a lone date may be misread, and a two-digit "never" such as `991231` counts as 1999.
+- When another format fits every cell that the field's own does, and gives a different date for any, the field's panel names it, with what the first such cell would read as.
+- The pick can be wrong when the true dates are far apart, or few. The first of each month, `01/01/2026` to `01/12/2026`, is read as twelve days in January. Birthdays or a lone date may be misread, and a two-digit "never" such as `991231` counts as 1999.
 
 ## Choices where the brief is silent
 
@@ -66,7 +68,7 @@ Dates, the search for a marker, guessed formats, Draft, saving and everything th
 
 ## The code
 
-- `site/src/rules/` has the rules and the searches, with no vars or views. The claims are in layout, field, amounts, shifts, plan and report.
+- `site/src/rules/` has the rules and the searches, with no vars or views. The claims are in layout, field, amounts, shifts, readings, plan and report.
 - `site/src/` has the state. `work.stet` holds the sample and the plan, and `brush.stet` the stroke that's under way.
 - `site/src/views/` draws the page. Each file's tests and styles are beside it.
 

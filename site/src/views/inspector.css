@@ -18,6 +18,8 @@ header h2 { overflow: hidden; white-space: nowrap; text-overflow: ellipsis }
 
 .verdict { display: grid; gap: 3px; font-size: 13px; overflow-wrap: anywhere }
 code { white-space: pre-wrap }
+.other-reading { padding-inline-start: 8px; border-inline-start: 3px solid var(--warning) }
+.other-reading code { white-space: nowrap }
 
 .signs { display: grid; grid-template-columns: auto 1fr; gap: 6px 10px; align-items: center; margin: 0 }
 .signs :is(dt, dd) { margin: 0; font-size: 13px }

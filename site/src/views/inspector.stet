@@ -6,6 +6,7 @@ import ../rules/field { Field, Places }
 import ../rules/formats { Format, Kind }
 import ../rules/guess
 import ../rules/pieces { visible }
+import ../rules/readings { other_readings }
 import ../rules/span { Span }
 import ../work
 
@@ -86,11 +87,7 @@ view Settings(field: Field) {
     </label>
     <label class="two-thirds">
       "Format"
-      <select
-        value={field.format}
-        key={field.format.kind}
-        on.change={set_format(value)}
-      >
+      <select value={field.format} key={field.format.kind} on.change={set_format(value)}>
         for format in field.format.kind.formats() {
           <option value={format.name}>{format.label}</option>
         }
@@ -167,6 +164,7 @@ view Verdict(field: Field) {
   live failing = work.lines.filter(line => not field.fits(line))
   live verb = if @failing.size == 1 { "doesn't" } else { "don't" }
   live example = work.lines.first_where(line => field.fits(line))
+  live others = other_readings(field, work.lines)
 
   <div class="verdict">
     if @failing.first() is some(line) {
@@ -187,6 +185,13 @@ view Verdict(field: Field) {
         <code>{cell}</code>
         " reads as "
         <code>{field.value_of(cell) else ""}</code>
+      </p>
+    }
+    for other in @others {
+      <p class="other-reading">
+        <strong>{other.format.label}</strong>
+        " fits too, and would read line {other.line.number} as "
+        <code>{other.value}</code>
       </p>
     }
   </div>

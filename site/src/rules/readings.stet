@@ -1,0 +1,80 @@
+// The other ways in which a date field's cells could be read. A wrong order of day, month and year
+// often fits every cell, so no failure would show it.
+import ./field { Field }
+import ./formats { Format }
+import ./sample { Line }
+
+// `line` is the first that this format reads differently, and `value` is what it reads there.
+pub data OtherReading { key format: Format, line: Line, value: Text }
+
+pub fn other_readings(field: Field, lines: [Line]) -> List<OtherReading> {
+  // A date that can be read in two ways says so, and names just the formats that read it another
+  // way.
+  claim every format: Format {
+    result.any(reading => reading.format == format) == reads_another_way(field, format, lines)
+  }
+
+  // What each one says of its line is true.
+  claim every reading in result { lines.has(reading.line) and is_true_of(reading, field) }
+
+  if field.format.kind != :date { return [] }
+  fitting = lines.filter(line => field.fits(line))
+  prove every line in lines {
+    if field.fits(line) { fitting.has(line) }
+  }
+
+  prove every line in fitting { lines.has(line) and field.fits(line) }
+  prove every format: Format {
+    reads_another_way(field, format, fitting) == reads_another_way(field, format, lines)
+  }
+
+  prove every format: Format { Format.all.has(format) }
+  var found = List<OtherReading>()
+  for at, format in Format.all {
+    invariant every reading in found {
+      fitting.has(reading.line)
+        and is_true_of(reading, field)
+        and reads_another_way(field, reading.format, fitting)
+    }
+
+    invariant every done in Format.all[..at] {
+      if reads_another_way(field, done, fitting) { found.any(reading => reading.format == done) }
+    }
+
+    if read_as(format, field, fitting) is some(reading) { found.push(reading) }
+  }
+
+  found
+}
+
+spec fn is_true_of(reading: OtherReading, field: Field) -> Bool {
+  Field { ..field, format: reading.format }.value_in(reading.line) == reading.value
+    and field.fits(reading.line)
+    and field.value_in(reading.line) != reading.value
+}
+
+spec fn reads_another_way(field: Field, format: Format, lines: [Line]) -> Bool {
+  other = Field { ..field, format }
+  field.format.kind == :date
+    and format.kind == :date
+    and (every line in lines {
+      if field.fits(line) { other.fits(line) }
+    })
+    and (any line in lines {
+      field.fits(line) and other.value_in(line) != field.value_in(line)
+    })
+}
+
+fn read_as(format: Format, field: Field, fitting: [Line]) -> OtherReading? {
+  proved require field.format.kind == :date and every line in fitting { field.fits(line) }
+  claim (result is not none) == reads_another_way(field, format, fitting)
+  claim if result is some(reading) {
+    reading.format == format and fitting.has(reading.line) and is_true_of(reading, field)
+  }
+
+  if format.kind != :date or format == field.format { return none }
+  other = Field { ..field, format }
+  if not fitting.all(line => other.fits(line)) { return none }
+  line = try fitting.first_where(line => other.value_in(line) != field.value_in(line))
+  OtherReading { format, line, value: try other.value_in(line) }
+}
