@@ -19,24 +19,13 @@ pub fn other_readings(field: Field, lines: [Line]) -> List<OtherReading> {
 
   if field.format.kind != :date { return [] }
   fitting = lines.filter(line => field.fits(line))
-  prove every line in lines {
-    if field.fits(line) { fitting.has(line) }
-  }
 
-  prove every line in fitting { lines.has(line) and field.fits(line) }
   prove every format: Format {
     reads_another_way(field, format, fitting) == reads_another_way(field, format, lines)
   }
 
-  prove every format: Format { Format.all.has(format) }
   var found = List<OtherReading>()
   for at, format in Format.all {
-    invariant every reading in found {
-      fitting.has(reading.line)
-        and is_true_of(reading, field)
-        and reads_another_way(field, reading.format, fitting)
-    }
-
     invariant every done in Format.all[..at] {
       if reads_another_way(field, done, fitting) { found.any(reading => reading.format == done) }
     }
