@@ -28,6 +28,14 @@ type Proposal { was: Field, now: Field, layout: Layout, gain: Int }
   claim @layout.fields.has(@now)
 
 fn first_mended(was: Field, now: Field, lines: [Line]) -> Line? {
+  // No line before it is mended.
+  claim if result is some(line) {
+    any at in 0..lines.size {
+      lines[at] == line
+        and every earlier in 0..at { was.fits(lines[earlier]) or not now.fits(lines[earlier]) }
+    }
+  }
+
   lines.first_where(line => not was.fits(line) and now.fits(line))
 }
 
