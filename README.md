@@ -51,7 +51,7 @@ Reading dates, the search for a marker, guessed formats, Draft, saving and every
 - A format that clearly fits more cells still wins. That means more by over one line in twenty, or at least twice as many.
 - The page picks when you paint or draft a date, and picks again when you resize it or apply a suggestion. A format that you chose or loaded is left as it is, unless you move the field to where another clearly fits more. After a reload, every format counts as loaded.
 - When another format fits every cell that the field's own does, and gives a different date for any, the field's panel names it, with what the first such cell would read as.
-- The pick can be wrong when the true dates are far apart, or few. The first of each month, `01/01/2026` to `01/12/2026`, is read as twelve days in January. Birthdays or a lone date may be misread, and a two-digit "never" such as `991231` counts as 1999.
+- The pick can be wrong when the true dates are far apart, or few. The first of each month, `01/01/2026` to `01/12/2026`, is read as twelve days in January. Birthdays or a lone date may be misread, and a two-digit "never" such as `991231` counts as 1999. In a file that's nearly all of one day, a wrong format can win by failing the few other dates, which then turn red.
 
 ## Choices where the brief is silent
 

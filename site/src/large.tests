@@ -1,7 +1,7 @@
 // The largest sample that the page takes. `stet profile` on this file times each step.
 import test_tabs { css, open_tab }
 import ./example { example_sample }
-import ./steps { paint, type_tabs }
+import ./steps { paint, parsed_values, type_tabs }
 
 test "ten thousand lines are split, drafted and exported" with test_tabs {
   set_time_limit(120s)
@@ -44,4 +44,24 @@ test "the widest lines are drafted" with test_tabs {
   tab.type("To", "26")
   tab.press("enter")
   expect tab.texts(css(".gain")) == ["Failing cells: 400 → 0"]
+}
+
+test "the last two of ten thousand lines settle a date's order and an overpunch" with test_tabs {
+  set_time_limit(120s)
+  rows: List<Text> = List.filled(9998, "021126 0012345") + ["031126 000402J", "041126 000150N"]
+
+  tab = open_tab("/")
+  tab.add_file("BIG.DAT", "text/plain", rows.join("\n").bytes)
+  tab.drop_files(css(".sheet"), ["BIG.DAT"])
+  tab.click("Open these lines")
+  paint(tab, "Date", 1, 6)
+  expect tab.texts(css(".other-reading")) == [
+    "YYMMDD fits too, and would read line 1 as 2002-11-26",
+    "MMDDYY fits too, and would read line 1 as 2026-02-11",
+  ]
+  paint(tab, "Amount", 8, 14)
+  expect tab.texts(css(".shift .example")) == ["Line 9999: 000402J would read as -40.21"]
+  tab.click("Apply to amount_8")
+  expect tab.texts(css(".tally")) == ["10,000 of 10,000 lines parsed"]
+  expect parsed_values(tab)[..2] == ["2026-11-02", "123.45"]
 }

@@ -54,6 +54,12 @@ test "closer dates outweigh a likely typo, but not a format that clearly fits mo
   expect guessed(:date, march + List.filled(3, "25032026")) == :ddmmyyyy
 }
 
+// README.md gives this as a way in which the rule can be wrong.
+test "in a file of one day, a few other dates can be taken for typos" {
+  one_day: List<Text> = List.filled(100, "021126")
+  expect guessed(:date, one_day + ["131126", "271126"]) == :mmddyy
+}
+
 test "among many blanks, a format doesn't win by reading one date or none" {
   blanks: List<Text> = List.filled(100, "      ")
   expect guessed(:date, blanks + ["261102", "261113", "121127", "261201"]) == :yymmdd
