@@ -3,6 +3,8 @@
 import random
 import ./span { Span, max_width }
 
+part proofs/sample
+
 pub const max_lines = 10_000
 
 // `number` counts from 1, as an editor does.
@@ -12,13 +14,28 @@ pub data Line { key number: Int, chars: List<Char> }
 pub fn Line.at(self, column: Int) -> Char { @chars.get(column) else ' ' }
 
 pub fn Line.cell(self, span: Span) -> Text {
+  // A cell has just the line's characters in those columns, and a space for each that it lacks.
+  claim result.char_list().size == span.end - span.start
+  claim every offset, char in result.char_list() {
+    column = span.start + offset
+    char == if column < @chars.size { @chars[column] } else { ' ' }
+  }
+
   if span.end <= @chars.size { return Text.from_chars(@chars[span.start..span.end]) }
   Text.from_chars(List.filled_by(span.width(), offset => @at(span.start + offset)))
 }
 
-pub fn Line.text(self) -> Text { Text.from_chars(@chars) }
+pub fn Line.text(self) -> Text {
+  claim result.char_list() == @chars
 
-pub fn Line.is_blank(self) -> Bool { @chars.all(char => char == ' ') }
+  Text.from_chars(@chars)
+}
+
+pub fn Line.is_blank(self) -> Bool {
+  claim result == every char in @chars { char == ' ' }
+
+  @chars.all(char => char == ' ')
+}
 
 pub data Sample { name: Text, text: Text, lines: List<Line>, width: Int }
 
@@ -34,21 +51,83 @@ pub fn Refusal.message(self) -> Text {
   }
 }
 
+const byte_order_mark = "\u{feff}"
+
+// The file without the byte-order marks that it starts with.
+spec fn unmarked(file: [u8]) -> [u8] {
+  claim not result.starts_with(byte_order_mark)
+
+  if file.starts_with(byte_order_mark) { unmarked(file[byte_order_mark.size..]) } else { file }
+}
+
+// A line ends at CR LF, or else at a CR or an LF. The last one needs no ending.
+spec fn lines_in(file: [u8]) -> List<List<u8>> {
+  if file.size == 0 { return [] }
+  end = file.find_where(byte => byte is '\r' | '\n') else return [file]
+  ending = if file[end..].starts_with("\r\n") { 2 } else { 1 }
+  [file[..end]] + lines_in(file[end + ending..])
+}
+
 pub fn Sample.read(name: Str, text: Str) -> Sample {
-  unix_text = text.trim_prefix("\u{feff}").replace("\r\n", "\n").replace("\r", "\n")
-  if unix_text.is_blank() { fail Refusal.empty }
+  spec written = lines_in(unmarked(text))
+
+  // The sample has every line of the file, whole, in order and numbered from 1.
+  claim if succeeds {
+    result.lines.size == written.size and every index, line in result.lines {
+      line.number == index + 1 and line.text() == written[index]
+    }
+  }
+
+  // Its width is that of its longest line.
+  claim if succeeds {
+    (every line in result.lines { line.chars.size <= result.width })
+      and (result.width == 0 or any line in result.lines { line.chars.size == result.width })
+  }
+
+  // The text that's saved has the same lines.
+  claim if succeeds { lines_in(unmarked(result.text)) == written }
+
+  // A file is refused just when it's blank or too large.
+  claim succeeds
+    == (not text.is_blank()
+      and written.size <= 10_000
+      and every row in written { row.char_count() <= 2000 })
+
+  body = without_marks(text)
+  unix_text = body.replace("\r\n", "\n").replace("\r", "\n")
+  proof unix_lines_are_the_same(body)
+  if text.is_blank() { fail Refusal.empty }
   rows = unix_text.lines()
   if rows.size > max_lines { fail Refusal.too_many_lines(rows.size) }
 
   var lines = List<Line>(), width = 0
   for index, row in rows {
+    invariant lines.size == index
+      and every at, line in lines { line.number == at + 1 and line.chars == rows[at].char_list() }
+
     chars = row.char_list()
     if chars.size > max_width { fail Refusal.too_wide(index + 1, chars.size) }
     width = max(width, chars.size)
     lines.push(Line { number: index + 1, chars })
   }
 
+  prove every at, line in lines { line.text() == rows[at] } by { utf8_back(line.text(), rows[at]) }
+
   Sample { name, text: unix_text, lines, width }
+}
+
+// Every mark goes, since one that stayed would take up a column until the sample was read again.
+fn without_marks(text: Str) -> Str {
+  claim result == unmarked(text)
+
+  var rest = text
+  while rest.strip_prefix(byte_order_mark) is some(after) {
+    invariant unmarked(rest) == unmarked(text)
+
+    rest = after
+  }
+
+  rest
 }
 
 // Up to `count` lines from across the sample, for a search that would be slow on all of them. Kinds

@@ -34,3 +34,34 @@ test "a spread sees both kinds of record where they alternate" {
   lines = lines_of(List.filled_by(600, index => if index % 2 == 0 { "A" } else { "B" }))
   expect 20 <= spread(lines, 60).count(line => line.text() == "B") <= 40
 }
+
+test "no byte-order mark takes a column, when a file is opened or when it's read again" {
+  sample = Sample.read("", "\u{feff}".repeat(each(0..5)) + "AB\nCD")
+  expect sample.lines.map(line => line.text()) == ["AB", "CD"]
+  expect Sample.read("", sample.text).lines == sample.lines
+}
+
+type Glyph = Int where 0 <= it < 8
+
+table Ending | text: Str {
+  lf         | "\n"
+  cr         | "\r"
+  crlf       | "\r\n"
+}
+
+type Column = Int where 0 <= it < 12
+
+// The page's JavaScript keeps text in its own way, so `stet test --js` is worth running on this.
+test "a cell is its line's columns, whatever the characters and the line ending" (
+  rows: List<List<Glyph>>,
+  ending: Ending,
+  from: Column,
+  to: Column,
+) {
+  glyphs = ["0", " ", "é", "東", "😀", "\t", "\u{85}", "\u{2028}"]
+  drawn: List<List<Text>> = [["X"]] + rows.map(row => row.map(glyph => Text(glyphs[glyph])))
+  sample = Sample.read("", drawn.map(row => row.join("") + ending.text).join(""))
+  span = Span.between(from, to)
+  expect sample.lines.map(line => line.cell(span))
+    == drawn.map(row => (row + List.filled(12, Text(" ")))[span.start..span.end].join(""))
+}
