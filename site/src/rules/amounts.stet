@@ -28,6 +28,17 @@ pub fn read(notation: Notation, cell: Str, implied_places: Size) -> Amount? {
     }
   }
 
+  // Its digits, its sign and its point are just what the cell says.
+  claim if result is some(amount) {
+    amount.digits == digits_stated(notation, cell)
+      and amount.is_negative == is_stated_negative(notation, cell)
+      and amount.places == places_stated(notation, cell, implied_places)
+  }
+
+  // Nothing is passed over that could mean something, such as an O for a zero.
+  claim if result is not none { has_only_known_characters(notation, cell) }
+  claim if is_bare_amount(notation, cell) { result is not none }
+
   places = try places_in(notation, cell, implied_places)
   var digits = digits_of(cell.bytes), is_negative = cell.has('-')
   if notation == :overpunch and punched(try cell.bytes.last()) is some((digit, is_minus)) {
@@ -52,6 +63,7 @@ pub fn Amount.text(self) -> Text {
   }
 
   claim (result[0] == '-') == @is_negative
+  claim result == plainly(@is_negative, @digits, @places)
 
   digits = padded_to(@digits, @places + 1)
   whole = digits[..digits.size - @places]
@@ -66,7 +78,88 @@ pub fn Amount.text(self) -> Text {
   "{sign}{whole.as_str()}{point}{fraction.as_str()}"
 }
 
+// The value that a cell states, written plainly. It and its parts share nothing with the code.
+pub spec fn value_stated(notation: Notation, cell: Str, implied_places: Size) -> [u8] {
+  plainly(
+    is_stated_negative(notation, cell),
+    digits_stated(notation, cell),
+    places_stated(notation, cell, implied_places),
+  )
+}
+
 pub spec fn digits_in(text: Str) -> [u8] { text.bytes.filter(byte => byte.is_digit()) }
+
+spec fn digits_stated(notation: Notation, cell: Str) -> [u8] {
+  if notation != :overpunch or cell.size == 0 { return digits_in(cell) }
+  digits_in(cell) + digit_under(cell[cell.size - 1])
+}
+
+// The digit that an overpunch stands for, and nothing for any other character.
+spec fn digit_under(byte: u8) -> [u8] {
+  match byte {
+    '{' | '}' => "0"
+    'A' | 'J' => "1"
+    'B' | 'K' => "2"
+    'C' | 'L' => "3"
+    'D' | 'M' => "4"
+    'E' | 'N' => "5"
+    'F' | 'O' => "6"
+    'G' | 'P' => "7"
+    'H' | 'Q' => "8"
+    'I' | 'R' => "9"
+    else => ""
+  }
+}
+
+spec fn is_stated_negative(notation: Notation, cell: Str) -> Bool {
+  cell.has('-') or (notation == :overpunch and cell.bytes.last() is some('}' | 'J'..='R'))
+}
+
+spec fn places_stated(notation: Notation, cell: Str, implied_places: Size) -> Int {
+  match notation {
+    :point => digits_after(cell, '.')
+    :comma => digits_after(cell, ',')
+    else => implied_places
+  }
+}
+
+spec fn digits_after(bytes: [u8], mark: u8) -> Int {
+  at = bytes.find(mark) else return 0
+  bytes[at + 1..].count(byte => byte.is_digit())
+}
+
+// Zeros in front are dropped, but for those that it takes to have a digit before the point.
+spec fn plainly(is_negative: Bool, digits: [u8], places: Int) -> [u8] {
+  require places >= 0
+
+  significant = digits[(digits.find_where(digit => digit != '0') else digits.size)..]
+  shown = repeated_byte('0', max(places + 1 - significant.size, 0)) + significant
+  sign: [u8] = if is_negative { "-" } else { "" }
+  point: [u8] = if places > 0 { "." } else { "" }
+  sign + shown[..shown.size - places] + point + shown[shown.size - places..]
+}
+
+pub spec fn has_only_known_characters(notation: Notation, cell: Str) -> Bool {
+  every at, byte in cell.bytes {
+    byte is '0'..='9' | ' ' or match notation {
+      :sign_first | :sign_last => byte is '+' | '-'
+      :overpunch => at == cell.size - 1 and digit_under(byte).size == 1
+      :point | :comma => byte is '+' | '-' | '.' | ','
+    }
+  }
+}
+
+// A row of digits that fills its cell, with just the sign that its notation calls for.
+pub spec fn is_bare_amount(notation: Notation, cell: Str) -> Bool {
+  if cell.size < 2 { return false }
+  (first, last) = (cell[0], cell[cell.size - 1])
+  (every at in 1..cell.size - 1 { cell[at].is_digit() }) and match notation {
+    :sign_first => first is '0'..='9' | '+' | '-' and last.is_digit()
+    :sign_last => first.is_digit() and last is '+' | '-' | ' '
+    :overpunch => first.is_digit() and (last.is_digit() or digit_under(last).size == 1)
+    :point | :comma => first.is_digit() and last.is_digit()
+  }
+}
 
 // Whether one row of digits is the other with only zeros put in front.
 pub spec fn is_same_but_for_padding(one: [u8], other: [u8]) -> Bool {
@@ -81,6 +174,7 @@ spec fn is_padded(longer: [u8], shorter: [u8]) -> Bool {
 // Adds or drops zeros in front, to come as near to `size` digits as it can.
 fn padded_to(digits: [Ascii], size: Int) -> List<Ascii> {
   claim result.size >= size and is_same_but_for_padding(result, digits)
+  claim result.size == size or result[0] != '0'
 
   if digits.size <= size {
     return List.filled(size - digits.size, Ascii('0')) + digits.list()
@@ -103,6 +197,12 @@ fn digits_of(bytes: [u8]) -> List<Ascii> {
 
 // The digit that a character stands for, and whether it makes the amount negative.
 fn punched(byte: u8) -> (Ascii, Bool)? {
+  claim match result {
+    some((digit, is_minus)) =>
+      digit_under(byte) == [digit] and is_minus == (byte is '}' | 'J'..='R')
+    none => digit_under(byte).size == 0
+  }
+
   if positive_punches.bytes.find(byte) is some(digit) { return (Ascii('0' + digit), false) }
   (Ascii('0' + try negative_punches.bytes.find(byte)), true)
 }
@@ -111,6 +211,10 @@ fn punched(byte: u8) -> (Ascii, Bool)? {
 // decimal mark an amount has to reach the cell's last column, or a line cut short would read as
 // less money.
 fn places_in(notation: Notation, cell: Str, implied_places: Size) -> Size? {
+  claim if result is some(places) { places == places_stated(notation, cell, implied_places) }
+  claim if result is not none { has_only_known_characters(notation, cell) }
+  claim if is_bare_amount(notation, cell) { result is not none }
+
   body = cell.bytes.trim_start_chars(spaces)
   last = try body.last()
   front = body[..body.size - 1]
@@ -136,6 +240,14 @@ fn without_sign(bytes: [u8]) -> [u8] {
 
 // Reads the shape of an amount such as 1,234.56, whose one sign may be at either end.
 fn written_places(body: [u8], decimal_mark: u8, group_mark: u8) -> Size? {
+  proved require (decimal_mark, group_mark) is ('.', ',') | (',', '.')
+  claim if result is some(places) { places == digits_after(body, decimal_mark) }
+  claim if result is not none {
+    every byte in body { byte is '0'..='9' | ' ' | '+' | '-' | '.' | ',' }
+  }
+
+  claim if is_digits(body) { result is not none }
+
   signed = body.trim_end_chars(spaces)
   number = if signed.last() is some('+' | '-') {
     signed[..signed.size - 1]
@@ -151,6 +263,26 @@ fn written_places(body: [u8], decimal_mark: u8, group_mark: u8) -> Size? {
 
 // Marks between thousands are optional, but have to be three digits apart.
 fn is_grouped(whole: [u8], mark: u8) -> Bool {
+  claim if result {
+    every byte in whole { byte.is_digit() or byte == mark }
+  }
+
+  claim if is_digits(whole) and not mark.is_digit() { result }
+
   groups = whole.split(mark).list()
+  proof groups_have_every_byte(whole, mark)
   groups.all(is_digits) and groups[1..].all(group => group.size == 3)
+}
+
+proof fn groups_have_every_byte(whole: [u8], mark: u8) {
+  claim if every group in whole.parts(mark) { group.all(byte => byte.is_digit()) } {
+    every byte in whole { byte.is_digit() or byte == mark }
+  }
+
+  end = whole.find_or_end(mark)
+  prove whole.parts(mark)[0] == whole[..end]
+  if end < whole.size {
+    groups_have_every_byte(whole[end + 1..], mark)
+    prove whole.parts(mark)[1..] == whole[end + 1..].parts(mark)
+  }
 }

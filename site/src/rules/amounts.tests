@@ -57,3 +57,47 @@ test "an amount agrees with whole-number arithmetic" (cents: i32) {
   expect shown(:sign_last, size.zero_pad(12) + sign.pad_end(1)) == expected
   expect shown(:point, expected.with_commas()) == expected
 }
+
+// Each notation's shapes, as patterns in which 9 is a digit and a * repeats what's before it.
+fn shapes(notation: Notation) -> List<Text> {
+  match notation {
+    :sign_first => [" *99*", " *- *99*"]
+    :sign_last => [" *99*-", " *99* "]
+    :overpunch => [" *99*", " *9*N"]
+    :point => written_shapes(".", ",")
+    :comma => written_shapes(",", ".")
+  }
+}
+
+// These have up to two marks between thousands, which is enough for the cells below.
+fn written_shapes(point: Str, group: Str) -> List<Text> {
+  wholes = List.filled_by(3, count => "99*" + "{group}999".repeat(count))
+  numbers = wholes + wholes.map(whole => "{whole}{point}99*") + ["{point}99*"]
+  numbers.flat_map(number => [" *{number} *", " *- *{number} *", " *{number}- *"])
+}
+
+fn has_shape(cell: Str, shape: Str) -> Bool {
+  if shape.is_empty() { return cell.is_empty() }
+  starts = not cell.is_empty() and match shape[0] {
+    '9' => cell[0].is_digit()
+    '-' => cell[0] is '+' | '-'
+    else => cell[0] == shape[0]
+  }
+
+  if not shape[1..].starts_with("*") { return starts and has_shape(cell[1..], shape[1..]) }
+  has_shape(cell, shape[2..]) or (starts and has_shape(cell[1..], shape))
+}
+
+test "every short cell is an amount just if it has one of its notation's shapes" {
+  notation = each(Notation.sign_first, :sign_last, :overpunch, :point, :comma)
+  known = shapes(notation)
+  var cells: List<Text> = [""]
+  for _ in 0..5 {
+    cells =
+      cells.flat_map(cell => ["7", "700", " ", "-", "+", ".", ",", "N"].map(end => cell + end))
+    for cell in cells {
+      is_read = read(notation, cell, 2) is not none
+      expect (cell, is_read) == (cell, known.any(shape => has_shape(cell, shape)))
+    }
+  }
+}

@@ -1,5 +1,7 @@
 // A painted field, and the test of whether a cell fits it.
-import ./amounts { digits_in, is_same_but_for_padding }
+import ./amounts {
+  digits_in, has_only_known_characters, is_bare_amount, is_same_but_for_padding, value_stated,
+}
 import ./dates
 import ./formats { Format, notation_of }
 import ./sample { Line }
@@ -46,6 +48,21 @@ pub fn Field.value_of(self, cell: Str) -> Text? {
       or (@format == :overpunch
         and digits.size > 0
         and is_same_but_for_padding(digits[..digits.size - 1], digits_in(cell)))
+  }
+
+  // An amount's value is exactly what its cell states: its sign, its digits and its point. Only a
+  // cell of spaces is left empty, where that's allowed.
+  claim if notation_of(@format) is some(notation) and result is some(amount) {
+    if @may_be_blank and cell.bytes.all(byte => byte == ' ') {
+      amount == ""
+    } else {
+      amount == value_stated(notation, cell, @places) and has_only_known_characters(notation, cell)
+    }
+  }
+
+  // A row of digits with its notation's sign is always taken as an amount.
+  claim if notation_of(@format) is some(notation) and is_bare_amount(notation, cell) {
+    result is not none
   }
 
   if @may_be_blank and @is_blank(cell) { return "" }

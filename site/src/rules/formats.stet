@@ -56,5 +56,10 @@ claim every format: Format {
   (format.kind == :amount) == (notation_of(format) is not none)
 }
 
+// Each is read in the notation that it's named for.
+claim every format: Format {
+  if notation_of(format) is some(notation) { notation.name == format.name }
+}
+
 // Whether it's up to the analyst to say where the decimal point goes.
 pub fn Format.has_implied_point(self) -> Bool { self is :sign_first | :sign_last | :overpunch }
