@@ -17,10 +17,28 @@ const longest_safe_number = 11
 
 // The list of strays is always among them, even when it's empty.
 pub fn exports(plan: Plan, lines: [Line], reader: Reader) -> List<Export> {
+  // After the two files of layouts, each record type has a file that holds its table.
+  claim result.size == 2 + plan.types.size + 1
+  claim every index in 0..plan.types.size {
+    holds_table(result[2 + index].text, report.table_of(plan, index, lines), reader)
+  }
+
+  // The last file lists every line that fits no layout.
+  claim result[result.size - 1].name == "unfit-lines.csv"
+  claim lists_lines(result[result.size - 1].text, report.strays(plan, lines), reader)
+
+  // No file can be saved over another.
+  claim result.all_distinct(file => file.name)
+
   field_count = plan.types.sum(record => record.layout.fields.size).with_noun("field", "fields")
   strays = report.strays(plan, lines)
   tables = List.filled_by(plan.types.size, index => report.table_of(plan, index, lines))
   names = distinct(tables.map(table => "table-{slug(table.title)}"))
+
+  prove every name in names { name.size > 0 and name[0] == 't' }
+  prove every later in 0..names.size {
+    every earlier in 0..later { "{names[earlier]}.csv" != "{names[later]}.csv" }
+  }
 
   var files: List<Export> = [
     Export {
@@ -35,6 +53,15 @@ pub fn exports(plan: Plan, lines: [Line], reader: Reader) -> List<Export> {
     },
   ]
   for index, table in tables {
+    invariant files.size == 2 + index
+    invariant files[0].name == "layouts.json" and files[1].name == "layouts.csv"
+    invariant every at in 0..index { files[2 + at].name == "{names[at]}.csv" }
+    invariant every at in 0..index { holds_table(files[2 + at].text, tables[at], reader) }
+    invariant every file in files { file.name.size > 0 and file.name[0] != 'u' }
+    invariant files.all_distinct(file => file.name)
+
+    prove "{names[index]}.csv"[0] == 't'
+    prove every at in 2..files.size { files[at].name == "{names[at - 2]}.csv" }
     about = table.rows.size.with_noun("row", "rows")
     files.push(Export { name: "{names[index]}.csv", about, text: table_csv(table, reader) })
   }
@@ -44,7 +71,52 @@ pub fn exports(plan: Plan, lines: [Line], reader: Reader) -> List<Export> {
   files
 }
 
+// The rows that a CSV reader finds in a file, beginning with its headings.
+spec fn rows_in(file: Str) -> List<List<List<u8>>> {
+  csv.table_of(csv.without_bom(file, true), ',')
+}
+
+spec fn is_csv(file: Str) -> Bool {
+  csv.is_table(csv.without_bom(file, true), ',', Size.largest())
+}
+
+// A program finds the value exactly. A spreadsheet's cell has it once its ' marks are taken off.
+spec fn is_cell_for(found: [u8], value: Str, reader: Reader) -> Bool {
+  if reader == :program { found == value } else { csv.reads_back_as(found, value, true) }
+}
+
+spec fn has_cells(found: [List<u8>], values: [Text], reader: Reader) -> Bool {
+  found.size == values.size and every at, value in values { is_cell_for(found[at], value, reader) }
+}
+
+// Below the headings, each of the table's rows has its line's number and then all its values.
+spec fn holds_table(file: Str, table: Table, reader: Reader) -> Bool {
+  found = rows_in(file)
+  is_csv(file)
+    and found.size == 1 + table.rows.size
+    and found[0].size == 1 + table.fields.size
+    and every at, row in table.rows {
+      cells = found[1 + at]
+      cells.size > 0
+        and is_cell_for(cells[0], "{row.line_number}", reader)
+        and has_cells(cells[1..], row.values, reader)
+    }
+}
+
+// Below the headings, each line has a row with its number, a reason and all its text.
+spec fn lists_lines(file: Str, lines: [Line], reader: Reader) -> Bool {
+  found = rows_in(file)
+  is_csv(file) and found.size == 1 + lines.size and every at, line in lines {
+    cells = found[1 + at]
+    cells.size == 3
+      and is_cell_for(cells[0], "{line.number}", reader)
+      and is_cell_for(cells[2], line.text(), reader)
+  }
+}
+
 fn table_csv(table: Table, reader: Reader) -> Text {
+  claim holds_table(result, table, reader)
+
   headings = distinct(["line"] + table.fields.map(field => field.title()))
   rows = table.rows.map(row => ["{row.line_number}"] + row.values)
   columns = List.filled_by(table.fields.size, index => column_format(table, index))
@@ -89,6 +161,8 @@ fn describe(field: Field) -> List<Text> {
 }
 
 fn stray_list(plan: Plan, strays: [Line], reader: Reader) -> Text {
+  claim lists_lines(result, strays, reader)
+
   rows: List<List<Text>> =
     strays.map(line => ["{line.number}", report.reason(plan, line), line.text()])
   written(["line", "reason", "text"], rows, reader, [:general, :words, :codes])
@@ -100,13 +174,30 @@ fn written(
   reader: Reader,
   take columns: List<csv.ColumnFormat>,
 ) -> Text {
+  proved require headings.size > 0 and every row in rows { row.size > 0 }
+  claim is_csv(result) and rows_in(result).size == 1 + rows.size
+  claim has_cells(rows_in(result)[0], headings, reader)
+  claim every at, row in rows { has_cells(rows_in(result)[1 + at], row, reader) }
+
   var writer = match reader {
     :program => csv.Writer.for_programs(',')
     :spreadsheet => csv.Writer.for_people(',', columns)
   }
 
+  spec table = [headings.list()] + rows
+  spec is_marked = reader == :spreadsheet
   writer.write_row(headings)
-  for row in rows { writer.write_row(row) }
+  proof csv.written_table_grows(writer.pending_text(), "", table, 0, writer)
+  for at, row in rows {
+    invariant writer.separator_byte() == ',' and writer.escapes_formulas() == is_marked
+    invariant csv.is_written_table(writer.pending_text(), table[..1 + at], ',', is_marked)
+
+    spec before = writer.pending_text()
+    writer.write_row(row)
+    proof csv.written_table_grows(writer.pending_text(), before, table, 1 + at, writer)
+  }
+
+  proof csv.written_table_reads_back(writer.pending_text(), table, ',', is_marked)
 
   // Excel needs the byte-order mark to read accents.
   if reader == :spreadsheet { "\u{feff}{writer.take_text()}" } else { writer.take_text() }
@@ -114,6 +205,9 @@ fn written(
 
 // Numbers any name that has been used before, so that no column or file hides another.
 fn distinct(names: [Text]) -> List<Text> {
+  claim result.size == names.size and result.all_distinct(name => name)
+  claim every at, name in names { result[at].starts_with(name) }
+
   var used = List<Text>()
   for name in names {
     var unique = copy name, number = 1

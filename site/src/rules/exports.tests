@@ -1,5 +1,6 @@
 import ./helpers { columns, layout_of, lines_of }
 import ./plan { RecordType }
+import ./sample { Sample }
 
 fn files(reader: Reader) -> Map<Text, Text> {
   plan = Plan.single(layout_of([(:digits, 1, 3), (:sign_last, 4, 24), (:printable, 25, 30)]))
@@ -65,4 +66,61 @@ test "every line is in exactly one of the files" (rows: List<List<Glyph>>) {
   }
 
   expect numbers.map(number => number else 0).sorted() == lines.map(line => line.number)
+}
+
+// The proofs allow a spreadsheet's cell to go unmarked, so these say which need the mark.
+test "an amount is marked for a spreadsheet as soon as it's too long to be kept" {
+  plan = Plan.single(layout_of([(:unused, 1, 1), (:sign_first, 2, 12), (:sign_first, 13, 23)]))
+  lines = lines_of([" 0000000000100000000001", " 0123456789112345678912"])
+  expect csv.rows(exports(plan, lines, :spreadsheet)[2].text, ',')[1..]
+    == [["1", "0.01", "'0.01"], ["2", "12345678.91", "'123456789.12"]]
+}
+
+type Code = Int where 0 <= it <= 9999
+data Payment { code: Code, cents: i32, note: List<Glyph>, has_typo: Bool }
+
+test "a file's payments come out as they went in, and those with a typo are listed whole" (
+  payments: List<Payment>,
+  reader: Reader,
+) {
+  var text = ""
+  var table: List<List<Text>> = [["line", "code_1", "amount_7", "text_19"]]
+  var unfit: List<List<Text>> = [["line", "text"], ["1", "HEADER"]]
+  for index, payment in payments {
+    (code, size) = (payment.code.zero_pad(5), Int(payment.cents).abs())
+    note = payment.note.first_items(6)
+      .map(glyph => Text(["=", ",", "'", "é", " ", "\""][glyph]))
+      .join("")
+    sign = if payment.cents < 0 { "-" } else { "" }
+    line =
+      "{code}{if payment.has_typo { "?" } else { " " }}{size.zero_pad(11)}{sign.pad_end(1)}{note}"
+    text.add("{line}\r\n")
+    if payment.has_typo {
+      unfit.push(["{index + 2}", line])
+    } else {
+      table.push([
+        "{index + 2}",
+        code,
+        "{sign}{size / 100}.{(size % 100).zero_pad(2)}",
+        note.trim(),
+      ])
+    }
+  }
+
+  layout = layout_of([(:digits, 1, 5), (:unused, 6, 6), (:sign_last, 7, 18), (:printable, 19, 24)])
+  made = exports(Plan.single(layout), Sample.read("", "HEADER\r\n{text}").lines, reader)
+  expect read_back(made[2], reader) == table
+  expect read_back(made[3], reader).map(row => [row[0], row[2]].list()) == unfit
+  if reader == :spreadsheet {
+    expect csv.rows(made[2].text, ',')[1..].all(row => row[1].starts_with("'0"))
+  }
+}
+
+fn read_back(file: Export, reader: Reader) -> List<List<Text>> {
+  rows = csv.rows(file.text, ',')
+  if reader == :program {
+    rows
+  } else {
+    rows.map(row => row.map(cell => csv.unescape_formula(cell)))
+  }
 }

@@ -78,6 +78,9 @@ pub Row is Fields
 pub data Table { title: Text, fields: List<Field>, rows: List<Row> }
 
 pub fn table_of(plan: Plan, index: Int, lines: [Line]) -> Table {
+  // Every field but filler has a column, and every line that fits has a row.
+  claim result.fields
+    == plan.types[index].layout.fields.filter(field => field.format.kind != :filler)
   claim result.rows == fitting_lines(plan, index, lines).map(line => row_of(result.fields, line))
 
   record = plan.types[index]

@@ -1,6 +1,7 @@
 import csv
 import test_tabs { BrowserTab, css, open_tab, wait }
-import ../steps { paint, type_tabs }
+import ../example { example_sample }
+import ../steps { open_type, paint, type_tabs }
 
 with test_tabs
 
@@ -34,6 +35,19 @@ test "the files account for all 52 lines, and the dialog says what the tables le
   expect rows.lines().size == 43
   expect rows.lines()[2] == `4,000004,0004417820,2026-11-03,-555.00,"RENT, QUAYSIDE LETTINGS"`
   expect downloaded(tab, "unfit-lines.csv").lines().size == 11
+}
+
+test "the unfit lines are those of the whole file, whichever layout and lines are on show" {
+  tab = exporting()
+  tab.click("Close")
+  open_type(tab, each("Type T", "Type A"))
+  tab.click("Failing")
+  tab.click("Export")
+  tab.click(css(".entry .name", text: "unfit-lines.csv"))
+  tab.click("Download this file")
+  lines = example_sample().text.lines()
+  expect csv.rows(downloaded(tab, "unfit-lines.csv"), ',')[1..].map(row => "{row[0]}: {row[2]}")
+    == [1, 2, 10, 14, 20, 27, 31, 35, 44, 52].map(number => "{number}: {lines[number - 1]}")
 }
 
 test "one table is downloaded for a spreadsheet, or copied" {
