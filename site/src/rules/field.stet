@@ -28,6 +28,14 @@ pub fn Field.title(self) -> Text {
 
 pub fn Field.moved_to(self, span: Span) -> Field { Field { ..self, span } }
 
+// Only its columns may differ, and for a date or an amount, its format. So it hasn't been loosened
+// into text or filler, which any cell would fit.
+pub spec fn keeps_settings(was: Field, now: Field) -> Bool {
+  (now.name, now.places, now.may_be_blank) == (was.name, was.places, was.may_be_blank)
+    and now.format.kind == was.format.kind
+    and (now.format == was.format or was.format.kind is :date | :amount)
+}
+
 // The cell's value as it's shown and exported, or none if the cell doesn't fit.
 pub fn Field.value_of(self, cell: Str) -> Text? {
   // A code is its cell without the spaces around it, so it keeps its leading zeros.

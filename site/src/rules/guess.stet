@@ -1,6 +1,6 @@
 // Chooses a format for a span that has just been painted.
 import ./dates
-import ./field { Field }
+import ./field { Field, keeps_settings }
 import ./formats { Format, Kind }
 import ./layout { Layout }
 import ./sample { Line, spread }
@@ -12,6 +12,8 @@ const lines_to_try = 200
 // hide itself. If there's none, it's the one that most cells fit. No date's format is stricter than
 // another, so a date takes the one that brings its dates closest together.
 pub fn field_for(kind: Kind, span: Span, lines: [Line]) -> Field {
+  claim result.span == span and result.format.kind == kind
+
   formats = best_formats(kind, span, lines)
   first = formats.first() else kind.formats()[0]
   if kind != :date { return Field { span, format: first } }
@@ -27,6 +29,8 @@ pub fn reformatted(field: Field, kind: Kind, lines: [Line]) -> Field {
 
 // The formats that fit as well as any does, in their usual order.
 pub fn best_formats(kind: Kind, span: Span, lines: [Line]) -> List<Format> {
+  claim every format in result { format.kind == kind }
+
   tried = spread(lines, lines_to_try)
   choices = kind.formats()
     .filter(format => is_plausible(format, span, tried))
@@ -42,6 +46,8 @@ data Reading { format: Format, count: Int, days: Int? }
 // The format with the fewest days from its earliest date to its latest, or none if no cell is a
 // date. One line can settle that, so they're all read.
 fn closest_dates(formats: [Format], span: Span, lines: [Line]) -> Format? {
+  claim if result is some(format) { formats.has(format) }
+
   if formats.size < 2 { return formats.first() }
   cells = lines.map(line => line.cell(span))
   readings = formats.map(format => {
@@ -72,6 +78,8 @@ pub fn repainted(layout: Layout, kind: Kind, span: Span, lines: [Line]) -> Field
 // moves, it takes another format if clearly more cells fit that. A date's format that the page
 // picked was for other columns, so it gives way to one that fits just as well.
 pub fn moved(field: Field, span: Span, lines: [Line]) -> Field {
+  claim result.span == span and keeps_settings(field, result)
+
   kept = field.moved_to(span)
   if field.format.kind is not (:date | :amount) { return kept }
   tried = spread(lines, lines_to_try)

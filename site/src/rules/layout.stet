@@ -26,6 +26,7 @@ pub fn Layout.empty() -> Layout { Layout { fields: [] } }
 // This is none if any of the fields overlap, or are out of order.
 pub fn Layout.checked(take fields: List<Field>) -> Layout? {
   claim (result is not none) == is_in_order(fields)
+  claim if result is some(layout) { layout.fields == fields }
 
   for index in 1..fields.size {
     // Comparing neighbors is enough, since each field starts before it ends.
@@ -44,7 +45,12 @@ pub fn Layout.index_at(self, column: Int) -> Int? {
 pub fn Layout.field_at(self, column: Int) -> Field? { @fields[try @index_at(column)] }
 
 // How many cells don't fit their fields.
-pub fn Layout.failures(self, lines: [Line]) -> Int { @fields.sum(field => field.failures(lines)) }
+pub fn Layout.failures(self, lines: [Line]) -> Int {
+  claim result
+    == @fields.sum(field => lines.count(line => field.value_of(line.cell(field.span)) is none))
+
+  @fields.sum(field => field.failures(lines))
+}
 
 // Takes the span's columns from the fields that had them. A field may be shortened, cut in two or
 // removed, and what's left of it keeps its settings.
@@ -65,6 +71,11 @@ pub fn Layout.paint(edit self, field: Field) {
     }
   }
 
+  // Painting exactly over a field replaces it, and changes nothing else.
+  claim every index, under in old @fields {
+    if under.span == field.span { @fields == (old @fields).with_item_at(index, field) }
+  }
+
   @fields = parts_before(@fields, field.span.start) + [field] + parts_after(@fields, field.span.end)
 }
 
@@ -73,6 +84,10 @@ fn parts_before(fields: [Field], column: Int) -> List<Field> {
   claim is_in_order(result) and every part in result { part.span.end <= column }
   claim every field in fields {
     if field.span.end <= column { result.has(field) }
+  }
+
+  claim every index, field in fields {
+    if field.span.start == column { result == fields[..index] }
   }
 
   count = fields.find_where(field => field.span.start >= column) else fields.size
@@ -89,6 +104,10 @@ fn parts_after(fields: [Field], column: Int) -> List<Field> {
     if field.span.start >= column { result.has(field) }
   }
 
+  claim every index, field in fields {
+    if field.span.end == column { result == fields[index + 1..] }
+  }
+
   first = fields.find_where(field => field.span.end > column) else fields.size
   fields[first..].map(field => field.moved_to(Span {
     ..field.span,
@@ -96,9 +115,32 @@ fn parts_after(fields: [Field], column: Int) -> List<Field> {
   }))
 }
 
+// Every field but the one at `index` is as it was, except that a neighbor's nearer edge may have
+// moved to meet that one's. That's only if they touched, or would now overlap.
+pub spec fn keeps_other_fields(before: [Field], after: [Field], index: Int) -> Bool {
+  after.size == before.size and 0 <= index < before.size and every at, was in before {
+    now = after[at]
+    at == index
+      or now == was
+      or (at == index - 1
+        and now == Field { ..was, span: now.span }
+        and (now.span.start, now.span.end) == (was.span.start, after[index].span.start)
+        and (was.span.end == before[index].span.start or was.span.end > now.span.end))
+      or (at == index + 1
+        and now == Field { ..was, span: now.span }
+        and (now.span.start, now.span.end) == (after[index].span.end, was.span.end)
+        and (was.span.start == before[index].span.end or was.span.start < now.span.start))
+  }
+}
+
 // Gives one field new boundaries. A neighbor that's in the way is shortened, and with
 // `pulls_neighbors` one that touched the field still does. It's none if a neighbor would vanish.
 pub fn Layout.reshaped(self, index: Int, span: Span, pulls_neighbors: Bool) -> Layout? {
+  claim if result is some(layout) {
+    keeps_other_fields(@fields, layout.fields, index)
+      and layout.fields[index] == Field { ..@fields[index], span }
+  }
+
   was = @fields[index].span
   var fields = @fields
   fields[index].span = span

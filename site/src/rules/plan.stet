@@ -60,10 +60,17 @@ pub fn Plan.type_of(self, line: Line) -> Int? {
 }
 
 pub fn Plan.lines_of(self, index: Int, lines: [Line]) -> List<Line> {
+  claim result == lines.filter(line => @is_of_type(index, line))
+
   lines.filter(line => @type_of(line) == some(index))
 }
 
-pub fn Plan.set_layout(edit self, index: Int, take layout: Layout) { @types[index].layout = layout }
+pub fn Plan.set_layout(edit self, index: Int, take layout: Layout) {
+  claim @marker == old @marker
+  claim @types == (old @types).with_item_at(index, RecordType { ..(old @types)[index], layout })
+
+  @types[index].layout = layout
+}
 
 pub fn Plan.rename(edit self, index: Int, name: Str) { @types[index].name = name }
 

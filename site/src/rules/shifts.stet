@@ -1,8 +1,8 @@
 // Suggests shifted boundaries. The search only proposes, and `Shift.checked` has the last word: it
 // counts the failures on every line, and is the only way to make a Shift.
-import ./field { Field }
+import ./field { Field, keeps_settings }
 import ./guess
-import ./layout { Layout }
+import ./layout { Layout, keeps_other_fields }
 import ./sample { Line, spread }
 import ./span { Span }
 
@@ -11,9 +11,10 @@ const reach = 3
 const most_moves = 3
 const lines_to_try = 60
 
-// `layout` is what the layout becomes, with the field `was` turned into `now`. `example` is the
-// first line whose cell that mends.
+// `layout` is what the layout becomes, with the field at `index` turned from `was` into `now`.
+// `example` is the first line whose cell that mends.
 pub type Shift {
+  pub readonly index: Int,
   pub readonly was: Field,
   pub readonly now: Field,
   pub readonly layout: Layout,
@@ -24,8 +25,29 @@ pub type Shift {
   claim @failures_after < @failures_before
   claim @layout.fields.has(@now) and not @was.fits(@example) and @now.fits(@example)
 
-type Proposal { was: Field, now: Field, layout: Layout, gain: Int }
+type Proposal { index: Int, was: Field, now: Field, layout: Layout, gain: Int }
   claim @layout.fields.has(@now)
+
+// The layout keeps all of its fields. Just `was` changes, into `now`, apart from the edges of its
+// neighbors.
+spec fn Shift.changes_one_field_of(self, layout: Layout) -> Bool {
+  keeps_other_fields(layout.fields, @layout.fields, @index)
+    and (layout.fields[@index], @layout.fields[@index]) == (@was, @now)
+    and is_candidate(@was, @now)
+}
+
+spec fn Proposal.is_for(self, layout: Layout) -> Bool {
+  keeps_other_fields(layout.fields, @layout.fields, @index)
+    and (layout.fields[@index], @layout.fields[@index]) == (@was, @now)
+    and is_candidate(@was, @now)
+}
+
+// A suggestion keeps its field's settings, and moves each edge by three columns at most.
+spec fn is_candidate(was: Field, now: Field) -> Bool {
+  keeps_settings(was, now)
+    and (now.span.start - was.span.start).abs() <= 3
+    and (now.span.end - was.span.end).abs() <= 3
+}
 
 fn first_mended(was: Field, now: Field, lines: [Line]) -> Line? {
   // No line before it is mended.
@@ -51,12 +73,16 @@ pub fn suggest(layout: Layout, lines: [Line]) -> List<Shift> {
   claim every shift in result { shift.layout.failures(lines) < layout.failures(lines) }
   claim every shift in result { is_true_of(shift, layout, lines) }
 
+  // None gets there by dropping or loosening a field.
+  claim every shift in result { shift.changes_one_field_of(layout) }
+
   counted = Map.of(layout.fields, field => (field, field.failures(lines)))
   if recount(layout, counted, lines) == 0 { return [] }
 
   var moves = List<Shift>()
   for proposal in proposals(layout, lines) {
     invariant every move in moves { is_true_of(move, layout, lines) }
+    invariant every move in moves { move.changes_one_field_of(layout) }
 
     moves.push(Shift.checked(proposal, layout, counted, lines) else continue)
   }
@@ -66,6 +92,7 @@ pub fn suggest(layout: Layout, lines: [Line]) -> List<Shift> {
   var shifts = moves
   for index, field in layout.fields {
     invariant every shift in shifts { is_true_of(shift, layout, lines) }
+    invariant every shift in shifts { shift.changes_one_field_of(layout) }
 
     if field.format.kind != :amount or counted.get(field) == 0 { continue }
     proposal = overpunch_in_place(layout, index, lines)
@@ -106,13 +133,15 @@ fn Shift.checked(
   lines: [Line],
 ) -> Shift? {
   proved require every field, failures in counted { failures == field.failures(lines) }
-  proved require layout.fields.has(proposal.was)
+  proved require proposal.is_for(layout)
   claim if result is some(shift) { is_true_of(shift, layout, lines) }
+  claim if result is some(shift) { shift.changes_one_field_of(layout) }
 
   failures_before = recount(layout, counted, lines)
   failures_after = recount(proposal.layout, counted, lines)
   if failures_after >= failures_before { return none }
   Shift {
+    index: proposal.index,
     was: proposal.was,
     now: proposal.now,
     layout: proposal.layout,
@@ -123,7 +152,7 @@ fn Shift.checked(
 }
 
 fn proposals(layout: Layout, lines: [Line]) -> List<Proposal> {
-  claim every proposal in result { layout.fields.has(proposal.was) }
+  claim every proposal in result { proposal.is_for(layout) }
 
   var found = List<Proposal>()
   for index in 0..layout.fields.size {
@@ -137,6 +166,8 @@ fn proposals(layout: Layout, lines: [Line]) -> List<Proposal> {
 
 // The move of one field that mends the most cells.
 fn best_move(layout: Layout, index: Int, lines: [Line]) -> Proposal? {
+  claim if result is some(proposal) { proposal.is_for(layout) }
+
   was = layout.fields[index]
   tried = trial_lines(was, lines)
   if was.failures(tried) == 0 { return none }
@@ -168,6 +199,9 @@ fn best_move(layout: Layout, index: Int, lines: [Line]) -> Proposal? {
 // A letter after digits may be an overpunch, a flag or the start of a currency, and the cells can't
 // settle which. So this is offered as well as any move, and not weighed against it.
 fn overpunch_in_place(layout: Layout, index: Int, lines: [Line]) -> Proposal? {
+  proved require 0 <= index < layout.fields.size and layout.fields[index].format.kind == :amount
+  claim if result is some(proposal) { proposal.is_for(layout) }
+
   was = layout.fields[index]
   now = Field { ..was, format: :overpunch }
   effect = Effect.of(was, now, lines)
@@ -175,12 +209,15 @@ fn overpunch_in_place(layout: Layout, index: Int, lines: [Line]) -> Proposal? {
 
   var changed = layout
   changed.paint(now)
-  Proposal { was, now, layout: changed, gain: effect.mended }
+  Proposal { index, was, now, layout: changed, gain: effect.mended }
 }
 
 // An amount that's painted too wide isn't an Overpunch as it stands. If one of the moves shortens
 // it, this looks for an overpunch in the columns that it would lose.
 fn overpunch_moved(layout: Layout, index: Int, moves: [Shift], lines: [Line]) -> Proposal? {
+  proved require 0 <= index < layout.fields.size and layout.fields[index].format.kind == :amount
+  claim if result is some(proposal) { proposal.is_for(layout) }
+
   was = layout.fields[index]
   cut = try moves.map(move => move.layout.fields[index].span.end).min()
   tried = trial_lines(was, lines)
@@ -201,7 +238,9 @@ fn reads_overpunch(field: Field, lines: [Line]) -> Bool {
 
 // The candidate for a field that mends the most cells. A later one has to be clearly better.
 fn best_of(candidates: [Field], layout: Layout, index: Int, tried: [Line]) -> Proposal? {
-  claim if result is some(proposal) { layout.fields.has(proposal.was) }
+  proved require 0 <= index < layout.fields.size
+  proved require every now in candidates { is_candidate(layout.fields[index], now) }
+  claim if result is some(proposal) { proposal.is_for(layout) and candidates.has(proposal.now) }
 
   var best: Proposal? = none
   for now in candidates {
@@ -211,7 +250,7 @@ fn best_of(candidates: [Field], layout: Layout, index: Int, tried: [Line]) -> Pr
       gain = failures_near(layout, index, tried) - failures_near(changed, index, tried)
       to_beat = best.map(it => it.gain + guess.likely_typos(tried)) else 0
       if gain > to_beat {
-        best = Proposal { was: layout.fields[index], now, layout: changed, gain }
+        best = Proposal { index, was: layout.fields[index], now, layout: changed, gain }
       }
     }
   }
@@ -236,6 +275,10 @@ fn failures_near(layout: Layout, index: Int, lines: [Line]) -> Int {
 // The nearest come first, beginning with the span itself, where another format may be all it takes.
 // But part of a date is often a shorter date by chance, so its own format's width is tried first.
 fn nearby_spans(field: Field) -> List<Span> {
+  claim every near in result {
+    (near.start - field.span.start).abs() <= reach and (near.end - field.span.end).abs() <= reach
+  }
+
   span = field.span
   var spans = List<Span>()
   for start in span.start - reach..=span.start + reach {

@@ -35,6 +35,11 @@ test "a move is suggested only if it mends more than it breaks next door" {
   expect suggested([(:yymmdd, 1, 5), (:yymmdd, 6, 11)], ["26031260315", "26032260326"]) == []
 }
 
+test "a failing field that no move mends is kept, and still counted" {
+  expect suggested([(:yyyymmdd, 4, 11), (:digits, 30, 32)], payments)
+    == ["yyyymmdd 3–10, digits 30–32: 6 to 3"]
+}
+
 test "an amount isn't cut short to dodge typos" {
   expect suggested([(:sign_first, 1, 5)], ["12345", "O2345", "23456", "O3456", "34567"]) == []
   expect suggested([(:sign_first, 1, 5)], ["00345", "O0345", "00456"]) == []

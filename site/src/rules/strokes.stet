@@ -1,7 +1,8 @@
 // What a gesture on the sheet does to a layout.
+import ./field { keeps_settings }
 import ./formats { Kind }
 import ./guess
-import ./layout { Layout }
+import ./layout { Layout, keeps_other_fields }
 import ./sample { Line }
 import ./span { Span }
 
@@ -48,6 +49,12 @@ pub fn Stroke.applied(self, layout: Layout, lines: [Line]) -> Layout? {
 
 // A neighbor that touched the field goes on touching it. This is none if one would vanish.
 pub fn resized(layout: Layout, index: Int, span: Span, lines: [Line]) -> Layout? {
+  claim if result is some(next) {
+    keeps_other_fields(layout.fields, next.fields, index)
+      and keeps_settings(layout.fields[index], next.fields[index])
+      and next.fields[index].span == span
+  }
+
   var changed = try layout.reshaped(index, span, true)
   changed.paint(guess.moved(layout.fields[index], span, lines))
   changed

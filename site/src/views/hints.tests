@@ -15,6 +15,19 @@ test "a suggested boundary leaves just the failures that it said it would" {
   expect tab.count(css(".shift")) == 0 and tab.has_text(css(".no-shift"), "doesn't explain")
 }
 
+test "applying a suggestion changes only the open layout, and keeps its fields' names" {
+  tab = open_tab("/")
+  tab.click("Split by column 7")
+  open_type(tab, "Type H")
+  paint(tab, "Code", 1, 6)
+  open_type(tab, "Type T")
+  tab.click("Apply to posted")
+  expect tab.texts(css(".tag .name")) == ["sequence", "account", "posted", "narrative"]
+  expect spans(tab) == ["1–6", "8–17", "18–25", "40–63"]
+  open_type(tab, "Type H")
+  expect spans(tab) == ["1–6"]
+}
+
 test "the suggested marker splits the lines, and the painting stays with its own" {
   tab = open_tab("/")
   expect tab.texts(css(".marker .what")) == ["There may be 4 kinds of record, marked in column 7"]
