@@ -89,25 +89,57 @@ pub fn suggest(layout: Layout, lines: [Line]) -> List<Shift> {
 
   moves.sort_by(move => move.failures_after)
 
+  in_place = overpunches_in_place(layout, counted, lines)
+
+  // One of these cards may cut the amount on its left, so that one's turn comes after it.
   var shifts = moves
-  for index, field in layout.fields {
+  for index in reverse 0..layout.fields.size {
     invariant every shift in shifts { is_true_of(shift, layout, lines) }
     invariant every shift in shifts { shift.changes_one_field_of(layout) }
 
+    field = layout.fields[index]
     if field.format.kind != :amount or counted.get(field) == 0 { continue }
-    proposal = overpunch_in_place(layout, index, lines)
-      else overpunch_moved(layout, index, moves, lines)
-      else continue
-    overpunch = Shift.checked(proposal, layout, counted, lines) else continue
-    shifts.retain(shift => shift.id() != overpunch.id())
-    next = shifts.find_where(shift => {
-      shift.failures_after > overpunch.failures_after or shift.layout.fields[index] != field
-    })
+    if in_place.any(card => card.index == index) { continue }
+    proposal = overpunch_moved(layout, index, shifts, lines) else continue
+    put_ahead(edit shifts, Shift.checked(proposal, layout, counted, lines) else continue)
+  }
 
-    shifts.insert(next else shifts.size, overpunch)
+  // These change no other field, so going in last they can't get in each other's way.
+  for card in in_place {
+    invariant every shift in shifts { is_true_of(shift, layout, lines) }
+    invariant every shift in shifts { shift.changes_one_field_of(layout) }
+
+    put_ahead(edit shifts, card)
   }
 
   shifts
+}
+
+// Puts a card before the suggestions that are worse, and before any other that changes its field.
+fn put_ahead(edit shifts: List<Shift>, card: Shift) {
+  claim every shift in shifts { shift == card or (old shifts).has(shift) }
+
+  shifts.retain(shift => shift.id() != card.id())
+  next = shifts.find_where(shift => {
+    shift.failures_after > card.failures_after or shift.layout.fields[card.index] != card.was
+  })
+
+  shifts.insert(next else shifts.size, card)
+}
+
+fn overpunches_in_place(layout: Layout, counted: Map<Field, Int>, lines: [Line]) -> List<Shift> {
+  proved require every field, failures in counted { failures == field.failures(lines) }
+  claim every card in result { is_true_of(card, layout, lines) }
+  claim every card in result { card.changes_one_field_of(layout) }
+
+  var cards = List<Shift>()
+  for index, field in layout.fields {
+    if field.format.kind != :amount or counted.get(field) == 0 { continue }
+    proposal = overpunch_in_place(layout, index, lines) else continue
+    cards.push(Shift.checked(proposal, layout, counted, lines) else continue)
+  }
+
+  cards
 }
 
 // Its two counts are the true ones, and its example is the first line that it mends.
@@ -172,14 +204,7 @@ fn best_move(layout: Layout, index: Int, lines: [Line]) -> Proposal? {
   tried = trial_lines(was, lines)
   if was.failures(tried) == 0 { return none }
 
-  // No move takes an overpunch that's being read already, since there'd be nothing to offer first.
-  left = layout.fields.get(index - 1)
-  first_free = if left is some(amount) and reads_overpunch(amount, lines) {
-    amount.span.end
-  } else {
-    0
-  }
-
+  first_free = first_free_column(layout, index, lines)
   candidates = nearby_spans(was)
     .filter(span => span.start >= first_free)
     .map(span => guess.moved(was, span, tried))
@@ -220,13 +245,21 @@ fn overpunch_moved(layout: Layout, index: Int, moves: [Shift], lines: [Line]) ->
 
   was = layout.fields[index]
   cut = try moves.map(move => move.layout.fields[index].span.end).min()
+  if cut >= was.span.end { return none }
   tried = trial_lines(was, lines)
+  first_free = first_free_column(layout, index, lines)
   candidates = nearby_spans(was)
-    .filter(span => cut < span.end <= was.span.end)
+    .filter(span => span.start >= first_free and cut < span.end <= was.span.end)
     .map(span => Field { ..was, span, format: :overpunch })
     .filter(now => reads_overpunch(now, tried) and Effect.of(was, now, tried).only_mends())
   best = try best_of(candidates, layout, index, tried)
   if Effect.of(was, best.now, lines).only_mends() { best } else { none }
+}
+
+// No move takes an overpunch that's being read already, since there'd be nothing to offer first.
+fn first_free_column(layout: Layout, index: Int, lines: [Line]) -> Int {
+  left = layout.fields.get(index - 1) else return 0
+  if reads_overpunch(left, lines) { left.span.end } else { 0 }
 }
 
 // Whether the field takes a digit and a sign from the last character of any of its cells.

@@ -112,6 +112,19 @@ test "a blank code isn't mended by taking its neighbor's overpunch" {
   expect suggested([(:overpunch, 1, 8), (:mixed, 9, 11)], punched) == []
 }
 
+test "nor does an amount that's painted too wide take its neighbor's overpunch" {
+  rows: List<Text> = ["#1N 1NEU", "012N????", "0123045A", "012X????"]
+  expect suggested([(:overpunch, 1, 4), (:sign_first, 5, 8)], rows)
+    == ["overpunch 1–4, overpunch 5–6: 6 to 4", "overpunch 1–4, sign_first 5: 6 to 4"]
+}
+
+test "Overpunch comes before a neighbor's Overpunch card that would move its edge" {
+  expect suggested(
+    [(:sign_first, 1, 4), (:sign_first, 5, 9)],
+    ["012N#12N ", "045A#34A ", "012X#56B "],
+  )[..2] == ["overpunch 1–4, sign_first 5–9: 6 to 4", "sign_first 1–5, overpunch 6–8: 6 to 3"]
+}
+
 test "the example is the first line that's mended, even if the search didn't try it" {
   long: List<Text> = List.filled_by(3000, index => {
     if index < 70 { "??????" } else if index < 73 { " 00123" } else { "X00123" }
@@ -164,5 +177,46 @@ test "no suggestion cuts off an overpunch, unless an earlier one gives the true 
       now = shift.layout.fields[index]
       lines.map(line => now.value_of(line.cell(now.span)) else "") == ledger.map(in_pounds)
     })
+  }
+}
+
+// Three amounts of four columns stand side by side, so that one's card can reach another.
+table Cell | text: Str {
+  plain    | "0123"
+  debit    | "012N"
+  credit   | "045A"
+  flagged  | "012X"
+  too_wide | "1NEU"
+  led_in   | "#1N "
+  garbage  | "????"
+}
+
+type Rows = List<(Cell, Cell, Cell)> where it.size <= 8
+
+test "cards for amounts that touch don't get ahead of each other's overpunch" (
+  rows: Rows,
+  are_known: (Bool, Bool, Bool),
+) {
+  lines = lines_of(rows.map(((left, middle, right)) => "{left.text}{middle.text}{right.text}"))
+  known = [are_known.0, are_known.1, are_known.2]
+  layout = layout_of(List.filled_by(3, at => {
+    (if known[at] { Format.overpunch } else { Format.sign_first }, at * 4 + 1, at * 4 + 4)
+  }))
+
+  shifts = suggest(layout, lines)
+  for index, field in layout.fields {
+    punches = lines.count(line => line.cell(field.span) is "012N" | "045A")
+    changing = shifts.filter(shift => shift.layout.fields[index] != field)
+    cutting = changing.filter(shift => shift.layout.fields[index].span.end < field.span.end)
+    if known[index] {
+      if punches > 0 { expect cutting.all(shift => shift.was == field) }
+    } else if punches >= min(2, lines.size) and punches > 0 {
+      expect changing.first()?.now == Field { ..field, format: :overpunch }
+    } else if field.failures(lines) == lines.size
+        and lines.count(line => line.cell(field.span) == "1NEU") >= 2 {
+      cut = shifts.find_where(shift => shift.layout.fields[index].span.end < field.span.start + 2)
+        else continue
+      expect shifts[..cut].any(shift => shift.was == field and shift.now.format == :overpunch)
+    }
   }
 }
