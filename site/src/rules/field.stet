@@ -87,7 +87,15 @@ pub fn Field.value_in(self, line: Line) -> Text? { @value_of(line.cell(@span)) }
 
 pub fn Field.fits(self, line: Line) -> Bool { @value_in(line) is not none }
 
-pub fn Field.failures(self, lines: [Line]) -> Int { lines.count(line => not @fits(line)) }
+pub spec fn unfit_cells(field: Field, lines: [Line]) -> Int {
+  lines.count(line => field.value_of(line.cell(field.span)) is none)
+}
+
+pub fn Field.failures(self, lines: [Line]) -> Int {
+  claim result == unfit_cells(self, lines)
+
+  lines.count(line => not @fits(line))
+}
 
 // Old systems write a missing date as zeros, but in a code or an amount zeros are a value.
 pub fn Field.is_blank(self, cell: Str) -> Bool {

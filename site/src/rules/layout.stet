@@ -1,5 +1,5 @@
 // The fields of one kind of record.
-import ./field { Field }
+import ./field { Field, unfit_cells }
 import ./sample { Line }
 import ./span { Span }
 
@@ -44,10 +44,13 @@ pub fn Layout.index_at(self, column: Int) -> Int? {
 
 pub fn Layout.field_at(self, column: Int) -> Field? { @fields[try @index_at(column)] }
 
+pub spec fn all_unfit_cells(layout: Layout, lines: [Line]) -> Int {
+  layout.fields.sum(field => unfit_cells(field, lines))
+}
+
 // How many cells don't fit their fields.
 pub fn Layout.failures(self, lines: [Line]) -> Int {
-  claim result
-    == @fields.sum(field => lines.count(line => field.value_of(line.cell(field.span)) is none))
+  claim result == all_unfit_cells(self, lines)
 
   @fields.sum(field => field.failures(lines))
 }

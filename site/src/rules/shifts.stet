@@ -1,10 +1,12 @@
 // Suggests shifted boundaries. The search only proposes, and `Shift.checked` has the last word: it
 // counts the failures on every line, and is the only way to make a Shift.
-import ./field { Field, keeps_settings }
+import ./field { Field, keeps_settings, unfit_cells }
 import ./guess
-import ./layout { Layout, keeps_other_fields }
+import ./layout { Layout, all_unfit_cells, keeps_other_fields }
 import ./sample { Line, spread }
 import ./span { Span }
+
+part proofs/shifts
 
 // How many columns a boundary may move.
 const reach = 3
@@ -50,6 +52,8 @@ spec fn is_candidate(was: Field, now: Field) -> Bool {
 }
 
 fn first_mended(was: Field, now: Field, lines: [Line]) -> Line? {
+  claim result == lines.first_where(line => mends(was, now, line))
+
   // No line before it is mended.
   claim if result is some(line) {
     any at in 0..lines.size {
@@ -70,19 +74,38 @@ pub fn Shift.id(self) -> ShiftId { ShiftId { was: @was.span, now: @now } }
 // that changes it.
 pub fn suggest(layout: Layout, lines: [Line]) -> List<Shift> {
   // Each suggestion reduces the failures of the whole layout, and what it says of itself is true.
-  claim every shift in result { shift.layout.failures(lines) < layout.failures(lines) }
+  claim every shift in result {
+    all_unfit_cells(shift.layout, lines) < all_unfit_cells(layout, lines)
+  }
+
   claim every shift in result { is_true_of(shift, layout, lines) }
 
   // None gets there by dropping or loosening a field.
   claim every shift in result { shift.changes_one_field_of(layout) }
 
+  // Wherever Overpunch would only mend an amount, that's offered, and is the first suggestion to
+  // change the amount in any way.
+  claim every index, field in layout.fields {
+    if could_be_overpunch(field, lines) {
+      first_to_change(result, index, field) is some(first)
+        and first.layout.fields
+          == layout.fields.with_item_at(index, Field { ..field, format: :overpunch })
+    }
+  }
+
+  // None cuts off an overpunch that another field is reading.
+  claim every shift in result { spares_overpunches(layout, shift.layout, shift.index, lines) }
+
   counted = Map.of(layout.fields, field => (field, field.failures(lines)))
-  if recount(layout, counted, lines) == 0 { return [] }
+  proof failures_are_counted(layout, lines)
+  if recount(layout, counted, lines) == 0 {
+    prove every field in layout.fields { not could_be_overpunch(field, lines) }
+    return []
+  }
 
   var moves = List<Shift>()
   for proposal in proposals(layout, lines) {
-    invariant every move in moves { is_true_of(move, layout, lines) }
-    invariant every move in moves { move.changes_one_field_of(layout) }
+    invariant every move in moves { move.is_sound(layout, lines) }
 
     moves.push(Shift.checked(proposal, layout, counted, lines) else continue)
   }
@@ -94,8 +117,7 @@ pub fn suggest(layout: Layout, lines: [Line]) -> List<Shift> {
   // One of these cards may cut the amount on its left, so that one's turn comes after it.
   var shifts = moves
   for index in reverse 0..layout.fields.size {
-    invariant every shift in shifts { is_true_of(shift, layout, lines) }
-    invariant every shift in shifts { shift.changes_one_field_of(layout) }
+    invariant every shift in shifts { shift.is_sound(layout, lines) }
 
     field = layout.fields[index]
     if field.format.kind != :amount or counted.get(field) == 0 { continue }
@@ -105,9 +127,19 @@ pub fn suggest(layout: Layout, lines: [Line]) -> List<Shift> {
   }
 
   // These change no other field, so going in last they can't get in each other's way.
-  for card in in_place {
-    invariant every shift in shifts { is_true_of(shift, layout, lines) }
-    invariant every shift in shifts { shift.changes_one_field_of(layout) }
+  for done, card in in_place {
+    invariant every shift in shifts { shift.is_sound(layout, lines) }
+    invariant every at in 0..done { in_place[at].leads(shifts) }
+
+    prove card.is_in_place(layout)
+    prove every at in 0..done {
+      in_place[at].is_in_place(layout) and in_place[at].index < card.index
+    }
+
+    prove every at in 0..done {
+      not card.changes(in_place[at].index, in_place[at].was)
+        and in_place[at].was.span != card.was.span
+    }
 
     put_ahead(edit shifts, card)
   }
@@ -115,25 +147,120 @@ pub fn suggest(layout: Layout, lines: [Line]) -> List<Shift> {
   shifts
 }
 
+// As Overpunch, in the columns that it has, an amount would keep every value that fits now. It
+// would also mend the cells of two lines, or of the only one.
+spec fn could_be_overpunch(field: Field, lines: [Line]) -> Bool {
+  opaque
+
+  now = Field { ..field, format: :overpunch }
+  field.format.kind == :amount
+    and (every line in lines { not alters(field, now, line) })
+    and ((lines.size == 1 and mends(field, now, lines[0])) or mends_two(field, now, lines))
+}
+
+spec fn alters(was: Field, now: Field, line: Line) -> Bool {
+  before = was.value_of(line.cell(was.span))
+  before is not none and now.value_of(line.cell(now.span)) != before
+}
+
+spec fn mends(was: Field, now: Field, line: Line) -> Bool {
+  was.value_of(line.cell(was.span)) is none and now.value_of(line.cell(now.span)) is not none
+}
+
+spec fn mends_two(was: Field, now: Field, lines: [Line]) -> Bool {
+  any one in lines {
+    any other in lines {
+      one.number != other.number and mends(was, now, one) and mends(was, now, other)
+    }
+  }
+}
+
+spec fn Shift.changes(self, index: Int, field: Field) -> Bool { @layout.fields.get(index) != field }
+
+spec fn first_to_change(shifts: [Shift], index: Int, field: Field) -> Shift? {
+  shifts.first_where(shift => shift.changes(index, field))
+}
+
+// Apart from the field at `index`, none that reads an overpunch on some line loses its last column.
+spec fn spares_overpunches(before: Layout, after: Layout, index: Int, lines: [Line]) -> Bool {
+  after.fields.size == before.fields.size and every at, field in before.fields {
+    if at != index and is_reading_overpunch(field, lines) {
+      after.fields[at].span.end >= field.span.end
+    }
+  }
+}
+
+spec fn is_reading_overpunch(field: Field, lines: [Line]) -> Bool {
+  field.format == :overpunch and any line in lines {
+    field.span.end <= line.chars.size
+      and line.chars[field.span.end - 1] is '{' | '}' | 'A'..='R'
+      and field.value_of(line.cell(field.span)) is not none
+  }
+}
+
 // Puts a card before the suggestions that are worse, and before any other that changes its field.
 fn put_ahead(edit shifts: List<Shift>, card: Shift) {
   claim every shift in shifts { shift == card or (old shifts).has(shift) }
+  claim if card.changes(card.index, card.was) { card.leads(shifts) }
 
+  // It doesn't displace the leading card of a field that it leaves alone.
+  claim every other in old shifts {
+    if other.leads(old shifts)
+        and other.was.span != card.was.span
+        and not card.changes(other.index, other.was) {
+      other.leads(shifts)
+    }
+  }
+
+  spec before = shifts
   shifts.retain(shift => shift.id() != card.id())
+  prove every other in before {
+    if other.leads(before) and other.was.span != card.was.span { other.leads(shifts) }
+  } by {
+    leads_after_dropping(other, before, card)
+  }
+
   next = shifts.find_where(shift => {
     shift.failures_after > card.failures_after or shift.layout.fields[card.index] != card.was
   })
 
+  spec kept = shifts
   shifts.insert(next else shifts.size, card)
+  prove every other in before {
+    if other.leads(kept) and not card.changes(other.index, other.was) { other.leads(shifts) }
+  } by {
+    leads_after_adding(other, kept, card, next else kept.size)
+  }
 }
 
 fn overpunches_in_place(layout: Layout, counted: Map<Field, Int>, lines: [Line]) -> List<Shift> {
-  proved require every field, failures in counted { failures == field.failures(lines) }
+  proved require every field, failures in counted { failures == unfit_cells(field, lines) }
   claim every card in result { is_true_of(card, layout, lines) }
-  claim every card in result { card.changes_one_field_of(layout) }
+  claim every card in result {
+    card.changes_one_field_of(layout) and card.is_in_place(layout)
+  }
 
+  claim every later in 0..result.size {
+    every earlier in 0..later { result[earlier].index < result[later].index }
+  }
+
+  claim every index, field in layout.fields {
+    if could_be_overpunch(field, lines) { result.any(card => card.index == index) }
+  }
+
+  proof failures_are_counted(layout, lines)
   var cards = List<Shift>()
   for index, field in layout.fields {
+    invariant every card in cards { card.index < index }
+    invariant every done in 0..index {
+      if could_be_overpunch(layout.fields[done], lines) { cards.any(card => card.index == done) }
+    }
+
+    prove if could_be_overpunch(field, lines) {
+      counted.get(field) != 0
+        and any line in lines { mends(field, Field { ..field, format: :overpunch }, line) }
+    }
+
     if field.format.kind != :amount or counted.get(field) == 0 { continue }
     proposal = overpunch_in_place(layout, index, lines) else continue
     cards.push(Shift.checked(proposal, layout, counted, lines) else continue)
@@ -144,16 +271,16 @@ fn overpunches_in_place(layout: Layout, counted: Map<Field, Int>, lines: [Line])
 
 // Its two counts are the true ones, and its example is the first line that it mends.
 spec fn is_true_of(shift: Shift, layout: Layout, lines: [Line]) -> Bool {
-  shift.failures_before == layout.failures(lines)
-    and shift.failures_after == shift.layout.failures(lines)
+  shift.failures_before == all_unfit_cells(layout, lines)
+    and shift.failures_after == all_unfit_cells(shift.layout, lines)
     and layout.fields.has(shift.was)
-    and first_mended(shift.was, shift.now, lines) == shift.example
+    and lines.first_where(line => mends(shift.was, shift.now, line)) == shift.example
 }
 
 // Every amount may have a suggestion, so the fields that one leaves alone aren't counted again.
 fn recount(layout: Layout, counted: Map<Field, Int>, lines: [Line]) -> Int {
-  proved require every field, failures in counted { failures == field.failures(lines) }
-  claim result == layout.failures(lines)
+  proved require every field, failures in counted { failures == unfit_cells(field, lines) }
+  claim result == all_unfit_cells(layout, lines)
 
   layout.fields.sum(field => counted.get(field) else field.failures(lines))
 }
@@ -164,10 +291,19 @@ fn Shift.checked(
   counted: Map<Field, Int>,
   lines: [Line],
 ) -> Shift? {
-  proved require every field, failures in counted { failures == field.failures(lines) }
+  proved require every field, failures in counted { failures == unfit_cells(field, lines) }
   proved require proposal.is_for(layout)
   claim if result is some(shift) { is_true_of(shift, layout, lines) }
   claim if result is some(shift) { shift.changes_one_field_of(layout) }
+  claim if result is some(shift) {
+    (shift.index, shift.now, shift.layout) == (proposal.index, proposal.now, proposal.layout)
+  }
+
+  // It turns down no proposal that reduces the failures and mends a cell of its own field.
+  claim if all_unfit_cells(proposal.layout, lines) < all_unfit_cells(layout, lines)
+      and any line in lines { mends(proposal.was, proposal.now, line) } {
+    result is not none
+  }
 
   failures_before = recount(layout, counted, lines)
   failures_after = recount(proposal.layout, counted, lines)
@@ -185,6 +321,9 @@ fn Shift.checked(
 
 fn proposals(layout: Layout, lines: [Line]) -> List<Proposal> {
   claim every proposal in result { proposal.is_for(layout) }
+  claim every proposal in result {
+    spares_overpunches(layout, proposal.layout, proposal.index, lines)
+  }
 
   var found = List<Proposal>()
   for index in 0..layout.fields.size {
@@ -199,6 +338,9 @@ fn proposals(layout: Layout, lines: [Line]) -> List<Proposal> {
 // The move of one field that mends the most cells.
 fn best_move(layout: Layout, index: Int, lines: [Line]) -> Proposal? {
   claim if result is some(proposal) { proposal.is_for(layout) }
+  claim if result is some(proposal) {
+    spares_overpunches(layout, proposal.layout, proposal.index, lines)
+  }
 
   was = layout.fields[index]
   tried = trial_lines(was, lines)
@@ -226,6 +368,16 @@ fn best_move(layout: Layout, index: Int, lines: [Line]) -> Proposal? {
 fn overpunch_in_place(layout: Layout, index: Int, lines: [Line]) -> Proposal? {
   proved require 0 <= index < layout.fields.size and layout.fields[index].format.kind == :amount
   claim if result is some(proposal) { proposal.is_for(layout) }
+  claim if result is some(proposal) {
+    proposal.index == index
+      and proposal.now == Field { ..layout.fields[index], format: :overpunch }
+      and proposal.layout.fields == layout.fields.with_item_at(index, proposal.now)
+  }
+
+  claim if could_be_overpunch(layout.fields[index], lines) {
+    result is some(proposal)
+      and all_unfit_cells(proposal.layout, lines) < all_unfit_cells(layout, lines)
+  }
 
   was = layout.fields[index]
   now = Field { ..was, format: :overpunch }
@@ -234,6 +386,7 @@ fn overpunch_in_place(layout: Layout, index: Int, lines: [Line]) -> Proposal? {
 
   var changed = layout
   changed.paint(now)
+  proof mending_reduces_failures(layout, changed, index, lines)
   Proposal { index, was, now, layout: changed, gain: effect.mended }
 }
 
@@ -242,6 +395,9 @@ fn overpunch_in_place(layout: Layout, index: Int, lines: [Line]) -> Proposal? {
 fn overpunch_moved(layout: Layout, index: Int, moves: [Shift], lines: [Line]) -> Proposal? {
   proved require 0 <= index < layout.fields.size and layout.fields[index].format.kind == :amount
   claim if result is some(proposal) { proposal.is_for(layout) }
+  claim if result is some(proposal) {
+    spares_overpunches(layout, proposal.layout, proposal.index, lines)
+  }
 
   was = layout.fields[index]
   cut = try moves.map(move => move.layout.fields[index].span.end).min()
@@ -258,6 +414,10 @@ fn overpunch_moved(layout: Layout, index: Int, moves: [Shift], lines: [Line]) ->
 
 // No move takes an overpunch that's being read already, since there'd be nothing to offer first.
 fn first_free_column(layout: Layout, index: Int, lines: [Line]) -> Int {
+  claim if layout.fields.get(index - 1) is some(left) and is_reading_overpunch(left, lines) {
+    result == left.span.end
+  }
+
   left = layout.fields.get(index - 1) else return 0
   if reads_overpunch(left, lines) { left.span.end } else { 0 }
 }
@@ -273,7 +433,9 @@ fn reads_overpunch(field: Field, lines: [Line]) -> Bool {
 fn best_of(candidates: [Field], layout: Layout, index: Int, tried: [Line]) -> Proposal? {
   proved require 0 <= index < layout.fields.size
   proved require every now in candidates { is_candidate(layout.fields[index], now) }
-  claim if result is some(proposal) { proposal.is_for(layout) and candidates.has(proposal.now) }
+  claim if result is some(proposal) {
+    proposal.is_for(layout) and proposal.index == index and candidates.has(proposal.now)
+  }
 
   var best: Proposal? = none
   for now in candidates {
@@ -331,8 +493,18 @@ fn nearby_spans(field: Field) -> List<Span> {
 data Effect { tried: Int, mended: Int, altered: Int }
 
 fn Effect.of(was: Field, now: Field, lines: [Line]) -> Effect {
+  claim result.tried == lines.size
+  claim (result.altered == 0) == every line in lines { not alters(was, now, line) }
+  claim if any line in lines { mends(was, now, line) } { result.mended >= 1 }
+  claim if mends_two(was, now, lines) { result.mended >= 2 }
+
   var mended = Set<Int>(), altered = 0
-  for line in lines {
+  for at, line in lines {
+    invariant altered == lines[..at].count(done => alters(was, now, done))
+    invariant every done in lines[..at] {
+      if mends(was, now, done) { mended.has(done.number) }
+    }
+
     (before, after) = (was.value_in(line), now.value_in(line))
     if before is none and after is not none { mended.add(line.number) }
     if before is not none and after != before { altered += 1 }

@@ -1,0 +1,84 @@
+// Why an Overpunch card is never turned down, and stays ahead once it's placed.
+part of shifts
+
+// All that `suggest` claims of each suggestion by itself.
+spec fn Shift.is_sound(self, layout: Layout, lines: [Line]) -> Bool {
+  is_true_of(self, layout, lines)
+    and @changes_one_field_of(layout)
+    and spares_overpunches(layout, @layout, @index, lines)
+}
+
+// It only reads its field as Overpunch.
+spec fn Shift.is_in_place(self, layout: Layout) -> Bool {
+  0 <= @index < layout.fields.size
+    and @was == layout.fields[@index]
+    and @now == Field { ..@was, format: :overpunch }
+    and @layout.fields == layout.fields.with_item_at(@index, @now)
+}
+
+// It's the first of the suggestions to change its field.
+spec fn Shift.leads(self, shifts: [Shift]) -> Bool {
+  first_to_change(shifts, @index, @was) == some(self)
+}
+
+proof fn leads_after_dropping(leader: Shift, shifts: [Shift], card: Shift) {
+  require leader.leads(shifts) and leader.was.span != card.was.span
+  claim leader.leads(shifts.filter(shift => shift.id() != card.id()))
+
+  at = shifts.find_where(shift => shift.changes(leader.index, leader.was)) else return
+  filter_join(shifts[..at], shifts[at..], shift => shift.id() != card.id())
+  filter_join([leader], shifts[at + 1..], shift => shift.id() != card.id())
+  front = shifts[..at].filter(shift => shift.id() != card.id())
+  kept = shifts.filter(shift => shift.id() != card.id())
+  prove shifts[at..] == [leader] + shifts[at + 1..]
+  prove kept == front + [leader] + shifts[at + 1..].filter(shift => shift.id() != card.id())
+  prove every shift in front { not shift.changes(leader.index, leader.was) }
+  prove kept[front.size] == leader
+}
+
+proof fn leads_after_adding(leader: Shift, shifts: [Shift], card: Shift, place: Int) {
+  require 0 <= place <= shifts.size
+  require leader.leads(shifts) and not card.changes(leader.index, leader.was)
+  claim leader.leads(shifts[..place] + [card] + shifts[place..])
+
+  at = shifts.find_where(shift => shift.changes(leader.index, leader.was)) else return
+  prove (shifts[..place] + [card] + shifts[place..])[if at < place { at } else { at + 1 }] == leader
+}
+
+// An amount that could be an Overpunch has a failing cell, so no shortcut passes it over.
+proof fn failures_are_counted(layout: Layout, lines: [Line]) {
+  claim every field in layout.fields {
+    if could_be_overpunch(field, lines) {
+      unfit_cells(field, lines) > 0 and all_unfit_cells(layout, lines) > 0
+    }
+  }
+}
+
+proof fn mending_reduces_failures(before: Layout, after: Layout, index: Int, lines: [Line]) {
+  require 0 <= index < before.fields.size
+  require after.fields
+    == before.fields.with_item_at(index, Field { ..before.fields[index], format: :overpunch })
+  claim if could_be_overpunch(before.fields[index], lines) {
+    all_unfit_cells(after, lines) < all_unfit_cells(before, lines)
+  }
+
+  (was, now) = (before.fields[index], after.fields[index])
+  if could_be_overpunch(was, lines) {
+    // One line is mended, and the lines on either side of it are no worse.
+    at = lines.find_where(line => mends(was, now, line)) else lines.size
+    prove at < lines.size
+    fails_no_more(was, now, lines[..at])
+    fails_no_more(was, now, lines[at + 1..])
+    prove unfit_cells(was, lines)
+      == unfit_cells(was, lines[..at]) + 1 + unfit_cells(was, lines[at + 1..])
+    prove unfit_cells(now, lines)
+      == unfit_cells(now, lines[..at]) + unfit_cells(now, lines[at + 1..])
+    prove unfit_cells(now, lines) < unfit_cells(was, lines)
+    sum_with(before.fields, index, now, field => unfit_cells(field, lines))
+  }
+}
+
+proof fn fails_no_more(was: Field, now: Field, lines: [Line]) {
+  require every line in lines { not alters(was, now, line) }
+  claim unfit_cells(now, lines) <= unfit_cells(was, lines)
+}
