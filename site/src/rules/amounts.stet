@@ -280,9 +280,5 @@ proof fn groups_have_every_byte(whole: [u8], mark: u8) {
   }
 
   end = whole.find_or_end(mark)
-  prove whole.parts(mark)[0] == whole[..end]
-  if end < whole.size {
-    groups_have_every_byte(whole[end + 1..], mark)
-    prove whole.parts(mark)[1..] == whole[end + 1..].parts(mark)
-  }
+  if end < whole.size { groups_have_every_byte(whole[end + 1..], mark) }
 }

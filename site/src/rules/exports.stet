@@ -190,6 +190,8 @@ fn written(
   proof csv.written_table_grows(writer.pending_text(), "", table, 0, writer)
   for at, row in rows {
     invariant writer.separator_byte() == ',' and writer.escapes_formulas() == is_marked
+
+    // The text so far reads back as the rows so far.
     invariant csv.is_written_table(writer.pending_text(), table[..1 + at], ',', is_marked)
 
     spec before = writer.pending_text()

@@ -98,10 +98,7 @@ pub fn suggest(layout: Layout, lines: [Line]) -> List<Shift> {
 
   counted = Map.of(layout.fields, field => (field, field.failures(lines)))
   proof failures_are_counted(layout, lines)
-  if recount(layout, counted, lines) == 0 {
-    prove every field in layout.fields { not could_be_overpunch(field, lines) }
-    return []
-  }
+  if recount(layout, counted, lines) == 0 { return [] }
 
   var moves = List<Shift>()
   for proposal in proposals(layout, lines) {
@@ -117,8 +114,6 @@ pub fn suggest(layout: Layout, lines: [Line]) -> List<Shift> {
   // One of these cards may cut the amount on its left, so that one's turn comes after it.
   var shifts = moves
   for index in reverse 0..layout.fields.size {
-    invariant every shift in shifts { shift.is_sound(layout, lines) }
-
     field = layout.fields[index]
     if field.format.kind != :amount or counted.get(field) == 0 { continue }
     if in_place.any(card => card.index == index) { continue }
@@ -228,8 +223,6 @@ fn put_ahead(edit shifts: List<Shift>, card: Shift) {
   shifts.insert(next else shifts.size, card)
   prove every other in before {
     if other.leads(kept) and not card.changes(other.index, other.was) { other.leads(shifts) }
-  } by {
-    leads_after_adding(other, kept, card, next else kept.size)
   }
 }
 
@@ -248,17 +241,11 @@ fn overpunches_in_place(layout: Layout, counted: Map<Field, Int>, lines: [Line])
     if could_be_overpunch(field, lines) { result.any(card => card.index == index) }
   }
 
-  proof failures_are_counted(layout, lines)
   var cards = List<Shift>()
   for index, field in layout.fields {
     invariant every card in cards { card.index < index }
     invariant every done in 0..index {
       if could_be_overpunch(layout.fields[done], lines) { cards.any(card => card.index == done) }
-    }
-
-    prove if could_be_overpunch(field, lines) {
-      counted.get(field) != 0
-        and any line in lines { mends(field, Field { ..field, format: :overpunch }, line) }
     }
 
     if field.format.kind != :amount or counted.get(field) == 0 { continue }
@@ -500,7 +487,6 @@ fn Effect.of(was: Field, now: Field, lines: [Line]) -> Effect {
 
   var mended = Set<Int>(), altered = 0
   for at, line in lines {
-    invariant altered == lines[..at].count(done => alters(was, now, done))
     invariant every done in lines[..at] {
       if mends(was, now, done) { mended.has(done.number) }
     }

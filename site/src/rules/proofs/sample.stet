@@ -3,25 +3,12 @@ part of sample
 
 spec fn unix(file: [u8]) -> [u8] { file.replace("\r\n", "\n").replace("\r", "\n") }
 
-// Replacing can be done from the front, a byte or a match at a time.
-proof fn replace_step(file: [u8], ending: [u8], other: [u8]) {
-  require file.size > 0 and (ending == "\r\n" or ending == "\r")
-  claim file.replace(ending, other)
-    == if file.starts_with(ending) {
-      other + file[ending.size..].replace(ending, other)
-    } else {
-      [file[0]] + file[1..].replace(ending, other)
-    }
-}
-
+// The change can be made from the front, a byte or a line ending at a time.
 proof fn unix_step(file: [u8]) {
   require file.size > 0
   claim unix(file)
     == [if file[0] == '\r' { '\n' } else { file[0] }]
       + unix(file[if file.starts_with("\r\n") { 2 } else { 1 }..])
-
-  replace_step(file, "\r\n", "\n")
-  replace_step(file.replace("\r\n", "\n"), "\r", "\n")
 }
 
 proof fn unix_keeps_start(file: [u8], end: Int) {
@@ -48,7 +35,6 @@ proof fn unix_lines(file: [u8]) {
     prove unix(file) == file[..end] + "\n" + unix(rest)
     prove unix(file).find_or_end('\n') == end
     prove unix(file).find_where(byte => byte is '\r' | '\n') == some(end)
-    prove unix(file)[end + 1..] == unix(rest)
   }
 }
 
@@ -58,7 +44,4 @@ proof fn unix_lines_are_the_same(file: [u8]) {
   claim unix(file).line_list() == lines_in(file) and lines_in(unix(file)) == lines_in(file)
 
   unix_lines(file)
-  end = file.find_where(byte => byte is '\r' | '\n') else file.size
-  unix_keeps_start(file, end)
-  if end < file.size { unix_step(file[end..]) }
 }

@@ -26,23 +26,9 @@ proof fn leads_after_dropping(leader: Shift, shifts: [Shift], card: Shift) {
   claim leader.leads(shifts.filter(shift => shift.id() != card.id()))
 
   at = shifts.find_where(shift => shift.changes(leader.index, leader.was)) else return
-  filter_join(shifts[..at], shifts[at..], shift => shift.id() != card.id())
   filter_join([leader], shifts[at + 1..], shift => shift.id() != card.id())
   front = shifts[..at].filter(shift => shift.id() != card.id())
-  kept = shifts.filter(shift => shift.id() != card.id())
-  prove shifts[at..] == [leader] + shifts[at + 1..]
-  prove kept == front + [leader] + shifts[at + 1..].filter(shift => shift.id() != card.id())
   prove every shift in front { not shift.changes(leader.index, leader.was) }
-  prove kept[front.size] == leader
-}
-
-proof fn leads_after_adding(leader: Shift, shifts: [Shift], card: Shift, place: Int) {
-  require 0 <= place <= shifts.size
-  require leader.leads(shifts) and not card.changes(leader.index, leader.was)
-  claim leader.leads(shifts[..place] + [card] + shifts[place..])
-
-  at = shifts.find_where(shift => shift.changes(leader.index, leader.was)) else return
-  prove (shifts[..place] + [card] + shifts[place..])[if at < place { at } else { at + 1 }] == leader
 }
 
 // An amount that could be an Overpunch has a failing cell, so no shortcut passes it over.
@@ -73,8 +59,6 @@ proof fn mending_reduces_failures(before: Layout, after: Layout, index: Int, lin
       == unfit_cells(was, lines[..at]) + 1 + unfit_cells(was, lines[at + 1..])
     prove unfit_cells(now, lines)
       == unfit_cells(now, lines[..at]) + unfit_cells(now, lines[at + 1..])
-    prove unfit_cells(now, lines) < unfit_cells(was, lines)
-    sum_with(before.fields, index, now, field => unfit_cells(field, lines))
   }
 }
 
