@@ -31,3 +31,15 @@ test "a cell of another shape is refused" {
   cell = each("2026-03-4", "2026 03 04", "2026-+3-04", "2026-03-é", " 2026-03-04")
   expect shown("YYYY-MM-DD", cell) == "none"
 }
+
+test "every month is known by its name" {
+  names = "JAN FEB MAR APR MAY JUN JUL AUG SEP OCT NOV DEC".split(' ').list()
+  for index, name in names {
+    expect shown("DDMMMYY", "28{name}26") == "2026-{(index + 1).zero_pad(2)}-28"
+  }
+}
+
+test "four-digit years run from 1900 to 2099" {
+  expect ["1899", "1900", "2099", "2100", "9998"].map(year => shown("YYYYMMDD", "{year}0101"))
+    == ["none", "1900-01-01", "2099-01-01", "none", "none"]
+}

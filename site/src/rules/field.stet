@@ -48,6 +48,11 @@ pub fn Field.value_of(self, cell: Str) -> Text? {
     result is some(code) and code == cell
   }
 
+  // Text loses only the spaces around it.
+  claim if @format.kind == :text and result is some(text) {
+    text == cell.trim_chars(ascii_set(" "))
+  }
+
   // An amount has the digits of its cell, apart from zeros in front. An overpunch may add a last
   // one.
   claim if @format.kind == :amount and result is some(amount) {

@@ -46,3 +46,16 @@ test "an amount is read in its own notation" {
   expect shown(:point, "1,250") == "1250"
   expect shown(:comma, "1,250") == "1.250"
 }
+
+test "each date format reads 25 March 2026 as it writes it" {
+  written: List<(Format, Text)> = [
+    (:yyyymmdd, "20260325"), (:ddmmyyyy, "25032026"), (:mmddyyyy, "03252026"),
+    (:yymmdd, "260325"), (:ddmmyy, "250326"), (:mmddyy, "032526"),
+    (:yyyy_mm_dd, "2026-03-25"), (:dd_mm_yyyy, "25/03/2026"), (:mm_dd_yyyy, "03/25/2026"),
+    (:dd_mm_yy, "25/03/26"), (:mm_dd_yy, "03/25/26"),
+    (:ddmmmyy, "25MAR26"), (:dd_mmm_yyyy, "25-Mar-2026"),
+    (:yyyyddd, "2026084"), (:yyddd, "26084"),
+  ]
+  expect written.map(((format, _)) => format) == Format.all.filter(format => format.kind == :date)
+  for (format, cell) in written { expect shown(format, cell) == "2026-03-25" }
+}

@@ -27,6 +27,24 @@ test "a plan is written with its columns from 1, and reads back the same" {
   expect read(write(fees())) == fees()
 }
 
+// The work is saved in this form too, so a setting that it lost would change values on a reload.
+test "any layout reads back with the same fields" (painted: List<Field>) {
+  var layout = Layout.empty()
+  for field in painted { layout.paint(field) }
+  expect read(write(Plan.single(layout))).types[0].layout.fields.map(settings)
+    == layout.fields.map(settings)
+}
+
+fn settings(field: Field) -> (Text, Span, Format, Places?, Bool) {
+  places = if field.format is :sign_first | :sign_last | :overpunch {
+    some(field.places)
+  } else {
+    none
+  }
+
+  (field.title(), field.span, field.format, places, field.may_be_blank)
+}
+
 test "a file that would break a rule is refused" {
   (part, damaged, reason) = each(
     (`"from":5`, `"from":4`, "two fields of Fees overlap"),

@@ -1,5 +1,5 @@
 import test_tabs { BrowserTab, css, open_tab, wait }
-import ../steps { open_type, paint }
+import ../steps { open_painted, open_type, paint }
 
 with test_tabs
 
@@ -47,6 +47,23 @@ test "the table has the lines that fit, and the list has all the others" {
     "44: Nothing is painted for Type A",
     "52: Nothing is painted for Type Z",
   ]
+}
+
+test "a long list of unfit lines can be scrolled to its last one" {
+  tab = open_tab("/")
+  open_painted(
+    tab,
+    List.filled_by(600, index => if index % 2 == 0 { "007" } else { "0O7" }),
+    "Code",
+    1,
+    3,
+  )
+  tab.type("Format", "digits")
+  expect tab.texts(css(".strays .badge")) == ["300"]
+  tab.scroll_by(css(".strays ul"), 0.0, 100_000.0)
+  wait(100ms)
+  expect tab.texts(css(".stray .number")).reversed()[..2] == ["600", "598"]
+  expect tab.texts(css(".stray .raw")).last() == "0O7"
 }
 
 test "an amount of 22 digits is shown whole" {
