@@ -25,15 +25,21 @@ Undo takes back your last 200 changes, including a new sample.
 
 | Rule | Proved, for every input | Only tested |
 |-|-|-|
-| Within a layout, each character position belongs to at most one field. | No layout that breaks this can be made, whether by painting, resizing, a suggestion or a loaded file. Painting adds its field, and leaves alone those that it doesn't touch. | What's left of a field that's partly painted over. |
-| Codes keep their leading zeros. | A code's value is its cell without the spaces around it, and a cell of digits is always accepted as a Digits code. | Cutting the cell from its line, and writing the value to the screen and to CSV. |
-| Amounts keep every digit. | An amount's value has all of its cell's digits, in order and however many there are, apart from zeros in front. The only other digit it can gain is an overpunched last one. | The same, and also which cells count as amounts, their sign, the number of decimals, and which digit an overpunch stands for. |
-| A suggested boundary reduces the failures. | The suggested layout has fewer failing cells than the current one, over all of that layout's lines, and the two counts that come with it are the true ones. Its example is the first line whose cell doesn't fit now and would fit afterward. This holds for Overpunch cards too, because each suggestion is checked, by counting, before it's offered. | That the search finds the right boundary, or any, and that the card shows its example's value. |
-| An amount that could end in an overpunch is never offered only the move that cuts it off. | | All of it, with the limits that are given below. |
+| Every line is read, and a cell is its line's columns. | The sample has every line of the text, whole, in order and numbered from 1, whether lines end in CR, LF or CR LF. A text is refused only if it's blank or too large. A cell has just its line's characters in those columns, with spaces past the line's end. | Pasting, and turning a file's bytes into text. |
+| Within a layout, each character position belongs to at most one field. | No layout that breaks this can be made, whether by painting, resizing, a suggestion or a loaded file. Painting adds its field, and leaves alone those that it doesn't touch. Resizing keeps every other field, apart from a neighbor's nearer edge. | What's left of a field that's partly painted over or erased. |
+| Cells that don't fit light up. | Of the pieces that a line is cut into for drawing, just those cells are marked. | Drawing them, and which cells fit a date, a code, text or filler. |
+| Codes keep their leading zeros. | A code's value is its cell without the spaces around it, and a cell of digits is always accepted as a Digits code. | Writing the value to the screen. |
+| Amounts keep every digit. | An amount's value is exactly what its cell states: all its digits apart from zeros in front, the digit that an overpunch stands for, its sign, and its point where the cell or the field's Decimals put it. A cell with a character that its format doesn't use is refused. Two or more columns filled with digits are accepted, along with the sign or overpunch that Digits, Sign last or Overpunch has. | Writing the value to the screen, and which other arrangements of digits, spaces, signs and marks count as amounts. |
+| A suggested boundary reduces the failures. | The suggested layout has fewer failing cells than the current one, over all of that layout's lines, and the two counts that come with it are the true ones. Its example is the first line whose cell doesn't fit now and would fit afterward. This holds for Overpunch cards too, because each suggestion is checked, by counting, before it's offered. | That the search finds the right boundary, or any, that the card shows its example's value, and the Apply button. |
+| A suggestion keeps the layout's other fields. | No field is added or dropped. The one that it names keeps its name, kind and settings, though a date or an amount may change format, and each of its edges moves three columns at most. A neighbor that it touched, or would overlap, may have its nearer edge moved to meet it. Nothing else changes. | |
+| An amount that could end in an overpunch is never offered only the move that cuts it off. | If Overpunch, in the columns that the amount has, would alter no value that fits now and would mend two lines, or the only line, then it's offered, and before any other suggestion that changes that amount. No suggestion for another field cuts off an overpunch that's being read already. | The card for an amount that's painted too wide, that a lone cell among several gets no card, and the order on the screen. |
 | A date field that can be read in two ways says so. | The formats that are found are exactly those that fit every cell that the field's own does, and give a different date for some. Each comes with a line that it reads differently, and its true value there. | That it's the first such line, how each format reads a cell, and drawing them in the panel. |
-| Lines that fit no layout are always listed. | The list has exactly the lines that fit no layout, and every other line is in just one table. | Reading the file into lines, and drawing and exporting the list. |
+| Lines that fit no layout are always listed. | The list has exactly the lines that fit no layout, and every other line is in just one table. | Drawing the list, and the reason that it gives for each line. |
+| The exported CSV has the tables and the unfit lines. | Each layout has a file in which a CSV reader finds a row for each line that fits, in order, with the line's number and the value of every field but filler. The last file has the number and whole text of every unfit line. In a file for a spreadsheet, that's so once the `'` marks are taken off. No two files have the same name. | The headings and the tables' file names, which cells get a `'`, layouts.json and layouts.csv, and downloading or copying. |
 
 Reading dates, the search for a marker, guessed formats, Draft, saving and everything that's drawn are only tested.
+
+The proofs are about the functions in `site/src/rules/`. That the page gives them the right lines and layout is only tested, and so is the JavaScript that they're compiled to. They cover the calls that return, and don't rule out a panic: an index or a column that isn't proved to be in range is checked at run time.
 
 ## Where the cells can't settle it
 
@@ -55,20 +61,20 @@ Reading dates, the search for a marker, guessed formats, Draft, saving and every
 
 ## Choices where the brief is silent
 
-- An amount drops the zeros that pad it, so `0012300` with two decimals is `123.00`. It's never turned into a number.
+- An amount drops the zeros that pad it, so `0012300` with two decimals is `123.00`. It's never turned into a number, and a zero with a minus sign keeps it.
 - A line fits a layout when its marker matches and all its painted cells fit. A line with one bad cell is listed, and left out of the table. A blank line fits nothing, and nor does a layout with no fields.
 - Unpainted columns aren't tested or exported. The page says when they hold data.
 - A blank date, amount or code fails, unless its field may be blank. A date of zeros is blank. Filler has to be spaces or zeros, unless you tell it to ignore what's there.
 - Years run from 1900 to 2099, with 9999 too. Two-digit years are 1950 to 2049.
-- A column is a character, not a byte, and a short line reads as if padded with spaces. A file that isn't UTF-8 is read as Latin-1. EBCDIC and packed decimals have to be converted first.
+- A column is a character, not a byte, and a short line reads as if padded with spaces. Byte-order marks at the start of a file are dropped. A file that isn't UTF-8 is read as Latin-1. EBCDIC and packed decimals have to be converted first.
 - A sample may have 10,000 lines of 2,000 characters, and a larger one is refused whole. A split makes layouts for the 12 commonest marks, and you can add others.
-- A boundary is suggested up to three columns away, for up to three fields at a time, not counting the Overpunch cards. It isn't suggested to mend one lone cell among several, or if it would alter as many good values as it mends.
+- A boundary is suggested up to three columns away, for up to three fields at a time, not counting the Overpunch cards. It isn't suggested to mend one lone cell among several, or if it would alter as many of its own field's good values as it mends. In a long sample, that's judged on up to 70 lines.
 - CSV is written exactly, for programs. A spreadsheet would drop zeros, round long amounts or run formulas as it opened such a file, so tick "For a spreadsheet" for one.
 - Two tabs show the same work, and a change in one clears the other's Undo.
 
 ## The code
 
-- `site/src/rules/` has the rules and the searches, with no vars or views. The claims are in layout, field, amounts, shifts, readings, plan and report.
+- `site/src/rules/` has the rules and the searches, with no vars or views. The claims that the table above rests on are in sample, layout, strokes, pieces, field, amounts, formats, shifts, readings, plan, report and exports. The longer lemmas are in its `proofs/`.
 - `site/src/` has the state. `work.stet` holds the sample and the plan, and `brush.stet` the stroke that's under way.
 - `site/src/views/` draws the page. Each file's tests and styles are beside it.
 
