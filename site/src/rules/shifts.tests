@@ -57,6 +57,12 @@ test "a few failures in a long sample are still noticed" {
   expect suggested([(:sign_first, 1, 6)], long) == ["sign_first 2–6: 3 to 0"]
 }
 
+test "a long sample's few debits don't lose their minus sign" {
+  long: List<Text> =
+    List.filled_by(3000, index => if index % 1000 == 12 { "0012345-X" } else { "0012345 X" })
+  expect suggested([(:sign_first, 1, 8)], long) == ["sign_last 1–8: 3000 to 0"]
+}
+
 type Nudge = Int where -3 <= it <= 3
 
 test "a date that's painted within three columns of its place is found" (start: Nudge, end: Nudge) {
