@@ -1,5 +1,5 @@
 import ./formats { Format }
-import ./helpers { described, layout_of, lines_of }
+import ./helpers { columns, described, layout_of, lines_of }
 
 fn suggested(fields: [(Format, Int, Int)], rows: [Text]) -> List<Text> {
   suggest(layout_of(fields), lines_of(rows)).map(shift => {
@@ -225,4 +225,31 @@ test "cards for amounts that touch don't get ahead of each other's overpunch" (
       expect shifts[..cut].any(shift => shift.was == field and shift.now.format == :overpunch)
     }
   }
+}
+
+type Place = Int where 0 <= it < 1000
+type Debits = List<Place> where 1 <= it.size <= 3
+
+// Each writes 123.45 in eight columns, with its sign in place of the S.
+table Signed    | pattern: Str {
+  digits_after  | "S0012345"
+  digits_before | "0012345S"
+  point_after   | "S0123.45"
+  point_before  | " 123.45S"
+  comma_before  | " 123,45S"
+}
+
+test "however few its debits, an amount that's painted too wide is first offered its true values" (
+  signed: Signed,
+  debits: Debits,
+  before: Slack,
+  after: Slack,
+) {
+  signs: List<Text> = List.filled_by(1000, at => if debits.has(at) { "-" } else { " " })
+  lines = lines_of(signs.map(sign => "##{signed.pattern.replace("S", sign)}##"))
+  var layout = Layout.empty()
+  layout.paint(guess.field_for(:amount, columns(3 - before, 10 + after), lines))
+
+  amount = (suggest(layout, lines).first()?.layout else layout).fields[0]
+  for at, line in lines { expect amount.value_in(line) == "{signs[at].trim()}123.45" }
 }
