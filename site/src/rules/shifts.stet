@@ -444,7 +444,20 @@ fn best_of(candidates: [Field], layout: Layout, index: Int, tried: [Line]) -> Pr
 // missed.
 fn trial_lines(field: Field, lines: [Line]) -> List<Line> {
   if lines.size <= lines_to_try { return lines.list() }
-  spread(lines, lines_to_try) + spread(lines.filter(line => not field.fits(line)), lines_to_try / 6)
+  failing = lines.filter(line => not field.fits(line))
+  spread(lines, lines_to_try) + spread(failing, lines_to_try / 6) + first_debits(field, lines)
+}
+
+// The first line with a minus sign in each column where an amount could end. Without one, a column
+// of signs that's nearly all blank would be cut off as padding.
+fn first_debits(field: Field, lines: [Line]) -> List<Line> {
+  if field.format.kind != :amount { return [] }
+  var debits = List<Line>()
+  for end in field.span.end - reach..=field.span.end + reach {
+    if lines.first_where(line => line.at(end - 1) == '-') is some(debit) { debits.push(debit) }
+  }
+
+  debits
 }
 
 // Only a field and its two neighbors change in a move.
