@@ -63,6 +63,14 @@ test "a long sample's few debits don't lose their minus sign" {
   expect suggested([(:sign_first, 1, 8)], long) == ["sign_last 1–8: 3000 to 0"]
 }
 
+test "a long sample's few large amounts aren't cut down to dodge fewer typos" {
+  long: List<Text> = List.filled_by(3000, index => {
+    if index % 1000 == 507 { "O00123" } else if index % 100 == 1 { "900123" } else { "000123" }
+  })
+
+  expect suggested([(:sign_first, 1, 6)], long) == []
+}
+
 type Nudge = Int where -3 <= it <= 3
 
 test "a date that's painted within three columns of its place is found" (start: Nudge, end: Nudge) {
