@@ -83,6 +83,9 @@ pub fn suggest(layout: Layout, lines: [Line]) -> List<Shift> {
   // None gets there by dropping or loosening a field.
   claim every shift in result { shift.changes_one_field_of(layout) }
 
+  // Nor by cutting its field down until it dodges a few typos.
+  claim every shift in result { mends_more_than_it_alters(shift.was, shift.now, lines) }
+
   // Wherever Overpunch would only mend an amount, that's offered, and is the first suggestion to
   // change the amount in any way.
   claim every index, field in layout.fields {
@@ -160,6 +163,10 @@ spec fn alters(was: Field, now: Field, line: Line) -> Bool {
 
 spec fn mends(was: Field, now: Field, line: Line) -> Bool {
   was.value_of(line.cell(was.span)) is none and now.value_of(line.cell(now.span)) is not none
+}
+
+spec fn mends_more_than_it_alters(was: Field, now: Field, lines: [Line]) -> Bool {
+  lines.count(line => mends(was, now, line)) > lines.count(line => alters(was, now, line))
 }
 
 spec fn mends_two(was: Field, now: Field, lines: [Line]) -> Bool {
