@@ -1,5 +1,5 @@
 // Suggests shifted boundaries. The search only proposes, and `Shift.checked` has the last word: it
-// counts the failures on every line, and is the only way to make a Shift.
+// tries a proposal on every line, and is the only way to make a Shift.
 import ./field { Field, keeps_settings, unfit_cells }
 import ./guess
 import ./layout { Layout, all_unfit_cells, keeps_other_fields }
@@ -107,6 +107,7 @@ pub fn suggest(layout: Layout, lines: [Line]) -> List<Shift> {
   for proposal in proposals(layout, lines) {
     invariant every move in moves { move.is_sound(layout, lines) }
 
+    if moves.size == most_moves { break }
     moves.push(Shift.checked(proposal, layout, counted, lines) else continue)
   }
 
@@ -236,6 +237,7 @@ fn put_ahead(edit shifts: List<Shift>, card: Shift) {
 fn overpunches_in_place(layout: Layout, counted: Map<Field, Int>, lines: [Line]) -> List<Shift> {
   proved require every field, failures in counted { failures == unfit_cells(field, lines) }
   claim every card in result { is_true_of(card, layout, lines) }
+  claim every card in result { mends_more_than_it_alters(card.was, card.now, lines) }
   claim every card in result {
     card.changes_one_field_of(layout) and card.is_in_place(layout)
   }
@@ -289,15 +291,20 @@ fn Shift.checked(
   proved require proposal.is_for(layout)
   claim if result is some(shift) { is_true_of(shift, layout, lines) }
   claim if result is some(shift) { shift.changes_one_field_of(layout) }
+  claim if result is some(shift) { mends_more_than_it_alters(shift.was, shift.now, lines) }
   claim if result is some(shift) {
     (shift.index, shift.now, shift.layout) == (proposal.index, proposal.now, proposal.layout)
   }
 
-  // It turns down no proposal that reduces the failures and mends a cell of its own field.
+  // It turns down no proposal that reduces the failures and only mends its own field.
   claim if all_unfit_cells(proposal.layout, lines) < all_unfit_cells(layout, lines)
+      and (every line in lines { not alters(proposal.was, proposal.now, line) })
       and any line in lines { mends(proposal.was, proposal.now, line) } {
     result is not none
   }
+
+  effect = Effect.of(proposal.was, proposal.now, lines)
+  if effect.mended <= effect.altered { return none }
 
   failures_before = recount(layout, counted, lines)
   failures_after = recount(proposal.layout, counted, lines)
@@ -313,6 +320,7 @@ fn Shift.checked(
   }
 }
 
+// The most promising come first.
 fn proposals(layout: Layout, lines: [Line]) -> List<Proposal> {
   claim every proposal in result { proposal.is_for(layout) }
   claim every proposal in result {
@@ -325,7 +333,6 @@ fn proposals(layout: Layout, lines: [Line]) -> List<Proposal> {
   }
 
   found.sort_by(proposal => -proposal.gain)
-  found.truncate(most_moves)
   found
 }
 
@@ -501,7 +508,8 @@ data Effect { tried: Int, mended: Int, altered: Int }
 
 fn Effect.of(was: Field, now: Field, lines: [Line]) -> Effect {
   claim result.tried == lines.size
-  claim (result.altered == 0) == every line in lines { not alters(was, now, line) }
+  claim result.altered == lines.count(line => alters(was, now, line))
+  claim result.mended <= lines.count(line => mends(was, now, line))
   claim if any line in lines { mends(was, now, line) } { result.mended >= 1 }
   claim if mends_two(was, now, lines) { result.mended >= 2 }
 
