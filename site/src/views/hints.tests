@@ -136,3 +136,14 @@ test "an example that would be blank says so" {
   tab.click("May be blank")
   expect tab.texts(css(".shift .example")) == ["Line 1: would be blank"]
 }
+
+test "a card that would take a digit from the amount next door says so" {
+  tab = open_tab("/")
+  open_painted(tab, ["0000000   ", "0012345   ", "0099999   ", "0000777AB "], "Amount", 1, 7)
+  paint(tab, "Code", 8, 10)
+  expect tab.texts(css(".shift .what")) == ["Move code_8 from 8–10 to 7–10"]
+  expect tab.texts(css(".shift .alteration")) == [
+    "It changes 3 values of amount_1. Line 2: 123.45 would read as 12.34",
+    "It changes 1 value of code_8. Line 4: AB would read as 7AB",
+  ]
+}
