@@ -1,5 +1,6 @@
 // Suggests shifted boundaries. The search only proposes, and `Shift.checked` has the last word: it
 // tries a proposal on every line, and is the only way to make a Shift.
+import ./alterations { Alteration, alters, are_all_alterations }
 import ./field { Field, keeps_settings, unfit_cells }
 import ./guess
 import ./layout { Layout, all_unfit_cells, keeps_other_fields }
@@ -23,6 +24,7 @@ pub type Shift {
   pub readonly failures_before: Int,
   pub readonly failures_after: Int,
   pub readonly example: Line,
+  pub readonly alterations: List<Alteration>,
 }
   claim @failures_after < @failures_before
   claim @layout.fields.has(@now) and not @was.fits(@example) and @now.fits(@example)
@@ -79,6 +81,11 @@ pub fn suggest(layout: Layout, lines: [Line]) -> List<Shift> {
   }
 
   claim every shift in result { is_true_of(shift, layout, lines) }
+
+  // None changes a value that fits now, in any field, without saying so.
+  claim every shift in result {
+    are_all_alterations(shift.alterations, layout.fields, shift.layout.fields, lines)
+  }
 
   // None gets there by dropping or loosening a field.
   claim every shift in result { shift.changes_one_field_of(layout) }
@@ -155,11 +162,6 @@ spec fn could_be_overpunch(field: Field, lines: [Line]) -> Bool {
   field.format.kind == :amount
     and (every line in lines { not alters(field, now, line) })
     and ((lines.size == 1 and mends(field, now, lines[0])) or mends_two(field, now, lines))
-}
-
-spec fn alters(was: Field, now: Field, line: Line) -> Bool {
-  before = was.value_of(line.cell(was.span))
-  before is not none and now.value_of(line.cell(now.span)) != before
 }
 
 spec fn mends(was: Field, now: Field, line: Line) -> Bool {
@@ -317,6 +319,7 @@ fn Shift.checked(
     failures_before,
     failures_after,
     example: try first_mended(proposal.was, proposal.now, lines),
+    alterations: [],
   }
 }
 

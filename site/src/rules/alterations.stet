@@ -1,0 +1,31 @@
+// What a change of layout does to the values that fit now. Digits still fit when one is lost or
+// added, so no failure would show it.
+import ./field { Field }
+import ./sample { Line }
+
+// The field at `index` has `count` values that are altered, and `example` has the first of them.
+pub data Alteration { key index: Int, was: Field, now: Field, count: Int, example: Line }
+
+// The cell fits now, and would get another value or none.
+pub spec fn alters(was: Field, now: Field, line: Line) -> Bool {
+  before = was.value_of(line.cell(was.span))
+  before is not none and now.value_of(line.cell(now.span)) != before
+}
+
+// Every field with an altered value is listed, and all that's said of it is true.
+pub spec fn are_all_alterations(
+  listed: [Alteration],
+  before: [Field],
+  after: [Field],
+  lines: [Line],
+) -> Bool {
+  after.size == before.size
+    and (every at, was in before {
+      if any line in lines { alters(was, after[at], line) } { listed.any(one => one.index == at) }
+    })
+    and every one in listed {
+      (before.get(one.index), after.get(one.index)) == (some(one.was), some(one.now))
+        and one.count == lines.count(line => alters(one.was, one.now, line))
+        and lines.first_where(line => alters(one.was, one.now, line)) == one.example
+    }
+}
