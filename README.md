@@ -31,6 +31,7 @@ Undo takes back your last 200 changes, including a new sample.
 | Codes keep their leading zeros. | A code's value is its cell without the spaces around it, and a cell of digits is always accepted as a Digits code. | Writing the value to the screen. |
 | Amounts keep every digit. | An amount's value is exactly what its cell states: all its digits apart from zeros in front, the digit that an overpunch stands for, its sign, and its point where the cell or the field's Decimals put it. A cell with a character that its format doesn't use is refused. Two or more columns filled with digits are accepted, along with the sign or overpunch that Digits, Sign last or Overpunch has. | Writing the value to the screen, and which other arrangements of digits, spaces, signs and marks count as amounts. |
 | A suggested boundary reduces the failures. | The suggested layout has fewer failing cells than the current one, over all of that layout's lines, and the two counts that come with it are the true ones. It mends more of its own field's cells than it alters. Its example is the first line whose cell doesn't fit now and would fit afterward. This holds for Overpunch cards too, because each suggestion is checked, by counting, before it's offered. | That the search finds the right boundary, or any, that the card shows its example's value, and the Apply button. |
+| A suggestion says which good values it would change. | It lists every field, its own or a neighbor, in which a cell that fits now would get another value or stop fitting. Each comes with the true count of those cells, and the first of them. | Drawing them on the card. |
 | A suggestion keeps the layout's other fields. | No field is added or dropped. The one that it names keeps its name, kind and settings, though a date or an amount may change format, and each of its edges moves three columns at most. A neighbor that it touched, or would overlap, may have its nearer edge moved to meet it. Nothing else changes. | |
 | An amount that could end in an overpunch is never offered only the move that cuts it off. | If Overpunch, in the columns that the amount has, would alter no value that fits now and would mend two lines, or the only line, then it's offered, and before any other suggestion that changes that amount. No suggestion for another field cuts off an overpunch that's being read already. | The card for an amount that's painted too wide, that a lone cell among several gets no card, and the order on the screen. |
 | A date field that can be read in two ways says so. | The formats that are found are exactly those that fit every cell that the field's own does, and give a different date for some. Each comes with a line that it reads differently, and its true value there. | That it's the first such line, how each format reads a cell, and drawing them in the panel. |
@@ -50,6 +51,8 @@ The proofs are about the functions in `site/src/rules/`. That the page gives the
 - Each card for an amount shows the first cell that it mends, and the value that it would get.
 - If an amount is painted too wide, and a suggested move would cut off what could be an overpunch, a move that keeps it comes first, on the same terms. No move takes an overpunch from a neighbor that's reading it already.
 - It can be wrong both ways. Debit and credit flags, or the E of EUR, get an Overpunch card too, and it comes first. And if even one cell fits now that Overpunch would alter, such as `-0001234` on a line of another kind, only the move is offered.
+
+**A boundary between two runs of digits** may be wrong for both of its fields, or for neither. So a suggestion may give a neighbor a digit or take one away, and its card says how many values that changes and shows the first.
 
 **A date such as `021126`** may be written year, day or month first.
 
@@ -74,7 +77,7 @@ The proofs are about the functions in `site/src/rules/`. That the page gives the
 
 ## The code
 
-- `site/src/rules/` has the rules and the searches, with no vars or views. The claims that the table above rests on are in sample, layout, strokes, pieces, field, amounts, formats, shifts, readings, plan, report and exports. The longer lemmas are in its `proofs/`.
+- `site/src/rules/` has the rules and the searches, with no vars or views. The claims that the table above rests on are in sample, layout, strokes, pieces, field, amounts, formats, shifts, alterations, readings, plan, report and exports. The longer lemmas are in its `proofs/`.
 - `site/src/` has the state. `work.stet` holds the sample and the plan, and `brush.stet` the stroke that's under way.
 - `site/src/views/` draws the page. Each file's tests and styles are beside it.
 

@@ -29,3 +29,38 @@ pub spec fn are_all_alterations(
         and lines.first_where(line => alters(one.was, one.now, line)) == one.example
     }
 }
+
+pub fn between(before: [Field], after: [Field], lines: [Line]) -> List<Alteration> {
+  proved require after.size == before.size
+  claim are_all_alterations(result, before, after, lines)
+
+  var found = List<Alteration>()
+  for index, was in before {
+    invariant every at in 0..index {
+      if any line in lines { alters(before[at], after[at], line) } {
+        found.any(one => one.index == at)
+      }
+    }
+
+    if Alteration.of(index, was, after[index], lines) is some(one) { found.push(one) }
+  }
+
+  found
+}
+
+fn Alteration.of(index: Int, was: Field, now: Field, lines: [Line]) -> Alteration? {
+  claim (result is not none) == any line in lines { alters(was, now, line) }
+  claim if result is some(one) {
+    (one.index, one.was, one.now) == (index, was, now)
+      and one.count == lines.count(line => alters(was, now, line))
+      and lines.first_where(line => alters(was, now, line)) == one.example
+  }
+
+  if now == was { return none }
+  example = try lines.first_where(line => is_altered(was, now, line))
+  Alteration { index, was, now, count: lines.count(line => is_altered(was, now, line)), example }
+}
+
+fn is_altered(was: Field, now: Field, line: Line) -> Bool {
+  was.value_in(line) is some(value) and now.value_in(line) != value
+}

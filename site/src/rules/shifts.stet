@@ -15,7 +15,7 @@ const most_moves = 3
 const lines_to_try = 60
 
 // `layout` is what the layout becomes, with the field at `index` turned from `was` into `now`.
-// `example` is the first line whose cell that mends.
+// `example` is the first line whose cell that mends, and `alterations` are what it costs.
 pub type Shift {
   pub readonly index: Int,
   pub readonly was: Field,
@@ -38,6 +38,12 @@ spec fn Shift.changes_one_field_of(self, layout: Layout) -> Bool {
   keeps_other_fields(layout.fields, @layout.fields, @index)
     and (layout.fields[@index], @layout.fields[@index]) == (@was, @now)
     and is_candidate(@was, @now)
+}
+
+spec fn Shift.lists_alterations_of(self, layout: Layout, lines: [Line]) -> Bool {
+  opaque
+
+  are_all_alterations(@alterations, layout.fields, @layout.fields, lines)
 }
 
 spec fn Proposal.is_for(self, layout: Layout) -> Bool {
@@ -83,9 +89,7 @@ pub fn suggest(layout: Layout, lines: [Line]) -> List<Shift> {
   claim every shift in result { is_true_of(shift, layout, lines) }
 
   // None changes a value that fits now, in any field, without saying so.
-  claim every shift in result {
-    are_all_alterations(shift.alterations, layout.fields, shift.layout.fields, lines)
-  }
+  claim every shift in result { shift.lists_alterations_of(layout, lines) }
 
   // None gets there by dropping or loosening a field.
   claim every shift in result { shift.changes_one_field_of(layout) }
@@ -239,6 +243,7 @@ fn put_ahead(edit shifts: List<Shift>, card: Shift) {
 fn overpunches_in_place(layout: Layout, counted: Map<Field, Int>, lines: [Line]) -> List<Shift> {
   proved require every field, failures in counted { failures == unfit_cells(field, lines) }
   claim every card in result { is_true_of(card, layout, lines) }
+  claim every card in result { card.lists_alterations_of(layout, lines) }
   claim every card in result { mends_more_than_it_alters(card.was, card.now, lines) }
   claim every card in result {
     card.changes_one_field_of(layout) and card.is_in_place(layout)
@@ -293,6 +298,7 @@ fn Shift.checked(
   proved require proposal.is_for(layout)
   claim if result is some(shift) { is_true_of(shift, layout, lines) }
   claim if result is some(shift) { shift.changes_one_field_of(layout) }
+  claim if result is some(shift) { shift.lists_alterations_of(layout, lines) }
   claim if result is some(shift) { mends_more_than_it_alters(shift.was, shift.now, lines) }
   claim if result is some(shift) {
     (shift.index, shift.now, shift.layout) == (proposal.index, proposal.now, proposal.layout)
@@ -319,7 +325,7 @@ fn Shift.checked(
     failures_before,
     failures_after,
     example: try first_mended(proposal.was, proposal.now, lines),
-    alterations: [],
+    alterations: alterations.between(layout.fields, proposal.layout.fields, lines),
   }
 }
 

@@ -20,8 +20,8 @@
 .hint button { flex: none; border: 1px solid var(--input); background: var(--card) }
 .hint button:hover { background: var(--muted) }
 .hint.neutral { border-color: var(--border); background: var(--card) }
-.gain, .example { font-size: 13px }
-.example code { white-space: pre-wrap }
+.gain, .example, .alteration { font-size: 13px }
+.example code, .alteration code { white-space: pre-wrap }
 
 .marks { display: flex; flex-wrap: wrap; gap: 4px 8px; margin: 0; padding: 0; font-size: 12px; list-style: none }
 .marks li { margin: 0 }

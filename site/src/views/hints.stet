@@ -1,6 +1,7 @@
 // A card for each of the page's suggestions.
 import icons { Icon }
 import ../advice
+import ../rules/alterations { Alteration }
 import ../rules/gaps
 import ../rules/markers { Candidate, most_types }
 import ../rules/plan { shown_mark }
@@ -61,6 +62,7 @@ view ShiftHint(shift: Shift) {
       }
     </p>
     if shift.now.format.kind == :amount { <Example shift={shift}/> }
+    for alteration in shift.alterations { <Cost alteration={alteration}/> }
     <footer class="row">
       <span class="gain">
         "Failing cells: " <b class="danger">{shift.failures_before.with_commas()}</b> " → "
@@ -84,6 +86,29 @@ view Example(shift: Shift) {
   <p class="example">
     "Line {shift.example.number}: " <code>{shift.example.cell(shift.now.span)}</code>
     if value.is_empty() { " would be blank" } else { " would read as " <code>{value}</code> }
+  </p>
+}
+
+// A boundary that's shared may be wrong for both of its fields or for neither, so it's for the
+// analyst to say which value is the true one.
+view Cost(alteration: Alteration) {
+  (was, line) = (alteration.was, alteration.example)
+  before = was.value_in(line) else panic("an altered cell fits now")
+
+  <p class="alteration">
+    <strong class="warning">
+      "It changes {alteration.count.with_noun("value", "values")} of {was.title()}."
+    </strong>
+    " Line {line.number}: "
+    if before.is_empty() { "a blank" } else { <code>{before}</code> }
+    match alteration.now.value_in(line) {
+      none => " would no longer fit"
+      some("") => " would be blank"
+      some(after) => {
+        " would read as "
+        <code>{after}</code>
+      }
+    }
   </p>
 }
 

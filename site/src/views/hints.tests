@@ -9,6 +9,7 @@ test "a suggested boundary leaves just the failures that it said it would" {
 
   // Every date fails, and so does the header's account. Then 9 dates and that account do.
   expect tab.texts(css(".gain")) == ["Failing cells: 53 → 10"]
+  expect tab.count(css(".alteration")) == 0
   tab.click("Apply to posted")
   expect spans(tab) == ["1–6", "8–17", "18–25", "40–63"]
   expect tab.texts(css(".verdict .danger")) == ["9 of 52 don't fit."]
@@ -146,4 +147,19 @@ test "a card that would take a digit from the amount next door says so" {
     "It changes 3 values of amount_1. Line 2: 123.45 would read as 12.34",
     "It changes 1 value of code_8. Line 4: AB would read as 7AB",
   ]
+}
+
+test "a card says when the amount that follows its edge would gain a digit" {
+  tab = open_tab("/")
+  open_painted(tab, ["1234720260314", "0050720261125"], "Amount", 1, 4)
+  paint(tab, "Date", 5, 12)
+  expect tab.texts(css(".alteration"))
+    == ["It changes 2 values of amount_1. Line 1: 12.34 would read as 123.47"]
+}
+
+test "a card says when a cell would stop fitting" {
+  tab = open_tab("/")
+  open_painted(tab, ["    1", "0012X", "0034X"], "Amount", 1, 5)
+  expect tab.texts(css(".alteration"))
+    == ["It changes 1 value of amount_1. Line 1: 0.01 would no longer fit"]
 }

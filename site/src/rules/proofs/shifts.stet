@@ -5,6 +5,7 @@ part of shifts
 spec fn Shift.is_sound(self, layout: Layout, lines: [Line]) -> Bool {
   is_true_of(self, layout, lines)
     and @changes_one_field_of(layout)
+    and @lists_alterations_of(layout, lines)
     and mends_more_than_it_alters(@was, @now, lines)
     and spares_overpunches(layout, @layout, @index, lines)
 }
