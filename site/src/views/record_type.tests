@@ -1,5 +1,5 @@
 import test_tabs { BrowserTab, css, open_tab }
-import ../steps { open_type, spans, type_tabs }
+import ../steps { open_painted, open_type, paint, spans, type_tabs }
 
 with test_tabs
 
@@ -35,4 +35,25 @@ test "removing the marker keeps the open layout for every line" {
   choose(tab, "Remove the marker, and keep only this layout")
   expect type_tabs(tab) == ["Records (52)"] and spans(tab).size == 4
   expect tab.is_visible("Split by column 7")
+}
+
+test "a new marker gives each layout its own lines, and keeps one that's left with none" {
+  tab = open_tab("/")
+  open_painted(tab, ["A1123", "A2XYZ", "B1456", "B1789"], "Marker", 1, 2)
+  for (title, name) in [("Type A1", "Fees"), ("Type A2", "Notes"), ("Type B1", "Loans")] {
+    open_type(tab, title)
+    paint(tab, "Code", 3, 5)
+    tab.type("Layout name", name)
+  }
+
+  paint(tab, "Marker", 1, 1)
+  expect type_tabs(tab) == ["Fees (2)", "Loans (2)", "Notes (0)"]
+}
+
+test "removing the marker keeps the open layout's name" {
+  tab = open_tab("/")
+  tab.click("Split by column 7")
+  tab.type("Layout name", "Postings")
+  choose(tab, "Remove the marker, and keep only this layout")
+  expect type_tabs(tab) == ["Postings (52)"]
 }
