@@ -18,6 +18,15 @@ pub fn groups(marker: Span, lines: [Line]) -> List<Group> {
 // The commonest marks each get a type, and any other lines become strays. No painting is thrown
 // away while there's a type to take it: each layout goes, with its name, to the type it fits best.
 pub fn split(plan: Plan, marker: Span, lines: [Line]) -> Plan? {
+  // Nothing that was painted or named is lost.
+  claim if result is some(next) {
+    every record in plan.types {
+      if record.layout.fields.size > 0 or not record.name.is_blank() {
+        any heir in next.types { inherits(heir, record) }
+      }
+    }
+  }
+
   kept = commonest(groups(marker, lines))
   var types = kept.map(group => RecordType { name: "", marks: [group.mark] })
   for index, record in plan.types {
@@ -29,6 +38,10 @@ pub fn split(plan: Plan, marker: Span, lines: [Line]) -> Plan? {
   }
 
   Plan.checked(marker, types)
+}
+
+spec fn inherits(heir: RecordType, record: RecordType) -> Bool {
+  heir.layout == record.layout and (record.name.is_blank() or heir.name == record.name)
 }
 
 // The lines that a layout was painted for have the most whole lines that fit, or else the most

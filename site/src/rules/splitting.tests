@@ -29,3 +29,29 @@ test "past twelve marks, the rarest are left unclaimed" {
   expect plan.types.size == 12
   expect unclaimed(plan, lines).map(group => group.mark) == ["L", "M"]
 }
+
+type Digit = Int where 0 <= it <= 3
+type Place = Int where 0 <= it <= 2
+type Rows = List<(Digit, Digit, Digit)> where it.size >= 1
+
+test "wherever the marker moves, a layout reads only a mark that some of its own lines have" (
+  rows: Rows,
+  was: (Place, Place),
+  now: (Place, Place),
+) {
+  lines = lines_of(rows.map(((one, two, three)) => "{one}{two}{three}"))
+  marker = Span.between(was.0, was.1)
+  marks = groups(marker, lines).map(group => group.mark)
+  types = List.filled_by(marks.size, index => RecordType {
+    name: "{index}",
+    marks: [marks[index]],
+    layout: layout_of([(:digits, 1, 3)]),
+  })
+
+  plan = Plan.checked(marker, types) else panic("the marks differ")
+  next = split(plan, Span.between(now.0, now.1), lines) else panic("there are lines")
+  for at, heir in next.types {
+    index = heir.name.to_int() else continue
+    expect heir.marks.is_empty() or plan.lines_of(index, next.lines_of(at, lines)).size > 0
+  }
+}
