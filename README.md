@@ -35,6 +35,7 @@ Undo takes back your last 200 changes, including a new sample.
 | A suggestion keeps the layout's other fields. | No field is added or dropped. The one that it names keeps its name, kind and settings, though a date or an amount may change format, and each of its edges moves three columns at most. A neighbor that it touched, or would overlap, may have its nearer edge moved to meet it. Nothing else changes. | |
 | An amount that could end in an overpunch is never offered only the move that cuts it off. | If Overpunch, in the columns that the amount has, would alter no value that fits now and would mend two lines, or the only line, then it's offered, and before any other suggestion that changes that amount. No suggestion for another field cuts off an overpunch that's being read already. | The card for an amount that's painted too wide, that a lone cell among several gets no card, and the order on the screen. |
 | A date field that can be read in two ways says so. | The formats that are found are exactly those that fit every cell that the field's own does, and give a different date for some. Each comes with a line that it reads differently, and its true value there. | That it's the first such line, how each format reads a cell, and drawing them in the panel. |
+| Changing the marker loses no work. | After a split, every layout that was painted or named is still there, with its fields and its name. Removing the marker keeps the open layout's fields and name. | Which lines each layout gets. |
 | Lines that fit no layout are always listed. | The list has exactly the lines that fit no layout, and every other line is in just one table. | Drawing the list, and the reason that it gives for each line. |
 | The exported CSV has the tables and the unfit lines. | Each layout has a file in which a CSV reader finds a row for each line that fits, in order, with the line's number and the value of every field but filler. The last file has the number and whole text of every unfit line. In a file for a spreadsheet, that's so once the `'` marks are taken off. No two files have the same name. | The headings and the tables' file names, which cells get a `'`, layouts.json and layouts.csv, and downloading or copying. |
 
@@ -70,14 +71,15 @@ The proofs are about the functions in `site/src/rules/`. That the page gives the
 - A blank date, amount or code fails, unless its field may be blank. A date of zeros is blank. Filler has to be spaces or zeros, unless you tell it to ignore what's there.
 - Years run from 1900 to 2099, with 9999 too. Two-digit years are 1950 to 2049.
 - A column is a character, not a byte, and a short line reads as if padded with spaces. Byte-order marks at the start of a file are dropped. A file that isn't UTF-8 is read as Latin-1. EBCDIC and packed decimals have to be converted first.
-- A sample may have 10,000 lines of 2,000 characters, and a larger one is refused whole. A split makes layouts for the 12 commonest marks, and you can add others.
+- A sample may have 10,000 lines of 2,000 characters, and a larger one is refused whole.
+- A split makes layouts for the 12 commonest marks, and you can add others. A layout that you've painted or named goes to the mark where its own lines fit best. If other layouts have taken those marks, it's kept with no lines.
 - A boundary is suggested up to three columns away, for up to three fields at a time, not counting the Overpunch cards. It isn't suggested to mend one lone cell among several, or if it would alter as many of its own field's good values as it mends. In a long sample the search tries some 70 lines, and what it finds is then checked on all of them.
 - CSV is written exactly, for programs. A spreadsheet would drop zeros, round long amounts or run formulas as it opened such a file, so tick "For a spreadsheet" for one.
 - Two tabs show the same work, and a change in one clears the other's Undo.
 
 ## The code
 
-- `site/src/rules/` has the rules and the searches, with no vars or views. The claims that the table above rests on are in sample, layout, strokes, pieces, field, amounts, formats, shifts, alterations, readings, plan, report and exports. The longer lemmas are in its `proofs/`.
+- `site/src/rules/` has the rules and the searches, with no vars or views. The claims that the table above rests on are in sample, layout, strokes, pieces, field, amounts, formats, shifts, alterations, readings, plan, splitting, report and exports. The longer lemmas are in its `proofs/`.
 - `site/src/` has the state. `work.stet` holds the sample and the plan, and `brush.stet` the stroke that's under way.
 - `site/src/views/` draws the page. Each file's tests and styles are beside it.
 

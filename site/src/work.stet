@@ -46,12 +46,14 @@ pub fn open_type(index: Int) {
   @cursor = none
 }
 
-// Afterward, the type with the most fields is open, or else the one with the most lines.
+// Of the types that have lines, the one with the most fields is then open, or else the one with the
+// most lines.
 pub fn split(marker: Span) {
   if @plan.marker == marker { return }
   next = splitting.split(@plan, marker, @sample.lines) else return
   main_type = List.filled_by(next.types.size, index => index).max_by(index => {
-    (next.types[index].layout.fields.size, next.lines_of(index, @sample.lines).size)
+    count = next.lines_of(index, @sample.lines).size
+    (count > 0, next.types[index].layout.fields.size, count)
   })
 
   set_plan(next, main_type else 0)

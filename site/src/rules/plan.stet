@@ -74,6 +74,13 @@ pub fn Plan.set_layout(edit self, index: Int, take layout: Layout) {
 
 pub fn Plan.rename(edit self, index: Int, name: Str) { @types[index].name = name }
 
+// Every line is then of the one type that's kept.
+pub fn Plan.without_marker(self, index: Int) -> Plan {
+  claim result.marker is none and result.types == [RecordType { ..@types[index], marks: [] }]
+
+  Plan { marker: none, types: [RecordType { ..@types[index], marks: [] }] }
+}
+
 // These give none when the change makes no sense, as when it would leave no type at all.
 
 pub fn Plan.with_type(self, take record: RecordType) -> Plan? {

@@ -15,8 +15,9 @@ pub fn groups(marker: Span, lines: [Line]) -> List<Group> {
     .map((mark, same) => Group { mark, lines: same })
 }
 
-// The commonest marks each get a type, and any other lines become strays. No painting is thrown
-// away while there's a type to take it: each layout goes, with its name, to the type it fits best.
+// The commonest marks each get a type, and any other lines become strays. Each layout goes, with
+// its name, to the mark where its own lines fit best. If those marks are taken, it's kept with
+// none.
 pub fn split(plan: Plan, marker: Span, lines: [Line]) -> Plan? {
   // Nothing that was painted or named is lost.
   claim if result is some(next) {
@@ -30,14 +31,32 @@ pub fn split(plan: Plan, marker: Span, lines: [Line]) -> Plan? {
   kept = commonest(groups(marker, lines))
   var types = kept.map(group => RecordType { name: "", marks: [group.mark] })
   for index, record in plan.types {
-    if record.layout.fields.is_empty() { continue }
-    free = List.filled_by(kept.size, at => at).filter(at => types[at].layout.fields.is_empty())
-    heir =
-      free.min_by(at => shortfall(record.layout, plan.lines_of(index, kept[at].lines))) else break
-    types[heir] = RecordType { ..record, marks: [kept[heir].mark] }
+    invariant every done in plan.types[..index] {
+      is_untouched(done) or any heir in types { inherits(heir, done) }
+    }
+
+    if is_untouched(record) { continue }
+    own = kept.map(group => plan.lines_of(index, group.lines))
+    free = List
+      .filled_by(kept.size, at => at)
+      .filter(at => is_untouched(types[at]) and not own[at].is_empty())
+    match free.min_by(at => shortfall(record.layout, own[at])) {
+      some(at) => types[at] = RecordType { ..record, marks: [kept[at].mark] }
+      none => types.push(without_marks(record))
+    }
   }
 
   Plan.checked(marker, types)
+}
+
+fn is_untouched(record: RecordType) -> Bool {
+  record.layout.fields.is_empty() and record.name.is_blank()
+}
+
+// An unnamed type goes by its marks, so it takes that title as its name.
+fn without_marks(record: RecordType) -> RecordType {
+  name = if record.name.is_blank() { record.title() } else { record.name }
+  RecordType { name, marks: [], layout: record.layout }
 }
 
 spec fn inherits(heir: RecordType, record: RecordType) -> Bool {

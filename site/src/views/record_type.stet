@@ -2,7 +2,7 @@
 import icons { Icon }
 import widgets/menus
 import ../rules/markers { most_types }
-import ../rules/plan { Plan, RecordType, shown_mark }
+import ../rules/plan { RecordType, shown_mark }
 import ../rules/splitting
 import ../work
 
@@ -23,7 +23,11 @@ pub view TypeSettings() {
     </header>
     if work.plan.marker is some(marker) {
       <p class="marked">
-        "For lines with {@record.marks.map(mark => "“{shown_mark(mark)}”").join(" or ")} in {marker.in_words()}."
+        if @record.marks.is_empty() {
+          "No lines have this layout. To give it some, open their layout and read them as this one."
+        } else {
+          "For lines with {@record.marks.map(mark => "“{shown_mark(mark)}”").join(" or ")} in {marker.in_words()}."
+        }
       </p>
       <Unclaimed/>
     }
@@ -57,7 +61,7 @@ view TypeMenu() {
     if work.plan.types.size > 1 {
       <menus.MenuItem on.click={remove()}>"Remove this layout"</menus.MenuItem>
     }
-    <menus.MenuItem on.click={work.set_plan(Plan.single(work.layout), 0)}>
+    <menus.MenuItem on.click={work.set_plan(work.plan.without_marker(work.active), 0)}>
       "Remove the marker, and keep only this layout"
     </menus.MenuItem>
   </menus.Menu>

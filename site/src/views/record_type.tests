@@ -50,6 +50,21 @@ test "a new marker gives each layout its own lines, and keeps one that's left wi
   expect type_tabs(tab) == ["Fees (2)", "Loans (2)", "Notes (0)"]
 }
 
+test "a layout with no lines outlasts a reload, and can be given lines again" {
+  tab = open_tab("/")
+  tab.click("Split by column 7")
+  open_type(tab, "Type A")
+  paint(tab, "Code", 8, 17)
+  paint(tab, "Marker", 1, 1)
+  expect type_tabs(tab) == ["Type 0 (52)", "Type T (0)"] and spans(tab) == ["8–17"]
+  tab.reload()
+  open_type(tab, "Type T")
+  expect tab.has_text(css(".marked"), "No lines have this layout.")
+  open_type(tab, "Type 0")
+  choose(tab, "Read these lines as Type T")
+  expect type_tabs(tab) == ["Type T (52)"] and spans(tab).size == 4
+}
+
 test "removing the marker keeps the open layout's name" {
   tab = open_tab("/")
   tab.click("Split by column 7")
