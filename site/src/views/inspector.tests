@@ -142,3 +142,10 @@ test "a field that's made a date in its panel is read day first too" {
   tab.type("Kind", "Date")
   expect parsed_values(tab) == in_2026
 }
+
+test "a date of zeros is blank, though it has its dashes" {
+  tab = open_tab("/")
+  open_painted(tab, ["2026-03-14", "0000-00-00"], "Date", 1, 10)
+  tab.click("May be blank")
+  expect parsed_values(tab) == ["2026-03-14", ""]
+}
