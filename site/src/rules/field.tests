@@ -59,3 +59,20 @@ test "each date format reads 25 March 2026 as it writes it" {
   expect written.map(((format, _)) => format) == Format.all.filter(format => format.kind == :date)
   for (format, cell) in written { expect shown(format, cell) == "2026-03-25" }
 }
+
+test "in every format, a date is blank if it has just zeros or spaces between its separators" {
+  filling = each("0", " ")
+  for format in Format.all.filter(format => format.kind == :date) {
+    cell = format.label.replace("Y", filling).replace("M", filling).replace("D", filling)
+    expect (cell, shown(format, cell)) == (cell, "is blank")
+    expect (cell, shown(format, cell, may_be_blank: true)) == (cell, "")
+
+    // Any other character makes it a bad date, and so does a separator that's out of place.
+    for at in 0..cell.size {
+      for other in if format.label[at] is 'A'..='Z' { ["1", "-"] } else { ["1", "X"] } {
+        spoiled = "{cell[..at]}{other}{cell[at + 1..]}"
+        expect (spoiled, shown(format, spoiled, may_be_blank: true)) != (spoiled, "")
+      }
+    }
+  }
+}
