@@ -21,6 +21,16 @@ pub fn read(pattern: Str, cell: Str) -> time.Date? {
   time.Date.of(year, try read_month(try part(pattern, cell, 'M')), day)
 }
 
+// Old systems write a missing date as zeros or spaces, with or without its separators.
+pub fn is_missing(pattern: Str, cell: Str) -> Bool {
+  for at, byte in cell.bytes {
+    is_in_pattern = is_separator(byte) and at < pattern.size and is_separator(pattern[at])
+    if byte is not (' ' | '0' | 0) and not is_in_pattern { return false }
+  }
+
+  true
+}
+
 // The days from the earliest date to the latest. It's none if there are no dates but "never".
 pub fn days_across(dates: [time.Date]) -> Int? {
   real = dates.filter(date => date.year != never_year)

@@ -102,9 +102,10 @@ pub fn Field.failures(self, lines: [Line]) -> Int {
   lines.count(line => not @fits(line))
 }
 
-// Old systems write a missing date as zeros, but in a code or an amount zeros are a value.
+// Zeros may be a missing date, but in a code or an amount they're a value.
 pub fn Field.is_blank(self, cell: Str) -> Bool {
-  if @format.kind == :date { is_unused(cell) } else { cell.trim_chars(spaces).is_empty() }
+  if @format.kind == :date { return dates.is_missing(@format.label, cell) }
+  cell.trim_chars(spaces).is_empty()
 }
 
 // Says what's wrong with a cell that doesn't fit.
