@@ -149,3 +149,13 @@ test "a date of zeros is blank, though it has its dashes" {
   tab.click("May be blank")
   expect parsed_values(tab) == ["2026-03-14", ""]
 }
+
+test "whole amounts with commas can be read in two ways, and the panel says so" {
+  tab = open_tab("/")
+  open_painted(tab, ["    950", "  1,234", " 12,500"], "Amount", 1, 7)
+  expect parsed_values(tab) == ["950", "1.234", "12.500"]
+  expect tab.texts(css(".other-reading"))
+    == ["Point (1,234.56) fits too, and would read line 2 as 1234"]
+  tab.type("Format", "point")
+  expect parsed_values(tab) == ["950", "1234", "12500"]
+}
