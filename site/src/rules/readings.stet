@@ -8,8 +8,8 @@ import ./sample { Line }
 pub data OtherReading { key format: Format, line: Line, value: Text }
 
 pub fn other_readings(field: Field, lines: [Line]) -> List<OtherReading> {
-  // A date that can be read in two ways says so, and names just the formats that read it another
-  // way.
+  // A date or a decimal mark that can be read in two ways says so, and names just the formats that
+  // read it another way.
   claim every format: Format {
     result.any(reading => reading.format == format) == reads_another_way(field, format, lines)
   }
@@ -44,8 +44,8 @@ spec fn is_true_of(reading: OtherReading, field: Field) -> Bool {
 
 spec fn reads_another_way(field: Field, format: Format, lines: [Line]) -> Bool {
   other = Field { ..field, format }
-  field.format.kind == :date
-    and format.kind == :date
+  ((field.format.kind == :date and format.kind == :date)
+      or (field.format is :point | :comma and format is :point | :comma))
     and (every line in lines {
       if field.fits(line) { other.fits(line) }
     })
