@@ -1,5 +1,5 @@
-// The other ways in which a date field's cells could be read. A wrong order of day, month and year
-// often fits every cell, so no failure would show it.
+// The other ways in which a field's cells could be read. A wrong order of day, month and year often
+// fits every cell, and so does the wrong mark in 1,234, so no failure would show it.
 import ./field { Field }
 import ./formats { Format }
 import ./sample { Line }
@@ -17,7 +17,7 @@ pub fn other_readings(field: Field, lines: [Line]) -> List<OtherReading> {
   // What each one says of its line is true.
   claim every reading in result { lines.has(reading.line) and is_true_of(reading, field) }
 
-  if field.format.kind != :date { return [] }
+  if not is_easily_mistaken(field.format) { return [] }
   fitting = lines.filter(line => field.fits(line))
 
   prove every format: Format {
@@ -30,11 +30,15 @@ pub fn other_readings(field: Field, lines: [Line]) -> List<OtherReading> {
       if reads_another_way(field, done, fitting) { found.any(reading => reading.format == done) }
     }
 
+    invariant every reading in found { reads_another_way(field, reading.format, lines) }
+
     if read_as(format, field, fitting) is some(reading) { found.push(reading) }
   }
 
   found
 }
+
+fn is_easily_mistaken(format: Format) -> Bool { format.kind == :date or format is :point | :comma }
 
 spec fn is_true_of(reading: OtherReading, field: Field) -> Bool {
   Field { ..field, format: reading.format }.value_in(reading.line) == reading.value
@@ -55,13 +59,14 @@ spec fn reads_another_way(field: Field, format: Format, lines: [Line]) -> Bool {
 }
 
 fn read_as(format: Format, field: Field, fitting: [Line]) -> OtherReading? {
-  proved require field.format.kind == :date and every line in fitting { field.fits(line) }
+  proved require is_easily_mistaken(field.format) and every line in fitting { field.fits(line) }
   claim (result is not none) == reads_another_way(field, format, fitting)
   claim if result is some(reading) {
     reading.format == format and fitting.has(reading.line) and is_true_of(reading, field)
   }
 
-  if format.kind != :date or format == field.format { return none }
+  is_rival = is_easily_mistaken(format) and format.kind == field.format.kind
+  if not is_rival or format == field.format { return none }
   other = Field { ..field, format }
   if not fitting.all(line => other.fits(line)) { return none }
   line = try fitting.first_where(line => other.value_in(line) != field.value_in(line))

@@ -26,4 +26,12 @@ test "a blank that's allowed doesn't hide another reading" {
     == ["MMDDYYYY 2: 2026-03-04"]
 }
 
-test "only a date has other readings" { expect others(:digits, ["021126"]) == [] }
+test "a mark before three digits may be a decimal mark or not, until a cell settles it" {
+  expect others(:point, ["  950", "1.234"]) == ["Comma (1.234,56) 2: 1234"]
+  expect others(:comma, ["    1,234", "1,234,567"]) == ["Point (1,234.56) 1: 1234"]
+  expect others(:point, ["1.234", "12.50"]) == []
+}
+
+test "a code, or an amount with no marks, has no other readings" {
+  expect others(each(Format.digits, :sign_first, :point), ["021126"]) == []
+}
