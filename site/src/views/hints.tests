@@ -163,3 +163,22 @@ test "a card says when a cell would stop fitting" {
   expect tab.texts(css(".alteration"))
     == ["It changes 1 value of amount_1. Line 1: 0.01 would no longer fit"]
 }
+
+test "the keyboard previews a suggestion too, for as long as its button has the focus" {
+  tab = open_tab("/")
+  tab.focus(css(".sheet"))
+  tab.focus("Apply to posted")
+  expect spans(tab)[2] == "18–25" and tab.is_disabled("Undo")
+  tab.press("tab")
+  expect spans(tab)[2] == "19–26"
+}
+
+test "a card that goes while it has the focus isn't previewed when it comes back" {
+  tab = open_tab("/")
+  paint(tab, "Date", 18, 25)
+  tab.press("ctrl+z")
+  tab.focus("Apply to posted")
+  tab.press("ctrl+shift+z")
+  tab.press("ctrl+z")
+  expect spans(tab)[2] == "19–26" and tab.count(css(".shift")) == 1
+}
