@@ -15,7 +15,7 @@ It opens on a made-up bank file, with one field painted a column out.
 
 1. **Paste** your own lines anywhere on the page, or drop a file on it.
 2. **Paint.** Pick a brush and drag across some columns. Cells that don't fit turn red. Click a field to name it or change its format, and drag the edge of its tag to resize it. A finger paints along the ruler, and the keyboard with Shift, the arrows and Enter. **Draft** guesses fields for whatever isn't painted yet.
-3. **Apply** a suggested boundary. Point at it first to see what it would do.
+3. **Apply** a suggested boundary. Point at it or Tab to it first, to see what it would do.
 4. **Split** by a suggested marker column, or paint one with the Marker brush. Each kind of record gets its own layout.
 5. **Export** the layouts as JSON or CSV, a CSV table for each, and the lines that fit none. The JSON can be loaded again, to test another file.
 

@@ -13,7 +13,7 @@ pub live suggested_shifts = shifts.suggest(work.layout, work.lines)
 pub live suggested_markers = if work.plan.marker is none { @found_markers } else { [] }
 pub live unpainted = gaps.gaps_with_data(work.layout, work.lines, work.sample.width)
 
-// The suggestion that the pointer is on. It's looked up, so it's never a stale one.
+// The suggestion that the pointer or the focus is on. It's looked up, so it's never a stale one.
 var pointed_at: ShiftId? = none
 pub live previewed = @suggested_shifts.first_where(shift => shift.id() == @pointed_at)
 

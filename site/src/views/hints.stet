@@ -10,7 +10,8 @@ import ../rules/splitting
 import ../work
 
 pub view Hints() {
-  <section class="hints" aria-label="Suggestions" tabindex="-1">
+  // A card that goes while it has the focus never hears it leave, and the focus comes here.
+  <section class="hints" aria-label="Suggestions" tabindex="-1" on.focus={advice.preview(none)}>
     <h2>"Suggestions"</h2>
     for shift in advice.suggested_shifts key shift.id() { <ShiftHint shift={shift}/> }
     for candidate in advice.suggested_markers key candidate.span {
@@ -71,6 +72,8 @@ view ShiftHint(shift: Shift) {
       <button
         class="small end"
         aria-label="Apply to {shift.was.title()}{@which}"
+        on.focus={advice.preview(shift.id())}
+        on.blur={advice.preview(none)}
         on.click={advice.accept(shift)}
       >
         <Icon name={icons.move_horizontal}/>"Apply"
