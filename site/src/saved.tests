@@ -46,3 +46,23 @@ test "when the browser won't save, the page says so and goes on" {
   tab.click("Apply to posted")
   expect tab.has_text(role(:alert), "isn't saving your work") and spans(tab).has("18–25")
 }
+
+test "when a sample was too large to keep, the page says so until another is opened" {
+  set_time_limit(120s)
+  tab = open_tab("/")
+  tab.add_file("BIG.DAT", "text/plain", "{"7".repeat(600)}\n".repeat(10_000).bytes)
+  tab.drop_files(css(".sheet"), ["BIG.DAT"])
+  tab.click("Open these lines")
+  tab.click("Draft")
+  expect tab.has_text(css(".unsaved"), "This sample is too large for the browser to keep.")
+
+  tab.reload()
+  expect tab.texts(css(".file strong")) == ["LEDGER.DAT"] and spans(tab) == ["1–600"]
+  expect tab.texts(css(".unsaved")) == [
+    "BIG.DAT was too large for the browser to keep, so these are other lines. Open it again, and tick “Keep my layouts”.",
+  ]
+
+  tab.click("More")
+  tab.click("Start over with the example")
+  expect tab.count(css(".unsaved")) == 0
+}
