@@ -77,6 +77,7 @@ The proofs are about the functions in `site/src/rules/`. That the page gives the
 - A split makes layouts for the 12 commonest marks, and you can add others. A layout that you've painted or named goes to the mark where its own lines fit best. If other layouts have taken those marks, it's kept with no lines.
 - A boundary is suggested up to three columns away, for up to three fields at a time, not counting the Overpunch cards. It isn't suggested to mend one lone cell among several, or if it would alter as many of its own field's good values as it mends. In a long sample the search tries some 70 lines, and what it finds is then checked on all of them.
 - CSV is written exactly, for programs. A spreadsheet would drop zeros, round long amounts or run formulas as it opened such a file, so tick "For a spreadsheet" for one.
+- The browser keeps a sample of up to about 5 MB. After a larger one, a reload or another tab shows your layouts over the sample before it, and says so.
 - Two tabs show the same work, and a change in one clears the other's Undo.
 
 ## The code

@@ -26,6 +26,11 @@ live plan_slot = storage.slot(
   on.outside_change: work.take_over(load_sample(), load_plan()),
 )
 
+// If the latest sample couldn't be saved, an earlier one is loaded in its place. Its name is kept,
+// so that the page can say so.
+live unkept_slot = storage.slot("unkept", Text(""), shows_notice: false)
+
+pub live unkept_name = @unkept_slot.value
 pub live has_sample_failed = @sample_slot.has_failed
 pub live has_plan_failed = @plan_slot.has_failed
 
@@ -41,6 +46,7 @@ pub fn load_plan() -> Plan {
 
 pub fn save_sample(sample: Sample) {
   @sample_slot.set(SavedSample { name: sample.name, text: sample.text })
+  @unkept_slot.set(if @sample_slot.has_failed { sample.name } else { "" })
 }
 
 pub fn save_plan(plan: Plan) { @plan_slot.set(LayoutFile.of(plan)) }

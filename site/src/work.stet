@@ -74,7 +74,11 @@ pub fn set_plan(next: Plan, next_active: Int) {
 
 pub fn open(take next_sample: Sample, next_plan: Plan) {
   @history.record(snapshot())
-  commit(Snapshot { sample: Frozen.of(next_sample), plan: next_plan, active: 0 })
+
+  // It's saved even if it's on show already, since it may only be standing in for a larger one.
+  saved.save_sample(next_sample)
+  saved.save_plan(next_plan)
+  show(Snapshot { sample: Frozen.of(next_sample), plan: next_plan, active: 0 })
   select(none)
 }
 

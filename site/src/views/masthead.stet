@@ -59,6 +59,10 @@ pub view Masthead() {
     <p class="alert warning unsaved" role="alert">
       "This sample is too large for the browser to keep. Your layouts are saved, but you'll need to open the file again."
     </p>
+  } else if not saved.unkept_name.is_empty() {
+    <p class="alert warning unsaved" role="alert">
+      "{saved.unkept_name} was too large for the browser to keep, so these are other lines. Open it again, and tick “Keep my layouts”."
+    </p>
   }
   if @is_helping { <HelpDialog on.close={@is_helping = false}/> }
   if @is_exporting { <ExportDialog on.close={@is_exporting = false}/> }
