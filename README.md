@@ -26,7 +26,7 @@ Undo takes back your last 200 changes, including a new sample.
 | Rule | Proved, for every input | Only tested |
 |-|-|-|
 | Every line is read, and a cell is its line's columns. | The sample has every line of the text, whole, in order and numbered from 1, whether lines end in CR, LF or CR LF. A text is refused only if it's blank or too large. A cell has just its line's characters in those columns, with spaces past the line's end. | Pasting, and turning a file's bytes into text. |
-| Within a layout, each character position belongs to at most one field. | No layout that breaks this can be made, whether by painting, resizing, a suggestion or a loaded file. Painting adds its field, and leaves alone those that it doesn't touch. Resizing keeps every other field, apart from a neighbor's nearer edge. | What's left of a field that's partly painted over or erased. |
+| Within a layout, each character position belongs to at most one field. | No layout that breaks this can be made, whether by painting, resizing, a suggestion or a loaded file. Painting adds its field. Painting and erasing leave alone the fields that they don't touch. Resizing keeps every other field, apart from a neighbor's nearer edge. | What's left of a field that's partly painted over or erased. |
 | Cells that don't fit light up. | Of the pieces that a line is cut into for drawing, just those cells are marked. | Drawing them, and which cells fit a date, a code, text or filler. |
 | Codes keep their leading zeros. | A code's value is its cell without the spaces around it, and a cell of digits is always accepted as a Digits code. | Writing the value to the screen. |
 | Amounts keep every digit. | An amount's value is exactly what its cell states: all its digits apart from zeros in front, the digit that an overpunch stands for, its sign, and its point where the cell or the field's Decimals put it. A cell with a character that its format doesn't use is refused. Two or more columns filled with digits are accepted, along with the sign or overpunch that Digits, Sign last or Overpunch has. | Writing the value to the screen, and which other arrangements of digits, spaces, signs and marks count as amounts. |

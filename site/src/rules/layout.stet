@@ -60,6 +60,11 @@ pub fn Layout.failures(self, lines: [Line]) -> Int {
 pub fn Layout.erase(edit self, span: Span) {
   claim every field in @fields { field.span.end <= span.start or span.end <= field.span.start }
 
+  // A field that the span doesn't touch is left as it was.
+  claim every other in old @fields {
+    if other.span.end <= span.start or span.end <= other.span.start { @fields.has(other) }
+  }
+
   @fields = parts_before(@fields, span.start) + parts_after(@fields, span.end)
 }
 
