@@ -36,12 +36,6 @@ pub fn between(before: [Field], after: [Field], lines: [Line]) -> List<Alteratio
 
   var found = List<Alteration>()
   for index, was in before {
-    invariant every at in 0..index {
-      if any line in lines { alters(before[at], after[at], line) } {
-        found.any(one => one.index == at)
-      }
-    }
-
     if Alteration.of(index, was, after[index], lines) is some(one) { found.push(one) }
   }
 

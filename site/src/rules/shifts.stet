@@ -518,6 +518,7 @@ data Effect { tried: Int, mended: Int, altered: Int }
 fn Effect.of(was: Field, now: Field, lines: [Line]) -> Effect {
   claim result.tried == lines.size
   claim result.altered == lines.count(line => alters(was, now, line))
+  claim (result.altered == 0) == every line in lines { not alters(was, now, line) }
   claim result.mended <= lines.count(line => mends(was, now, line))
   claim if any line in lines { mends(was, now, line) } { result.mended >= 1 }
   claim if mends_two(was, now, lines) { result.mended >= 2 }

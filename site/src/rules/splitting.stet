@@ -31,6 +31,7 @@ pub fn split(plan: Plan, marker: Span, lines: [Line]) -> Plan? {
   kept = commonest(groups(marker, lines))
   var types = kept.map(group => RecordType { name: "", marks: [group.mark] })
   for index, record in plan.types {
+    // A type is only ever replaced while it's untouched, so an heir stays.
     invariant every done in plan.types[..index] {
       is_untouched(done) or any heir in types { inherits(heir, done) }
     }
