@@ -9,6 +9,19 @@ It's written in Stet, whose pages are experimental. It has only been tried in Ch
     stet prove          # proves its claims
     stet release        # writes the site to site/dist
 
+## Open questions
+
+The brief doesn't settle these. The first four can give wrong money with every cell fitting.
+
+1. **Should a suggestion look past an amount's last column for its sign?** With `T0012345N` or `T0012345-` painted a column to the left, the only card trims the `T`, and the amount reads as 123.45. The page then says that the last column isn't painted. A card that takes that column in would also appear before every `EUR` or `GBP`.
+2. **Should Overpunch be offered even where it would alter a value, or mend one lone cell?** One `-0001234` among overpunched amounts leaves only the move that cuts them off. Its card could be offered anyway, saying what it changes.
+3. **Should the Amount brush take `1,234` for a whole amount?** It picks Comma, which reads 1.234, and the panel names Point. Picking Point would misread a currency that has three decimals.
+4. **Should a Point or Comma amount have to reach its last column?** One that doesn't is accepted, since it may be aligned to the left. So a line that's cut short in `12345.67` reads as 123.
+5. **Should a move that changes a neighbor's good values be withheld?** It's offered, and its card says what changes. Withholding it would also lose the right move for a boundary that two numbers share.
+6. **Should a date format that fits every cell beat one that fails a few?** Now the closest dates win, so a hundred of `021126` with `131126` and `271126` are read month first, and those two turn red.
+7. **Should `991231` and `99999999` mean "never"?** The first reads as 1999-12-31, and the second fails.
+8. **Should a zero keep its minus sign?** It's exported as `-0.00`, as its cell states.
+
 ## Using it
 
 It opens on a made-up bank file, with one field painted a column out.
@@ -73,7 +86,7 @@ The proofs are about the functions in `site/src/rules/`. That the page gives the
 - A blank date, amount or code fails, unless its field may be blank. A date of zeros is blank, and so are `0000-00-00` and `  /  /  ` in a format that has separators there. Filler has to be spaces or zeros, unless you tell it to ignore what's there.
 - Years run from 1900 to 2099, with 9999 too. Two-digit years are 1950 to 2049.
 - A column is a character, not a byte, and a short line reads as if padded with spaces. Byte-order marks at the start of a file are dropped. A file that isn't UTF-8 is read as Latin-1. EBCDIC and packed decimals have to be converted first.
-- A sample may have 10,000 lines of 2,000 characters, and a larger one is refused whole.
+- A sample may have 10,000 lines of 2,000 characters, and a larger one is refused whole. At that size, with every column painted, a change takes about 4 seconds, and so does each letter of a name. At 3,000 lines of 400 it's about half a second.
 - A split makes layouts for the 12 commonest marks, and you can add others. A layout that you've painted or named goes to the mark where its own lines fit best. If other layouts have taken those marks, it's kept with no lines.
 - A boundary is suggested up to three columns away, for up to three fields at a time, not counting the Overpunch cards. It isn't suggested to mend one lone cell among several, or if it would alter as many of its own field's good values as it mends. In a long sample the search tries some 70 lines, and what it finds is then checked on all of them.
 - CSV is written exactly, for programs. A spreadsheet would drop zeros, round long amounts or run formulas as it opened such a file, so tick "For a spreadsheet" for one.
