@@ -48,7 +48,7 @@ Undo takes back your last 200 changes, including a new sample.
 | A suggestion keeps the layout's other fields. | No field is added or dropped. The one that it names keeps its name, kind and settings, though a date or an amount may change format, and each of its edges moves three columns at most. A neighbor that it touched, or would overlap, may have its nearer edge moved to meet it. Nothing else changes. | |
 | An amount that could end in an overpunch is never offered only the move that cuts it off. | If Overpunch, in the columns that the amount has, would alter no value that fits now and would mend two lines, or the only line, then it's offered, and before any other suggestion that changes that amount. No suggestion for another field cuts off an overpunch that's being read already. | The card for an amount that's painted too wide, that a lone cell among several gets no card, and the order on the screen. |
 | A date or a decimal mark that can be read in two ways says so. | The formats that are found are exactly those that fit every cell that the field's own does, and give a different value for some. A date is compared with every other date format, and Point and Comma with each other. Each comes with a line that it reads differently, and its true value there. | That it's the first such line, how each format reads a cell, and drawing them in the panel. |
-| Changing the marker loses no work. | After a split, every layout that was painted or named is still there, with its fields and its name. Removing the marker keeps the open layout's fields and name. | Which lines each layout gets. |
+| A split loses no work. | After a split, every layout that was painted or named is still there, with its fields and its name. Removing the marker keeps the open layout's fields and name. | That a split goes ahead at all, and which lines each layout gets. |
 | Lines that fit no layout are always listed. | The list has exactly the lines that fit no layout, and every other line is in just one table. | Drawing the list, and the reason that it gives for each line. |
 | The exported CSV has the tables and the unfit lines. | Each layout has a file in which a CSV reader finds a row for each line that fits, in order, with the line's number and the value of every field but filler. The last file has the number and whole text of every unfit line. In a file for a spreadsheet, that's so once the `'` marks are taken off. No two files have the same name. | The headings and the tables' file names, which cells get a `'`, layouts.json and layouts.csv, and downloading or copying. |
 
