@@ -9,19 +9,6 @@ It's written in Stet, whose pages are experimental. It has only been tried in Ch
     stet prove          # proves its claims
     stet release        # writes the site to site/dist
 
-## Open questions
-
-The brief doesn't settle these. The first four can give wrong money with every cell fitting.
-
-1. **Should a suggestion look past an amount's last column for its sign?** With `T0012345N` or `T0012345-` painted a column to the left, the only card trims the `T`, and the amount reads as 123.45. The page then says that the last column isn't painted. A card that takes that column in would also appear before every `EUR` or `GBP`.
-2. **Should Overpunch be offered even where it would alter a value, or mend one lone cell?** One `-0001234` among overpunched amounts leaves only the move that cuts them off. Its card could be offered anyway, saying what it changes.
-3. **Should the Amount brush take `1,234` for a whole amount?** It picks Comma, which reads 1.234, and the panel names Point. Picking Point would misread a currency that has three decimals.
-4. **Should a Point or Comma amount have to reach its last column?** One that doesn't is accepted, since it may be aligned to the left. So a line that's cut short in `12345.67` reads as 123.
-5. **Should a move that changes a neighbor's good values be withheld?** It's offered, and its card says what changes. Withholding it would also lose the right move for a boundary that two numbers share.
-6. **Should a date format that fits every cell beat one that fails a few?** Now the closest dates win, so a hundred of `021126` with `131126` and `271126` are read month first, and those two turn red.
-7. **Should `991231` and `99999999` mean "never"?** The first reads as 1999-12-31, and the second fails.
-8. **Should a zero keep its minus sign?** It's exported as `-0.00`, as its cell states.
-
 ## Using it
 
 It opens on a made-up bank file, with one field painted a column out.
@@ -64,7 +51,7 @@ The proofs are about the functions in `site/src/rules/`. That the page gives the
 - That card comes before any move of the amount, and the move is still suggested after it.
 - Each card for an amount shows the first cell that it mends, and the value that it would get.
 - If an amount is painted too wide, and a suggested move would cut off what could be an overpunch, a move that keeps it comes first, on the same terms. No move takes an overpunch from a neighbor that's reading it already.
-- It can be wrong both ways. Debit and credit flags, or the E of EUR, get an Overpunch card too, and it comes first. And if even one cell fits now that Overpunch would alter, such as `-0001234` on a line of another kind, only the move is offered.
+- It can be wrong both ways. Debit and credit flags, or the E of EUR, get an Overpunch card too, and it comes first.
 
 **A boundary between two runs of digits** may be wrong for both of its fields, or for neither. So a suggestion may give a neighbor a digit or take one away, and its card says how many values that changes and shows the first.
 
@@ -76,11 +63,19 @@ The proofs are about the functions in `site/src/rules/`. That the page gives the
 - A format that clearly fits more cells still wins. That means more by over one line in twenty, or at least twice as many.
 - The page picks when you paint or draft a date, and picks again when you resize it or apply a suggestion. A format that you chose or loaded is left as it is, unless you move the field to where another clearly fits more. After a reload, every format counts as loaded.
 - When another format fits every cell that the field's own does, and gives a different date for any, the field's panel names it, with what the first such cell would read as.
-- The pick can be wrong when the true dates are far apart, or few. The first of each month, `01/01/2026` to `01/12/2026`, is read as twelve days in January. Birthdays or a lone date may be misread, and a two-digit "never" such as `991231` counts as 1999. In a file that's nearly all of one day, a wrong format can win by failing the few other dates, which then turn red.
+- The pick can be wrong when the true dates are far apart, or few. The first of each month, `01/01/2026` to `01/12/2026`, is read as twelve days in January. Birthdays or a lone date may be misread.
+
+## Limits
+
+- One `-0001234` among overpunched amounts leaves only the move that cuts the overpunches off, since Overpunch would alter that value.
+- A move that changes a neighbor's good values is offered, and its card says so.
+- The closest dates win, even if a few then fail. So a hundred of `021126` with `131126` and `271126` are read month first, and those two turn red. Otherwise one impossible date could turn a whole column around, with nothing red.
+- `991231` is 1999-12-31, though a file may mean "never" by it.
+- A zero keeps its minus sign, and is exported as `-0.00`.
 
 ## Choices where the brief is silent
 
-- An amount drops the zeros that pad it, so `0012300` with two decimals is `123.00`. It's never turned into a number, and a zero with a minus sign keeps it.
+- An amount drops the zeros that pad it, so `0012300` with two decimals is `123.00`. It's never turned into a number.
 - A line fits a layout when its marker matches and all its painted cells fit. A line with one bad cell is listed, and left out of the table. A blank line fits nothing, and nor does a layout with no fields.
 - Unpainted columns aren't tested or exported. The page says when they hold data.
 - A blank date, amount or code fails, unless its field may be blank. A date of zeros is blank, and so are `0000-00-00` and `  /  /  ` in a format that has separators there. Filler has to be spaces or zeros, unless you tell it to ignore what's there.
