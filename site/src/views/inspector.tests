@@ -159,3 +159,12 @@ test "whole amounts with commas can be read in two ways, and the panel says so" 
   tab.type("Format", "point")
   expect parsed_values(tab) == ["950", "1234", "12500"]
 }
+
+test "a line that's cut short in an amount is listed, and isn't taken for less money" {
+  tab = open_tab("/")
+  open_painted(tab, ["12345.67", "1.50    ", "    950 ", "     950", "123"], "Amount", 1, 8)
+  expect tab.value("Format") == "point"
+  expect parsed_values(tab) == ["12345.67", "1.50", "950", "950"]
+  expect tab.texts(css(".line.failing .gutter")) == ["5"] and tab.texts(css(".cell.bad")) == ["123"]
+  expect tab.texts(css(".stray .number")) == ["5"]
+}
