@@ -39,6 +39,9 @@ pub fn read(notation: Notation, cell: Str, implied_places: Size) -> Amount? {
   claim if result is not none { has_only_known_characters(notation, cell) }
   claim if is_bare_amount(notation, cell) { result is not none }
 
+  // A line that's cut short isn't taken for less money.
+  claim if stops_short(notation, cell) { result is none }
+
   places = try places_in(notation, cell, implied_places)
   var digits = digits_of(cell.bytes), is_negative = cell.has('-')
   if notation == :overpunch and punched(try cell.bytes.last()) is some((digit, is_minus)) {
@@ -159,6 +162,12 @@ pub spec fn is_bare_amount(notation: Notation, cell: Str) -> Bool {
     :overpunch => first.is_digit() and (last.is_digit() or digit_under(last).size == 1)
     :point | :comma => first.is_digit() and last.is_digit()
   }
+}
+
+// The cell has no decimal mark, and stops two or more columns short of its end.
+pub spec fn stops_short(notation: Notation, cell: Str) -> Bool {
+  has_mark = (notation == :point and cell.has('.')) or (notation == :comma and cell.has(','))
+  not has_mark and cell.size >= 2 and cell[cell.size - 2] == ' ' and cell[cell.size - 1] == ' '
 }
 
 // Whether one row of digits is the other with only zeros put in front.

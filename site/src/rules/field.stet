@@ -1,6 +1,7 @@
 // A painted field, and the test of whether a cell fits it.
 import ./amounts {
-  digits_in, has_only_known_characters, is_bare_amount, is_same_but_for_padding, value_stated,
+  digits_in, has_only_known_characters, is_bare_amount, is_same_but_for_padding, stops_short,
+  value_stated,
 }
 import ./dates
 import ./formats { Format, notation_of }
@@ -76,6 +77,11 @@ pub fn Field.value_of(self, cell: Str) -> Text? {
   // A row of digits with its notation's sign is always taken as an amount.
   claim if notation_of(@format) is some(notation) and is_bare_amount(notation, cell) {
     result is not none
+  }
+
+  // A cell with no decimal mark that stops two or more columns short is never read as an amount.
+  claim if notation_of(@format) is some(notation) and stops_short(notation, cell) {
+    result is none or (@may_be_blank and cell.bytes.all(byte => byte == ' '))
   }
 
   if @may_be_blank and @is_blank(cell) { return "" }
