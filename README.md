@@ -29,7 +29,7 @@ Undo takes back your last 200 changes, including a new sample.
 | Within a layout, each character position belongs to at most one field. | No layout that breaks this can be made, whether by painting, resizing, a suggestion or a loaded file. Painting adds its field. Painting and erasing leave alone the fields that they don't touch. Resizing keeps every other field, apart from a neighbor's nearer edge. | What's left of a field that's partly painted over or erased. |
 | Cells that don't fit light up. | Of the pieces that a line is cut into for drawing, just those cells are marked. | Drawing them, and which cells fit a date, a code, text or filler. |
 | Codes keep their leading zeros. | A code's value is its cell without the spaces around it, and a cell of digits is always accepted as a Digits code. | Writing the value to the screen. |
-| Amounts keep every digit. | An amount's value is exactly what its cell states: all its digits apart from zeros in front, the digit that an overpunch stands for, its sign, and its point where the cell or the field's Decimals put it. A cell with a character that its format doesn't use is refused. Two or more columns filled with digits are accepted, along with the sign or overpunch that Digits, Sign last or Overpunch has. | Writing the value to the screen, and which other arrangements of digits, spaces, signs and marks count as amounts. |
+| Amounts keep every digit. | An amount's value is exactly what its cell states: all its digits apart from zeros in front, the digit that an overpunch stands for, its sign, and its point where the cell or the field's Decimals put it. A cell with a character that its format doesn't use is refused, and so is one with no decimal mark that stops two or more columns short. Two or more columns filled with digits are accepted, along with the sign or overpunch that Digits, Sign last or Overpunch has. | Writing the value to the screen, and which other arrangements of digits, spaces, signs and marks count as amounts. |
 | A suggested boundary reduces the failures. | The suggested layout has fewer failing cells than the current one, over all of that layout's lines, and the two counts that come with it are the true ones. It mends more of its own field's cells than it alters. Its example is the first line whose cell doesn't fit now and would fit afterward. This holds for Overpunch cards too, because each suggestion is checked, by counting, before it's offered. | That the search finds the right boundary, or any, that the card shows its example's value, and the Apply button. |
 | A suggestion says which good values it would change. | It lists every field, its own or a neighbor, in which a cell that fits now would get another value or stop fitting. Each comes with the true count of those cells, and the first of them. | Drawing them on the card. |
 | A suggestion keeps the layout's other fields. | No field is added or dropped. The one that it names keeps its name, kind and settings, though a date or an amount may change format, and each of its edges moves three columns at most. A neighbor that it touched, or would overlap, may have its nearer edge moved to meet it. Nothing else changes. | |
@@ -56,6 +56,12 @@ The proofs are about the functions in `site/src/rules/`. That the page gives the
 **A boundary between two runs of digits** may be wrong for both of its fields, or for neither. So a suggestion may give a neighbor a digit or take one away, and its card says how many values that changes and shows the first.
 
 **The mark in `1,234` or `1.234`** may be a decimal mark, or come between thousands. Where a field has just one kind of mark, the page picks the format that takes it as the decimal mark, which is wrong for whole amounts. The field's panel names the other format for as long as that fits too.
+
+**An amount that stops short of its last column** may be aligned to the left, or on a line that broke off. A Point or Comma cell with no decimal mark fits only if at most one space follows it, and one with a decimal mark may have any number. So these cuts still go unseen, unless a later field fails:
+
+- One after the first decimal, as when `12345.67` or `12345.67-` is cut to `12345.6`.
+- One that takes only the field's last column, in Point, Comma or Sign last. That loses a whole amount's last digit, or a sign.
+- One that takes the whole of an amount that may be blank.
 
 **A date such as `021126`** may be written year, day or month first.
 

@@ -217,12 +217,13 @@ fn punched(byte: u8) -> (Ascii, Bool)? {
 }
 
 // Checks the cell's shape, and gives its number of decimal places if that's right. Without a
-// decimal mark an amount has to reach the cell's last column, or a line cut short would read as
-// less money.
+// decimal mark an amount has to reach the cell's last column, or leave just that one for a sign.
+// Otherwise a line cut short would read as less money.
 fn places_in(notation: Notation, cell: Str, implied_places: Size) -> Size? {
   claim if result is some(places) { places == places_stated(notation, cell, implied_places) }
   claim if result is not none { has_only_known_characters(notation, cell) }
   claim if is_bare_amount(notation, cell) { result is not none }
+  claim if stops_short(notation, cell) { result is none }
 
   body = cell.bytes.trim_start_chars(spaces)
   last = try body.last()
@@ -256,6 +257,7 @@ fn written_places(body: [u8], decimal_mark: u8, group_mark: u8) -> Size? {
   }
 
   claim if is_digits(body) { result is not none }
+  claim if body.ends_with("  ") and not body.has(decimal_mark) { result is none }
 
   signed = body.trim_end_chars(spaces)
   number = if signed.last() is some('+' | '-') {
@@ -265,7 +267,10 @@ fn written_places(body: [u8], decimal_mark: u8, group_mark: u8) -> Size? {
   }
 
   (whole, fraction) = number.cut(decimal_mark)
-  decimals = fraction else return if is_grouped(whole, group_mark) { 0 } else { none }
+  decimals = fraction else {
+    return if is_grouped(whole, group_mark) and not body.ends_with("  ") { 0 } else { none }
+  }
+
   is_right = is_digits(decimals) and (whole.is_empty() or is_grouped(whole, group_mark))
   if is_right { decimals.size } else { none }
 }

@@ -44,6 +44,12 @@ test "an amount that stops short of its last column is refused" {
   expect shown(:overpunch, "00123 ") == "none"
 }
 
+test "only an amount with a decimal mark may stop two columns short" {
+  cells: List<Text> = ["950 ", "950  ", "950- ", "950-  ", "1,234  ", "1.5    "]
+  expect cells.map(cell => shown(:point, cell)) == ["950", "none", "-950", "none", "none", "1.5"]
+  expect cells.map(cell => shown(:comma, cell)) == ["950", "none", "-950", "none", "1.234", "none"]
+}
+
 test "no notation takes a malformed amount" (notation: Notation) {
   cell = each("", "   ", "-", "12 34", "1O34", "-12-", "--12", "1.2.3", "1,2,3", ".", "12é")
   expect shown(notation, cell) == "none"
@@ -72,8 +78,13 @@ fn shapes(notation: Notation) -> List<Text> {
 // These have up to two marks between thousands, which is enough for the cells below.
 fn written_shapes(point: Str, group: Str) -> List<Text> {
   wholes = List.filled_by(3, count => "99*" + "{group}999".repeat(count))
-  numbers = wholes + wholes.map(whole => "{whole}{point}99*") + ["{point}99*"]
-  numbers.flat_map(number => [" *{number} *", " *- *{number} *", " *{number}- *"])
+  fractions = wholes.map(whole => "{whole}{point}99*") + ["{point}99*"]
+  wholes.flat_map(whole => with_signs(whole, "") + with_signs(whole, " "))
+    + fractions.flat_map(fraction => with_signs(fraction, " *"))
+}
+
+fn with_signs(number: Str, padding: Str) -> List<Text> {
+  [" *{number}{padding}", " *- *{number}{padding}", " *{number}-{padding}"]
 }
 
 fn has_shape(cell: Str, shape: Str) -> Bool {
