@@ -168,3 +168,46 @@ test "a line that's cut short in an amount is listed, and isn't taken for less m
   expect tab.texts(css(".line.failing .gutter")) == ["5"] and tab.texts(css(".cell.bad")) == ["123"]
   expect tab.texts(css(".stray .number")) == ["5"]
 }
+
+const millions: List<Text> = ["1,012,500", "2,340,000", "    1,234", "      950"]
+const whole_amounts: List<Text> = ["1012500", "2340000", "1234", "950"]
+
+test "whole amounts keep their millions, with either mark between the thousands" {
+  tab = open_tab("/")
+  (mark, format) = each((",", "point"), (".", "comma"))
+  open_painted(tab, millions.map(cell => cell.replace(",", mark)), "Amount", 1, 9)
+  expect tab.value("Format") == format and tab.count(css(".shift")) == 0
+  expect parsed_values(tab) == whole_amounts
+}
+
+test "without the millions it's still Comma, and the panel names Point" {
+  tab = open_tab("/")
+  open_painted(tab, millions[2..], "Amount", 1, 9)
+  expect tab.value("Format") == "comma" and parsed_values(tab) == ["1.234", "950"]
+  expect tab.texts(css(".other-reading"))
+    == ["Point (1,234.56) fits too, and would read line 1 as 1234"]
+}
+
+test "an amount that's widened to its millions is picked again, unless it was chosen or loaded" {
+  tab = open_tab("/")
+  open_painted(tab, millions, "Amount", 3, 9)
+  origin = each("picked", "chosen", "loaded")
+  if origin == "chosen" {
+    tab.type("Format", "point")
+    tab.type("Format", "comma")
+  }
+
+  if origin == "loaded" { tab.reload() }
+  sweep(tab, 5, 5)
+  expect tab.value("Format") == "comma"
+  tab.type("From", "1")
+  tab.press("enter")
+  expect spans(tab) == ["1–9"]
+  if origin != "picked" {
+    expect tab.value("Format") == "comma"
+    expect tab.texts(css(".shift .what")) == ["Read amount_1 as Point (1,234.56)"]
+    tab.click("Apply to amount_1")
+  }
+
+  expect tab.value("Format") == "point" and parsed_values(tab) == whole_amounts
+}
