@@ -1,6 +1,6 @@
 // Chooses a format for a span that has just been painted.
 import ./dates
-import ./field { Field, keeps_settings }
+import ./field { Field, keeps_settings, unfit_cells }
 import ./formats { Format, Kind }
 import ./layout { Layout }
 import ./sample { Line, spread }
@@ -13,11 +13,19 @@ const lines_to_try = 200
 // another, so a date takes the one that brings its dates closest together.
 pub fn field_for(kind: Kind, span: Span, lines: [Line]) -> Field {
   claim result.span == span and result.format.kind == kind
+  claim has_best_mark(result, lines)
 
   formats = best_formats(kind, span, lines)
   first = formats.first() else kind.formats()[0]
   if kind != :date { return Field { span, format: first } }
   Field { span, format: closest_dates(formats, span, lines) else first, is_guessed: true }
+}
+
+// If it's Point or Comma, the other doesn't fit more of its cells.
+pub spec fn has_best_mark(field: Field, lines: [Line]) -> Bool {
+  if field.format is not (:point | :comma) { return true }
+  unfit_cells(field, lines) <= unfit_cells(Field { ..field, format: :point }, lines)
+    and unfit_cells(field, lines) <= unfit_cells(Field { ..field, format: :comma }, lines)
 }
 
 // The field with its other settings as they are, and the format that it would get if it were

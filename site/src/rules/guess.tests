@@ -118,3 +118,44 @@ test "however a date's format is picked, its dates are no further apart than the
   expect read.size >= lines.size - lines.size / 20
   expect days_across(read.map(date => Int(date.day_number()))) <= days_across(days)
 }
+
+type Thousands = Int where 1000 <= it < 1_000_000
+type Millions = Int where 1_000_000 <= it < 10_000_000
+
+// The amount is in columns 1–10, and has a letter after it.
+fn picked_amount(way: Way, lines: [Line]) -> Field {
+  span = columns(1, 10)
+  if way == :painted { return field_for(:amount, span, lines) }
+
+  var layout = Layout.empty()
+  layout.paint(field_for(:amount, columns(if way == :widened { 4 } else { 1 }, 11), lines))
+  if way == :widened {
+    layout = strokes.resized(layout, 0, columns(4, 10), lines) else layout
+  }
+
+  changed = match way {
+    :drafted => some(draft.drafted(Layout.empty(), none, lines, 11))
+    :suggested => shifts.suggest(layout, lines).first()?.layout
+    else => strokes.resized(layout, 0, span, lines)
+  }
+
+  changed?.fields.first_where(field => field.span == span) else panic("the amount wasn't found")
+}
+
+test "however an amount's format is picked, and however few or many its millions, it keeps them" (
+  way: Way,
+  small: List<Thousands>,
+  large: Millions,
+  more_large: List<Millions>,
+  has_dots: Bool,
+  is_long: Bool,
+) {
+  // A few lines from across a long file would miss its millions.
+  usual = List.filled(if is_long { 600 } else { 0 }, 12_500) + small.map(it => Int(it))
+  ledger = usual + [Int(large)] + more_large.map(it => Int(it))
+  mark = if has_dots { "." } else { "," }
+  lines = lines_of(ledger.map(it => "-{it.with_commas().replace(",", mark).pad_start(9)}Y"))
+
+  field = picked_amount(way, lines)
+  expect lines.map(line => field.value_in(line) else "") == ledger.map(it => "-{it}")
+}
