@@ -35,11 +35,12 @@ Undo takes back your last 200 changes, including a new sample.
 | A suggestion keeps the layout's other fields. | No field is added or dropped. The one that it names keeps its name, kind and settings, though a date or an amount may change format, and each of its edges moves three columns at most. A neighbor that it touched, or would overlap, may have its nearer edge moved to meet it. Nothing else changes. | |
 | An amount that could end in an overpunch is never offered only the move that cuts it off. | If Overpunch, in the columns that the amount has, would alter no value that fits now and would mend two lines, or the only line, then it's offered, and before any other suggestion that changes that amount. No suggestion for another field cuts off an overpunch that's being read already. | The card for an amount that's painted too wide, that a lone cell among several gets no card, and the order on the screen. |
 | A date or a decimal mark that can be read in two ways says so. | The formats that are found are exactly those that fit every cell that the field's own does, and give a different value for some. A date is compared with every other date format, and Point and Comma with each other. Each comes with a line that it reads differently, and its true value there. | That it's the first such line, how each format reads a cell, and drawing them in the panel. |
+| Of Point and Comma, the page picks the one that fits more. | When it picks either for an amount that's painted or resized, the other fits no more of the cells. Resizing never swaps one that you chose or loaded for the other. | The same pick in Draft and on a card, and that the page picks one of the two at all. |
 | A split loses no work. | After a split, every layout that was painted or named is still there, with its fields and its name. Removing the marker keeps the open layout's fields and name. | That a split goes ahead at all, and which lines each layout gets. |
 | Lines that fit no layout are always listed. | The list has exactly the lines that fit no layout, and every other line is in just one table. | Drawing the list, and the reason that it gives for each line. |
 | The exported CSV has the tables and the unfit lines. | Each layout has a file in which a CSV reader finds a row for each line that fits, in order, with the line's number and the value of every field but filler. The last file has the number and whole text of every unfit line. In a file for a spreadsheet, that's so once the `'` marks are taken off. No two files have the same name. | The headings and the tables' file names, which cells get a `'`, layouts.json and layouts.csv, and downloading or copying. |
 
-Reading dates, the search for a marker, guessed formats, Draft, saving and everything that's drawn are only tested.
+Reading dates, the search for a marker, other guesses at formats, Draft, saving and everything that's drawn are only tested.
 
 The proofs are about the functions in `site/src/rules/`. That the page gives them the right lines and layout is only tested, and so is the JavaScript that they're compiled to. They cover the calls that return, and don't rule out a panic: an index or a column that isn't proved to be in range is checked at run time.
 
@@ -55,7 +56,11 @@ The proofs are about the functions in `site/src/rules/`. That the page gives the
 
 **A boundary between two runs of digits** may be wrong for both of its fields, or for neither. So a suggestion may give a neighbor a digit or take one away, and its card says how many values that changes and shows the first.
 
-**The mark in `1,234` or `1.234`** may be a decimal mark, or come between thousands. Where a field has just one kind of mark, the page picks the format that takes it as the decimal mark, which is wrong for whole amounts. The field's panel names the other format for as long as that fits too.
+**The mark in `1,234` or `1.234`** may be a decimal mark, or come between thousands.
+
+- Where a field has just one kind of mark, the page picks the format that takes it as the decimal mark. But wherever it picks Point or Comma, it takes the other if more of the layout's cells fit that, so one `1,012,500` settles a column of `1,234`. The other also beats Digits if it clearly fits more, as when every amount has millions.
+- With nothing to settle it, `1,234` reads as 1.234, which is wrong for whole amounts. The field's panel names the other format for as long as that fits too.
+- The page picks when you paint or draft an amount, and again when you resize it or apply a suggestion. Point or Comma that you chose or loaded is only swapped for the other if you apply a card that says so.
 
 **An amount that stops short of its last column** may be aligned to the left, or on a line that broke off. A Point or Comma cell with no decimal mark fits only if at most one space follows it, and one with a decimal mark may have any number. So these cuts still go unseen, unless a later field fails:
 
@@ -96,7 +101,7 @@ The proofs are about the functions in `site/src/rules/`. That the page gives the
 
 ## The code
 
-- `site/src/rules/` has the rules and the searches, with no vars or views. The claims that the table above rests on are in sample, layout, strokes, pieces, field, amounts, formats, shifts, alterations, readings, plan, splitting, report and exports. The longer lemmas are in its `proofs/`.
+- `site/src/rules/` has the rules and the searches, with no vars or views. The claims that the table above rests on are in sample, layout, strokes, pieces, field, amounts, formats, guess, shifts, alterations, readings, plan, splitting, report and exports. The longer lemmas are in its `proofs/`.
 - `site/src/` has the state. `work.stet` holds the sample and the plan, and `brush.stet` the stroke that's under way.
 - `site/src/views/` draws the page. Each file's tests and styles are beside it.
 

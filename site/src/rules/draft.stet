@@ -27,7 +27,7 @@ pub fn drafted(layout: Layout, marker: Span?, lines: [Line], width: Int) -> Layo
   }
 
   for gap in gaps(draft, width) {
-    for field in fields_in(gap, tried) { draft.paint(field) }
+    for field in fields_in(gap, tried) { draft.paint(guess.with_best_mark(field, lines)) }
   }
 
   draft

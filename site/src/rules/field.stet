@@ -16,7 +16,8 @@ pub data Field {
   name: Text = "",
   places: Places = 2,
   may_be_blank: Bool = false,
-  // The page picked this date's format, and may pick again when it moves. This isn't saved.
+  // The page picked this date's format or decimal mark, and may pick again when it moves. This
+  // isn't saved.
   is_guessed: Bool = false,
 }
 

@@ -63,3 +63,12 @@ claim every format: Format {
 
 // Whether it's up to the analyst to say where the decimal point goes.
 pub fn Format.has_implied_point(self) -> Bool { self is :sign_first | :sign_last | :overpunch }
+
+// Point and Comma have the same two marks, each for the other's job.
+pub fn Format.other_mark(self) -> Format? {
+  match self {
+    :point => :comma
+    :comma => :point
+    else => none
+  }
+}

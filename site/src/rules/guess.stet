@@ -15,24 +15,74 @@ pub fn field_for(kind: Kind, span: Span, lines: [Line]) -> Field {
   claim result.span == span and result.format.kind == kind
   claim has_best_mark(result, lines)
 
+  if kind == :amount { return amount_for(span, lines) }
   formats = best_formats(kind, span, lines)
   first = formats.first() else kind.formats()[0]
   if kind != :date { return Field { span, format: first } }
   Field { span, format: closest_dates(formats, span, lines) else first, is_guessed: true }
 }
 
+// A comma only brings Comma to mind, though it may come between thousands. Where it does so twice
+// in nearly every cell, Comma fits no better than Digits does, so Point is weighed against Digits.
+fn amount_for(span: Span, lines: [Line]) -> Field {
+  claim result.span == span and result.format.kind == :amount
+  claim has_best_mark(result, lines)
+
+  formats = best_formats(:amount, span, lines)
+  first = Field { span, format: formats.first() else panic("Digits is always tried") }
+  mark = formats.first_where(format => format is :point | :comma) else return first
+  marked = with_best_mark(Field { span, format: mark, is_guessed: true }, lines)
+  if mark == first.format { return marked }
+  if marked.format == mark { return first }
+  if first.failures(lines) - marked.failures(lines) > likely_typos(lines) { marked } else { first }
+}
+
+// Where the page picked Point or Comma, it takes the other if more cells fit that. One line can
+// settle it, so they're all read.
+pub fn with_best_mark(field: Field, lines: [Line]) -> Field {
+  claim result == Field { ..field, format: result.format }
+  claim result.format == field.format or result.format == field.format.other_mark()
+  claim if field.is_guessed { has_best_mark(result, lines) }
+  claim if not field.is_guessed or has_best_mark(field, lines) { result == field }
+
+  if not field.is_guessed { return field }
+  other = Field { ..field, format: field.format.other_mark() else return field }
+  failures = field.failures(lines)
+  if failures > 0 and other.failures(lines) < failures { other } else { field }
+}
+
 // If it's Point or Comma, the other doesn't fit more of its cells.
 pub spec fn has_best_mark(field: Field, lines: [Line]) -> Bool {
-  if field.format is not (:point | :comma) { return true }
-  unfit_cells(field, lines) <= unfit_cells(Field { ..field, format: :point }, lines)
-    and unfit_cells(field, lines) <= unfit_cells(Field { ..field, format: :comma }, lines)
+  match field.format {
+    :point => lead_of_point(field, lines) >= 0
+    :comma => lead_of_point(field, lines) <= 0
+    else => true
+  }
+}
+
+// How many more of the field's cells fit Point than Comma.
+spec fn lead_of_point(field: Field, lines: [Line]) -> Int {
+  unfit_cells(Field { ..field, format: :comma }, lines)
+    - unfit_cells(Field { ..field, format: :point }, lines)
 }
 
 // The field with its other settings as they are, and the format that it would get if it were
 // painted as this kind.
 pub fn reformatted(field: Field, kind: Kind, lines: [Line]) -> Field {
+  claim result.span == field.span and result.format.kind == kind
+  claim has_best_mark(result, lines)
+
   painted = field_for(kind, field.span, lines)
+  proof settings_favor_no_mark(field, painted, lines)
   Field { ..field, format: painted.format, is_guessed: painted.is_guessed }
+}
+
+// A blank cell fits both marks or neither, so allowing blanks doesn't change which fits more.
+proof fn settings_favor_no_mark(one: Field, other: Field, lines: [Line]) {
+  require one.span == other.span
+  claim lead_of_point(one, lines) == lead_of_point(other, lines)
+
+  if lines.size > 0 { settings_favor_no_mark(one, other, lines[..lines.size - 1]) }
 }
 
 // The formats that fit as well as any does, in their usual order.
@@ -84,11 +134,13 @@ pub fn repainted(layout: Layout, kind: Kind, span: Span, lines: [Line]) -> Field
 
 // A date's format goes with its width, and an amount's with its last column. So when one of those
 // moves, it takes another format if clearly more cells fit that. A date's format that the page
-// picked was for other columns, so it gives way to one that fits just as well.
+// picked was for other columns, so it gives way to one that fits just as well, and its pick of
+// Point or Comma is made again too.
 pub fn moved(field: Field, span: Span, lines: [Line]) -> Field {
   claim result.span == span and keeps_settings(field, result)
+  claim if result.is_guessed { has_best_mark(result, lines) }
 
-  kept = field.moved_to(span)
+  kept = with_best_mark(field.moved_to(span), lines)
   if field.format.kind is not (:date | :amount) { return kept }
   tried = spread(lines, lines_to_try)
   other = reformatted(kept, field.format.kind, lines)
@@ -97,6 +149,17 @@ pub fn moved(field: Field, span: Span, lines: [Line]) -> Field {
     and lead >= -likely_typos(tried)
     and tried.any(line => dates.read(other.format.label, line.cell(span)) is not none)
   if lead > likely_typos(tried) or picks_again { other } else { kept }
+}
+
+// A resize doesn't ask first, as a card does, so it never swaps a mark that was chosen or loaded.
+pub fn resized(field: Field, span: Span, lines: [Line]) -> Field {
+  claim result.span == span and keeps_settings(field, result)
+  claim if result.is_guessed { has_best_mark(result, lines) }
+  claim if not field.is_guessed { result.format != field.format.other_mark() }
+
+  next = moved(field, span, lines)
+  is_swapped = next.format == field.format.other_mark()
+  if is_swapped and not field.is_guessed { field.moved_to(span) } else { next }
 }
 
 // Some formats would fit an amount or a filler that has run into its neighbor, and so hide the

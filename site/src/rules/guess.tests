@@ -26,6 +26,13 @@ test "a sign or a mark is noticed" {
   expect guessed(:amount, ["  12,50", "1200,00"]) == :comma
 }
 
+test "the other mark is taken only if more cells fit it" {
+  expect guessed(:amount, ["1,012,500", "    12,50"]) == :comma
+  expect guessed(:amount, ["1,012,500", "2,340,000", "    12,50"]) == :point
+  expect guessed(:amount, ["1.012.500", "    12.50"]) == :point
+  expect guessed(:amount, List.filled(30, "000000950") + ["1,012,500"]) == :sign_first
+}
+
 test "one typo doesn't loosen a code" {
   expect guessed(:code, List.filled(30, "0042") + ["0O42"]) == :digits
   expect guessed(:code, ["0042", "A042"]) == :mixed

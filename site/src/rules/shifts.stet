@@ -2,6 +2,7 @@
 // tries a proposal on every line, and is the only way to make a Shift.
 import ./alterations { Alteration, alters, are_all_alterations }
 import ./field { Field, keeps_settings, unfit_cells }
+import ./formats { Format }
 import ./guess
 import ./layout { Layout, all_unfit_cells, keeps_other_fields }
 import ./sample { Line, spread }
@@ -74,9 +75,11 @@ fn first_mended(was: Field, now: Field, lines: [Line]) -> Line? {
 }
 
 // No two suggestions have the same id, though a field may have two suggestions.
-pub data ShiftId { was: Span, now: Field }
+pub data ShiftId { was: Span, now: Span, format: Format }
 
-pub fn Shift.id(self) -> ShiftId { ShiftId { was: @was.span, now: @now } }
+pub fn Shift.id(self) -> ShiftId {
+  ShiftId { was: @was.span, now: @now.span, format: @now.format }
+}
 
 // The best suggestion comes first, except that an amount is offered as Overpunch before any move
 // that changes it.
@@ -364,10 +367,10 @@ fn best_move(layout: Layout, index: Int, lines: [Line]) -> Proposal? {
   best = try best_of(candidates, layout, index, tried)
   if not best.now.is_guessed { return best }
 
-  // A date's format is picked by all of its dates, and the search has only seen a few.
-  date = guess.moved(best.now, best.now.span, lines)
-  if Effect.of(was, date, tried).is_convincing() {
-    best_of([date], layout, index, tried)
+  // A date's format or a decimal mark is picked by all the cells, and the search has seen a few.
+  picked = guess.moved(best.now, best.now.span, lines)
+  if Effect.of(was, picked, tried).is_convincing() {
+    best_of([picked], layout, index, tried)
   } else {
     none
   }

@@ -1,4 +1,3 @@
-import ./formats { Format }
 import ./helpers { columns, described, layout_of, lines_of }
 
 fn suggested(fields: [(Format, Int, Int)], rows: [Text]) -> List<Text> {
@@ -88,6 +87,13 @@ test "Overpunch comes before a move of its field, even one that mends more" {
 
 test "Overpunch is suggested once, though the search for a move finds it too" {
   expect suggested([(:sign_first, 1, 8)], punched + ["0000001}"]) == ["overpunch 1–8: 4 to 0"]
+}
+
+test "Overpunch is suggested once for an amount whose mark the page picked" {
+  lines = lines_of(punched + ["0000001}"])
+  var layout = Layout.empty()
+  layout.paint(Field { span: columns(1, 8), format: :comma, is_guessed: true })
+  expect suggest(layout, lines).count(shift => shift.now.format == :overpunch) == 1
 }
 
 test "Overpunch isn't suggested for one lone cell among several" {

@@ -56,6 +56,6 @@ pub fn resized(layout: Layout, index: Int, span: Span, lines: [Line]) -> Layout?
   }
 
   var changed = try layout.reshaped(index, span, true)
-  changed.paint(guess.moved(layout.fields[index], span, lines))
+  changed.paint(guess.resized(layout.fields[index], span, lines))
   changed
 }
