@@ -182,3 +182,14 @@ test "a card that goes while it has the focus isn't previewed when it comes back
   tab.press("ctrl+z")
   expect spans(tab)[2] == "19–26" and tab.count(css(".shift")) == 1
 }
+
+test "an amount that lost its sign to a code is offered it back, and isn't offered Overpunch" {
+  tab = open_tab("/")
+  open_painted(tab, ["0012345-SAV", "0004021+CUR", "0099999-SAV"], "Amount", 1, 8)
+  paint(tab, "Code", 8, 11)
+  expect not tab.has_text(css(".hints"), "Overpunch")
+  expect tab.texts(css(".shift .what"))[0] == "Move amount_1 from 1–7 to 1–8"
+  expect tab.texts(css(".gain"))[0] == "Failing cells: 4 → 0"
+  tab.click(css(".shift:nth-of-type(1) button"))
+  expect parsed_values(tab) == ["-123.45", "SAV", "40.21", "CUR", "-999.99", "SAV"]
+}
