@@ -100,6 +100,9 @@ pub fn suggest(layout: Layout, lines: [Line]) -> List<Shift> {
   // Nor by cutting its field down until it dodges a few typos.
   claim every shift in result { mends_more_than_it_alters(shift.was, shift.now, lines) }
 
+  // None offers Overpunch where there is none.
+  claim every shift in result { has_grounds_for_overpunch(shift.was, shift.now, lines) }
+
   // Wherever Overpunch would only mend an amount, that's offered, and is the first suggestion to
   // change the amount in any way.
   claim every index, field in layout.fields {
@@ -179,6 +182,16 @@ spec fn mends_more_than_it_alters(was: Field, now: Field, lines: [Line]) -> Bool
   lines.count(line => mends(was, now, line)) > lines.count(line => alters(was, now, line))
 }
 
+// If the field becomes an Overpunch, some cell that it mends ends in one.
+spec fn has_grounds_for_overpunch(was: Field, now: Field, lines: [Line]) -> Bool {
+  if now.format != :overpunch or was.format == :overpunch { return true }
+  any line in lines { mends(was, now, line) and ends_in_overpunch(now.span, line) }
+}
+
+spec fn ends_in_overpunch(span: Span, line: Line) -> Bool {
+  span.end <= line.chars.size and line.chars[span.end - 1] is '{' | '}' | 'A'..='R'
+}
+
 spec fn mends_two(was: Field, now: Field, lines: [Line]) -> Bool {
   any one in lines {
     any other in lines {
@@ -204,9 +217,7 @@ spec fn spares_overpunches(before: Layout, after: Layout, index: Int, lines: [Li
 
 spec fn is_reading_overpunch(field: Field, lines: [Line]) -> Bool {
   field.format == :overpunch and any line in lines {
-    field.span.end <= line.chars.size
-      and line.chars[field.span.end - 1] is '{' | '}' | 'A'..='R'
-      and field.value_of(line.cell(field.span)) is not none
+    ends_in_overpunch(field.span, line) and field.value_of(line.cell(field.span)) is not none
   }
 }
 
