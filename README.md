@@ -33,7 +33,8 @@ Undo takes back your last 200 changes, including a new sample.
 | A suggested boundary reduces the failures. | The suggested layout has fewer failing cells than the current one, over all of that layout's lines, and the two counts that come with it are the true ones. It mends more of its own field's cells than it alters. Its example is the first line whose cell doesn't fit now and would fit afterward. This holds for Overpunch cards too, because each suggestion is checked, by counting, before it's offered. | That the search finds the right boundary, or any, that the card shows its example's value, and the Apply button. |
 | A suggestion says which good values it would change. | It lists every field, its own or a neighbor, in which a cell that fits now would get another value or stop fitting. Each comes with the true count of those cells, and the first of them. | Drawing them on the card. |
 | A suggestion keeps the layout's other fields. | No field is added or dropped. The one that it names keeps its name, kind and settings, though a date or an amount may change format, and each of its edges moves three columns at most. A neighbor that it touched, or would overlap, may have its nearer edge moved to meet it. Nothing else changes. | |
-| An amount that could end in an overpunch is never offered only the move that cuts it off. | If Overpunch, in the columns that the amount has, would alter no value that fits now and would mend two lines, or the only line, then it's offered, and before any other suggestion that changes that amount. No suggestion for another field cuts off an overpunch that's being read already. | The card for an amount that's painted too wide, that a lone cell among several gets no card, and the order on the screen. |
+| An amount that could end in an overpunch is never offered only the move that cuts it off. | If Overpunch, in the columns that the amount has, would alter no value that fits now and would mend two lines, or the only line, with an overpunch among them, then it's offered, and before any other suggestion that changes that amount. No suggestion for another field cuts off an overpunch that's being read already. | The card for an amount that's painted too wide, that a lone cell among several gets no card, and the order on the screen. |
+| Overpunch isn't offered where there is none. | If a suggestion makes an amount an Overpunch, some cell that it mends ends in one. That's checked before each is offered. | |
 | A date or a decimal mark that can be read in two ways says so. | The formats that are found are exactly those that fit every cell that the field's own does, and give a different value for some. A date is compared with every other date format, and Point and Comma with each other. Each comes with a line that it reads differently, and its true value there. | That it's the first such line, how each format reads a cell, and drawing them in the panel. |
 | Of Point and Comma, the page picks the one that fits more. | When it picks either for an amount that's painted or resized, the other fits no more of the cells. Resizing never swaps one that you chose or loaded for the other. | The same pick in Draft and on a card, and that the page picks one of the two at all. |
 | A split loses no work. | After a split, every layout that was painted or named is still there, with its fields and its name. Removing the marker keeps the open layout's fields and name. | That a split goes ahead at all, and which lines each layout gets. |
@@ -48,7 +49,7 @@ The proofs are about the functions in `site/src/rules/`. That the page gives the
 
 **A letter after an amount's digits** may be an overpunch, a flag or the start of a currency, so the page shows both readings.
 
-- Overpunch is suggested for every amount where, in the columns that it has, that would reduce the failures and alter no value that fits now. It isn't suggested to mend one lone cell among several.
+- Overpunch is suggested for every amount where, in the columns that it has, that would reduce the failures and alter no value that fits now. It isn't suggested to mend one lone cell among several, or unless some cell that it mends ends in an overpunch.
 - That card comes before any move of the amount, and the move is still suggested after it.
 - Each card for an amount shows the first cell that it mends, and the value that it would get.
 - If an amount is painted too wide, and a suggested move would cut off what could be an overpunch, a move that keeps it comes first, on the same terms. No move takes an overpunch from a neighbor that's reading it already.

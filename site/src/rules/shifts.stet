@@ -103,8 +103,8 @@ pub fn suggest(layout: Layout, lines: [Line]) -> List<Shift> {
   // None offers Overpunch where there is none.
   claim every shift in result { has_grounds_for_overpunch(shift.was, shift.now, lines) }
 
-  // Wherever Overpunch would only mend an amount, that's offered, and is the first suggestion to
-  // change the amount in any way.
+  // Wherever Overpunch would only mend an amount that has one, that's offered, and is the first
+  // suggestion to change the amount in any way.
   claim every index, field in layout.fields {
     if could_be_overpunch(field, lines) {
       first_to_change(result, index, field) is some(first)
@@ -164,7 +164,7 @@ pub fn suggest(layout: Layout, lines: [Line]) -> List<Shift> {
 }
 
 // As Overpunch, in the columns that it has, an amount would keep every value that fits now. It
-// would also mend the cells of two lines, or of the only one.
+// would also mend the cells of two lines, or of the only one, and one of them ends in an overpunch.
 spec fn could_be_overpunch(field: Field, lines: [Line]) -> Bool {
   opaque
 
@@ -172,6 +172,7 @@ spec fn could_be_overpunch(field: Field, lines: [Line]) -> Bool {
   field.format.kind == :amount
     and (every line in lines { not alters(field, now, line) })
     and ((lines.size == 1 and mends(field, now, lines[0])) or mends_two(field, now, lines))
+    and has_grounds_for_overpunch(field, now, lines)
 }
 
 spec fn mends(was: Field, now: Field, line: Line) -> Bool {
@@ -259,6 +260,7 @@ fn overpunches_in_place(layout: Layout, counted: Map<Field, Int>, lines: [Line])
   claim every card in result { is_true_of(card, layout, lines) }
   claim every card in result { card.lists_alterations_of(layout, lines) }
   claim every card in result { mends_more_than_it_alters(card.was, card.now, lines) }
+  claim every card in result { has_grounds_for_overpunch(card.was, card.now, lines) }
   claim every card in result {
     card.changes_one_field_of(layout) and card.is_in_place(layout)
   }
@@ -314,17 +316,20 @@ fn Shift.checked(
   claim if result is some(shift) { shift.changes_one_field_of(layout) }
   claim if result is some(shift) { shift.lists_alterations_of(layout, lines) }
   claim if result is some(shift) { mends_more_than_it_alters(shift.was, shift.now, lines) }
+  claim if result is some(shift) { has_grounds_for_overpunch(shift.was, shift.now, lines) }
   claim if result is some(shift) {
     (shift.index, shift.now, shift.layout) == (proposal.index, proposal.now, proposal.layout)
   }
 
-  // It turns down no proposal that reduces the failures and only mends its own field.
-  claim if all_unfit_cells(proposal.layout, lines) < all_unfit_cells(layout, lines)
+  // It turns down no other proposal that reduces the failures and only mends its own field.
+  claim if has_grounds_for_overpunch(proposal.was, proposal.now, lines)
+      and all_unfit_cells(proposal.layout, lines) < all_unfit_cells(layout, lines)
       and (every line in lines { not alters(proposal.was, proposal.now, line) })
       and any line in lines { mends(proposal.was, proposal.now, line) } {
     result is not none
   }
 
+  if invents_overpunch(proposal.was, proposal.now, lines) { return none }
   effect = Effect.of(proposal.was, proposal.now, lines)
   if effect.mended <= effect.altered { return none }
 
@@ -341,6 +346,15 @@ fn Shift.checked(
     example: try first_mended(proposal.was, proposal.now, lines),
     alterations: alterations.between(layout.fields, proposal.layout.fields, lines),
   }
+}
+
+// Overpunch takes plain digits too, so it would mend any amount that has lost its column of signs.
+fn invents_overpunch(was: Field, now: Field, lines: [Line]) -> Bool {
+  claim result == not has_grounds_for_overpunch(was, now, lines)
+
+  now.format == :overpunch and was.format != :overpunch and not lines.any(line => {
+    line.at(now.span.end - 1) is '{' | '}' | 'A'..='R' and now.fits(line) and not was.fits(line)
+  })
 }
 
 // The most promising come first.

@@ -100,6 +100,12 @@ test "Overpunch isn't suggested for one lone cell among several" {
   expect suggested([(:sign_first, 1, 7)], ["0012345", "000402J", "0009990"]) == []
 }
 
+test "Overpunch isn't suggested on the strength of one in a cell that it doesn't mend" {
+  digits: List<Text> = ["0012345", "0004021"]
+  expect suggested([(:sign_last, 1, 7)], digits + ["HEADER}"]) == ["sign_first 1–7: 3 to 1"]
+  expect suggested([(:sign_last, 1, 7)], digits + ["000402J"])[0] == "overpunch 1–7: 3 to 0"
+}
+
 test "Overpunch isn't suggested if it would alter a value that fits, on any line" {
   expect suggested([(:sign_first, 1, 8)], punched + ["-0001234"]) == ["sign_first 1–7: 3 to 0"]
   expect suggested([(:point, 1, 7)], ["0012345", "000402J", "000150N"]) == ["point 1–6: 2 to 0"]

@@ -7,6 +7,7 @@ spec fn Shift.is_sound(self, layout: Layout, lines: [Line]) -> Bool {
     and @changes_one_field_of(layout)
     and @lists_alterations_of(layout, lines)
     and mends_more_than_it_alters(@was, @now, lines)
+    and has_grounds_for_overpunch(@was, @now, lines)
     and spares_overpunches(layout, @layout, @index, lines)
 }
 
