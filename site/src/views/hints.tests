@@ -193,3 +193,51 @@ test "an amount that lost its sign to a code is offered it back, and isn't offer
   tab.click(css(".shift:nth-of-type(1) button"))
   expect parsed_values(tab) == ["-123.45", "SAV", "40.21", "CUR", "-999.99", "SAV"]
 }
+
+const with_sign = "Move amount_1 from 1–8 to 2–9, as Sign last (0012345-)"
+const without_sign = "Move amount_1 from 1–8 to 2–8"
+
+test "an amount that's painted a column to the left is first offered its sign" {
+  tab = open_tab("/")
+  open_painted(tab, ["T0012345-", "T0004021+", "T0099999-"], "Amount", 1, 8)
+  expect tab.texts(css(".shift .what")) == [with_sign, without_sign]
+  expect tab.texts(css(".gain")) == ["Failing cells: 3 → 0", "Failing cells: 3 → 0"]
+  expect tab.texts(css(".shift .example"))
+    == ["Line 1: 0012345- would read as -123.45", "Line 1: 0012345 would read as 123.45"]
+  tab.click(css(".shift:nth-of-type(1) button"))
+  expect parsed_values(tab) == ["-123.45", "40.21", "-999.99"]
+}
+
+test "two debits in three thousand lines are enough to offer the sign" {
+  tab = open_tab("/")
+  rows: List<Text> =
+    List.filled_by(3000, at => if at + 1 is 1001 | 2002 { "T0012345-" } else { "T0012345 " })
+  open_painted(tab, rows, "Amount", 1, 8)
+  expect tab.texts(css(".shift .what")) == [with_sign, without_sign]
+  expect tab.texts(css(".gain")) == ["Failing cells: 3,000 → 0", "Failing cells: 3,000 → 0"]
+}
+
+test "an amount is slid to its overpunch, but not to a plain digit" {
+  tab = open_tab("/")
+  open_painted(tab, ["TX0012345N", "TX0004021A", "TX0099999R"], "Amount", 1, 8)
+  expect tab.texts(css(".shift .what"))
+    == ["Move amount_1 from 1–8 to 3–10, as Overpunch (001234N)", "Move amount_1 from 1–8 to 3–8"]
+  tab.click(css(".shift:nth-of-type(1) button"))
+  expect parsed_values(tab) == ["-1234.55", "402.11", "-9999.99"]
+
+  open_painted(tab, ["T00123456", "T00040217", "T00999998"], "Amount", 1, 8)
+  expect tab.texts(css(".shift .what")) == [without_sign]
+}
+
+test "an amount with a point is slid to its sign, unless that column is painted" {
+  tab = open_tab("/")
+  rows: List<Text> = ["T 1234.50-", "T   40.21 ", "T  999.99-"]
+  open_painted(tab, rows, "Amount", 1, 9)
+  expect tab.texts(css(".shift .what"))[0] == "Move amount_1 from 1–9 to 2–10, as Point (1,234.56)"
+  tab.click(css(".shift:nth-of-type(1) button"))
+  expect parsed_values(tab) == ["-1234.50", "40.21", "-999.99"]
+
+  open_painted(tab, rows, "Text", 10, 10)
+  paint(tab, "Amount", 1, 9)
+  expect tab.texts(css(".shift .what")) == ["Move amount_1 from 1–9 to 2–9, as Point (1,234.56)"]
+}
