@@ -10,6 +10,13 @@ pub const max_lines = 10_000
 // `number` counts from 1, as an editor does.
 pub data Line { key number: Int, chars: List<Char> }
 
+// No line is there twice, as is so of a sample's lines and of each layout's.
+pub spec fn are_numbered_apart(lines: [Line]) -> Bool {
+  every later in 0..lines.size {
+    every earlier in 0..later { lines[earlier].number != lines[later].number }
+  }
+}
+
 // Editors and transfers trim trailing spaces, so a line reads as spaces past its end.
 pub fn Line.at(self, column: Int) -> Char { @chars.get(column) else ' ' }
 

@@ -5,10 +5,10 @@ import ./field { Field, keeps_settings, unfit_cells }
 import ./formats { Format }
 import ./guess
 import ./layout { Layout, all_unfit_cells, keeps_other_fields }
-import ./sample { Line, spread }
-import ./span { Span }
+import ./sample { Line, are_numbered_apart, spread }
+import ./span { Span, max_width }
 
-part proofs/shifts
+part slides, proofs/shifts
 
 // How many columns a boundary may move.
 const reach = 3
@@ -112,6 +112,9 @@ pub fn suggest(layout: Layout, lines: [Line]) -> List<Shift> {
           == layout.fields.with_item_at(index, Field { ..field, format: :overpunch })
     }
   }
+
+  // Where a slide is allowed, the move that leaves the sign behind is never offered alone.
+  claim if are_numbered_apart(lines) { offers_slides(result, layout, lines) }
 
   // None cuts off an overpunch that another field is reading.
   claim every shift in result { spares_overpunches(layout, shift.layout, shift.index, lines) }

@@ -273,3 +273,47 @@ test "however few its debits, an amount that's painted too wide is first offered
   amount = (suggest(layout, lines).first()?.layout else layout).fields[0]
   for at, line in lines { expect amount.value_in(line) == "{signs[at].trim()}123.45" }
 }
+
+// Each writes 123.45 and -123.45 in eight columns, with the sign at the end.
+table Trailing | credit: Str | debit: Str {
+  sign         | "0012345 "  | "0012345-"
+  plus         | "0012345+"  | "0012345-"
+  overpunch    | "0001234E"  | "0001234N"
+  debits_only  | "00012345"  | "0001234N"
+  point        | " 123.45 "  | " 123.45-"
+  comma        | " 123,45 "  | " 123,45-"
+}
+
+type Drift = Int where 1 <= it <= 2
+
+// Each amount is in columns 4–11 of a block of 12. A code before it may be painted short as well.
+test "however few its debits, an amount that's painted to the left is first offered its true values" (
+  trailing: Trailing,
+  debits: Debits,
+  drift: Drift,
+  copies: Copies,
+  has_neighbor: Bool,
+) {
+  are_debits = List.filled_by(300, at => debits.any(place => place % 300 == at))
+  lines = lines_of(are_debits.map(is_debit => {
+    "XYZ{if is_debit { trailing.debit } else { trailing.credit }}#".repeat(copies)
+  }))
+
+  var layout = Layout.empty()
+  for at in 0..copies * 12 by 12 {
+    if has_neighbor {
+      layout.paint(guess.field_for(:code, columns(at + 1, at + 3 - drift), lines))
+    }
+
+    layout.paint(guess.field_for(:amount, columns(at + 4 - drift, at + 11 - drift), lines))
+  }
+
+  shifts = suggest(layout, lines)
+  expect not shifts.is_empty()
+  for index, field in layout.fields {
+    if field.format.kind != :amount { continue }
+    first = shifts.first_where(shift => shift.layout.fields[index] != field) else continue
+    expect lines.map(line => first.layout.fields[index].value_in(line) else "")
+      == are_debits.map(is_debit => Text(if is_debit { "-123.45" } else { "123.45" }))
+  }
+}
