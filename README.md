@@ -34,6 +34,7 @@ Undo takes back your last 200 changes, including a new sample.
 | A suggestion says which good values it would change. | It lists every field, its own or a neighbor, in which a cell that fits now would get another value or stop fitting. Each comes with the true count of those cells, and the first of them. | Drawing them on the card. |
 | A suggestion keeps the layout's other fields. | No field is added or dropped. The one that it names keeps its name, kind and settings, though a date or an amount may change format, and each of its edges moves three columns at most. A neighbor that it touched, or would overlap, may have its nearer edge moved to meet it. Nothing else changes. | |
 | An amount that could end in an overpunch is never offered only the move that cuts it off. | If Overpunch, in the columns that the amount has, would alter no value that fits now and would mend two lines, or the only line, with an overpunch among them, then it's offered, and before any other suggestion that changes that amount. No suggestion for another field cuts off an overpunch that's being read already. | The card for an amount that's painted too wide, that a lone cell among several gets no card, and the order on the screen. |
+| Where a slide is allowed, the move that leaves the sign behind is never offered alone. | If a card trims an amount's front, and a slide is allowed in that card's format, in Sign last or in Overpunch, then an earlier card slides the amount that far and reads a sign in the columns that it takes in. That's for lines that each have their own number, as a sample's do. | A slide that needs Point or Comma where its card has neither or the other, which format a slide takes, that it's the very card before, and that none is offered where it isn't allowed. |
 | Overpunch isn't offered where there is none. | If a suggestion makes an amount an Overpunch, some cell that it mends ends in one. That's checked before each is offered. | |
 | A date or a decimal mark that can be read in two ways says so. | The formats that are found are exactly those that fit every cell that the field's own does, and give a different value for some. A date is compared with every other date format, and Point and Comma with each other. Each comes with a line that it reads differently, and its true value there. | That it's the first such line, how each format reads a cell, and drawing them in the panel. |
 | Of Point and Comma, the page picks the one that fits more. | When it picks either for an amount that's painted or resized, the other fits no more of the cells. Resizing never swaps one that you chose or loaded for the other. | The same pick in Draft and on a card, and that the page picks one of the two at all. |
@@ -54,6 +55,12 @@ The proofs are about the functions in `site/src/rules/`. That the page gives the
 - Each card for an amount shows the first cell that it mends, and the value that it would get.
 - If an amount is painted too wide, and a suggested move would cut off what could be an overpunch, a move that keeps it comes first, on the same terms. No move takes an overpunch from a neighbor that's reading it already.
 - It can be wrong both ways. Debit and credit flags, or the E of EUR, get an Overpunch card too, and it comes first.
+
+**A sign just past an amount's last column** may be its own, if it's painted too far to the left. So where a card would drop columns from an amount's front and keep its end, another card, just before it, slides the amount right by that many columns and keeps its width.
+
+- The columns that it takes in have to be unpainted, some cell that fits has to end in a sign or an overpunch there, on any of the layout's lines, and it may leave no more failures than the other card. The rules for every suggestion apply to it too.
+- It takes the first format that does all that, of the other card's own, Sign last, Overpunch and the one that the brush would pick. So `0012345-` isn't read as a whole amount in Point, unless you chose that.
+- The other card may be a neighbor's that grows into the amount. If two cards would get the same slide, it's shown once, before the first.
 
 **A boundary between two runs of digits** may be wrong for both of its fields, or for neither. So a suggestion may give a neighbor a digit or take one away, and its card says how many values that changes and shows the first.
 
@@ -79,6 +86,7 @@ The proofs are about the functions in `site/src/rules/`. That the page gives the
 
 ## Limits
 
+- The E of EUR, or any other letter from A to R just after an amount, can pass for an overpunch, so it gets a slide too.
 - One `-0001234` among overpunched amounts leaves only the move that cuts the overpunches off, since Overpunch would alter that value.
 - A move that changes a neighbor's good values is offered, and its card says so.
 - The closest dates win, even if a few then fail. So a hundred of `021126` with `131126` and `271126` are read month first, and those two turn red. Otherwise one impossible date could turn a whole column around, with nothing red.
@@ -95,14 +103,14 @@ The proofs are about the functions in `site/src/rules/`. That the page gives the
 - A column is a character, not a byte, and a short line reads as if padded with spaces. Byte-order marks at the start of a file are dropped. A file that isn't UTF-8 is read as Latin-1. EBCDIC and packed decimals have to be converted first.
 - A sample may have 10,000 lines of 2,000 characters, and a larger one is refused whole. At that size, with every column painted, a change takes about 4 seconds, and so does each letter of a name. At 3,000 lines of 400 it's about half a second.
 - A split makes layouts for the 12 commonest marks, and you can add others. A layout that you've painted or named goes to the mark where its own lines fit best. If other layouts have taken those marks, it's kept with no lines.
-- A boundary is suggested up to three columns away, for up to three fields at a time, not counting the Overpunch cards. It isn't suggested to mend one lone cell among several, or if it would alter as many of its own field's good values as it mends. In a long sample the search tries some 70 lines, and what it finds is then checked on all of them.
+- A boundary is suggested up to three columns away, for up to three fields at a time, not counting the Overpunch cards and the slides. It isn't suggested to mend one lone cell among several, or if it would alter as many of its own field's good values as it mends. In a long sample the search tries some 70 lines, and what it finds is then checked on all of them.
 - CSV is written exactly, for programs. A spreadsheet would drop zeros, round long amounts or run formulas as it opened such a file, so tick "For a spreadsheet" for one.
 - The browser keeps a sample of up to about 5 MB. After a larger one, a reload or another tab shows your layouts over the sample before it, and says so.
 - Two tabs show the same work, and a change in one clears the other's Undo.
 
 ## The code
 
-- `site/src/rules/` has the rules and the searches, with no vars or views. The claims that the table above rests on are in sample, layout, strokes, pieces, field, amounts, formats, guess, shifts, alterations, readings, plan, splitting, report and exports. The longer lemmas are in its `proofs/`.
+- `site/src/rules/` has the rules and the searches, with no vars or views. The claims that the table above rests on are in sample, layout, strokes, pieces, field, amounts, formats, guess, shifts, slides, alterations, readings, plan, splitting, report and exports. The longer lemmas are in its `proofs/`.
 - `site/src/` has the state. `work.stet` holds the sample and the plan, and `brush.stet` the stroke that's under way.
 - `site/src/views/` draws the page. Each file's tests and styles are beside it.
 

@@ -69,7 +69,8 @@ spec fn lead_of_point(field: Field, lines: [Line]) -> Int {
 // The field with its other settings as they are, and the format that it would get if it were
 // painted as this kind.
 pub fn reformatted(field: Field, kind: Kind, lines: [Line]) -> Field {
-  claim result.span == field.span and result.format.kind == kind
+  claim result == Field { ..field, format: result.format, is_guessed: result.is_guessed }
+  claim result.format.kind == kind
   claim has_best_mark(result, lines)
 
   painted = field_for(kind, field.span, lines)

@@ -8,7 +8,7 @@ import ./layout { Layout, all_unfit_cells, keeps_other_fields }
 import ./sample { Line, are_numbered_apart, spread }
 import ./span { Span, max_width }
 
-part slides, proofs/shifts
+part slides, proofs/shifts, proofs/slides
 
 // How many columns a boundary may move.
 const reach = 3
@@ -82,7 +82,7 @@ pub fn Shift.id(self) -> ShiftId {
 }
 
 // The best suggestion comes first, except that an amount is offered as Overpunch before any move
-// that changes it.
+// that changes it, and a slide just before the move that would leave its sign behind.
 pub fn suggest(layout: Layout, lines: [Line]) -> List<Shift> {
   // Each suggestion reduces the failures of the whole layout, and what it says of itself is true.
   claim every shift in result {
@@ -163,7 +163,12 @@ pub fn suggest(layout: Layout, lines: [Line]) -> List<Shift> {
     put_ahead(edit shifts, card)
   }
 
-  shifts
+  offered = with_slides(shifts, layout, counted, lines)
+  prove every card in in_place { card.is_in_place(layout) and card.leads(offered) } by {
+    leader_is_listed(card, shifts)
+  }
+
+  offered
 }
 
 // As Overpunch, in the columns that it has, an amount would keep every value that fits now. It
@@ -329,6 +334,14 @@ fn Shift.checked(
       and all_unfit_cells(proposal.layout, lines) < all_unfit_cells(layout, lines)
       and (every line in lines { not alters(proposal.was, proposal.now, line) })
       and any line in lines { mends(proposal.was, proposal.now, line) } {
+    result is not none
+  }
+
+  // Nor one that mends more of its cells than it alters, if no line is there twice.
+  claim if has_grounds_for_overpunch(proposal.was, proposal.now, lines)
+      and all_unfit_cells(proposal.layout, lines) < all_unfit_cells(layout, lines)
+      and are_numbered_apart(lines)
+      and mends_more_than_it_alters(proposal.was, proposal.now, lines) {
     result is not none
   }
 
@@ -551,6 +564,7 @@ fn Effect.of(was: Field, now: Field, lines: [Line]) -> Effect {
   claim result.altered == lines.count(line => alters(was, now, line))
   claim (result.altered == 0) == every line in lines { not alters(was, now, line) }
   claim result.mended <= lines.count(line => mends(was, now, line))
+  claim if are_numbered_apart(lines) { result.mended == lines.count(line => mends(was, now, line)) }
   claim if any line in lines { mends(was, now, line) } { result.mended >= 1 }
   claim if mends_two(was, now, lines) { result.mended >= 2 }
 
@@ -558,6 +572,11 @@ fn Effect.of(was: Field, now: Field, lines: [Line]) -> Effect {
   for at, line in lines {
     invariant every done in lines[..at] {
       if mends(was, now, done) { mended.has(done.number) }
+    }
+
+    invariant if are_numbered_apart(lines) {
+      mended.size == lines[..at].count(done => mends(was, now, done))
+        and every later in at..lines.size { not mended.has(lines[later].number) }
     }
 
     (before, after) = (was.value_in(line), now.value_in(line))

@@ -274,6 +274,69 @@ test "however few its debits, an amount that's painted too wide is first offered
   for at, line in lines { expect amount.value_in(line) == "{signs[at].trim()}123.45" }
 }
 
+const led_in: List<Text> = ["T0012345-", "T0004021+", "T0099999-"]
+
+test "a slide takes no move's place, and comes just before its own" {
+  shifts = suggest(
+    layout_of(List.filled_by(4, at => (Format.sign_first, at * 10 + 1, at * 10 + 8))),
+    lines_of(led_in.map(cell => "{cell} ".repeat(4))),
+  )
+  expect shifts.map(shift => "{shift.now.format.name} {shift.now.span.label()}") == [
+    "sign_last 2–9", "sign_first 2–8", "sign_last 12–19", "sign_first 12–18", "sign_last 22–29",
+    "sign_first 22–28",
+  ]
+}
+
+test "no slide takes in a painted column, or leaves more failures than its card" {
+  expect suggested([(:sign_first, 1, 8), (:ignored, 10, 10)], led_in.map(cell => "T{cell}"))
+    == ["sign_first 3–8, ignored 10: 3 to 0"]
+  expect suggested([(:sign_first, 1, 8)], led_in + ["T0000001X"]) == ["sign_first 2–8: 4 to 0"]
+
+  // Point would fit every one of these, but would read 0012345- as -12345.
+  expect suggested([(:sign_first, 1, 8)], led_in + ["T00000012"]) == ["sign_first 2–8: 4 to 0"]
+}
+
+test "a sign in a cell that wouldn't fit gets no slide" {
+  expect suggested([(:sign_first, 1, 8)], ["T0012345 ", "T0004021 ", "--------+"])
+    == ["sign_first 2–8: 3 to 1"]
+}
+
+test "no slide alters as many good values as it mends" {
+  rows: List<Text> = ["T0012345-", "T0004021-", " 0099999-", " 0000001-"]
+  expect suggested([(:sign_first, 1, 8)], rows) == ["sign_first 2–8: 2 to 0"]
+  expect suggested([(:sign_first, 1, 8)], rows[..3])
+    == ["sign_last 2–9: 2 to 0", "sign_first 2–8: 2 to 0"]
+}
+
+test "a slide reads a mark, or a sign with a space after it, in the columns that it takes in" {
+  expect suggested([(:sign_first, 1, 8)], ["TXY 1234.5-", "TXY   40.2 "])
+    == ["point 4–11: 2 to 0", "sign_first 4–8: 2 to 0"]
+  expect suggested([(:point, 1, 8)], ["TX123.45- ", "TX 40.21  "])
+    == ["point 3–10: 2 to 0", "point 3–8: 2 to 0"]
+}
+
+test "a slide takes the mark that more of its own cells fit" {
+  rows: List<Text> = List.filled(40, "TX    1,234-")
+  expect suggested([(:sign_first, 1, 10)], rows + ["TX1,012,500-"])
+    == ["point 3–12: 41 to 0", "comma 3–10: 41 to 1"]
+}
+
+test "a neighbor's card that would trim an amount comes after its slide too, and that comes once" {
+  expect suggested([(:letters, 1, 2), (:sign_first, 3, 10)], led_in.map(cell => "AB{cell}"))
+    == ["letters 1–3, sign_last 4–11: 3 to 0", "letters 1–3, sign_first 4–10: 3 to 0"]
+  expect suggested([(:mixed, 1, 2), (:sign_first, 3, 10)], led_in.map(cell => "  {cell}")) == [
+    "mixed 1–3, sign_last 4–11: 6 to 0",
+    "mixed 1–3, sign_first 4–10: 6 to 0",
+    "mixed 1–3, sign_first 4–10: 6 to 0",
+  ]
+}
+
+// README.md gives this as a limit.
+test "the E of EUR gets a slide too" {
+  expect suggested([(:sign_first, 1, 8)], ["T0012345EUR", "T0004021EUR"])
+    == ["overpunch 2–9: 2 to 0", "sign_first 2–8: 2 to 0"]
+}
+
 // Each writes 123.45 and -123.45 in eight columns, with the sign at the end.
 table Trailing | credit: Str | debit: Str {
   sign         | "0012345 "  | "0012345-"

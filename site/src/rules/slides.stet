@@ -2,6 +2,171 @@
 // sign behind. So it's also offered a slide to the right, by as many columns.
 part of shifts
 
+// Puts each card's slide just before it. The search for moves may have found the same one.
+fn with_slides(
+  cards: [Shift],
+  layout: Layout,
+  counted: Map<Field, Int>,
+  lines: [Line],
+) -> List<Shift> {
+  proved require every field, failures in counted { failures == unfit_cells(field, lines) }
+  proved require every card in cards { card.is_sound(layout, lines) }
+  claim every shift in result { shift.is_sound(layout, lines) }
+  claim if are_numbered_apart(lines) { offers_slides(result, layout, lines) }
+
+  // An Overpunch card is still the first to change its amount.
+  claim every card in cards {
+    if card.is_in_place(layout) and card.leads(cards) { card.leads(result) }
+  }
+
+  var shifts = List<Shift>()
+  for done, card in cards {
+    invariant every shift in shifts { shift.is_sound(layout, lines) }
+    invariant if are_numbered_apart(lines) { offers_slides(shifts, layout, lines) }
+    invariant every leader in cards {
+      if leader.is_in_place(layout) and leader.leads(cards) {
+        first_to_change(shifts, leader.index, leader.was)
+          == first_to_change(cards[..done], leader.index, leader.was)
+      }
+    }
+
+    spec before = shifts
+    if slide_for(card, layout, counted, lines) is some(slide) {
+      push_once(edit shifts, slide)
+      proof after_adding_slide(before, shifts, slide, card, layout, lines)
+    }
+
+    spec between = shifts
+    push_once(edit shifts, card)
+    proof after_adding_card(between, shifts, card, layout, lines)
+    prove every leader in cards {
+      if leader.is_in_place(layout) and leader.leads(cards) {
+        first_to_change(shifts, leader.index, leader.was)
+          == first_to_change(cards[..done + 1], leader.index, leader.was)
+      }
+    } by {
+      still_leads(leader, cards, done, before, between, shifts, layout, lines)
+    }
+  }
+
+  shifts
+}
+
+fn push_once(edit shifts: List<Shift>, shift: Shift) {
+  claim is_pushed_once(old shifts, shifts, shift)
+
+  if not shifts.any(other => other.id() == shift.id()) { shifts.push(shift) }
+}
+
+fn slide_for(card: Shift, layout: Layout, counted: Map<Field, Int>, lines: [Line]) -> Shift? {
+  proved require every field, failures in counted { failures == unfit_cells(field, lines) }
+  proved require card.is_sound(layout, lines)
+  claim if result is some(slide) {
+    slide.is_sound(layout, lines) and slide.goes_with(card, layout, lines)
+  }
+
+  claim every at in 0..layout.fields.size {
+    if are_numbered_apart(lines) and may_slide(card, at, layout, lines) {
+      result is some(slide) and slide.index == at
+    }
+  }
+
+  // A card may trim its own field's front, or that of a neighbor that it grows into.
+  index = if card.now.span.end == card.was.span.end { card.index } else { card.index + 1 }
+  (was, cut) = (try layout.fields.get(index), card.layout.fields[index])
+  span = try Span.checked(cut.span.start, cut.span.start + was.span.width())
+  if was.format.kind != :amount or span.end <= was.span.end { return none }
+  if layout.fields.get(index + 1) is some(right) and right.span.start < span.end { return none }
+
+  ways = ways_to_read(cut.moved_to(span), lines)
+  for at, now in ways {
+    invariant every tried in ways[..at] {
+      not (are_numbered_apart(lines) and is_allowed_slide(tried, card, index, layout, lines))
+    }
+
+    if slide_to(now, card, index, layout, counted, lines) is some(slide) { return slide }
+  }
+
+  none
+}
+
+fn slide_to(
+  now: Field,
+  card: Shift,
+  index: Int,
+  layout: Layout,
+  counted: Map<Field, Int>,
+  lines: [Line],
+) -> Shift? {
+  proved require every field, failures in counted { failures == unfit_cells(field, lines) }
+  proved require card.is_sound(layout, lines) and has_room(now, card, index, layout)
+  claim if result is some(slide) {
+    slide.index == index and slide.is_sound(layout, lines) and slide.goes_with(card, layout, lines)
+  }
+
+  claim if are_numbered_apart(lines) and is_allowed_slide(now, card, index, layout, lines) {
+    result is not none
+  }
+
+  was = layout.fields[index]
+  taken = Span { start: was.span.end, end: now.span.end }
+  if not lines.any(line => has_last_sign(line, taken) and now.fits(line)) { return none }
+  effect = Effect.of(was, now, lines)
+  if not effect.is_convincing() { return none }
+
+  proposal = Proposal {
+    index,
+    was,
+    now,
+    layout: slid_layout(now, card, index, layout),
+    gain: effect.mended,
+  }
+
+  slide = try Shift.checked(proposal, layout, counted, lines)
+  if slide.failures_after <= card.failures_after { slide } else { none }
+}
+
+fn slid_layout(now: Field, card: Shift, index: Int, layout: Layout) -> Layout {
+  proved require card.changes_one_field_of(layout) and has_room(now, card, index, layout)
+  claim keeps_other_fields(layout.fields, result.fields, index) and result.fields[index] == now
+  claim result.fields == with_slide(now, card, index, layout)
+
+  pulls_neighbor = card.layout.fields.get(index - 1)?.span.end == now.span.start
+  var changed = layout.reshaped(index, now.span, pulls_neighbor) else panic("it covers no field")
+  changed.paint(now)
+  changed
+}
+
+// An amount that's aligned to the left may have spaces after its sign.
+fn has_last_sign(line: Line, span: Span) -> Bool {
+  claim result == ends_in_sign(line, span.start, span.end)
+
+  for column in reverse span.start..span.end {
+    char = line.at(column)
+    if char != ' ' { return char is '+' | '-' | '{' | '}' | 'A'..='R' }
+  }
+
+  false
+}
+
+// The card's own format comes first. Point and Comma would take 0012345- as well, but as a whole
+// amount, so otherwise they're only tried where a brush would pick them.
+fn ways_to_read(slid: Field, lines: [Line]) -> List<Field> {
+  proved require slid.format.kind == :amount
+  claim every field in result { field.span == slid.span and keeps_settings(slid, field) }
+  claim every format in [slid.format, :sign_last, :overpunch] {
+    result.has(Field { ..slid, format })
+  }
+
+  [
+    guess.with_best_mark(slid, lines),
+    slid,
+    Field { ..slid, format: :sign_last },
+    Field { ..slid, format: :overpunch },
+    guess.reformatted(slid, :amount, lines),
+  ]
+}
+
 // Wherever a card may have a slide, one that reads the sign comes before it.
 spec fn offers_slides(shifts: [Shift], layout: Layout, lines: [Line]) -> Bool {
   every at, card in shifts {
@@ -18,7 +183,8 @@ spec fn offers_slides(shifts: [Shift], layout: Layout, lines: [Line]) -> Bool {
 spec fn may_slide(card: Shift, index: Int, layout: Layout, lines: [Line]) -> Bool {
   opaque
 
-  (was, cut) = (layout.fields[index], card.layout.fields[index])
+  was = layout.fields.get(index) else return false
+  cut = card.layout.fields.get(index) else return false
   end = cut.span.start + was.span.end - was.span.start
   was.format.kind == :amount
     and cut.span.end == was.span.end < end <= max_width
@@ -37,6 +203,8 @@ spec fn is_allowed_slide(
   layout: Layout,
   lines: [Line],
 ) -> Bool {
+  opaque
+
   was = layout.fields[index]
   reads_sign_after(was.span.end, slid, lines)
     and with_slide(slid, card, index, layout).sum(field => unfit_cells(field, lines))
@@ -80,8 +248,8 @@ spec fn Shift.reads_sign_left_by(
 ) -> Bool {
   opaque
 
-  @was == layout.fields[index]
-    and @now.span.start == card.layout.fields[index].span.start
+  @was == layout.fields.get(index)
+    and @now.span.start == card.layout.fields.get(index)?.span.start
     and @now.span.end - @now.span.start == @was.span.end - @was.span.start
     and reads_sign_after(@was.span.end, @now, lines)
 }

@@ -24,6 +24,10 @@ spec fn Shift.leads(self, shifts: [Shift]) -> Bool {
   first_to_change(shifts, @index, @was) == some(self)
 }
 
+proof fn leader_is_listed(leader: Shift, shifts: [Shift]) {
+  claim if leader.leads(shifts) { shifts.has(leader) }
+}
+
 proof fn leads_after_dropping(leader: Shift, shifts: [Shift], card: Shift) {
   require leader.leads(shifts) and leader.was.span != card.was.span
   claim leader.leads(shifts.filter(shift => shift.id() != card.id()))
