@@ -193,6 +193,8 @@ spec fn mends_more_than_it_alters(was: Field, now: Field, lines: [Line]) -> Bool
 
 // If the field becomes an Overpunch, some cell that it mends ends in one.
 spec fn has_grounds_for_overpunch(was: Field, now: Field, lines: [Line]) -> Bool {
+  opaque
+
   if now.format != :overpunch or was.format == :overpunch { return true }
   any line in lines { mends(was, now, line) and ends_in_overpunch(now.span, line) }
 }
@@ -256,11 +258,7 @@ fn put_ahead(edit shifts: List<Shift>, card: Shift) {
     shift.failures_after > card.failures_after or shift.layout.fields[card.index] != card.was
   })
 
-  spec kept = shifts
   shifts.insert(next else shifts.size, card)
-  prove every other in before {
-    if other.leads(kept) and not card.changes(other.index, other.was) { other.leads(shifts) }
-  }
 }
 
 fn overpunches_in_place(layout: Layout, counted: Map<Field, Int>, lines: [Line]) -> List<Shift> {
@@ -290,6 +288,14 @@ fn overpunches_in_place(layout: Layout, counted: Map<Field, Int>, lines: [Line])
 
     if field.format.kind != :amount or counted.get(field) == 0 { continue }
     proposal = overpunch_in_place(layout, index, lines) else continue
+
+    // So the check can't turn it down.
+    prove if could_be_overpunch(field, lines) {
+      has_grounds_for_overpunch(proposal.was, proposal.now, lines)
+        and (every line in lines { not alters(proposal.was, proposal.now, line) })
+        and any line in lines { mends(proposal.was, proposal.now, line) }
+    }
+
     cards.push(Shift.checked(proposal, layout, counted, lines) else continue)
   }
 
@@ -436,6 +442,10 @@ fn overpunch_in_place(layout: Layout, index: Int, lines: [Line]) -> Proposal? {
   was = layout.fields[index]
   now = Field { ..was, format: :overpunch }
   effect = Effect.of(was, now, lines)
+  prove if could_be_overpunch(was, lines) {
+    every line in lines { not alters(was, now, line) }
+  }
+
   if not effect.only_mends() { return none }
 
   var changed = layout

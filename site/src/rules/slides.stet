@@ -22,6 +22,8 @@ fn with_slides(
   var shifts = List<Shift>()
   for done, card in cards {
     invariant every shift in shifts { shift.is_sound(layout, lines) }
+
+    // No card goes in until its slide is there.
     invariant if are_numbered_apart(lines) { offers_slides(shifts, layout, lines) }
     invariant every leader in cards {
       if leader.is_in_place(layout) and leader.leads(cards) {

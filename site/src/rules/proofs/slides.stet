@@ -83,8 +83,6 @@ proof fn after_adding_card(
   } {
     offers_slides(after, layout, lines)
   }
-
-  prove every at in 0..=before.size { after[..at] == before[..at] }
 }
 
 proof fn still_leads(
