@@ -98,7 +98,7 @@ The proofs are about the functions in `site/src/rules/`. That the page gives the
 - An amount drops the zeros that pad it, so `0012300` with two decimals is `123.00`. It's never turned into a number.
 - A line fits a layout when its marker matches and all its painted cells fit. A line with one bad cell is listed, and left out of the table. A blank line fits nothing, and nor does a layout with no fields.
 - Unpainted columns aren't tested or exported. The page says when they hold data.
-- A blank date, amount or code fails, unless its field may be blank. A date of zeros is blank, and so are `0000-00-00` and `  /  /  ` in a format that has separators there. Filler has to be spaces or zeros, unless you tell it to ignore what's there.
+- A blank date, amount or code fails, unless its field may be blank. A date of zeros or of nines is blank, and so are `0000-00-00`, `9999-99-99` and `  /  /  ` in a format that has separators there. Nines among spaces aren't, since ` 9/ 9/99` or a cut `9999    ` may be a real date. Filler has to be spaces or zeros, unless you tell it to ignore what's there.
 - Years run from 1900 to 2099, with 9999 too. Two-digit years are 1950 to 2049.
 - A column is a character, not a byte, and a short line reads as if padded with spaces. Byte-order marks at the start of a file are dropped. A file that isn't UTF-8 is read as Latin-1. EBCDIC and packed decimals have to be converted first.
 - A sample may have 10,000 lines of 2,000 characters, and a larger one is refused whole. At that size, with every column painted, a change takes about 4 seconds, and so does each letter of a name. At 3,000 lines of 400 it's about half a second.

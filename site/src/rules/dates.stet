@@ -21,11 +21,16 @@ pub fn read(pattern: Str, cell: Str) -> time.Date? {
   time.Date.of(year, try read_month(try part(pattern, cell, 'M')), day)
 }
 
-// Old systems write a missing date as zeros or spaces, with or without its separators.
+// Old systems write a missing date as zeros or spaces, or as nines, with or without its separators.
+// Nines mix with neither, since 09/09/99 and " 9/ 9/99" are real dates.
 pub fn is_missing(pattern: Str, cell: Str) -> Bool {
+  is_filled_with(" 0\0", pattern, cell) or is_filled_with("9", pattern, cell)
+}
+
+fn is_filled_with(fillings: Str, pattern: Str, cell: Str) -> Bool {
   for at, byte in cell.bytes {
     is_in_pattern = is_separator(byte) and at < pattern.size and is_separator(pattern[at])
-    if byte is not (' ' | '0' | 0) and not is_in_pattern { return false }
+    if not fillings.bytes.has(byte) and not is_in_pattern { return false }
   }
 
   true

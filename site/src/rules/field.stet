@@ -109,7 +109,7 @@ pub fn Field.failures(self, lines: [Line]) -> Int {
   lines.count(line => not @fits(line))
 }
 
-// Zeros may be a missing date, but in a code or an amount they're a value.
+// Zeros or nines may be a missing date, but in a code or an amount they're a value.
 pub fn Field.is_blank(self, cell: Str) -> Bool {
   if @format.kind == :date { return dates.is_missing(@format.label, cell) }
   cell.trim_chars(spaces).is_empty()

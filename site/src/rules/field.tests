@@ -33,6 +33,17 @@ test "zeros are a missing date, but a real amount" {
   expect shown(:sign_first, "00000000", may_be_blank: true) == "0.00"
 }
 
+test "nines are a missing date too, but not among zeros or spaces, and not in another kind" {
+  expect shown(:yyyy_mm_dd, "9999-99-99", may_be_blank: true) == ""
+  expect shown(:yymmdd, "999999", may_be_blank: true) == ""
+  expect shown(:yymmdd, "990909", may_be_blank: true) == "1999-09-09"
+  expect shown(:yymmdd, "991231", may_be_blank: true) == "1999-12-31"
+  expect shown(:dd_mm_yy, " 9/ 9/99", may_be_blank: true) == "isn't a DD/MM/YY date"
+  expect shown(:yyyymmdd, "9999    ", may_be_blank: true) == "isn't a YYYYMMDD date"
+  expect shown(:sign_first, "99999999", may_be_blank: true) == "999999.99"
+  expect shown(:digits, "99999999", may_be_blank: true) == "99999999"
+}
+
 test "text is trimmed, and filler has no value" {
   expect shown(:printable, " J MÜLLER  ") == "J MÜLLER"
   expect shown(:printable, "   ") == ""
@@ -60,8 +71,8 @@ test "each date format reads 25 March 2026 as it writes it" {
   for (format, cell) in written { expect shown(format, cell) == "2026-03-25" }
 }
 
-test "in every format, a date is blank if it has just zeros or spaces between its separators" {
-  filling = each("0", " ")
+test "in every format, a date is blank if it has just zeros, spaces or nines between separators" {
+  filling = each("0", " ", "9")
   for format in Format.all.filter(format => format.kind == :date) {
     cell = format.label.replace("Y", filling).replace("M", filling).replace("D", filling)
     expect (cell, shown(format, cell)) == (cell, "is blank")

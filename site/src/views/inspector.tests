@@ -150,6 +150,15 @@ test "a date of zeros is blank, though it has its dashes" {
   expect parsed_values(tab) == ["2026-03-14", ""]
 }
 
+test "a date of nines fails until it may be blank, as one of zeros does" {
+  tab = open_tab("/")
+  open_painted(tab, ["20261102", "99999999", "00000000", "99991231"], "Date", 1, 8)
+  expect tab.texts(css(".stray .number")) == ["2", "3"]
+  expect tab.texts(css(".stray .reason")) == ["date_1 is blank", "date_1 is blank"]
+  tab.click("May be blank")
+  expect parsed_values(tab) == ["2026-11-02", "", "", "9999-12-31"]
+}
+
 test "whole amounts with commas can be read in two ways, and the panel says so" {
   tab = open_tab("/")
   open_painted(tab, ["    950", "  1,234", " 12,500"], "Amount", 1, 7)
