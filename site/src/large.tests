@@ -1,7 +1,7 @@
 // The largest sample that the page takes. `stet profile` on this file times each step.
-import test_tabs { css, open_tab }
+import test_tabs { BrowserTab, css, open_tab }
 import ./example { example_sample }
-import ./steps { paint, parsed_values, type_tabs }
+import ./steps { paint, parsed_values, sweep, type_tabs }
 
 test "ten thousand lines are split, drafted and exported" with test_tabs {
   set_time_limit(120s)
@@ -64,4 +64,48 @@ test "the last two of ten thousand lines settle a date's order and an overpunch"
   tab.click("Apply to amount_8")
   expect tab.texts(css(".tally")) == ["10,000 of 10,000 lines parsed"]
   expect parsed_values(tab)[..2] == ["2026-11-02", "123.45"]
+}
+
+// Ten thousand lines of 420 columns, painted as 48 fields. The second field is selected.
+fn open_accounts() -> BrowserTab {
+  rows: List<Text> = List.filled_by(10_000, at => {
+    "20261102{(at * 7).zero_pad(11)}-NORTHERNBANK{(at % 1000).zero_pad(3)}".repeat(12)
+  })
+
+  tab = open_tab("/")
+  tab.add_file("BIG.DAT", "text/plain", rows.join("\n").bytes)
+  tab.drop_files(css(".sheet"), ["BIG.DAT"])
+  tab.click("Open these lines")
+  tab.click("Draft")
+  expect tab.texts(css(".file")) == ["BIG.DAT · 10,000 lines · 420 columns"]
+  expect tab.count(css(".tag")) == 48
+  sweep(tab, 10, 10)
+  tab
+}
+
+test "a name that's just been typed is exported, and stays with its own field" with test_tabs {
+  set_time_limit(120s)
+  tab = open_accounts()
+  tab.type("Name", "closing_balance")
+  tab.click("Export")
+  tab.click(css(".entry .name", text: "table-records.csv"))
+  expect tab.has_text(css(".preview"), "line,date_1,closing_balance,")
+  tab.click("Close")
+
+  tab.click(css(".tag .name", text: "date_1"))
+  tab.type("Name", "opened")
+  tab.click(css(".tag .name", text: "closing_balance"))
+  expect tab.value("Name") == "closing_balance"
+  expect tab.texts(css(".tag .name"))[..2] == ["opened", "closing_balance"]
+}
+
+// A test's clock is simulated, so only its time limit can tell. If each letter tested every cell
+// again, these 400 would take four minutes.
+test "letters keep up in a field's name and a layout's" with test_tabs {
+  set_time_limit(90s)
+  tab = open_accounts()
+  name = "long_name_".repeat(20)
+  tab.type("Name", name)
+  tab.type("Layout name", name)
+  expect tab.texts(css(".tag.selected .name")) == [name] and type_tabs(tab) == ["{name} (10,000)"]
 }
