@@ -109,3 +109,17 @@ test "letters keep up in a field's name and a layout's" with test_tabs {
   tab.type("Layout name", name)
   expect tab.texts(css(".tag.selected .name")) == [name] and type_tabs(tab) == ["{name} (10,000)"]
 }
+
+// Here the page has the most to work out: a marker, cards, unfit lines and a date's panel.
+test "letters keep up whatever else is on show" with test_tabs {
+  set_time_limit(90s)
+  tab = open_accounts()
+  paint(tab, "Marker", 21, 21)
+  paint(tab, "Date", 37, 44)
+  expect tab.count(css(".shift")) > 0 and tab.texts(css(".strays .badge")) == ["10,000"]
+
+  name = "long_name_".repeat(20)
+  tab.type("Name", name)
+  tab.type("Layout name", name)
+  expect tab.texts(css(".tag.selected .name")) == [name] and type_tabs(tab) == ["{name} (10,000)"]
+}
