@@ -32,7 +32,7 @@ Undo takes back your last 200 changes, including a new sample.
 | Amounts keep every digit. | An amount's value is exactly what its cell states: all its digits apart from zeros in front, the digit that an overpunch stands for, its sign, and its point where the cell or the field's Decimals put it. A cell with a character that its format doesn't use is refused, and so is one with no decimal mark that stops two or more columns short. Two or more columns filled with digits are accepted, along with the sign or overpunch that Digits, Sign last or Overpunch has. | Writing the value to the screen, and which other arrangements of digits, spaces, signs and marks count as amounts. |
 | A suggested boundary reduces the failures. | The suggested layout has fewer failing cells than the current one, over all of that layout's lines, and the two counts that come with it are the true ones. It mends more of its own field's cells than it alters. Its example is the first line whose cell doesn't fit now and would fit afterward. This holds for Overpunch cards too, because each suggestion is checked, by counting, before it's offered. | That the search finds the right boundary, or any, that the card shows its example's value, and the Apply button. |
 | A suggestion says which good values it would change. | It lists every field, its own or a neighbor, in which a cell that fits now would get another value or stop fitting. Each comes with the true count of those cells, and the first of them. | Drawing them on the card. |
-| A suggestion keeps the layout's other fields. | No field is added or dropped. The one that it names keeps its name, kind and settings, though a date or an amount may change format, and each of its edges moves three columns at most. A neighbor that it touched, or would overlap, may have its nearer edge moved to meet it. Nothing else changes. | |
+| A suggestion keeps the layout's other fields. | No field is added or dropped. The one that it names keeps its name, kind and settings, though a date or an amount may change format, and each of its edges moves three columns at most. A neighbor that it touched, or would overlap, may have its nearer edge moved to meet it. Nothing else changes. | The page searches without the names, and puts them back on each card. |
 | An amount that could end in an overpunch is never offered only the move that cuts it off. | If Overpunch, in the columns that the amount has, would alter no value that fits now and would mend two lines, or the only line, with an overpunch among them, then it's offered, and before any other suggestion that changes that amount. No suggestion for another field cuts off an overpunch that's being read already. | The card for an amount that's painted too wide, that a lone cell among several gets no card, and the order on the screen. |
 | Where a slide is allowed, the move that leaves the sign behind is never offered alone. | If a card trims an amount's front, and a slide is allowed in that card's format, in Sign last or in Overpunch, then an earlier card slides the amount that far and reads a sign in the columns that it takes in. That's for lines that each have their own number, as a sample's do. | A slide that needs Point or Comma where its card has neither or the other, which format a slide takes, that it's the very card before, and that none is offered where it isn't allowed. |
 | Overpunch isn't offered where there is none. | If a suggestion makes an amount an Overpunch, some cell that it mends ends in one. That's checked before each is offered. | |
@@ -101,7 +101,7 @@ The proofs are about the functions in `site/src/rules/`. That the page gives the
 - A blank date, amount or code fails, unless its field may be blank. A date of zeros or of nines is blank, and so are `0000-00-00`, `9999-99-99` and `  /  /  ` in a format that has separators there. Nines among spaces aren't, since ` 9/ 9/99` or a cut `9999    ` may be a real date. Filler has to be spaces or zeros, unless you tell it to ignore what's there.
 - Years run from 1900 to 2099, with 9999 too. Two-digit years are 1950 to 2049.
 - A column is a character, not a byte, and a short line reads as if padded with spaces. Byte-order marks at the start of a file are dropped. A file that isn't UTF-8 is read as Latin-1. EBCDIC and packed decimals have to be converted first.
-- A sample may have 10,000 lines of 2,000 characters, and a larger one is refused whole. At that size, with every column painted, a change takes about 4 seconds, and so does each letter of a name. At 3,000 lines of 400 it's about half a second.
+- A sample may have 10,000 lines of 2,000 characters, and a larger one is refused whole. At that size, with every column painted, a change takes about 4 seconds, and at 3,000 lines of 400 about half a second. Typing a name tests no line again, so a letter takes under a tenth of a second at the largest size, and is saved at once.
 - A split makes layouts for the 12 commonest marks, and you can add others. A layout that you've painted or named goes to the mark where its own lines fit best. If other layouts have taken those marks, it's kept with no lines.
 - A boundary is suggested up to three columns away, for up to three fields at a time, not counting the Overpunch cards and the slides. It isn't suggested to mend one lone cell among several, or if it would alter as many of its own field's good values as it mends. In a long sample the search tries some 70 lines, and what it finds is then checked on all of them.
 - CSV is written exactly, for programs. A spreadsheet would drop zeros, round long amounts or run formulas as it opened such a file, so tick "For a spreadsheet" for one.
@@ -111,7 +111,7 @@ The proofs are about the functions in `site/src/rules/`. That the page gives the
 ## The code
 
 - `site/src/rules/` has the rules and the searches, with no vars or views. The claims that the table above rests on are in sample, layout, strokes, pieces, field, amounts, formats, guess, shifts, slides, alterations, readings, plan, splitting, report and exports. The longer lemmas are in its `proofs/`.
-- `site/src/` has the state. `work.stet` holds the sample and the plan, and `brush.stet` the stroke that's under way.
+- `site/src/` has the state. `work.stet` holds the sample and the plan, and `brush.stet` the stroke that's under way. Whatever reads every line should go by `work.unnamed_plan` or `work.unnamed_layout`, or it's done again for each letter of a name.
 - `site/src/views/` draws the page. Each file's tests and styles are beside it.
 
 It uses Stet's look, data_table, panes, code_view, undo, uploads, icons, dialog, menus, tabs, toasts, tooltips and shortcuts. Two parts that might have fitted are left out. The sheet isn't a data_table or a code_view, since it's painted by character column and not by cell or line. The field for pasting is a plain textarea and not a `CodeField`, since a sample needs no coloring or indenting. The table's sorting is off, because it would order amounts as text.

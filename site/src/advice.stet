@@ -9,9 +9,11 @@ import ./work
 // The search for a marker depends on the sample alone, so painting doesn't repeat it.
 live found_markers = markers.find(work.sample.lines, work.sample.width)
 
-pub live suggested_shifts = shifts.suggest(work.layout, work.lines)
+live found_shifts = shifts.suggest(work.unnamed_layout, work.lines)
+
+pub live suggested_shifts = @found_shifts.map(shift => shift.with_names_of(work.layout))
 pub live suggested_markers = if work.plan.marker is none { @found_markers } else { [] }
-pub live unpainted = gaps.gaps_with_data(work.layout, work.lines, work.sample.width)
+pub live unpainted = gaps.gaps_with_data(work.unnamed_layout, work.lines, work.sample.width)
 
 // The suggestion that the pointer or the focus is on. It's looked up, so it's never a stale one.
 var pointed_at: ShiftId? = none

@@ -28,9 +28,18 @@ var history = undo.History<Snapshot>.new(max_steps: 200)
 var renaming: Text? = none
 
 pub live layout = @plan.types[@active].layout
-pub live lines = @plan.lines_of(@active, @sample.lines)
-pub live failing_lines = @lines.filter(line => @layout.fields.any(field => not field.fits(line)))
-pub live strays = report.strays(@plan, @sample.lines)
+
+// Whatever reads every line goes by these two. They stay the same while a name is typed, so none of
+// that is done again for each letter.
+pub live unnamed_plan = @plan.without_names()
+pub live unnamed_layout = @unnamed_plan.types[@active].layout
+
+pub live lines = @unnamed_plan.lines_of(@active, @sample.lines)
+
+pub live failing_lines =
+  @lines.filter(line => @unnamed_layout.fields.any(field => not field.fits(line)))
+
+pub live strays = report.strays(@unnamed_plan, @sample.lines)
 pub live selected = @layout.field_at(try @cursor)
 pub live can_undo = @history.can_undo()
 pub live can_redo = @history.can_redo()

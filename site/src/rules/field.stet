@@ -30,6 +30,13 @@ pub fn Field.title(self) -> Text {
 
 pub fn Field.moved_to(self, span: Span) -> Field { Field { ..self, span } }
 
+pub fn Field.named(self, name: Str) -> Field { Field { ..self, name } }
+
+// So the page can test cells without the names, and needn't test them again when one changes.
+pub proof fn name_changes_no_value(field: Field, name: Str, cell: Str) {
+  claim field.named(name).value_of(cell) == field.value_of(cell)
+}
+
 // Only its columns may differ, and for a date or an amount, its format. So it hasn't been loosened
 // into text or filler, which any cell would fit.
 pub spec fn keeps_settings(was: Field, now: Field) -> Bool {

@@ -38,6 +38,22 @@ pub fn Layout.checked(take fields: List<Field>) -> Layout? {
   Layout { fields }
 }
 
+pub fn Layout.without_names(self) -> Layout {
+  claim result.fields == @fields.map(field => Field { ..field, name: "" })
+
+  Layout { fields: @fields.map(field => field.named("")) }
+}
+
+// Each field takes the name of the one in its position there.
+pub fn Layout.with_names_of(self, other: Layout) -> Layout {
+  require other.fields.size == @fields.size
+  claim result.fields.size == @fields.size and every at, field in @fields {
+    result.fields[at] == Field { ..field, name: other.fields[at].name }
+  }
+
+  Layout { fields: List.filled_by(@fields.size, at => @fields[at].named(other.fields[at].name)) }
+}
+
 pub fn Layout.index_at(self, column: Int) -> Int? {
   @fields.find_where(field => field.span.has(column))
 }

@@ -74,6 +74,23 @@ pub fn Plan.set_layout(edit self, index: Int, take layout: Layout) {
 
 pub fn Plan.rename(edit self, index: Int, name: Str) { @types[index].name = name }
 
+pub fn Plan.without_names(self) -> Plan {
+  claim result.marker == @marker and result.types.size == @types.size
+  claim every at, record in @types {
+    result.types[at].marks == record.marks
+      and result.types[at].layout.fields == record.layout.fields.map(field => field.named(""))
+  }
+
+  Plan {
+    marker: @marker,
+    types: @types.map(record => RecordType {
+      name: "",
+      marks: record.marks,
+      layout: record.layout.without_names(),
+    }),
+  }
+}
+
 // Every line is then of the one type that's kept.
 pub fn Plan.without_marker(self, index: Int) -> Plan {
   claim result.marker is none and result.types == [RecordType { ..@types[index], marks: [] }]

@@ -81,6 +81,23 @@ pub fn Shift.id(self) -> ShiftId {
   ShiftId { was: @was.span, now: @now.span, format: @now.format }
 }
 
+// The same suggestion, for a layout that differs from its own only in its names.
+pub fn Shift.with_names_of(self, layout: Layout) -> Shift {
+  require layout.fields.size == @layout.fields.size and @layout.fields.get(@index) == @now
+
+  name = layout.fields[@index].name
+  Shift {
+    ..self,
+    was: @was.named(name),
+    now: @now.named(name),
+    layout: @layout.with_names_of(layout),
+    alterations: @alterations.map(one => {
+      own_name = layout.fields[one.index].name
+      Alteration { ..one, was: one.was.named(own_name), now: one.now.named(own_name) }
+    }),
+  }
+}
+
 // The best suggestion comes first, except that an amount is offered as Overpunch before any move
 // that changes it, and a slide just before the move that would leave its sign behind.
 pub fn suggest(layout: Layout, lines: [Line]) -> List<Shift> {

@@ -241,3 +241,20 @@ test "an amount with a point is slid to its sign, unless that column is painted"
   paint(tab, "Amount", 1, 9)
   expect tab.texts(css(".shift .what")) == ["Move amount_1 from 1–9 to 2–9, as Point (1,234.56)"]
 }
+
+test "a card and its preview follow the names as they're typed, and applying it keeps them" {
+  tab = open_tab("/")
+  open_painted(tab, ["1234720260314", "0050720261125"], "Amount", 1, 4)
+  paint(tab, "Date", 5, 12)
+  tab.type("Name", "due")
+  tab.click(css(".tag .name", text: "amount_1"))
+  tab.type("Name", "fee")
+  expect tab.texts(css(".shift .what")) == ["Move due from 5–12 to 6–13"]
+  expect tab.texts(css(".alteration strong")) == ["It changes 2 values of fee."]
+  expect tab.has_text(css(".strays"), "due “72026031”")
+  tab.hover(css(".shift .what"))
+  expect spans(tab) == ["1–5", "6–13"] and tab.texts(css(".tag .name")) == ["fee", "due"]
+  tab.click("Apply to due")
+  tab.reload()
+  expect spans(tab) == ["1–5", "6–13"] and tab.texts(css(".tag .name")) == ["fee", "due"]
+}

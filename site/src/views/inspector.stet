@@ -14,7 +14,7 @@ pub view Inspector() {
   <section class="inspector" aria-label="Field">
     if work.selected is some(field) {
       <Settings field={field}/>
-      <Verdict field={field}/>
+      <Verdict field={field.named("")}/>
     } else {
       <Welcome/>
     }
@@ -160,6 +160,7 @@ view Bounds(span: Span) {
   }
 }
 
+// This reads every line, so it's given the field without its name.
 view Verdict(field: Field) {
   live failing = work.lines.filter(line => not field.fits(line))
   live verb = if @failing.size == 1 { "doesn't" } else { "don't" }

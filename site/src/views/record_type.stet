@@ -68,7 +68,7 @@ view TypeMenu() {
 }
 
 view Unclaimed() {
-  live groups = splitting.unclaimed(work.plan, work.sample.lines)
+  live groups = splitting.unclaimed(work.unnamed_plan, work.sample.lines)
 
   if not @groups.is_empty() {
     <p class="muted">"{@groups.size.with_noun("value has", "values have")} no layout:"</p>

@@ -15,7 +15,9 @@ pub view Results() {
   </div>
 }
 
-live parsed = report.table_of(work.plan, work.active, work.sample.lines)
+// The headings are apart from the rows, so that a new name doesn't parse every line again.
+live headings = report.table_of(work.plan, work.active, [])
+live rows = report.table_of(work.unnamed_plan, work.active, work.sample.lines).rows
 
 // Rows stay in the file's order. The table would sort an amount as text, so nothing is sortable.
 fn columns_of(parsed_table: Table) -> List<Column> {
@@ -44,27 +46,27 @@ fn width_of(field: Field) -> data_table.Width {
 }
 
 view ParsedTable() {
-  live columns = columns_of(@parsed)
-  live table = data_table.table(@parsed.rows, row => "{row.line_number}", @columns, is_paged: false)
+  live columns = columns_of(@headings)
+  live table = data_table.table(@rows, row => "{row.line_number}", @columns, is_paged: false)
 
   // The table is often wider than its box, so it follows the selected field.
   task follow_selection {
     restart on work.selected?.span
 
-    index = @parsed.fields.find_where(field => field.span == work.selected?.span) else return
+    index = @headings.fields.find_where(field => field.span == work.selected?.span) else return
     await next_draw()
     Window.scroll(
       "parsed-rows",
-      @parsed.fields.first_items(index).sum(field => Int(width_of(field))) - 60,
+      @headings.fields.first_items(index).sum(field => Int(width_of(field))) - 60,
       0,
     )
   }
 
   <section class="parsed" aria-label="Parsed table">
     <header>
-      <h2>{@parsed.title}</h2>
+      <h2>{@headings.title}</h2>
       <span class="muted tally">
-        "{@parsed.rows.size.with_commas()} of {work.lines.size.with_noun("line", "lines")} parsed"
+        "{@rows.size.with_commas()} of {work.lines.size.with_noun("line", "lines")} parsed"
       </span>
     </header>
     <data_table.Table

@@ -5,6 +5,10 @@ import ../viewport { Scope }
 import ../work
 
 pub view TypeTabs() {
+  live counts = List.filled_by(work.unnamed_plan.types.size, index => {
+    work.unnamed_plan.lines_of(index, work.sample.lines).size
+  })
+
   <tabs.Tabs
     id="types"
     aria-label="Layouts"
@@ -18,7 +22,7 @@ pub view TypeTabs() {
     view label(index) {
       if work.plan.types.get(index) is some(record) {
         <span class="title">{record.title()}</span>
-        <span class="count">{work.plan.lines_of(index, work.sample.lines).size.with_commas()}</span>
+        <span class="count">{@counts[index].with_commas()}</span>
       }
     }
   </tabs.Tabs>
