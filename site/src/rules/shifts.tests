@@ -380,3 +380,53 @@ test "however few its debits, an amount that's painted to the left is first offe
       == are_debits.map(is_debit => Text(if is_debit { "-123.45" } else { "123.45" }))
   }
 }
+
+// A code or an amount in columns 1–2 touches an amount in 3–7, and a third field may begin at 8.
+table Lead | text: Str {
+  letters  | "ABC"
+  blank    | "  T"
+  digits   | "12 "
+  punched  | "1NT"
+}
+
+table Body | text: Str {
+  debit    | "0123- "
+  credit   | "0123  "
+  punched  | "0123N "
+  longer   | "01234-"
+  point    | "1.23- "
+  comma    | "1,23+ "
+  garbage  | "????-?"
+}
+
+type Records = List<(Lead, Body)> where it.size <= 6
+
+test "every card is different, and a slide is only added where it's allowed" (
+  records: Records,
+  left: Format,
+  amount: Format,
+  has_third: Bool,
+) {
+  lines = lines_of(records.map(((lead, body)) => "{lead.text}{body.text}"))
+  layout = layout_of([
+    (if left.kind == :date { Format.mixed } else { left }, 1, 2),
+    (if amount.kind == :amount { amount } else { Format.sign_first }, 3, 7),
+    (Format.ignored, if has_third { 8 } else { 20 }, 20),
+  ])
+
+  shifts = suggest(layout, lines)
+  expect Set.of(shifts.map(shift => shift.id())).size == shifts.size
+
+  // The search finds one move for a field, so if that's the trim, any other to the right is a
+  // slide.
+  trim =
+    shifts.first_where(shift => shift.index == 1 and shift.now.span == columns(4, 7)) else return
+  if trim.now.format == :overpunch { return }
+  for slide in shifts.filter(shift => shift.index == 1 and shift.now.span == columns(4, 8)) {
+    expect not has_third
+    expect lines.any(line => slide.now.fits(line) and line.at(7) is '+' | '-' | 'N')
+    next = shifts[(shifts.find(slide) else panic("it's one of them")) + 1]
+    expect next.layout.fields[1].span == columns(4, 7)
+      and slide.failures_after <= next.failures_after
+  }
+}
