@@ -55,6 +55,13 @@ pub fn resized(layout: Layout, index: Int, span: Span, lines: [Line]) -> Layout?
       and next.fields[index].span == span
   }
 
+  // The page picks a decimal mark again, but doesn't swap one that was chosen or loaded.
+  claim if result is some(next) {
+    (was, now) = (layout.fields[index], next.fields[index])
+    (not now.is_guessed or guess.has_best_mark(now, lines))
+      and (was.is_guessed or now.format != was.format.other_mark())
+  }
+
   var changed = try layout.reshaped(index, span, true)
   changed.paint(guess.resized(layout.fields[index], span, lines))
   changed
