@@ -34,7 +34,7 @@ Undo takes back your last 200 changes, including a new sample.
 | A suggestion says which good values it would change. | It lists every field, its own or a neighbor, in which a cell that fits now would get another value or stop fitting. Each comes with the true count of those cells, and the first of them. | Drawing them on the card. |
 | A suggestion keeps the layout's other fields. | No field is added or dropped. The one that it names keeps its name, kind and settings, though a date or an amount may change format, and each of its edges moves three columns at most. A neighbor that it touched, or would overlap, may have its nearer edge moved to meet it. Nothing else changes. | The page searches without the names, and puts them back on each card. |
 | An amount that could end in an overpunch is never offered only the move that cuts it off. | If Overpunch, in the columns that the amount has, would alter no value that fits now and would mend two lines, or the only line, with an overpunch among them, then it's offered, and before any other suggestion that changes that amount. No suggestion for another field cuts off an overpunch that's being read already. | The card for an amount that's painted too wide, that a lone cell among several gets no card, and the order on the screen. |
-| Where a slide is allowed, the move that leaves the sign behind is never offered alone. | If a card trims an amount's front, and a slide is allowed in that card's format, in Sign last or in Overpunch, then an earlier card slides the amount that far and reads a sign in the columns that it takes in. That's for lines that each have their own number, as a sample's do. | A slide that needs Point or Comma where its card has neither or the other, which format a slide takes, that it's the very card before, and that none is offered where it isn't allowed. |
+| Where a slide is allowed, the move that leaves the sign behind is never offered alone. | If a card trims an amount's front, and a slide is allowed, on the terms below, in that card's format, in Sign last or in Overpunch, then an earlier card slides the amount that far and reads a sign in the columns that it takes in. That's for lines that each have their own number, as a sample's do. | A slide that needs Point or Comma where its card has neither or the other, which format a slide takes, that it's the very card before, and that none is offered where it isn't allowed. |
 | Overpunch isn't offered where there is none. | If a suggestion makes an amount an Overpunch, some cell that it mends ends in one. That's checked before each is offered. | |
 | A date or a decimal mark that can be read in two ways says so. | The formats that are found are exactly those that fit every cell that the field's own does, and give a different value for some. A date is compared with every other date format, and Point and Comma with each other. Each comes with a line that it reads differently, and its true value there. | That it's the first such line, how each format reads a cell, and drawing them in the panel. |
 | Of Point and Comma, the page picks the one that fits more. | When it picks either for an amount that's painted or resized, the other fits no more of the cells. Resizing never swaps one that you chose or loaded for the other. | The same pick in Draft and on a card, and that the page picks one of the two at all. |
@@ -59,7 +59,7 @@ The proofs are about the functions in `site/src/rules/`. That the page gives the
 **A sign just past an amount's last column** may be its own, if it's painted too far to the left. So where a card would drop columns from an amount's front and keep its end, another card, just before it, slides the amount right by that many columns and keeps its width.
 
 - The columns that it takes in have to be unpainted, some cell that fits has to end in a sign or an overpunch there, on any of the layout's lines, and it may leave no more failures than the other card. The rules for every suggestion apply to it too.
-- It takes the first format that does all that, of the other card's own, Sign last, Overpunch and the one that the brush would pick. So `0012345-` isn't read as a whole amount in Point, unless you chose that.
+- It takes the first format that does all that, of the other card's own, Sign last, Overpunch and the one that the brush would pick. Point and Comma would read `0012345-` as a whole amount, so they're only tried where you chose them or some cell has their marks.
 - The other card may be a neighbor's that grows into the amount. If two cards would get the same slide, it's shown once, before the first.
 
 **A boundary between two runs of digits** may be wrong for both of its fields, or for neither. So a suggestion may give a neighbor a digit or take one away, and its card says how many values that changes and shows the first.
@@ -68,7 +68,7 @@ The proofs are about the functions in `site/src/rules/`. That the page gives the
 
 - Where a field has just one kind of mark, the page picks the format that takes it as the decimal mark. But wherever it picks Point or Comma, it takes the other if more of the layout's cells fit that, so one `1,012,500` settles a column of `1,234`. The other also beats Digits if it clearly fits more, as when every amount has millions.
 - With nothing to settle it, `1,234` reads as 1.234, which is wrong for whole amounts. The field's panel names the other format for as long as that fits too.
-- The page picks when you paint or draft an amount, and again when you resize it or apply a suggestion. Point or Comma that you chose or loaded is only swapped for the other if you apply a card that says so.
+- The page picks when you paint or draft an amount, and again when you resize it or apply a suggestion. Point or Comma that you chose or loaded is only swapped for the other if you apply a card that says so. After a reload, it counts as loaded.
 
 **An amount that stops short of its last column** may be aligned to the left, or on a line that broke off. A Point or Comma cell with no decimal mark fits only if at most one space follows it, and one with a decimal mark may have any number. So these cuts still go unseen, unless a later field fails:
 
@@ -87,6 +87,7 @@ The proofs are about the functions in `site/src/rules/`. That the page gives the
 ## Limits
 
 - The E of EUR, or any other letter from A to R just after an amount, can pass for an overpunch, so it gets a slide too.
+- A slide keeps the amount's width, and only goes with a card that keeps its end. So other cards can still leave a sign behind: `T0012345-` painted at 1–7 is only trimmed to 2–7. And if a code has taken the sign from `0012345-SAV`, and every cell of that code fits, the only card reads the amount as Digits.
 - One `-0001234` among overpunched amounts leaves only the move that cuts the overpunches off, since Overpunch would alter that value.
 - A move that changes a neighbor's good values is offered, and its card says so.
 - The closest dates win, even if a few then fail. So a hundred of `021126` with `131126` and `271126` are read month first, and those two turn red. Otherwise one impossible date could turn a whole column around, with nothing red.
