@@ -17,9 +17,45 @@ It opens on a made-up bank file, with one field painted a column out.
 2. **Paint.** Pick a brush and drag across some columns. Cells that don't fit turn red. Click a field to name it or change its format, and drag the edge of its tag to resize it. A finger paints along the ruler, and the keyboard with Shift, the arrows and Enter. **Draft** guesses fields for whatever isn't painted yet.
 3. **Apply** a suggested boundary. Point at it or Tab to it first, to see what it would do.
 4. **Split** by a suggested marker column, or paint one with the Marker brush. Each kind of record gets its own layout.
-5. **Export** the layouts as JSON or CSV, a CSV table for each, and the lines that fit none. The JSON can be loaded again, to test another file.
+5. **Check** the file against its own counts and sums, by making a trailer's field a total in its panel.
+6. **Export** the layouts as JSON or CSV, a CSV table for each, the results of any totals, and the lines that fit none. The JSON can be loaded again, to test another file.
 
 Undo takes back your last 200 changes, including a new sample.
+
+## Totals
+
+A boundary between two runs of digits can be wrong with nothing red. A file's own control totals can show that.
+
+**Making one.** In a field's panel you can make it a total, change that or remove it. Its layout's lines are then its trailers.
+
+- A Digits code can count the lines of one or more layouts, which may include its own.
+- An Amount can be the sum of one or more terms. A term is another Amount, of any layout, added or subtracted. It can be limited to the lines where one code of its layout has one of the values that you list. Those are matched exactly, so `01` isn't `1`.
+- The panel offers, for one click, each plain sum of one amount, and each count of one layout or of all, that agrees on every trailer and isn't always zero. Lines that are left below the last trailer don't stop an offer. A count of all means the layouts that there are then.
+
+**Checking it.** A trailer covers its own line and those above, back to just after the previous line of its layout, or to the start. Each total gets one result for each trailer.
+
+- It's **unchecked** if a covered line is unfit and is the trailer, belongs to a layout that the total uses, or has a marker with no layout. The result names the first such line. Blank lines are passed over, and an unfit trailer still ends its batch.
+- Otherwise it **agrees** or **differs**. The difference is stated minus found.
+- If lines of a layout that it uses have no trailer below them, it gets one more unchecked result, which names the first.
+- The arithmetic is exact, for any number of digits. `12.500` equals `12.50`, `-0.00` equals zero, and a blank counts as zero. A found sum and its difference have as many decimals as the most precise value involved, the stated one included.
+- The stated value is given as its table has it, so a count keeps its leading zeros and a blank stays blank.
+
+**Seeing it.** Above the table, the page says how many results agree, differ and are unchecked, and can list them with those that don't agree first. Clicking one shows its line. A cell that differs is underlined in amber. It isn't a failure, and its line stays in its table. Export adds totals.csv, in order of line and then column.
+
+**Keeping it.** Totals are saved with the layouts, and are in layouts.json. A file with an impossible total is refused, with the reason.
+
+- A total follows its fields when they're renamed, resized or moved by a suggestion, or shortened by painting or erasing over one end. It follows its layouts through a split.
+- If a field or layout that it needs goes, or no longer has a suitable kind or format, the whole total is removed and the page says so. It never passes to another field.
+- A field that's cut in two counts as gone, since neither half is the field. So does a layout whose lines are read as another's, and one that has no name or fields when the marker changes.
+
+**What totals can't check.**
+
+- Mistakes that cancel out, such as two amounts that are swapped, or one too high and another as much too low.
+- A mistake that the total shares with its terms. If both have the wrong Decimals, or both lose a sign or a last digit that's always 0, they still agree.
+- Any field that no total uses, and any line that a term's values leave out. A count says nothing about what's in its lines.
+- A whole batch that's missing along with its trailer, unless a file trailer covers it.
+- A header that states the totals of the lines below it, a balance that's carried from the previous trailer, a sum of codes such as account numbers, or a total that drops its highest digits when it overflows.
+- Whether an offered total is the one that the file means. It may agree by chance, above all on a single trailer.
 
 ## The rules that it keeps
 
