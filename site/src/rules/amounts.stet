@@ -193,7 +193,7 @@ fn padded_to(digits: [Ascii], size: Int) -> List<Ascii> {
   digits[(digits[..spare].find_where(digit => digit != '0') else spare)..].list()
 }
 
-fn digits_of(bytes: [u8]) -> List<Ascii> {
+pub fn digits_of(bytes: [u8]) -> List<Ascii> {
   claim result == bytes.filter(byte => byte.is_digit())
 
   var digits = List<Ascii>()
