@@ -23,10 +23,11 @@ pub fn preview(id: ShiftId?) { @pointed_at = id }
 
 pub fn accept(shift: Shift) {
   preview(none)
-  work.set_layout(shift.layout)
+  work.adjust_layout(shift.layout)
   work.select(shift.now.span.start)
 }
 
 pub fn draft_fields() {
-  work.set_layout(draft.drafted(work.layout, work.plan.marker, work.lines, work.sample.width))
+  drafted = draft.drafted(work.layout, work.plan.marker, work.lines, work.sample.width)
+  work.set_layout(drafted, work.layout.fields.map(field => drafted.fields.find(field)))
 }

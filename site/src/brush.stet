@@ -86,6 +86,7 @@ pub fn apply(ended: Stroke) {
     return
   }
 
-  work.set_layout(ended.applied(work.layout, work.lines) else return)
+  changed = ended.applied(work.layout, work.lines) else return
+  work.set_layout(changed, ended.heirs(work.layout, changed))
   work.select(ended.span().end - 1)
 }

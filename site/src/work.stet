@@ -1,14 +1,16 @@
 // The analyst's work: her sample, the plan that she's making of it, and her place in them. Every
 // change to the first two goes through this file, so that it's saved and can be undone.
 import extra/undo
+import widgets/toasts
 import ./rules/field { Field }
 import ./rules/layout { Layout }
-import ./rules/plan { Plan }
+import ./rules/plan { Plan, Revision }
 import ./rules/report
 import ./rules/sample { Sample }
 import ./rules/span { Span }
 import ./rules/splitting
 import ./rules/strokes
+import ./rules/totals { unmoved }
 import ./saved
 
 data Snapshot { sample: Frozen<Sample>, plan: Plan, active: Int }
@@ -59,20 +61,40 @@ pub fn open_type(index: Int) {
 // most lines.
 pub fn split(marker: Span) {
   if @plan.marker == marker { return }
-  next = splitting.split(@plan, marker, @sample.lines) else return
+  revision = splitting.split(@plan, marker, @sample.lines) else return
+  next = revision.plan
   main_type = List.filled_by(next.types.size, index => index).max_by(index => {
     count = next.lines_of(index, @sample.lines).size
     (count > 0, next.types[index].layout.fields.size, count)
   })
 
-  set_plan(next, main_type else 0)
+  revise(revision, main_type else 0)
   select(none)
 }
 
-pub fn set_layout(changed: Layout) {
-  var next = copy @plan
-  next.set_layout(@active, changed)
-  set_plan(next, @active)
+// For a change that keeps every field in its position, and adds none.
+pub fn adjust_layout(changed: Layout) {
+  set_layout(changed, unmoved(changed.fields.size))
+}
+
+// `heirs` has the position in the changed layout of each field that the open one has.
+pub fn set_layout(changed: Layout, heirs: List<Int?>) {
+  revise(@plan.with_layout(@active, changed, heirs), @active)
+}
+
+pub fn revise(revision: Revision, next_active: Int) {
+  titles = revision.lost.map(total => @plan.field(total.place).title())
+  if not titles.is_empty() { toasts.show(loss_notice(titles), kind: :warning, duration: 20s) }
+  set_plan(revision.plan, next_active)
+}
+
+fn loss_notice(titles: [Text]) -> Text {
+  what = match titles {
+    [title] => "The total of {title} was removed, since it needs"
+    else => "The totals of {titles.join(", ")} were removed, since each needs"
+  }
+
+  "{what} a field or a layout that has gone or no longer suits it. You can undo that."
 }
 
 pub fn set_plan(next: Plan, next_active: Int) {
@@ -93,9 +115,9 @@ pub fn open(take next_sample: Sample, next_plan: Plan) {
 
 pub fn rename_field(name: Str) {
   field = @selected else return
-  var changed = copy @layout, next = copy @plan
+  var changed = copy @layout
   changed.paint(Field { ..field, name })
-  next.set_layout(@active, changed)
+  next = @plan.with_layout(@active, changed, unmoved(changed.fields.size)).plan
   rename("field {@active} {field.span.start}", next)
 }
 
@@ -114,7 +136,7 @@ fn rename(subject: Str, next: Plan) {
 // Returns false, and does nothing, if the selected field would swallow a neighbor.
 pub fn resize_field(span: Span) -> Bool {
   index = @layout.index_at(@cursor else return false) else return false
-  set_layout(strokes.resized(@layout, index, span, @lines) else return false)
+  adjust_layout(strokes.resized(@layout, index, span, @lines) else return false)
   select(span.start)
   true
 }

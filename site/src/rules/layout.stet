@@ -103,6 +103,31 @@ pub fn Layout.paint(edit self, field: Field) {
   @fields = parts_before(@fields, field.span.start) + [field] + parts_after(@fields, field.span.end)
 }
 
+// Where each field is in `next`, which is this layout once `swept` has been painted over or erased.
+// A field that was cut in two has no heir, since neither half is more that field than the other.
+pub fn Layout.heirs_in(self, next: Layout, swept: Span) -> List<Int?> {
+  // An heir is the field itself, with its name and its settings, in columns that it had.
+  claim result.size == @fields.size and every at, was in @fields {
+    if result[at] is some(heir) {
+      next.fields.get(heir) is some(now)
+        and now == Field { ..was, span: now.span }
+        and was.span.start <= now.span.start
+        and now.span.end <= was.span.end
+        and (now.span == was.span or now.span.end <= swept.start or swept.end <= now.span.start)
+    }
+  }
+
+  @fields.map(field => next.fields.find(field.moved_to(try left_of(field.span, swept))))
+}
+
+// Painting exactly over a field with its own brush leaves it as it is.
+fn left_of(span: Span, swept: Span) -> Span? {
+  if span == swept { return span }
+  before = Span.checked(span.start, min(span.end, swept.start))
+  after = Span.checked(max(span.start, swept.end), span.end)
+  if before is none { after } else if after is none { before } else { none }
+}
+
 fn parts_before(fields: [Field], column: Int) -> List<Field> {
   proved require is_in_order(fields)
   claim is_in_order(result) and every part in result { part.span.end <= column }

@@ -1,7 +1,10 @@
-// All that's been worked out about a file: its record types, and the marker that tells them apart.
+// All that's been worked out about a file: its record types, the marker that tells them apart, and
+// its control totals.
+import ./field { Field }
 import ./layout { Layout }
 import ./sample { Line }
 import ./span { Span }
+import ./totals { Heirs, Place, Total, unmoved }
 
 // `marks` are the values that this type's lines have in the marker's columns.
 pub data RecordType { name: Text, marks: List<Text> = [], layout: Layout = Layout.empty() }
@@ -15,9 +18,17 @@ pub fn RecordType.title(self) -> Text {
 pub fn shown_mark(mark: Str) -> Text { mark.replace(" ", "␣") }
 
 // Without a marker there's one type, and every line is of it.
-pub type Plan { pub readonly marker: Span?, pub readonly types: List<RecordType> }
+pub type Plan {
+  pub readonly marker: Span?,
+  pub readonly types: List<RecordType>,
+  pub readonly totals: List<Total> = [],
+}
   claim @types.size >= 1 and (@marker is not none or @types.size == 1)
   claim are_marks_distinct(@types)
+  claim every total in @totals { total.is_possible(@types) }
+
+// A plan after a change, and the totals of the plan before it that couldn't be kept.
+pub data Revision { plan: Plan, lost: List<Total> }
 
 // No mark belongs to two types.
 spec fn are_marks_distinct(types: [RecordType]) -> Bool {
@@ -65,11 +76,69 @@ pub fn Plan.lines_of(self, index: Int, lines: [Line]) -> List<Line> {
   lines.filter(line => @type_of(line) == some(index))
 }
 
-pub fn Plan.set_layout(edit self, index: Int, take layout: Layout) {
-  claim @marker == old @marker
-  claim @types == (old @types).with_item_at(index, RecordType { ..(old @types)[index], layout })
+pub fn Plan.field(self, place: Place) -> Field {
+  place.field_in(@types) else panic("the plan has no such field")
+}
 
-  @types[index].layout = layout
+pub fn Plan.total_at(self, place: Place) -> Total? {
+  @totals.first_where(total => total.place == place)
+}
+
+// It takes the place of any total that its field had. This is none if it's impossible.
+pub fn Plan.with_total(self, total: Total) -> Plan? {
+  claim (result is not none) == total.is_possible(@types)
+  claim if result is some(next) {
+    (next.marker, next.types) == (@marker, @types) and next.total_at(total.place) == total
+  }
+
+  if total.flaw(@types) is not none { return none }
+  var kept = @totals
+  match kept.find_where(other => other.place == total.place) {
+    some(at) => kept[at] = total
+    none => kept.push(total)
+  }
+
+  Plan { ..self, totals: kept }
+}
+
+pub fn Plan.without_total(self, place: Place) -> Plan {
+  claim (result.marker, result.types) == (@marker, @types)
+
+  Plan { ..self, totals: @totals.filter(total => total.place != place) }
+}
+
+// Takes the marker and the types of `next`, and brings along each total that's still possible.
+pub fn Plan.revised(self, next: Plan, heirs: Heirs) -> Revision {
+  claim (result.plan.marker, result.plan.types) == (next.marker, next.types)
+
+  // No total passes to another field or loses a part, and none goes unreported.
+  claim every now in result.plan.totals {
+    any was in @totals { now.follows(was, heirs) }
+  }
+
+  claim every was in @totals {
+    result.lost.has(was) or any now in result.plan.totals { now.follows(was, heirs) }
+  }
+
+  var kept = List<Total>(), lost = List<Total>()
+  for was in @totals {
+    match was.followed(heirs) {
+      some(now) if now.flaw(next.types) is none => kept.push(now)
+      else => lost.push(was)
+    }
+  }
+
+  Revision { plan: Plan { ..next, totals: kept }, lost }
+}
+
+// `heirs` has the position in the new layout of each field of the old one.
+pub fn Plan.with_layout(self, index: Int, take layout: Layout, heirs: List<Int?>) -> Revision {
+  claim result.plan.marker == @marker
+  claim result.plan.types == @types.with_item_at(index, RecordType { ..@types[index], layout })
+
+  var types = @types
+  types[index].layout = layout
+  @revised(Plan { marker: @marker, types }, :fields(index, heirs))
 }
 
 pub fn Plan.rename(edit self, index: Int, name: Str) { @types[index].name = name }
@@ -88,33 +157,44 @@ pub fn Plan.without_names(self) -> Plan {
       marks: record.marks,
       layout: record.layout.without_names(),
     }),
+    totals: @totals,
   }
 }
 
 // Every line is then of the one type that's kept.
-pub fn Plan.without_marker(self, index: Int) -> Plan {
-  claim result.marker is none and result.types == [RecordType { ..@types[index], marks: [] }]
+pub fn Plan.without_marker(self, index: Int) -> Revision {
+  claim result.plan.marker is none
+  claim result.plan.types == [RecordType { ..@types[index], marks: [] }]
 
-  Plan { marker: none, types: [RecordType { ..@types[index], marks: [] }] }
+  @revised(
+    Plan { marker: none, types: [RecordType { ..@types[index], marks: [] }] },
+    :layouts(List.filled_by(@types.size, at => if at == index { some(0) } else { none })),
+  )
 }
 
 // These give none when the change makes no sense, as when it would leave no type at all.
 
-pub fn Plan.with_type(self, take record: RecordType) -> Plan? {
-  Plan.checked(@marker, @types + [record])
+pub fn Plan.with_type(self, take record: RecordType) -> Revision? {
+  @revised(try Plan.checked(@marker, @types + [record]), :layouts(unmoved(@types.size)))
 }
 
-pub fn Plan.without_type(self, index: Int) -> Plan? {
+pub fn Plan.without_type(self, index: Int) -> Revision? {
   var types = @types
   types.remove(index)
-  Plan.checked(@marker, types)
+  @revised(try Plan.checked(@marker, types), @heirs_without(index))
 }
 
 // Has the lines of one type read by another's layout.
-pub fn Plan.merged(self, index: Int, into: Int) -> Plan? {
+pub fn Plan.merged(self, index: Int, into: Int) -> Revision? {
   if index == into { return none }
   var types = @types
   types[into].marks.extend(@types[index].marks)
   types.remove(index)
-  Plan.checked(@marker, types)
+  @revised(try Plan.checked(@marker, types), @heirs_without(index))
+}
+
+fn Plan.heirs_without(self, index: Int) -> Heirs {
+  var positions = unmoved(@types.size - 1)
+  positions.insert(index, none)
+  :layouts(positions)
 }

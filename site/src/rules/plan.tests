@@ -21,9 +21,9 @@ test "types that can't be told apart are refused" {
 
 test "types are merged and removed, but never the last one" {
   plan = marked(["A", "B", "C"]) else panic("the marks differ")
-  expect types_in(plan.merged(0, 2)) == [1, 0, 1, none, none]
-  expect plan.merged(0, 2)?.types[1].title() == "Type C, A"
+  expect types_in(plan.merged(0, 2)?.plan) == [1, 0, 1, none, none]
+  expect plan.merged(0, 2)?.plan.types[1].title() == "Type C, A"
   expect plan.merged(1, 1) is none
-  expect types_in(plan.without_type(0)) == [none, 0, 1, none, none]
+  expect types_in(plan.without_type(0)?.plan) == [none, 0, 1, none, none]
   expect marked(["A"])?.without_type(0) is none
 }

@@ -1,7 +1,7 @@
 // Splits a file into record types by the values in a marker's columns.
 import ./layout { Layout }
 import ./markers { most_types }
-import ./plan { Plan, RecordType }
+import ./plan { Plan, RecordType, Revision }
 import ./sample { Line }
 import ./span { Span }
 
@@ -18,18 +18,19 @@ pub fn groups(marker: Span, lines: [Line]) -> List<Group> {
 // The commonest marks each get a type, and any other lines become strays. Each layout goes, with
 // its name, to the mark where its own lines fit best. If those marks are taken, it's kept with
 // none.
-pub fn split(plan: Plan, marker: Span, lines: [Line]) -> Plan? {
+pub fn split(plan: Plan, marker: Span, lines: [Line]) -> Revision? {
   // Nothing that was painted or named is lost.
   claim if result is some(next) {
     every record in plan.types {
       if record.layout.fields.size > 0 or not record.name.is_blank() {
-        any heir in next.types { inherits(heir, record) }
+        any heir in next.plan.types { inherits(heir, record) }
       }
     }
   }
 
   kept = commonest(groups(marker, lines))
   var types = kept.map(group => RecordType { name: "", marks: [group.mark] })
+  var heirs = List<Int?>.filled(plan.types.size, none)
   for index, record in plan.types {
     // A type is only ever replaced while it's untouched, so an heir stays.
     invariant every done in plan.types[..index] {
@@ -41,13 +42,15 @@ pub fn split(plan: Plan, marker: Span, lines: [Line]) -> Plan? {
     free = List
       .filled_by(kept.size, at => at)
       .filter(at => is_untouched(types[at]) and not own[at].is_empty())
-    match free.min_by(at => shortfall(record.layout, own[at])) {
+    best = free.min_by(at => shortfall(record.layout, own[at]))
+    heirs[index] = best else types.size
+    match best {
       some(at) => types[at] = RecordType { ..record, marks: [kept[at].mark] }
       none => types.push(without_marks(record))
     }
   }
 
-  Plan.checked(marker, types)
+  plan.revised(try Plan.checked(marker, types), :layouts(heirs))
 }
 
 fn is_untouched(record: RecordType) -> Bool {

@@ -1,7 +1,7 @@
 import ./helpers { columns, described, layout_of, lines_of }
 
-fn summary(plan: Plan?) -> List<Text> {
-  (plan else return []).types.map(
+fn summary(revision: Revision?) -> List<Text> {
+  (revision else return []).plan.types.map(
     record => "{record.title()}: {described(record.layout).join(", ")}"
   )
 }
@@ -25,7 +25,8 @@ test "splitting again by a wider marker keeps each layout with its lines" {
 
 test "past twelve marks, the rarest are left unclaimed" {
   lines = lines_of("ABCDEFGHIJKLMNN".char_list().map(char => "{char}"))
-  plan = split(Plan.single(Layout.empty()), columns(1, 1), lines) else panic("there are lines")
+  plan =
+    split(Plan.single(Layout.empty()), columns(1, 1), lines)?.plan else panic("there are lines")
   expect plan.types.size == 12
   expect unclaimed(plan, lines).map(group => group.mark) == ["L", "M"]
 }
@@ -49,7 +50,7 @@ test "wherever the marker moves, a layout reads only a mark that some of its own
   })
 
   plan = Plan.checked(marker, types) else panic("the marks differ")
-  next = split(plan, Span.between(now.0, now.1), lines) else panic("there are lines")
+  next = split(plan, Span.between(now.0, now.1), lines)?.plan else panic("there are lines")
   for at, heir in next.types {
     index = heir.name.to_int() else continue
     expect heir.marks.is_empty() or plan.lines_of(index, next.lines_of(at, lines)).size > 0

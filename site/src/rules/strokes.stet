@@ -5,6 +5,7 @@ import ./guess
 import ./layout { Layout, keeps_other_fields }
 import ./sample { Line }
 import ./span { Span }
+import ./totals { unmoved }
 
 pub type Tool = paint(Kind) | erase | marker
 
@@ -45,6 +46,14 @@ pub fn Stroke.applied(self, layout: Layout, lines: [Line]) -> Layout? {
   }
 
   changed
+}
+
+// Where each field of `layout` is in `changed`, which is what the stroke made of it.
+pub fn Stroke.heirs(self, layout: Layout, changed: Layout) -> List<Int?> {
+  match self {
+    :sweep(_, _, _) => layout.heirs_in(changed, @span())
+    :pull(_, _, _) => unmoved(layout.fields.size)
+  }
 }
 
 // A neighbor that touched the field goes on touching it. This is none if one would vanish.

@@ -43,7 +43,7 @@ fn change(make_change: fn(edit Field)) {
   make_change(edit field)
   var layout = copy work.layout
   layout.paint(field)
-  work.set_layout(layout)
+  work.adjust_layout(layout)
 }
 
 fn set_kind(kind: Kind) {

@@ -36,16 +36,16 @@ pub view TypeSettings() {
 
 fn merge_into(other: Int) {
   next = work.plan.merged(work.active, other) else return
-  work.set_plan(next, if other > work.active { other - 1 } else { other })
+  work.revise(next, if other > work.active { other - 1 } else { other })
 }
 
 fn remove() {
-  work.set_plan(work.plan.without_type(work.active) else return, max(work.active - 1, 0))
+  work.revise(work.plan.without_type(work.active) else return, max(work.active - 1, 0))
 }
 
 fn add(mark: Str) {
   next = work.plan.with_type(RecordType { name: "", marks: [mark] }) else return
-  work.set_plan(next, next.types.size - 1)
+  work.revise(next, next.plan.types.size - 1)
 }
 
 view TypeMenu() {
@@ -61,7 +61,7 @@ view TypeMenu() {
     if work.plan.types.size > 1 {
       <menus.MenuItem on.click={remove()}>"Remove this layout"</menus.MenuItem>
     }
-    <menus.MenuItem on.click={work.set_plan(work.plan.without_marker(work.active), 0)}>
+    <menus.MenuItem on.click={work.revise(work.plan.without_marker(work.active), 0)}>
       "Remove the marker, and keep only this layout"
     </menus.MenuItem>
   </menus.Menu>
