@@ -11,6 +11,12 @@ pub const ledger: List<Text> = [
   "H0000000", "D0000500C", "T010000600", "Z080003125",
 ]
 
+pub fn ledger_with(line: Int, row: Str) -> List<Text> {
+  var rows = ledger
+  rows[line - 1] = row
+  rows
+}
+
 pub const opening = Place { layout: 0, field: 0 }
 pub const amount = Place { layout: 1, field: 0 }
 pub const side = Place { layout: 1, field: 1 }

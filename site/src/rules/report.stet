@@ -5,13 +5,13 @@ import ./plan { Plan, shown_mark }
 import ./sample { Line }
 
 // What it means for a line to fit a layout. One with no fields yet fits nothing.
-spec fn fits_layout(plan: Plan, index: Int, line: Line) -> Bool {
+pub spec fn fits_layout(plan: Plan, index: Int, line: Line) -> Bool {
   if not plan.is_of_type(index, line) { return false }
   fields = plan.types[index].layout.fields
   fields.size > 0 and every field in fields { field.value_of(line.cell(field.span)) is not none }
 }
 
-spec fn fits_some_layout(plan: Plan, line: Line) -> Bool {
+pub spec fn fits_some_layout(plan: Plan, line: Line) -> Bool {
   any index in 0..plan.types.size { fits_layout(plan, index, line) }
 }
 
