@@ -1,4 +1,5 @@
 import ./helpers { columns, layout_of }
+import ./ledger { ledger_plan }
 
 const written = `{"marker":{"from":1,"to":1},"layouts":[{"name":"Fees","marks":["F"],"fields":[`
   + `{"name":"code_2","from":2,"to":4,"kind":"code","format":"digits","may_be_blank":false},`
@@ -55,6 +56,54 @@ test "a file that would break a rule is refused" {
   )
   _ = read(written.replace(part, damaged)) catch problem {
     expect problem.reason == reason
+    return
+  }
+
+  panic("the file was accepted")
+}
+
+test "totals are written with their fields, and read back the same" {
+  text = json.encode(LayoutFile.of(ledger_plan()))
+  expect text.contains(`{"id":2,"name":"Type D"`) and text.contains(`"total":{"count":[2]}`)
+  expect text.contains(`{"sign":"subtract","layout":2,"from":2,"only":{"from":9,"values":["D"]}}`)
+  expect read(text) == ledger_plan()
+}
+
+test "totals keep their fields if a file is put in another order" {
+  var file = LayoutFile.of(ledger_plan())
+  file.layouts.reverse()
+  for edit layout in file.layouts { layout.fields.reverse() }
+  plan = file.plan()
+  names = plan.totals.flat_map(total => match total.rule {
+    :count(layouts) => layouts.map(layout => plan.types[layout].title())
+    :sum(terms) => terms.map(term => plan.field(term.amount).title())
+  })
+
+  expect names
+    == ["amount", "Type H", "Type D", "Type T", "Type Z", "opening", "amount", "amount", "Type D"]
+}
+
+test "a file with an impossible total is refused" {
+  gross = `{"sum":[{"sign":"add","layout":2,"from":2}]}`
+  (part, damaged, reason) = each<(Str, Str, Str)>(
+    (`"count":[2]`, `"count":[]`, "items counts no layouts"),
+    (`"count":[2]`, `"count":[5]`, "items needs a layout that isn't there"),
+    (`"id":1`, `"id":2`, "items needs a layout whose id another has too"),
+    (`"digits"`, `"mixed"`, "items is a count, but its field isn't a Digits code"),
+    (`{"count":[2]}`, gross, "items is a sum, but its field isn't an amount"),
+    (gross, `{"sum":[]}`, "gross has no terms"),
+    (`"layout":1,"from":2`, `"layout":1,"from":3`, "closing needs a field that isn't there"),
+    (`"layout":1,"from":2`, `"layout":3,"from":4`, "closing has its own field as a term"),
+    (`"layout":1,"from":2`, `"layout":2,"from":9`, "closing has a term that isn't an amount"),
+    (`["C"]`, `[]`, "closing limits a term, but lists no values"),
+    (
+      `"only":{"from":9`,
+      `"only":{"from":2`,
+      "closing limits a term by something that isn't a code of its layout",
+    ),
+  )
+  _ = read(json.encode(LayoutFile.of(ledger_plan())).replace(part, damaged)) catch problem {
+    expect problem.reason == "the total of {reason}"
     return
   }
 

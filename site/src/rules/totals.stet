@@ -52,6 +52,8 @@ pub table Flaw | complaint: Str {
   not_amount   | "is a sum, but its field isn't an amount"
   no_layouts   | "counts no layouts"
   lost_layout  | "needs a layout that isn't there"
+  lost_field   | "needs a field that isn't there"
+  shared_id    | "needs a layout whose id another has too"
   no_terms     | "has no terms"
   own_term     | "has its own field as a term"
   bad_term     | "has a term that isn't an amount"
