@@ -21,6 +21,12 @@ pub fn Result.verdict(self) -> Verdict {
   if comparison.agrees() { :agrees } else { :differs }
 }
 
+// The stated value, the found one and the difference. All three are empty if it's unchecked.
+pub fn Result.figures(self) -> (Text, Text, Text) {
+  :checked(comparison) = @outcome else return ("", "", "")
+  (comparison.stated, comparison.found.text(), comparison.difference.text())
+}
+
 // Says why a result is unchecked.
 pub fn Result.note(self, plan: Plan) -> Text {
   match @outcome {

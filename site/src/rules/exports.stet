@@ -1,5 +1,6 @@
 // The files that the page hands over.
 import csv
+import ./checks { Result }
 import ./field { Field }
 import ./layout_file
 import ./plan { Plan }
@@ -18,9 +19,16 @@ const longest_safe_number = 11
 // The list of strays is always among them, even when it's empty.
 pub fn exports(plan: Plan, lines: [Line], reader: Reader) -> List<Export> {
   // After the two files of layouts, each record type has a file that holds its table.
-  claim result.size == 2 + plan.types.size + 1
+  claim result.size == 2 + plan.types.size + min(plan.totals.size, 1) + 1
   claim every index in 0..plan.types.size {
     holds_table(result[2 + index].text, report.table_of(plan, index, lines), reader)
+  }
+
+  // If there are totals, the next file has their results.
+  claim if plan.totals.size > 0 {
+    file = result[2 + plan.types.size]
+    checked = checks.results(plan, lines, report.strays(plan, lines))
+    file.name == "totals.csv" and lists_results(file.text, checked, plan, reader)
   }
 
   // The last file lists every line that fits no layout.
@@ -64,6 +72,15 @@ pub fn exports(plan: Plan, lines: [Line], reader: Reader) -> List<Export> {
     prove every at in 2..files.size { files[at].name == "{names[at - 2]}.csv" }
     about = table.rows.size.with_noun("row", "rows")
     files.push(Export { name: "{names[index]}.csv", about, text: table_csv(table, reader) })
+  }
+
+  if not plan.totals.is_empty() {
+    results = checks.results(plan, lines, strays)
+    files.push(Export {
+      name: "totals.csv",
+      about: results.size.with_noun("result", "results"),
+      text: result_list(plan, results, reader),
+    })
   }
 
   about = strays.size.with_noun("line fits no layout", "lines fit no layout")
@@ -112,6 +129,14 @@ spec fn lists_lines(file: Str, lines: [Line], reader: Reader) -> Bool {
       and is_cell_for(cells[0], "{line.number}", reader)
       and is_cell_for(cells[2], line.text(), reader)
   }
+}
+
+// Below the headings, each result has a row.
+spec fn lists_results(file: Str, results: [Result], plan: Plan, reader: Reader) -> Bool {
+  found = rows_in(file)
+  is_csv(file)
+    and found.size == 1 + results.size
+    and every at, one in results { has_cells(found[1 + at], result_row(plan, one), reader) }
 }
 
 fn table_csv(table: Table, reader: Reader) -> Text {
@@ -166,6 +191,40 @@ fn stray_list(plan: Plan, strays: [Line], reader: Reader) -> Text {
   rows: List<List<Text>> =
     strays.map(line => ["{line.number}", report.reason(plan, line), line.text()])
   written(["line", "reason", "text"], rows, reader, [:general, :words, :codes])
+}
+
+fn result_list(plan: Plan, results: [Result], reader: Reader) -> Text {
+  claim lists_results(result, results, plan, reader)
+
+  headings: List<Text> = [
+    "line", "layout", "field", "result", "stated", "found", "difference", "note",
+  ]
+  rows = results.map(one => result_row(plan, one))
+  figures = [4, 5, 6].map(column => figure_format(rows.map(row => row[column])))
+  written(headings, rows, reader, [:general, :words, :words, :words] + figures + [:words])
+}
+
+fn result_row(plan: Plan, one: Result) -> List<Text> {
+  (stated, found, difference) = one.figures()
+  [
+    "{one.line.number}",
+    plan.types[one.place.layout].title(),
+    plan.field(one.place).title(),
+    one.verdict().name,
+    stated,
+    found,
+    difference,
+    one.note(plan),
+  ]
+}
+
+// A stated count is a code, so it may have zeros in front.
+fn figure_format(figures: [Text]) -> csv.ColumnFormat {
+  is_at_risk = figures.any(figure => {
+    figure.size > longest_safe_number or figure.bytes is ['0', '0'..='9', ..]
+  })
+
+  if is_at_risk { :codes } else { :general }
 }
 
 fn written(

@@ -1,6 +1,8 @@
 import ./helpers { columns, layout_of, lines_of }
+import ./ledger { ledger, ledger_plan, ledger_types, ledger_with, plan_of, record }
 import ./plan { RecordType }
 import ./sample { Sample }
+import ./totals { Place, Term, Total }
 
 fn files(reader: Reader) -> Map<Text, Text> {
   plan = Plan.single(layout_of([(:digits, 1, 3), (:sign_last, 4, 24), (:printable, 25, 30)]))
@@ -123,4 +125,55 @@ fn read_back(file: Export, reader: Reader) -> List<List<Text>> {
   } else {
     rows.map(row => row.map(cell => csv.unescape_formula(cell)))
   }
+}
+
+fn totals_csv(plan: Plan, rows: [Text], reader: Reader) -> List<Text> {
+  made = exports(plan, lines_of(rows), reader)
+  file = made.first_where(file => file.name == "totals.csv") else return []
+  file.text.lines().map(line => Text(line))
+}
+
+test "totals.csv has a row for each result, and is only there if there are totals" {
+  expect totals_csv(plan_of(ledger_types(), []), ledger, :program) == []
+  expect totals_csv(ledger_plan(), ledger, :program) == [
+    "line,layout,field,result,stated,found,difference,note",
+    "4,Type T,items,agrees,02,2,0,",
+    "4,Type T,closing,agrees,124.75,124.75,0.00,",
+    "7,Type T,items,agrees,01,1,0,",
+    "7,Type T,closing,differs,6.00,5.00,1.00,",
+    "8,Type Z,lines,agrees,08,8,0,",
+    "8,Type Z,gross,agrees,31.25,31.25,0.00,",
+  ]
+}
+
+test "an unchecked row has no figures, and says why" {
+  expect totals_csv(ledger_plan(), ledger_with(3, "X0000075D")[..6], :program)[1..] == [
+    "1,Type Z,lines,unchecked,,,,Line 1 has no trailer below it",
+    "2,Type Z,gross,unchecked,,,,Line 2 has no trailer below it",
+    "4,Type T,items,unchecked,,,,Line 3 is unfit: No layout has the marker “X”",
+    "4,Type T,closing,unchecked,,,,Line 3 is unfit: No layout has the marker “X”",
+    "5,Type T,closing,unchecked,,,,Line 5 has no trailer below it",
+    "6,Type T,items,unchecked,,,,Line 6 has no trailer below it",
+  ]
+}
+
+test "a spreadsheet keeps a result's long figures and a count's zeros, and runs no name" {
+  expect csv.rows(totals_csv(ledger_plan(), ledger, :spreadsheet)[1], ',')[0]
+    == ["4", "Type T", "items", "agrees", "'02", "2", "0", ""]
+
+  rule = totals.Rule.sum([Term { amount: Place { layout: 0, field: 0 } }])
+  plan = plan_of(
+    [record("D", [("", :sign_first, 2, 21)]), record("T", [("=sum", :sign_first, 2, 22)])],
+    [Total { place: Place { layout: 1, field: 0 }, rule }],
+  )
+  rows = totals_csv(plan, ["D99999999999999999999", "T000000000000000000001"], :spreadsheet)
+  expect csv.rows(rows[1], ',')[0][2..7]
+    == ["'=sum", "differs", "0.01", "'999999999999999999.99", "'-999999999999999999.98"]
+}
+
+test "totals change no other CSV file" {
+  rows = ledger_with(3, each("D0000075D", "D00000O5D", ""))
+  with_totals = exports(ledger_plan(), lines_of(rows), :program)
+  expect with_totals[1..].filter(file => file.name != "totals.csv")
+    == exports(plan_of(ledger_types(), []), lines_of(rows), :program)[1..]
 }
