@@ -54,8 +54,13 @@ fn load_layouts(name: Str, text: Str) {
     return
   }
 
+  loses_totals = work.plan.totals.any(total => not plan.totals.has(total))
   work.set_plan(plan, 0)
   toasts.show("Loaded {plan.types.size.with_noun("layout", "layouts")}.", kind: :success)
+  if loses_totals {
+    notice = "Your totals were removed with your layouts, and {name} has {plan.totals.size.with_noun("total", "totals")}. You can undo that."
+    toasts.show(notice, kind: :warning, duration: 12s)
+  }
 
   // A sample that's been pasted but not yet opened isn't thrown away.
   if @draft?.text.is_empty() == true { @draft = none }

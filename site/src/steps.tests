@@ -1,5 +1,7 @@
 // Steps that the page tests share. Columns count from 1, as they do on the page.
-import test_tabs { BrowserTab, css }
+import test_tabs { BrowserTab, css, open_tab }
+import ./rules/layout_file
+import ./rules/plan { Plan }
 
 pub fn point_at_column(tab: BrowserTab, column: Int) {
   tab.point_at(css(".ruler"), F64(column) * 11.0 - 5.0, 8.0)
@@ -38,3 +40,28 @@ pub fn open_painted(tab: BrowserTab, rows: [Text], tool: Str, first: Int, last: 
 }
 
 pub fn parsed_values(tab: BrowserTab) -> List<Text> { tab.texts(css(".parsed .value")) }
+
+pub fn load_layouts(tab: BrowserTab, text: Str) {
+  tab.add_file("layouts.json", "application/json", text.bytes)
+  tab.drop_files(css(".sheet"), ["layouts.json"])
+}
+
+pub fn open_planned(rows: [Text], plan: Plan) -> BrowserTab {
+  tab = open_tab("/")
+  open_sample(tab, rows.join("\n"))
+  load_layouts(tab, layout_file.write(plan))
+  tab
+}
+
+pub fn select_field(tab: BrowserTab, layout: Str, name: Str) {
+  open_type(tab, layout)
+  tab.click(css(".tag .name", text: name))
+}
+
+pub fn counts(tab: BrowserTab) -> Text { tab.texts(css(".counts .badge")).join(", ") }
+
+// The rows in the list of totals, which is opened if need be.
+pub fn listed_totals(tab: BrowserTab) -> List<Text> {
+  if tab.is_visible("List totals") { tab.click("List totals") }
+  tab.texts(css(".checks td")).chunks(6).map(cells => Text(cells.join(" ").trim()))
+}

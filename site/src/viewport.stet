@@ -19,13 +19,15 @@ pub live lines = match @scope {
 
 pub fn show(next: Scope) { @scope = next }
 
-// Opens the line's layout, selects the first field that it doesn't fit, and scrolls to it.
-pub action spot(line: Line) {
+// Opens the line's layout, selects the first field that it doesn't fit, or else the one in `column`,
+// and scrolls to it.
+pub action spot(line: Line, column: Int? = none) {
   restart if running
 
   if work.plan.type_of(line) is some(index) {
     work.open_type(index)
-    work.select(work.layout.fields.first_where(field => not field.fits(line))?.span.start)
+    misfit = work.layout.fields.first_where(field => not field.fits(line))
+    work.select(misfit?.span.start else column)
   }
 
   if not @lines.any(shown => shown.number == line.number) { @scope = :whole }

@@ -31,9 +31,10 @@ var renaming: Text? = none
 
 pub live layout = @plan.types[@active].layout
 
-// Whatever reads every line goes by these two. They stay the same while a name is typed, so none of
-// that is done again for each letter.
-pub live unnamed_plan = @plan.without_names()
+// Whatever reads every line goes by these three. They stay the same while a name is typed, so none
+// of that is done again for each letter. Only the first changes when a total does.
+pub live unnamed_with_totals = @plan.without_names()
+pub live unnamed_plan = @unnamed_with_totals.without_totals()
 pub live unnamed_layout = @unnamed_plan.types[@active].layout
 
 pub live lines = @unnamed_plan.lines_of(@active, @sample.lines)
@@ -84,7 +85,7 @@ pub fn set_layout(changed: Layout, heirs: List<Int?>) {
 
 pub fn revise(revision: Revision, next_active: Int) {
   titles = revision.lost.map(total => @plan.field(total.place).title())
-  if not titles.is_empty() { toasts.show(loss_notice(titles), kind: :warning, duration: 20s) }
+  if not titles.is_empty() { toasts.show(loss_notice(titles), kind: :warning, duration: 12s) }
   set_plan(revision.plan, next_active)
 }
 

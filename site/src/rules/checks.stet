@@ -13,8 +13,7 @@ pub type Outcome =
 // `line` is the trailer, or else the first of the lines that have none.
 pub data Result { place: Place, line: Line, outcome: Outcome }
 
-// They're in the order that the page lists them.
-pub type Verdict = differs | unchecked | agrees
+pub type Verdict = agrees | differs | unchecked
 
 pub fn Result.verdict(self) -> Verdict {
   :checked(comparison) = @outcome else return :unchecked

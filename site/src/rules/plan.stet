@@ -107,6 +107,8 @@ pub fn Plan.without_total(self, place: Place) -> Plan {
   Plan { ..self, totals: @totals.filter(total => total.place != place) }
 }
 
+pub fn Plan.without_totals(self) -> Plan { Plan { ..self, totals: [] } }
+
 // Takes the marker and the types of `next`, and brings along each total that's still possible.
 pub fn Plan.revised(self, next: Plan, heirs: Heirs) -> Revision {
   claim (result.plan.marker, result.plan.types) == (next.marker, next.types)

@@ -2,6 +2,7 @@
 
 section { display: flex; flex-direction: column; min-height: 0 }
 header { display: flex; gap: 8px; align-items: center; padding: 9px 14px }
+.parsed header:has(:global(.totals-tally)) { flex-wrap: wrap; row-gap: 12px }
 h2 { overflow: hidden; white-space: nowrap; text-overflow: ellipsis }
 
 .tally { flex: none; font-size: 13px }

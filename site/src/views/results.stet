@@ -7,10 +7,17 @@ import ../rules/report { Table }
 import ../rules/sample { Line }
 import ../viewport
 import ../work
+import ./tally { ResultList, Tally }
 
 pub view Results() {
   <div class="results">
-    <ParsedTable/>
+    <section class="parsed" aria-label={if tally.is_listing { "Totals" } else { "Parsed table" }}>
+      <header>
+        if tally.is_listing { <h2>"Totals"</h2> } else { <TableTitle/> }
+        <Tally/>
+      </header>
+      if tally.is_listing { <ResultList/> } else { <ParsedTable/> }
+    </section>
     <Strays/>
   </div>
 }
@@ -45,6 +52,13 @@ fn width_of(field: Field) -> data_table.Width {
   (max(longest, field.title().char_count()) * 15 / 2 + 34).clamp(48, 16_000)
 }
 
+view TableTitle() {
+  <h2>{@headings.title}</h2>
+  <span class="muted tally">
+    "{@rows.size.with_commas()} of {work.lines.size.with_noun("line", "lines")} parsed"
+  </span>
+}
+
 view ParsedTable() {
   live columns = columns_of(@headings)
   live table = data_table.table(@rows, row => "{row.line_number}", @columns, is_paged: false)
@@ -62,30 +76,22 @@ view ParsedTable() {
     )
   }
 
-  <section class="parsed" aria-label="Parsed table">
-    <header>
-      <h2>{@headings.title}</h2>
-      <span class="muted tally">
-        "{@rows.size.with_commas()} of {work.lines.size.with_noun("line", "lines")} parsed"
-      </span>
-    </header>
-    <data_table.Table
-      table={@table}
-      label="Parsed rows"
-      empty="A line appears here once it fits every painted field."
-      cards={false}
-      id="parsed-rows"
-      class="rows"
-    >
-      view cell(row, column) {
-        if column.to_int() is some(index) {
-          <span class="value">{row.values.get(index) else ""}</span>
-        } else {
-          <span class="muted">"{row.line_number}"</span>
-        }
+  <data_table.Table
+    table={@table}
+    label="Parsed rows"
+    empty="A line appears here once it fits every painted field."
+    cards={false}
+    id="parsed-rows"
+    class="rows"
+  >
+    view cell(row, column) {
+      if column.to_int() is some(index) {
+        <span class="value">{row.values.get(index) else ""}</span>
+      } else {
+        <span class="muted">"{row.line_number}"</span>
       }
-    </data_table.Table>
-  </section>
+    }
+  </data_table.Table>
 }
 
 view Strays() {

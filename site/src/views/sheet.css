@@ -150,6 +150,12 @@
 
 .cell.gap { background: none; box-shadow: none; color: var(--muted-foreground) }
 
+.cell.differs {
+  background: color-mix(in srgb, var(--warning) 22%, transparent);
+  text-decoration: underline double var(--warning-text) 1px;
+  text-underline-offset: 2px;
+}
+
 .cell.bad {
   background: var(--bad-wash);
   box-shadow: inset 2px 0 var(--bad), inset 0 -1px var(--card);

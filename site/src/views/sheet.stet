@@ -1,5 +1,6 @@
 // The sample's lines, under a ruler and the painted fields.
 import ../advice
+import ../audit
 import ../brush
 import ../rules/field { Field }
 import ../rules/layout { Layout }
@@ -148,16 +149,25 @@ view SheetLine(line: Line) {
     class.spotted={viewport.spotted_line == line.number}
   >
     <Gutter>"{line.number}"</Gutter>
-    for piece in @pieces key piece.span.start { <Cell piece={piece}/> }
+    for piece in @pieces key piece.span.start {
+      <Cell piece={piece} difference={difference_in(line, piece)}/>
+    }
   </div>
 }
 
-view Cell(piece: Piece) {
+// Says how the cell differs from its total, if it does.
+fn difference_in(line: Line, piece: Piece) -> Text? {
+  (_, found, difference) = try audit.differences.get((line.number, piece.span))
+  "This total differs by {difference}, since its lines come to {found}"
+}
+
+view Cell(piece: Piece, difference: Text?) {
   <span
     class="cell {piece.kind?.name else "gap"}"
     class.bad={piece.complaint is not none}
+    class.differs={difference is not none}
     style.--width="{piece.span.width()}"
-    title={piece.complaint}
+    title={piece.complaint else difference}
   >
     // Outside ASCII a character may be wider or narrower than a column, so each gets its own box.
     if piece.text.bytes.is_ascii() {
