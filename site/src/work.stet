@@ -10,7 +10,7 @@ import ./rules/sample { Sample }
 import ./rules/span { Span }
 import ./rules/splitting
 import ./rules/strokes
-import ./rules/totals { unmoved }
+import ./rules/totals { Place, Total, unmoved }
 import ./saved
 
 data Snapshot { sample: Frozen<Sample>, plan: Plan, active: Int }
@@ -44,6 +44,7 @@ pub live failing_lines =
 
 pub live strays = report.strays(@unnamed_plan, @sample.lines)
 pub live selected = @layout.field_at(try @cursor)
+pub live selected_place: Place? = Place { layout: @active, field: try @layout.index_at(try @cursor) }
 pub live can_undo = @history.can_undo()
 pub live can_redo = @history.can_redo()
 
@@ -97,6 +98,11 @@ fn loss_notice(titles: [Text]) -> Text {
 
   "{what} a field or a layout that has gone or no longer suits it. You can undo that."
 }
+
+// It's only impossible if the plan has changed since the total was drawn up.
+pub fn set_total(total: Total) { set_plan(@plan.with_total(total) else return, @active) }
+
+pub fn remove_total(place: Place) { set_plan(@plan.without_total(place), @active) }
 
 pub fn set_plan(next: Plan, next_active: Int) {
   if next == @plan { return }

@@ -45,6 +45,24 @@ pub fn results(plan: Plan, lines: [Line], strays: [Line]) -> List<Result> {
     .sorted_by(one => (one.line.number, plan.field(one.place).span.start, one.place.layout))
 }
 
+// The plain sums and counts that agree on every trailer if the field states them, and aren't always
+// zero.
+pub fn offers(plan: Plan, place: Place, lines: [Line], strays: [Line]) -> List<Rule> {
+  survey = Survey.of(plan, lines, strays)
+  batches = survey.batches(place.layout)
+  plain_rules(plan).filter(rule => {
+    total = Total { place, rule }
+    total.flaw(plan.types) is none and survey.bears_out(total, batches)
+  })
+}
+
+fn plain_rules(plan: Plan) -> List<Rule> {
+  layouts = List.filled_by(plan.types.size, layout => layout)
+  var rules = layouts.map(layout => Rule.count([layout]))
+  if layouts.size > 1 { rules.push(:count(layouts)) }
+  rules + plan.places_of(:amount).map(amount => Rule.sum([Term { amount }]))
+}
+
 // For each line, the layout that its marker gives it, and whether it's unfit.
 type Survey { plan: read Plan, lines: [Line], layouts: List<Int?>, is_unfit: List<Bool> }
 
@@ -88,6 +106,17 @@ fn Survey.results(self, total: Total) -> List<Result> {
   }
 
   found
+}
+
+fn Survey.bears_out(self, total: Total, batches: [Batch]) -> Bool {
+  var is_always_zero = true
+  for batch in batches {
+    :checked(comparison) = @outcome(total, batch) else return false
+    if not comparison.agrees() { return false }
+    if not comparison.found.is_zero() { is_always_zero = false }
+  }
+
+  not is_always_zero
 }
 
 fn Survey.outcome(self, total: Total, batch: Batch) -> Outcome {

@@ -1,6 +1,9 @@
 import ./field { Field }
 import ./helpers { lines_of }
-import ./ledger { ledger, ledger_plan, ledger_with, plan_of, record }
+import ./ledger {
+  amount, closing, gross, items, ledger, ledger_plan, ledger_types, ledger_with, line_count,
+  plan_of, record,
+}
 import ./totals { Filter }
 
 fn checked(plan: Plan, rows: [Text]) -> List<Text> {
@@ -103,6 +106,37 @@ test "a third decimal counts, and a trailer with no lines above it finds zero" {
     "4 sum differs: 12.50 12.505 -0.005",
     "5 sum agrees: 0.00 0.00 0.00",
   ]
+}
+
+fn offered(plan: Plan, place: Place, rows: [Text]) -> List<Rule> {
+  lines = lines_of(rows)
+  offers(plan, place, lines, report.strays(plan, lines))
+}
+
+test "the ledger's plain totals are offered, and nothing else is" {
+  plan = plan_of(ledger_types(), [])
+  expect offered(plan, items, ledger) == [:count([1])]
+  expect offered(plan, line_count, ledger) == [:count([0, 1, 2, 3])]
+  expect offered(plan, gross, ledger) == [:sum([Term { amount }])]
+  expect offered(plan, closing, ledger) == []
+}
+
+test "an offer has to agree on every trailer, though lines may be left below the last" {
+  plan = plan_of(ledger_types(), [])
+  expect offered(plan, items, ledger_with(7, "T020000600")) == []
+  expect offered(plan, items, ledger_with(6, "D00005O0C")) == []
+  expect offered(plan, items, ledger[..6]) == [:count([1])]
+}
+
+test "a total that's always zero isn't offered, and nor is one with no trailer" {
+  (plan, sum) = (summing(2, 2), Place { layout: 1, field: 0 })
+  expect offered(plan, sum, ["D0", "T0", "T0"]) == [] and offered(plan, sum, ["D1"]) == []
+  expect offered(plan, sum, ["T0", "D1", "T1", "T0"]).size == 1
+}
+
+test "where there's one layout, its count is offered once" {
+  plan = plan_of([record("A", [("count", :digits, 2, 2)])], [])
+  expect offered(plan, Place { layout: 0, field: 0 }, ["A1", "A1"]) == [:count([0])]
 }
 
 // The model's files have layouts A, B and C, and X has none. Each line has a count, a code and two

@@ -1,6 +1,7 @@
 // All that's been worked out about a file: its record types, the marker that tells them apart, and
 // its control totals.
 import ./field { Field }
+import ./formats { Kind }
 import ./layout { Layout }
 import ./sample { Line }
 import ./span { Span }
@@ -78,6 +79,17 @@ pub fn Plan.lines_of(self, index: Int, lines: [Line]) -> List<Line> {
 
 pub fn Plan.field(self, place: Place) -> Field {
   place.field_in(@types) else panic("the plan has no such field")
+}
+
+pub fn Plan.places_of(self, kind: Kind) -> List<Place> {
+  var places = List<Place>()
+  for layout, record in @types {
+    for field, painted in record.layout.fields {
+      if painted.format.kind == kind { places.push(Place { layout, field }) }
+    }
+  }
+
+  places
 }
 
 pub fn Plan.total_at(self, place: Place) -> Total? {

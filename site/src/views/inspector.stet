@@ -8,13 +8,16 @@ import ../rules/guess
 import ../rules/pieces { visible }
 import ../rules/readings { other_readings }
 import ../rules/span { Span }
+import ../rules/totals { can_be_total }
 import ../work
+import ./total { TotalPanel }
 
 pub view Inspector() {
   <section class="inspector" aria-label="Field">
     if work.selected is some(field) {
       <Settings field={field}/>
       <Verdict field={field.named("")}/>
+      if can_be_total(field) and work.selected_place is some(place) { <TotalPanel place={place}/> }
     } else {
       <Welcome/>
     }
