@@ -20,6 +20,10 @@ pub view HelpDialog(on.close) {
           <strong>"Split by the marker,"</strong> " if there is one, and paint each kind of record."
         </li>
         <li>
+          <strong>"Check the totals."</strong>
+          " Click a count or a sum in a trailer, and make it a total. One that differs may show a wrong boundary where nothing is red."
+        </li>
+        <li>
           <strong>"Export"</strong> " the layouts, a table for each, and the lines that fit none."
         </li>
       </ol>

@@ -1,5 +1,5 @@
-/* Its height stays the same from one field to the next, so that what's below doesn't jump. */
-.inspector { min-height: 292px }
+/* Its height stays the same from most fields to the next, so that what's below doesn't jump. */
+.inspector { min-height: 324px }
 
 header { --gap: 8px; flex-wrap: nowrap }
 header h2 { overflow: hidden; white-space: nowrap; text-overflow: ellipsis }

@@ -17,7 +17,10 @@ pub view Inspector() {
     if work.selected is some(field) {
       <Settings field={field}/>
       <Verdict field={field.named("")}/>
-      if can_be_total(field) and work.selected_place is some(place) { <TotalPanel place={place}/> }
+      if can_be_total(field) and work.selected_place is some(place) {
+        // A total that's being drawn up names fields by position, so it can't outlast a change.
+        <TotalPanel place={place} key={(place, work.unnamed_plan)}/>
+      }
     } else {
       <Welcome/>
     }

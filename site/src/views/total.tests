@@ -30,7 +30,7 @@ test "an offer is taken with a click, and the total can be removed, and that und
   expect counts(tab) == "2 agree, 0 differ, 0 unchecked" and tab.count(css(".offer")) == 0
   tab.click("Remove total")
   expect counts(tab) == "" and tab.count(css(".offer")) == 1
-  tab.click("Undo")
+  tab.press("control+z")
   expect counts(tab) == "2 agree, 0 differ, 0 unchecked"
 }
 
