@@ -151,9 +151,8 @@
 .cell.gap { background: none; box-shadow: none; color: var(--muted-foreground) }
 
 .cell.differs {
-  background: color-mix(in srgb, var(--warning) 22%, transparent);
-  text-decoration: underline double var(--warning-text) 1px;
-  text-underline-offset: 2px;
+  background: light-dark(#ffe9a3, #54400c);
+  box-shadow: inset 0 -3px light-dark(#d98200, #ffb938);
 }
 
 .cell.bad {

@@ -3,6 +3,7 @@ import fields { Fields }
 import extra/data_table { Column }
 import ../audit
 import ../rules/checks { Result, Verdict }
+import ../rules/wording { full_title }
 import ../viewport
 import ../work
 
@@ -41,22 +42,49 @@ pub view Tally() {
   }
 }
 
-// A row is a position in the list, so that the table has no line's text to compare or copy.
-data Row { position: Int }
+// `position` is the result's in the list. A row has no names, so typing one doesn't rebuild it.
+data Row { position: Int, line: Text, result: Text, stated: Text, found: Text, difference: Text }
 Row is Fields
 
-const columns: List<Column> = [
-  data_table.column("line", "Line", has_data: false),
-  data_table.column("total", "Total", has_data: false),
-  data_table.column("result", "Result", has_data: false),
-  data_table.column("stated", "Stated", numeric: true, has_data: false),
-  data_table.column("found", "Found", numeric: true, has_data: false),
-  data_table.column("difference", "Difference", numeric: true, has_data: false),
-]
+fn row_of(position: Int, one: Result) -> Row {
+  (stated, found, difference) = one.figures()
+  result = match one.outcome {
+    :checked(_) => Text(one.verdict().name)
+    :spoiled(line) => "unchecked: line {line.number} is unfit"
+    :no_trailer => "unchecked: no trailer below"
+  }
+
+  Row { position, line: "{one.line.number}", result, stated, found, difference }
+}
+
+// The column is wide enough for all its texts, so that no digit is ever cut off.
+fn column_for(label: Str, texts: [Text], numeric: Bool = false) -> Column {
+  longest = texts.map(text => text.char_count()).max() else 0
+  pixels = if numeric { longest * 15 / 2 } else { longest * 6 }
+  width = max(max(pixels, label.size * 13 / 2) + 21, 58)
+  data_table.column(
+    label.lower_ascii(),
+    label,
+    sortable: false,
+    width: width,
+    numeric: numeric,
+    has_data: label != "Total",
+  )
+}
 
 pub view ResultList() {
-  live rows = List.filled_by(audit.listed.size, position => Row { position })
-  live table = data_table.table(@rows, row => "{row.position}", columns, is_paged: false)
+  live rows = List.filled_by(audit.listed.size, at => row_of(at, audit.listed[at]))
+  live unnamed_columns = [
+    column_for("Result", @rows.map(row => row.result)),
+    column_for("Stated", @rows.map(row => row.stated), numeric: true),
+    column_for("Found", @rows.map(row => row.found), numeric: true),
+    column_for("Difference", @rows.map(row => row.difference), numeric: true),
+  ]
+  live columns = [
+    column_for("Line", []),
+    column_for("Total", work.plan.totals.map(total => full_title(work.plan, total.place))),
+  ].list() + @unnamed_columns
+  live table = data_table.table(@rows, row => "{row.position}", @columns, is_paged: false)
 
   <data_table.Table
     table={@table}
@@ -66,40 +94,28 @@ pub view ResultList() {
     class="checks"
   >
     view cell(row, column) {
-      if audit.listed.get(row.position) is some(one) { <Cell one={one} column={column}/> }
+      one = audit.listed.get(row.position) else return
+      match column {
+        "line" => <LineLink one={one}/>
+        "total" => "{full_title(work.plan, one.place)}"
+        "result" => <span class={tone_of(one.verdict())}>{row.result}</span>
+        else => <span class="figure">{@table.cell_text(row, column)}</span>
+      }
     }
   </data_table.Table>
 }
 
-view Cell(one: Result, column: Str) {
+// It covers its whole row.
+view LineLink(one: Result) {
   field = one.place.field_in(work.plan.types) else return
+  column = if one.outcome is :no_trailer { none } else { some(field.span.start) }
 
-  match column {
-    "line" => <button
-      class="plain row-link"
-      aria-label="Show {field.title()} on line {one.line.number}"
-      title={one.note(work.plan)}
-      on.click={viewport.spot(
-        one.line,
-        if one.outcome is :no_trailer { none } else { field.span.start },
-      )}
-    >
-      "{one.line.number}"
-    </button>
-    "total" => {
-      {field.title()}
-      <span class="muted">" {work.plan.types[one.place.layout].title()}"</span>
-    }
-    "result" => {
-      <span class="badge {tone_of(one.verdict())}">{one.verdict().name}</span>
-      match one.outcome {
-        :checked(_) => {}
-        :spoiled(line) => " line {line.number} is unfit"
-        :no_trailer => " no trailer below"
-      }
-    }
-    "stated" => <span class="figure">{one.figures().0}</span>
-    "found" => <span class="figure">{one.figures().1}</span>
-    else => <span class="figure">{one.figures().2}</span>
-  }
+  <button
+    class="plain row-link"
+    aria-label="Show {field.title()} on line {one.line.number}"
+    title={one.note(work.plan)}
+    on.click={viewport.spot(one.line, column)}
+  >
+    "{one.line.number}"
+  </button>
 }

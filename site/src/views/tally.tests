@@ -9,12 +9,12 @@ import ../steps {
 with test_tabs
 
 const ledger_results: List<Text> = [
-  "7 closing Type T differs 6.00 5.00 1.00",
-  "4 items Type T agrees 02 2 0",
-  "4 closing Type T agrees 124.75 124.75 0.00",
-  "7 items Type T agrees 01 1 0",
-  "8 lines Type Z agrees 08 8 0",
-  "8 gross Type Z agrees 31.25 31.25 0.00",
+  "7 closing (Type T) differs 6.00 5.00 1.00",
+  "4 items (Type T) agrees 02 2 0",
+  "4 closing (Type T) agrees 124.75 124.75 0.00",
+  "7 items (Type T) agrees 01 1 0",
+  "8 lines (Type Z) agrees 08 8 0",
+  "8 gross (Type Z) agrees 31.25 31.25 0.00",
 ]
 
 fn open_ledger() -> BrowserTab { open_planned(ledger, ledger_plan()) }
@@ -49,6 +49,17 @@ test "the list has what doesn't agree first, and a click shows the line" {
   expect parsed_values(tab).size == 4
 }
 
+test "no digit of a long figure is cut off in the list" {
+  tab = open_ledger()
+  select_field(tab, "Type D", "amount")
+  tab.type("Decimals", "18")
+  expect listed_totals(tab)[0]
+    == "4 closing (Type T) differs 124.75 100.000000000000002475 24.749999999999997525"
+  figure = tab.bounding_box(css(".figure", text: "100.000000000000002475"))
+  cell = tab.bounding_box(css(".checks td", text: "100.000000000000002475"))
+  expect figure.width <= cell.width - 20.0
+}
+
 test "the results outlast a reload, and come back from the exported layouts" {
   tab = open_ledger()
   tab.reload()
@@ -70,12 +81,12 @@ test "a new sample that keeps the layouts is checked against their totals" {
   open_with_layouts(tab, ledger_with(3, "D00000O5D"))
   expect counts(tab) == "1 agrees, 1 differs, 4 unchecked"
   expect listed_totals(tab) == [
-    "4 items Type T unchecked line 3 is unfit",
-    "4 closing Type T unchecked line 3 is unfit",
-    "7 closing Type T differs 6.00 5.00 1.00",
-    "8 lines Type Z unchecked line 3 is unfit",
-    "8 gross Type Z unchecked line 3 is unfit",
-    "7 items Type T agrees 01 1 0",
+    "4 items (Type T) unchecked: line 3 is unfit",
+    "4 closing (Type T) unchecked: line 3 is unfit",
+    "7 closing (Type T) differs 6.00 5.00 1.00",
+    "8 lines (Type Z) unchecked: line 3 is unfit",
+    "8 gross (Type Z) unchecked: line 3 is unfit",
+    "7 items (Type T) agrees 01 1 0",
   ]
 
   open_with_layouts(tab, ledger[..3].list() + [""] + ledger[3..].list())
@@ -84,10 +95,10 @@ test "a new sample that keeps the layouts is checked against their totals" {
 
   open_with_layouts(tab, ledger[..6])
   expect listed_totals(tab)[..4] == [
-    "1 lines Type Z unchecked no trailer below",
-    "2 gross Type Z unchecked no trailer below",
-    "5 closing Type T unchecked no trailer below",
-    "6 items Type T unchecked no trailer below",
+    "1 lines (Type Z) unchecked: no trailer below",
+    "2 gross (Type Z) unchecked: no trailer below",
+    "5 closing (Type T) unchecked: no trailer below",
+    "6 items (Type T) unchecked: no trailer below",
   ]
   tab.click("Show items on line 6")
   expect tab.texts(css(".line.spotted .gutter")) == ["6"]
@@ -118,7 +129,7 @@ test "a total is removed if its field's format no longer suits it, or a layout g
   tab.click("More for this layout")
   tab.click("Remove this layout")
   expect notices(tab).contains("The totals of closing, lines were removed")
-  expect listed_totals(tab) == ["8 gross Type Z unchecked line 1 is unfit"]
+  expect listed_totals(tab) == ["8 gross (Type Z) unchecked: line 1 is unfit"]
 }
 
 test "layouts that are loaded without the totals say so" {

@@ -36,7 +36,7 @@ test "a closing balance is made of the opening one, plus credits, minus debits" 
   tab.type("Sign of term 3", "Subtract")
   tab.click("Save total")
   expect listed_totals(tab)
-    == ["7 closing Type T differs 6.00 5.00 1.00", "4 closing Type T agrees 124.75 124.75 0.00"]
+    == ["7 closing (Type T) differs 6.00 5.00 1.00", "4 closing (Type T) agrees 124.75 124.75 0.00"]
 }
 
 test "a count needs a layout, and may include its own" {
@@ -48,7 +48,8 @@ test "a count needs a layout, and may include its own" {
   tab.click(css("dialog label", text: "Type D"))
   tab.click("Save total")
   expect rule(tab) == "Total: the count of Type D and Type T lines"
-  expect listed_totals(tab) == ["4 items Type T differs 02 3 -1", "7 items Type T differs 01 2 -1"]
+  expect listed_totals(tab)
+    == ["4 items (Type T) differs 02 3 -1", "7 items (Type T) differs 01 2 -1"]
 }
 
 test "a total is changed, unless that's canceled" {
@@ -65,7 +66,7 @@ test "a total is changed, unless that's canceled" {
   tab.click("Save total")
   expect rule(tab)
     == "Total: the sum of opening (Type H), minus amount (Type D) where side is D or C"
-  expect listed_totals(tab)[0] == "4 closing Type T differs 124.75 73.75 51.00"
+  expect listed_totals(tab)[0] == "4 closing (Type T) differs 124.75 73.75 51.00"
 }
 
 test "a limit needs a value, and goes if its term moves to another layout" {
@@ -89,7 +90,7 @@ test "a term can be limited to the lines where its code is blank" {
   tab.click(css("[role=option]", text: "(blank)"))
   tab.click("Save total")
   tab.reload()
-  expect listed_totals(tab) == ["3 closing Type T agrees 0.20 0.20 0.00"]
+  expect listed_totals(tab) == ["3 closing (Type T) agrees 0.20 0.20 0.00"]
 }
 
 test "keys in the dialog don't reach the sheet" {
@@ -117,12 +118,12 @@ test "a sum shows a boundary that's out by one, and follows its amount when that
   tab.click("Make it a total")
   tab.click("Save total")
   expect tab.is_visible("Every line fits a layout.")
-  expect listed_totals(tab) == ["3 amount_2 Type T differs 35.50 355.10 -319.60"]
+  expect listed_totals(tab) == ["3 amount_2 (Type T) differs 35.50 355.10 -319.60"]
 
   select_field(tab, "Type D", "amount_2")
   tab.type("To", "8")
   tab.press("enter")
-  expect listed_totals(tab) == ["3 amount_2 Type T agrees 35.50 35.50 0.00"]
+  expect listed_totals(tab) == ["3 amount_2 (Type T) agrees 35.50 35.50 0.00"]
   tab.type("Name", "paid")
-  expect listed_totals(tab) == ["3 amount_2 Type T agrees 35.50 35.50 0.00"]
+  expect listed_totals(tab) == ["3 amount_2 (Type T) agrees 35.50 35.50 0.00"]
 }
