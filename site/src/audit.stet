@@ -1,6 +1,5 @@
 // How the file fares against its own totals.
 import ./rules/checks { Verdict }
-import ./rules/totals { can_be_total }
 import ./work
 
 live results = checks.results(work.unnamed_with_totals, work.sample.lines, work.strays)
@@ -15,10 +14,3 @@ pub live differences = Map.of(
   @results.filter(one => one.verdict() == :differs),
   one => ((one.line.number, work.unnamed_plan.field(one.place).span), one.figures()),
 )
-
-// The totals that the selected field could be, for one click.
-pub live offers = match work.selected_place {
-  some(place) if can_be_total(work.unnamed_plan.field(place)) =>
-    checks.offers(work.unnamed_plan, place, work.sample.lines, work.strays)
-  else => []
-}

@@ -1,7 +1,13 @@
 // The largest sample that the page takes. `stet profile` on this file times each step.
-import test_tabs { BrowserTab, css, open_tab }
+import test_tabs { BrowserTab, css, open_tab, wait }
 import ./example { example_sample }
-import ./steps { paint, parsed_values, sweep, type_tabs }
+import ./rules/layout_file
+import ./rules/ledger { amount, gross, ledger, ledger_plan }
+import ./rules/plan { Plan }
+import ./rules/totals { Term, Total }
+import ./steps {
+  counts, listed_totals, load_layouts, paint, parsed_values, select_field, sweep, type_tabs,
+}
 
 test "ten thousand lines are split, drafted and exported" with test_tabs {
   set_time_limit(120s)
@@ -122,4 +128,49 @@ test "letters keep up whatever else is on show" with test_tabs {
   tab.type("Name", name)
   tab.type("Layout name", name)
   expect tab.texts(css(".tag.selected .name")) == [name] and type_tabs(tab) == ["{name} (10,000)"]
+}
+
+// The ledger 1,250 times over.
+fn open_ledgers(plan: Plan) -> BrowserTab {
+  tab = open_tab("/")
+  tab.add_file("BIG.DAT", "text/plain", "{ledger.join("\n")}\n".repeat(1250).bytes)
+  tab.drop_files(css(".sheet"), ["BIG.DAT"])
+  tab.click("Open these lines")
+  load_layouts(tab, layout_file.write(plan))
+  tab
+}
+
+test "a search for offers that's cut short by a click leaves none behind" with test_tabs {
+  set_time_limit(120s)
+  tab = open_ledgers(ledger_plan())
+  select_field(tab, "Type Z", "gross")
+  tab.click("Remove total")
+  tab.click(css(".tag .name", text: "lines"))
+  tab.click("Remove total")
+  tab.click(css(".tag .name", text: "gross"))
+  expect tab.count(css(".searching")) == 1
+  select_field(tab, "Type T", "closing")
+  wait(1s)
+  expect tab.count(css(".offer, .searching")) == 0
+
+  select_field(tab, "Type Z", "gross")
+  wait(1s)
+  expect tab.texts(css(".offer")) == ["Use the sum of amount (Type D), which agrees"]
+}
+
+// If each letter checked the totals again, these 400 would take several minutes.
+test "letters keep up while 7,500 results are listed" with test_tabs {
+  set_time_limit(90s)
+
+  // These cancel out but for the last, and make each check slow.
+  terms = List.filled_by(101, at => Term { amount, is_subtracted: at % 2 == 1 })
+  plan = ledger_plan().with_total(Total { place: gross, rule: :sum(terms) })
+  tab = open_ledgers(plan else panic("it's possible"))
+  select_field(tab, "Type T", "closing")
+  tab.click("List totals")
+  name = "long_name_".repeat(20)
+  tab.type("Name", name)
+  tab.type("Layout name", name)
+  expect counts(tab) == "6,250 agree, 1,250 differ, 0 unchecked"
+  expect listed_totals(tab)[1] == "15 {name} ({name}) differs 6.00 5.00 1.00"
 }

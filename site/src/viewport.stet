@@ -19,8 +19,8 @@ pub live lines = match @scope {
 
 pub fn show(next: Scope) { @scope = next }
 
-// Opens the line's layout, selects the first field that it doesn't fit, or else the one in `column`,
-// and scrolls to it.
+// Opens the line's layout, selects the first field that it doesn't fit, or else the one in
+// `column`, and scrolls to it.
 pub action spot(line: Line, column: Int? = none) {
   restart if running
 

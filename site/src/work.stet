@@ -44,7 +44,12 @@ pub live failing_lines =
 
 pub live strays = report.strays(@unnamed_plan, @sample.lines)
 pub live selected = @layout.field_at(try @cursor)
-pub live selected_place: Place? = Place { layout: @active, field: try @layout.index_at(try @cursor) }
+
+pub live selected_place: Place? = Place {
+  layout: @active,
+  field: try @layout.index_at(try @cursor),
+}
+
 pub live can_undo = @history.can_undo()
 pub live can_redo = @history.can_redo()
 
@@ -75,9 +80,7 @@ pub fn split(marker: Span) {
 }
 
 // For a change that keeps every field in its position, and adds none.
-pub fn adjust_layout(changed: Layout) {
-  set_layout(changed, unmoved(changed.fields.size))
-}
+pub fn adjust_layout(changed: Layout) { set_layout(changed, unmoved(changed.fields.size)) }
 
 // `heirs` has the position in the changed layout of each field that the open one has.
 pub fn set_layout(changed: Layout, heirs: List<Int?>) {
@@ -86,7 +89,10 @@ pub fn set_layout(changed: Layout, heirs: List<Int?>) {
 
 pub fn revise(revision: Revision, next_active: Int) {
   titles = revision.lost.map(total => @plan.field(total.place).title())
-  if not titles.is_empty() { toasts.show(loss_notice(titles), kind: :warning, duration: 12s) }
+  if not titles.is_empty() {
+    toasts.show(loss_notice(titles), kind: :warning, duration: 12s)
+  }
+
   set_plan(revision.plan, next_active)
 }
 

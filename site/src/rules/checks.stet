@@ -45,22 +45,19 @@ pub fn results(plan: Plan, lines: [Line], strays: [Line]) -> List<Result> {
     .sorted_by(one => (one.line.number, plan.field(one.place).span.start, one.place.layout))
 }
 
-// The plain sums and counts that agree on every trailer if the field states them, and aren't always
-// zero.
-pub fn offers(plan: Plan, place: Place, lines: [Line], strays: [Line]) -> List<Rule> {
-  survey = Survey.of(plan, lines, strays)
-  batches = survey.batches(place.layout)
-  plain_rules(plan).filter(rule => {
-    total = Total { place, rule }
-    total.flaw(plan.types) is none and survey.bears_out(total, batches)
-  })
-}
-
-fn plain_rules(plan: Plan) -> List<Rule> {
+// Each count of one layout or of all, and each sum of one amount, that the field could state.
+pub fn plain_totals(plan: Plan, place: Place) -> List<Total> {
   layouts = List.filled_by(plan.types.size, layout => layout)
   var rules = layouts.map(layout => Rule.count([layout]))
   if layouts.size > 1 { rules.push(:count(layouts)) }
-  rules + plan.places_of(:amount).map(amount => Rule.sum([Term { amount }]))
+  rules.append(plan.places_of(:amount).map(amount => Rule.sum([Term { amount }])))
+  rules.map(rule => Total { place, rule }).filter(total => total.flaw(plan.types) is none)
+}
+
+// The totals that agree on every trailer, and aren't always zero.
+pub fn borne_out(totals: [Total], plan: Plan, lines: [Line], strays: [Line]) -> List<Total> {
+  survey = Survey.of(plan, lines, strays)
+  totals.filter(total => survey.bears_out(total))
 }
 
 // For each line, the layout that its marker gives it, and whether it's unfit.
@@ -108,9 +105,9 @@ fn Survey.results(self, total: Total) -> List<Result> {
   found
 }
 
-fn Survey.bears_out(self, total: Total, batches: [Batch]) -> Bool {
+fn Survey.bears_out(self, total: Total) -> Bool {
   var is_always_zero = true
-  for batch in batches {
+  for batch in @batches(total.place.layout) {
     :checked(comparison) = @outcome(total, batch) else return false
     if not comparison.agrees() { return false }
     if not comparison.found.is_zero() { is_always_zero = false }

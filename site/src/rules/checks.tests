@@ -110,7 +110,7 @@ test "a third decimal counts, and a trailer with no lines above it finds zero" {
 
 fn offered(plan: Plan, place: Place, rows: [Text]) -> List<Rule> {
   lines = lines_of(rows)
-  offers(plan, place, lines, report.strays(plan, lines))
+  borne_out(plain_totals(plan, place), plan, lines, report.strays(plan, lines)).map(it => it.rule)
 }
 
 test "the ledger's plain totals are offered, and nothing else is" {

@@ -31,12 +31,16 @@ pub fn record(mark: Str, fields: [(Str, Format, Int, Int)]) -> RecordType {
     span: columns(first, last),
     format,
   })) else panic("the test's fields overlap")
+
   RecordType { name: "", marks: [mark], layout }
 }
 
 pub fn plan_of(types: List<RecordType>, totals: [Total]) -> Plan {
   var plan = Plan.checked(columns(1, 1), types) else panic("the marks differ")
-  for total in totals { plan = plan.with_total(total) else panic("the total is possible") }
+  for total in totals {
+    plan = plan.with_total(total) else panic("the total is possible")
+  }
+
   plan
 }
 
@@ -52,11 +56,14 @@ pub fn ledger_types() -> List<RecordType> {
 pub fn ledger_plan() -> Plan {
   plan_of(ledger_types(), [
     Total { place: items, rule: :count([1]) },
-    Total { place: closing, rule: :sum([
-      Term { amount: opening },
-      Term { amount, only: Filter { code: side, values: ["C"] } },
-      Term { amount, is_subtracted: true, only: Filter { code: side, values: ["D"] } },
-    ]) },
+    Total {
+      place: closing,
+      rule: :sum([
+        Term { amount: opening },
+        Term { amount, only: Filter { code: side, values: ["C"] } },
+        Term { amount, is_subtracted: true, only: Filter { code: side, values: ["D"] } },
+      ]),
+    },
     Total { place: line_count, rule: :count([0, 1, 2, 3]) },
     Total { place: gross, rule: :sum([Term { amount }]) },
   ])

@@ -20,7 +20,9 @@ pub fn Place.field_in(self, types: [RecordType]) -> Field? {
 }
 
 // A Digits code can be a count, and an amount a sum.
-pub fn can_be_total(field: Field) -> Bool { field.format == :digits or field.format.kind == :amount }
+pub fn can_be_total(field: Field) -> Bool {
+  field.format == :digits or field.format.kind == :amount
+}
 
 pub fn Rule.uses(self, layout: Int) -> Bool {
   match self {

@@ -6,7 +6,8 @@ import ./totals { Place, Rule, Term }
 pub fn described(plan: Plan, rule: Rule) -> Text {
   match rule {
     :count(layouts) if Set.of(layouts).size == plan.types.size => "the count of all layouts' lines"
-    :count(layouts) => "the count of {layouts.map(at => plan.types[at].title()).join(" and ")} lines"
+    :count(layouts) =>
+      "the count of {layouts.map(at => plan.types[at].title()).join(" and ")} lines"
     :sum(terms) => {
       var text = "the sum of"
       for at, term in terms {
@@ -31,4 +32,6 @@ pub fn full_title(plan: Plan, place: Place) -> Text {
   if plan.types.size == 1 { title } else { "{title} ({plan.types[place.layout].title()})" }
 }
 
-pub fn shown_value(value: Str) -> Text { if value.is_empty() { "(blank)" } else { value } }
+pub fn shown_value(value: Str) -> Text {
+  if value.is_empty() { "(blank)" } else { value }
+}

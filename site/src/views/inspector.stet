@@ -18,7 +18,7 @@ pub view Inspector() {
       <Settings field={field}/>
       <Verdict field={field.named("")}/>
       if can_be_total(field) and work.selected_place is some(place) {
-        // A total that's being drawn up names fields by position, so it can't outlast a change.
+        // Its offers and its dialog name fields by position, so they can't outlast a change.
         <TotalPanel place={place} key={(place, work.unnamed_plan)}/>
       }
     } else {

@@ -1,7 +1,7 @@
 // The part of a field's panel that makes it a total.
 import icons { Icon }
-import ../audit
-import ../rules/totals { Place, Rule, Total }
+import ../rules/checks
+import ../rules/totals { Place, Total }
 import ../rules/wording { described }
 import ../work
 import ./total_dialog { TotalDialog }
@@ -24,16 +24,47 @@ pub view TotalPanel(place: Place) {
         <button class="small ghost" on.click={work.remove_total(place)}>"Remove total"</button>
       }
     </div>
-    for at, rule in audit.offers key at {
-      if rule != @current {
-        <button class="small offer" on.click={work.set_total(Total { place, rule })}>
-          <Icon name={icons.circle_check}/>
-          <span>"Use {described(work.plan, rule)}, which agrees"</span>
-        </button>
-      }
-    }
+    <Offers place={place}/>
   </div>
   if @is_editing {
     <TotalDialog place={place} on.close={@is_editing = false}/>
+  }
+}
+
+// About how many lines the search for offers reads before it lets the page have a turn.
+const lines_a_turn = 10_000
+
+view Offers(place: Place) {
+  var offers: List<Total> = []
+  var is_searching = false
+
+  // Adding up every amount of a large sample takes seconds, and a click or a letter mustn't wait.
+  task search {
+    restart on work.sample
+
+    (@offers, @is_searching) = ([], true)
+    candidates = checks.plain_totals(work.unnamed_plan, place)
+    step = max(lines_a_turn / max(work.sample.lines.size, 1), 1)
+    for start in 0..candidates.size by step {
+      if start > 0 { await sleep(1ms) }
+      some_totals = candidates[start..].first_items(step)
+      @offers.append(
+        checks.borne_out(some_totals, work.unnamed_plan, work.sample.lines, work.strays)
+      )
+    }
+
+    @is_searching = false
+  }
+
+  for at, offer in @offers key at {
+    if offer != work.plan.total_at(place) {
+      <button class="small offer" on.click={work.set_total(offer)}>
+        <Icon name={icons.circle_check}/>
+        <span>"Use {described(work.plan, offer.rule)}, which agrees"</span>
+      </button>
+    }
+  }
+  if @is_searching {
+    <p class="muted searching">"Looking for totals that agree…"</p>
   }
 }

@@ -127,3 +127,14 @@ test "a sum shows a boundary that's out by one, and follows its amount when that
   tab.type("Name", "paid")
   expect listed_totals(tab) == ["3 amount_2 (Type T) agrees 35.50 35.50 0.00"]
 }
+
+test "random use of totals never breaks the page" {
+  set_time_limit(120s)
+  tab = changing_closing()
+  if each(true, false) {
+    tab.click("Cancel")
+    tab.click("List totals")
+  }
+
+  tab.run_random_steps(80)
+}
