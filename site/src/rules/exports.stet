@@ -43,7 +43,7 @@ pub fn exports(plan: Plan, lines: [Line], reader: Reader) -> List<Export> {
   tables = List.filled_by(plan.types.size, index => report.table_of(plan, index, lines))
   names = distinct(tables.map(table => "table-{slug(table.title)}"))
 
-  prove every name in names { name.size > 0 and name[0] == 't' }
+  prove every name in names { name.size > 1 and name[0] == 't' and name[1] == 'a' }
   prove every later in 0..names.size {
     every earlier in 0..later { "{names[earlier]}.csv" != "{names[later]}.csv" }
   }

@@ -54,6 +54,13 @@ pub proof fn every_line_is_somewhere(plan: Plan, lines: [Line], line: Line, inde
   claim fitting_lines(plan, index, lines).has(line) == (table_for(plan, line) == some(index))
 }
 
+// Totals never change a table or the list of strays.
+pub proof fn totals_move_no_line(plan: Plan, lines: [Line], index: Int) {
+  require 0 <= index < plan.types.size
+  claim strays(plan.without_totals(), lines) == strays(plan, lines)
+  claim table_of(plan.without_totals(), index, lines).rows == table_of(plan, index, lines).rows
+}
+
 // Says why a stray fits no layout.
 pub fn reason(plan: Plan, line: Line) -> Text {
   if line.is_blank() { return "The line is blank" }
