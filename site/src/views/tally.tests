@@ -155,3 +155,18 @@ test "totals keep their fields when Draft adds one before them, or a suggestion 
   tab.click("Apply to amount")
   expect listed_totals(tab) == ledger_results and notices(tab) == ""
 }
+
+test "totals change no suggestion, table or unfit line" {
+  shown = [plan_of(ledger_types(), []), ledger_plan()].map(plan => {
+    tab = open_planned(ledger_with(7, "T0100006O0"), plan)
+    select_field(tab, "Type D", "amount")
+    tab.type("From", "1")
+    tab.press("enter")
+    cards = tab.texts(css(".shift, .stray"))
+    open_type(tab, "Type T")
+    expect cards.size == 5 and parsed_values(tab) == ["02", "124.75"]
+    cards
+  })
+
+  expect shown[0] == shown[1]
+}
