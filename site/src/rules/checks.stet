@@ -239,6 +239,7 @@ fn Survey.addends(self, rule: Rule, batch: Batch) -> List<Figure> {
     :sum(terms) => {
       var addends = List<Figure>()
       for done, term in terms {
+        // The addends so far come to what the terms so far do.
         invariant every places: Int {
           addends.sum(addend => addend.worth(places))
             == terms[..done].sum(it => covered.sum(line => share_of(line, it, @plan, places)))

@@ -193,10 +193,5 @@ proof fn stray_by_number(plan: Plan, lines: [Line], strays: [Line], at: Int) {
   claim strays.map(line => line.number).has(lines[at].number)
     == not fits_some_layout(plan, lines[at])
 
-  prove every line in lines {
-    if line.number == lines[at].number { line == lines[at] }
-  }
-
-  prove every stray in strays { lines.has(stray) and not fits_some_layout(plan, stray) }
   prove if not fits_some_layout(plan, lines[at]) { strays.has(lines[at]) }
 }
