@@ -5,7 +5,8 @@ import ./totals { Place, Rule, Term }
 // As in "the count of Type D lines", or "the sum of opening (Type H), minus fee (Type F)".
 pub fn described(plan: Plan, rule: Rule) -> Text {
   match rule {
-    :count(layouts) if Set.of(layouts).size == plan.types.size => "the count of all layouts' lines"
+    :count(layouts) if plan.types.size > 1 and Set.of(layouts).size == plan.types.size =>
+      "the count of all layouts' lines"
     :count(layouts) =>
       "the count of {layouts.map(at => plan.types[at].title()).join(" and ")} lines"
     :sum(terms) => {
