@@ -40,13 +40,17 @@ A boundary between two runs of digits can be wrong with nothing red. A file's ow
 - The arithmetic is exact, for any number of digits. `12.500` equals `12.50`, `-0.00` equals zero, and a blank counts as zero. A found sum and its difference have as many decimals as the most precise value involved, the stated one included.
 - The stated value is given as its table has it, so a count keeps its leading zeros and a blank stays blank.
 
-**Seeing it.** Above the table, the page says how many results agree, differ and are unchecked, and can list them with those that don't agree first. Clicking one shows its line. A cell that differs is underlined in amber. It isn't a failure, and its line stays in its table. Export adds totals.csv, in order of line and then column.
+**Seeing it.** Above the table, the page says how many results agree, differ and are unchecked, and can list them with those that don't agree first. Clicking one shows its line. A cell that differs is underlined in amber. It isn't a failure, and its line stays in its table. Export adds totals.csv, in order of line and then column. For a spreadsheet, a column of its figures is marked if any is long or has zeros in front.
 
-**Keeping it.** Totals are saved with the layouts, and are in layouts.json. A file with an impossible total is refused, with the reason.
+**Keeping it.** Totals are saved with the layouts, and are in layouts.json. A file with an impossible total is refused, with the reason. There a field's `total` is a `count` of layouts or a `sum` of terms, and refers to a layout by its `id` and to a field by its first column:
+
+    "total": {"count": [2]}
+    "total": {"sum": [{"sign": "subtract", "layout": 2, "from": 2, "only": {"from": 9, "values": ["D"]}}]}
 
 - A total follows its fields when they're renamed, resized or moved by a suggestion, or shortened by painting or erasing over one end. It follows its layouts through a split.
 - If a field or layout that it needs goes, or no longer has a suitable kind or format, the whole total is removed and the page says so. It never passes to another field.
 - A field that's cut in two counts as gone, since neither half is the field. So does a layout whose lines are read as another's, and one that has no name or fields when the marker changes.
+- Loading a file replaces your totals along with your layouts, and the page says so.
 
 **What totals can't check.**
 
@@ -63,7 +67,7 @@ A boundary between two runs of digits can be wrong with nothing red. A file's ow
 |-|-|-|
 | Every line is read, and a cell is its line's columns. | The sample has every line of the text, whole, in order and numbered from 1, whether lines end in CR, LF or CR LF. A text is refused only if it's blank or too large. A cell has just its line's characters in those columns, with spaces past the line's end. | Pasting, and turning a file's bytes into text. |
 | Within a layout, each character position belongs to at most one field. | No layout that breaks this can be made, whether by painting, resizing, a suggestion or a loaded file. Painting adds its field. Painting and erasing leave alone the fields that they don't touch. Resizing keeps every other field, apart from a neighbor's nearer edge. | What's left of a field that's partly painted over or erased. |
-| Cells that don't fit light up. | Of the pieces that a line is cut into for drawing, just those cells are marked. | Drawing them, and which cells fit a date, a code, text or filler. |
+| Cells that don't fit light up. | Of the pieces that a line is cut into for drawing, just those cells are marked as unfit. | Drawing them, and which cells fit a date, a code, text or filler. |
 | Codes keep their leading zeros. | A code's value is its cell without the spaces around it, and a cell of digits is always accepted as a Digits code. | Writing the value to the screen. |
 | Amounts keep every digit. | An amount's value is exactly what its cell states: all its digits apart from zeros in front, the digit that an overpunch stands for, its sign, and its point where the cell or the field's Decimals put it. A cell with a character that its format doesn't use is refused, and so is one with no decimal mark that stops two or more columns short. Two or more columns filled with digits are accepted, along with the sign or overpunch that Digits, Sign last or Overpunch has. | Writing the value to the screen, and which other arrangements of digits, spaces, signs and marks count as amounts. |
 | A suggested boundary reduces the failures. | The suggested layout has fewer failing cells than the current one, over all of that layout's lines, and the two counts that come with it are the true ones. It mends more of its own field's cells than it alters. Its example is the first line whose cell doesn't fit now and would fit afterward. This holds for Overpunch cards too, because each suggestion is checked, by counting, before it's offered. | That the search finds the right boundary, or any, that the card shows its example's value, and the Apply button. |
@@ -77,6 +81,10 @@ A boundary between two runs of digits can be wrong with nothing red. A file's ow
 | A split loses no work. | After a split, every layout that was painted or named is still there, with its fields and its name. Removing the marker keeps the open layout's fields and name. | That a split goes ahead at all, and which lines each layout gets. |
 | Lines that fit no layout are always listed. | The list has exactly the lines that fit no layout, and every other line is in just one table. | Drawing the list, and the reason that it gives for each line. |
 | The exported CSV has the tables and the unfit lines. | Each layout has a file in which a CSV reader finds a row for each line that fits, in order, with the line's number and the value of every field but filler. The last file has the number and whole text of every unfit line. In a file for a spreadsheet, that's so once the `'` marks are taken off. No two files have the same name. | The headings and the tables' file names, which cells get a `'`, layouts.json and layouts.csv, and downloading or copying. |
+| A total agrees only if the exported rows that it covers come to exactly what it states. | Where a result agrees, the trailer and every covered line of a layout that the total uses is in its table, and their count, or the sum of their values there, is exactly the stated value, with no decimal lost. That's for lines that each have their own number, as a sample's do. | Finding the offers, and that the page gives the check the true list of unfit lines. |
+| Each trailer gets a true result. | Every trailer of every total has a result, and so do lines that are left with no trailer, where the first is named. A trailer is unchecked just when a line that it covers is to blame, and the first is named. Otherwise its found value and difference are exact. Unless there are no totals, totals.csv has a row for each result. | That no result comes twice, their order, how many decimals a result is given, writing its figures and its note, and all that's drawn. |
+| No total is impossible, or goes without a word. | No plan can hold a total that lacks a field or a layout, or has one of the wrong kind or format. Given where a change has put each field and layout, each total either follows them whole or is reported as lost, and no other appears. After painting or erasing, a total only goes on with the same field, in columns that it had. | Working out where a resize, a suggestion, Draft or a change of layouts puts things, that a total is kept whenever it can be, the notice, and layouts.json. |
+| Totals never change a table, the unfit lines or a suggested boundary. | A plan has the same rows and unfit lines without its totals, and making or removing one changes no layout. | That the suggestions stay the same. Their search is given a layout, which holds no totals. |
 
 Reading dates, the search for a marker, other guesses at formats, Draft, saving and everything that's drawn are only tested.
 
@@ -138,7 +146,7 @@ The proofs are about the functions in `site/src/rules/`. That the page gives the
 - A blank date, amount or code fails, unless its field may be blank. A date of zeros or of nines is blank, and so are `0000-00-00`, `9999-99-99` and `  /  /  ` in a format that has separators there. Nines among spaces aren't, since ` 9/ 9/99` or a cut `9999    ` may be a real date. Filler has to be spaces or zeros, unless you tell it to ignore what's there.
 - Years run from 1900 to 2099, with 9999 too. Two-digit years are 1950 to 2049.
 - A column is a character, not a byte, and a short line reads as if padded with spaces. Byte-order marks at the start of a file are dropped. A file that isn't UTF-8 is read as Latin-1. EBCDIC and packed decimals have to be converted first.
-- A sample may have 10,000 lines of 2,000 characters, and a larger one is refused whole. At that size, with every column painted, a change takes about 4 seconds, and at 3,000 lines of 400 about half a second. Typing a name tests no line again, so a letter takes under a tenth of a second at the largest size, and is saved at once.
+- A sample may have 10,000 lines of 2,000 characters, and a larger one is refused whole. At that size, with every column painted, a change takes about 4 seconds, and at 3,000 lines of 400 about half a second. Typing a name tests no line again, so a letter takes under a tenth of a second at the largest size, and is saved at once. In a large sample a panel's offers come in over a few seconds, while you work. An amount that's 2,000 digits wide takes about 4 seconds to add up over 10,000 lines.
 - A split makes layouts for the 12 commonest marks, and you can add others. A layout that you've painted or named goes to the mark where its own lines fit best. If other layouts have taken those marks, it's kept with no lines.
 - A boundary is suggested up to three columns away, for up to three fields at a time, not counting the Overpunch cards and the slides. It isn't suggested to mend one lone cell among several, or if it would alter as many of its own field's good values as it mends. In a long sample the search tries some 70 lines, and what it finds is then checked on all of them.
 - CSV is written exactly, for programs. A spreadsheet would drop zeros, round long amounts or run formulas as it opened such a file, so tick "For a spreadsheet" for one.
@@ -147,8 +155,8 @@ The proofs are about the functions in `site/src/rules/`. That the page gives the
 
 ## The code
 
-- `site/src/rules/` has the rules and the searches, with no vars or views. The claims that the table above rests on are in sample, layout, strokes, pieces, field, amounts, formats, guess, shifts, slides, alterations, readings, plan, splitting, report and exports. The longer lemmas are in its `proofs/`.
-- `site/src/` has the state. `work.stet` holds the sample and the plan, and `brush.stet` the stroke that's under way. Whatever reads every line should go by `work.unnamed_plan` or `work.unnamed_layout`, or it's done again for each letter of a name.
+- `site/src/rules/` has the rules and the searches, with no vars or views. The claims that the table above rests on are in sample, layout, strokes, pieces, field, amounts, formats, guess, shifts, slides, alterations, readings, plan, splitting, report, figures, totals, checks and exports. The longer lemmas are in its `proofs/`.
+- `site/src/` has the state. `work.stet` holds the sample and the plan, `brush.stet` the stroke that's under way, and `audit.stet` the results of the totals. Whatever reads every line should go by `work.unnamed_plan` or `work.unnamed_layout`, or it's done again for each letter of a name. A total refers to fields and layouts by position, so a change that moves any has to go through `Plan.revised`.
 - `site/src/views/` draws the page. Each file's tests and styles are beside it.
 
-It uses Stet's look, data_table, panes, code_view, undo, uploads, icons, dialog, menus, tabs, toasts, tooltips and shortcuts. Two parts that might have fitted are left out. The sheet isn't a data_table or a code_view, since it's painted by character column and not by cell or line. The field for pasting is a plain textarea and not a `CodeField`, since a sample needs no coloring or indenting. The table's sorting is off, because it would order amounts as text.
+It uses Stet's look, data_table, panes, code_view, undo, uploads, icons, combobox, dialog, menus, tabs, toasts, tooltips and shortcuts. Two parts that might have fitted are left out. The sheet isn't a data_table or a code_view, since it's painted by character column and not by cell or line. The field for pasting is a plain textarea and not a `CodeField`, since a sample needs no coloring or indenting. The tables' sorting is off, because it would order amounts as text.
