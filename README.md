@@ -82,8 +82,8 @@ A boundary between two runs of digits can be wrong with nothing red. A file's ow
 | Lines that fit no layout are always listed. | The list has exactly the lines that fit no layout, and every other line is in just one table. | Drawing the list, and the reason that it gives for each line. |
 | The exported CSV has the tables and the unfit lines. | Each layout has a file in which a CSV reader finds a row for each line that fits, in order, with the line's number and the value of every field but filler. The last file has the number and whole text of every unfit line. In a file for a spreadsheet, that's so once the `'` marks are taken off. No two files have the same name. | The headings and the tables' file names, which cells get a `'`, layouts.json and layouts.csv, and downloading or copying. |
 | A total agrees only if the exported rows that it covers come to exactly what it states. | Where a result agrees, the trailer and every covered line of a layout that the total uses is in its table, and their count, or the sum of their values there, is exactly the stated value, with no decimal lost. That's for lines that each have their own number, as a sample's do. | Finding the offers, and that the page gives the check the true list of unfit lines. |
-| Each trailer gets a true result. | Every trailer of every total has a result, and so do lines that are left with no trailer, where the first is named. A trailer is unchecked just when a line that it covers is to blame, and the first is named. Otherwise its found value and difference are exact. Unless there are no totals, totals.csv has a row for each result. | That no result comes twice, their order, how many decimals a result is given, writing its figures and its note, and all that's drawn. |
-| No total is impossible, or goes without a word. | No plan can hold a total that lacks a field or a layout, or has one of the wrong kind or format. Given where a change has put each field and layout, each total either follows them whole or is reported as lost, and no other appears. After painting or erasing, a total only goes on with the same field, in columns that it had. | Working out where a resize, a suggestion, Draft or a change of layouts puts things, that a total is kept whenever it can be, the notice, and layouts.json. |
+| Each trailer gets a true result. | Every trailer of every total has a result, and so do lines that are left with no trailer, where the first is named. A trailer is unchecked just when a line that it covers is to blame, and the first is named. Otherwise its found value and difference are exact. If there are totals, totals.csv has a row for each result. | That no result comes twice, their order, how many decimals a result is given, writing its figures and its note, and all that's drawn. |
+| No total is impossible, or goes without a word. | No plan can hold a total that lacks a field or a layout, or has one of the wrong kind or format. Given where a change has put each field and layout, each total either follows them whole or is reported as lost, and no other appears. What's taken for a field after painting or erasing is that same field, in columns that it had. | That each change says truly where it has put things, that a total is kept whenever it can be, the notice, and layouts.json. |
 | Totals never change a table, the unfit lines or a suggested boundary. | A plan has the same rows and unfit lines without its totals, and making or removing one changes no layout. | That the suggestions stay the same. Their search is given a layout, which holds no totals. |
 
 Reading dates, the search for a marker, other guesses at formats, Draft, saving and everything that's drawn are only tested.
