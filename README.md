@@ -61,6 +61,19 @@ A boundary between two runs of digits can be wrong with nothing red. A file's ow
 - A header that states the totals of the lines below it, a balance that's carried from the previous trailer, a sum of codes such as account numbers, or a total that drops its highest digits when it overflows.
 - Whether an offered total is the one that the file means. It may agree by chance, above all on a single trailer.
 
+## Padding
+
+Some files, such as ACH's, are filled out with lines of nines. While **Skip lines of nines** is ticked, a line is padding if it has one or more nines and nothing else, apart from spaces after them. It may be anywhere in the file. The box starts clear, and the page says beside it how many lines are skipped.
+
+- Padding is of no layout, so it gets no row in a table. Every other row keeps its line number and its values.
+- Totals and their offers pass over it, as they do a blank line. It's never a trailer, is never counted or summed, and leaves no result unchecked.
+- It has no part in suggestions, Draft, picking a format, finding a marker or splitting. Nor do the columns that only padding reaches.
+- Under "Whole file" it's drawn in gray, with nothing red.
+- Lines that fit no layout are always listed, so padding is too, with "Skipped as padding" as its reason. On the page it's counted apart, and comes last in the list, in gray. In unfit-lines.csv it's in the file's order.
+- Ticking or clearing the box is one step to undo, and changes no field, layout or total.
+- The choice survives a reload, a change of marker, and a new sample that keeps your layouts. Any other new sample clears it.
+- While it's ticked, layouts.json has `"skips_nines": true`. Loading a file without that, such as an older one, clears the box.
+
 ## The rules that it keeps
 
 | Rule | Proved, for every input | Only tested |
@@ -130,6 +143,7 @@ The proofs are about the functions in `site/src/rules/`. That the page gives the
 
 ## Limits
 
+- A real record that's all nines can't be told from padding, so "Skip lines of nines" skips it too. It's still listed with the lines that fit no layout.
 - The E of EUR, or any other letter from A to R just after an amount, can pass for an overpunch, so it gets a slide too.
 - A slide keeps the amount's width, and only goes with a card that keeps its end. So other cards can still leave a sign behind: `T0012345-` painted at 1–7 is only trimmed to 2–7. And if a code has taken the sign from `0012345-SAV`, and every cell of that code fits, the only card reads the amount as Digits.
 - One `-0001234` among overpunched amounts leaves only the move that cuts the overpunches off, since Overpunch would alter that value.
