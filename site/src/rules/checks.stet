@@ -214,7 +214,7 @@ fn Survey.spoils(self, total: Total, at: Int) -> Bool {
   claim if @is_true() { result == is_to_blame(@lines[at], total, @plan) }
 
   if not @is_unfit[at] { return false }
-  layout = @layouts[at] else return not @lines[at].is_blank()
+  layout = @layouts[at] else return not (@lines[at].is_blank() or @plan.is_padding(@lines[at]))
   layout == total.place.layout or total.rule.uses(layout)
 }
 

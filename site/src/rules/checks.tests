@@ -1,3 +1,4 @@
+import ./ach { ach_plan, nines, padded }
 import ./field { Field }
 import ./helpers { lines_of }
 import ./ledger {
@@ -139,9 +140,28 @@ test "where there's one layout, its count is offered once" {
   expect offered(plan, Place { layout: 0, field: 0 }, ["A1", "A1"]) == [:count([0])]
 }
 
+test "lines of nines are trailers until they're skipped" {
+  agreeing: List<Text> = ["3 entries agrees: 02 2 0", "3 gross agrees: 35.50 35.50 0.00"]
+  expect checked(ach_plan().with_skipping(true), padded) == agreeing
+  expect checked(ach_plan(), padded)
+    == agreeing + [
+      "4 entries differs: 99 0 99",
+      "4 gross differs: 99999.99 0.00 99999.99",
+      "5 entries differs: 99 0 99",
+      "5 gross differs: 99999.99 0.00 99999.99",
+    ]
+}
+
+test "padding isn't counted among all the layouts' lines" {
+  entries = Place { layout: 1, field: 0 }
+  rows: List<Text> = [nines, "6000002550", nines, "9020002550"]
+  expect offered(ach_plan().with_skipping(true), entries, rows) == [:count([0, 1])]
+}
+
 // The model's files have layouts A, B and C, and X has none. Each line has a count, a code and two
-// amounts, of one column each. The first amount may be blank, and a ? makes a line unfit.
-type Mark = a | b | c | x | blank
+// amounts, of one column each. The first amount may be blank, and a ? makes a line unfit. A line of
+// nines has the marker of A, B, C or none.
+type Mark = a | b | c | x | blank | nines
 type Digit = Int where 0 <= it <= 3
 type Index = Int where 0 <= it <= 2
 data Row { mark: Mark, count: Digit, code: Digit, first: Digit?, second: Digit, spoil: Digit }
@@ -149,17 +169,19 @@ data Part { layout: Index, is_second: Bool, is_subtracted: Bool, codes: List<Dig
 
 fn Row.text(self) -> Text {
   if @mark == :blank { return "" }
+  if @mark == :nines { return "9".repeat(2 + @count) + " ".repeat(@code) }
   first = @first.map(digit => "{digit}") else " "
   "{@mark.name}{@count}{@code}{first}{if @spoil == 3 { "?" } else { "{@second}" }}"
 }
 
-fn model_plan(total: Total) -> Plan {
+fn model_plan(total: Total, mark_of_nines: Mark) -> Plan {
   types = ["a", "b", "c"].map(mark => {
     var made = record(mark, [
       ("count", :digits, 2, 2), ("code", :digits, 3, 3),
       ("first", :point, 4, 4), ("second", :point, 5, 5),
     ])
     made.layout.paint(Field { ..made.layout.fields[2], may_be_blank: true })
+    if mark == mark_of_nines.name { made.marks.push("9") }
     made
   })
 
@@ -172,7 +194,7 @@ fn modeled(rows: [Row], parts: [Part], is_count: Bool) -> List<Text> {
   name = if is_count { "count" } else { "second" }
   var expected = List<Text>(), found = 0, blamed: Int? = none, waiting: Int? = none
   for at, row in rows {
-    if row.mark == :blank { continue }
+    if row.mark is :blank | :nines { continue }
     own = parts.filter(part => part.layout == Int(row.mark))
     is_used = not own.is_empty()
     if blamed is none and (row.mark == :x or (row.spoil == 3 and (is_used or row.mark == :a))) {
@@ -206,6 +228,7 @@ test "any total of any small file gets the results of a plain model" (
   rows: List<Row>,
   drawn: List<Part>,
   is_count: Bool,
+  mark_of_nines: Mark,
 ) {
   // A sum can't have its own field as a term.
   parts = drawn.map(part => Part { ..part, is_second: part.is_second and part.layout != 0 })
@@ -232,5 +255,10 @@ test "any total of any small file gets the results of a plain model" (
     Total { place: Place { layout: 0, field: 3 }, rule: :sum(terms) }
   }
 
-  expect checked(model_plan(total), rows.map(row => row.text())) == modeled(rows, parts, is_count)
+  plan = model_plan(total, mark_of_nines)
+  expect checked(plan.with_skipping(true), rows.map(row => row.text()))
+    == modeled(rows, parts, is_count)
+
+  unpadded = rows.filter(row => row.mark != :nines)
+  expect checked(plan, unpadded.map(row => row.text())) == modeled(unpadded, parts, is_count)
 }

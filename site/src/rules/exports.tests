@@ -49,21 +49,21 @@ test "no two files or columns have the same name" {
     == ["layouts.json", "layouts.csv", "table-a-b.csv", "table-a-b_2.csv", "unfit-lines.csv"]
 }
 
-type Glyph = Int where 0 <= it < 6
+type Glyph = Int where 0 <= it < 7
 
-test "every line is in exactly one of the files" (rows: List<List<Glyph>>) {
+test "every line is in exactly one of the files" (rows: List<List<Glyph>>, skips_nines: Bool) {
   lines = lines_of(
-    rows.map(row => row.map(glyph => Text(["A", "B", "0", "7", " ", "\""][glyph])).join(""))
+    rows.map(row => row.map(glyph => Text(["A", "B", "0", "7", "9", " ", "\""][glyph])).join(""))
   )
   types: List<RecordType> = [
-    RecordType { name: "", marks: ["A", "0"], layout: layout_of([(:digits, 2, 2)]) },
+    RecordType { name: "", marks: ["A", "0", "9"], layout: layout_of([(:digits, 2, 2)]) },
     RecordType { name: "", marks: ["B"], layout: layout_of([(:printable, 1, 4)]) },
     RecordType { name: "", marks: ["7"] },
   ]
   plan = Plan.checked(columns(1, 1), types) else panic("the marks differ")
 
   var numbers = List<Int?>()
-  for file in exports(plan, lines, :program)[2..] {
+  for file in exports(plan.with_skipping(skips_nines), lines, :program)[2..] {
     for row in csv.rows(file.text, ',')[1..] { numbers.push(row[0].to_int()) }
   }
 
@@ -91,7 +91,7 @@ test "a file's payments come out as they went in, and those with a typo are list
   for index, payment in payments {
     (code, size) = (payment.code.zero_pad(5), Int(payment.cents).abs())
     note = payment.note.first_items(6)
-      .map(glyph => Text(["=", ",", "'", "é", " ", "\""][glyph]))
+      .map(glyph => Text(["=", ",", "'", "é", "9", " ", "\""][glyph]))
       .join("")
     sign = if payment.cents < 0 { "-" } else { "" }
     line =

@@ -1,5 +1,5 @@
-// All that's been worked out about a file: its record types, the marker that tells them apart, and
-// its control totals.
+// All that's been worked out about a file: its record types, the marker that tells them apart, its
+// control totals, and whether it's padded with lines of nines.
 import ./field { Field }
 import ./formats { Kind }
 import ./layout { Layout }
@@ -23,6 +23,7 @@ pub type Plan {
   pub readonly marker: Span?,
   pub readonly types: List<RecordType>,
   pub readonly totals: List<Total> = [],
+  pub readonly skips_nines: Bool = false,
 }
   claim @types.size >= 1 and (@marker is not none or @types.size == 1)
   claim are_marks_distinct(@types)
@@ -56,9 +57,23 @@ pub fn Plan.checked(marker: Span?, take types: List<RecordType>) -> Plan? {
   Plan { marker, types }
 }
 
-// Whether the line is of this type, going by its marker alone. A blank line is of no type.
+pub fn Plan.with_skipping(self, skips_nines: Bool) -> Plan {
+  claim result.skips_nines == skips_nines
+  claim (result.marker, result.types, result.totals) == (@marker, @types, @totals)
+
+  Plan { ..self, skips_nines }
+}
+
+pub fn Plan.is_padding(self, line: Line) -> Bool {
+  claim result == (@skips_nines and line.is_nines())
+
+  @skips_nines and line.is_nines()
+}
+
+// Whether the line is of this type, going by its marker alone. A blank line is of no type, and nor
+// is padding.
 pub spec fn Plan.is_of_type(self, index: Int, line: Line) -> Bool {
-  if not (0 <= index < @types.size) or line.is_blank() { return false }
+  if not (0 <= index < @types.size) or line.is_blank() or @is_padding(line) { return false }
   marker = @marker else return true
   @types[index].marks.has(line.cell(marker))
 }
@@ -66,7 +81,7 @@ pub spec fn Plan.is_of_type(self, index: Int, line: Line) -> Bool {
 pub fn Plan.type_of(self, line: Line) -> Int? {
   claim every index: Int { (result == some(index)) == @is_of_type(index, line) }
 
-  if line.is_blank() { return none }
+  if line.is_blank() or @is_padding(line) { return none }
   mark = line.cell(@marker else return 0)
   @types.find_where(record => record.marks.has(mark))
 }
@@ -124,6 +139,7 @@ pub fn Plan.without_totals(self) -> Plan { Plan { ..self, totals: [] } }
 // Takes the marker and the types of `next`, and brings along each total that's still possible.
 pub fn Plan.revised(self, next: Plan, heirs: Heirs) -> Revision {
   claim (result.plan.marker, result.plan.types) == (next.marker, next.types)
+  claim result.plan.skips_nines == @skips_nines
 
   // No total passes to another field or loses a part, and none goes unreported.
   claim every now in result.plan.totals {
@@ -142,7 +158,7 @@ pub fn Plan.revised(self, next: Plan, heirs: Heirs) -> Revision {
     }
   }
 
-  Revision { plan: Plan { ..next, totals: kept }, lost }
+  Revision { plan: Plan { ..next, totals: kept, skips_nines: @skips_nines }, lost }
 }
 
 // `heirs` has the position in the new layout of each field of the old one.
@@ -159,6 +175,7 @@ pub fn Plan.rename(edit self, index: Int, name: Str) { @types[index].name = name
 
 pub fn Plan.without_names(self) -> Plan {
   claim result.marker == @marker and result.types.size == @types.size
+  claim result.skips_nines == @skips_nines
   claim every at, record in @types {
     result.types[at].marks == record.marks
       and result.types[at].layout.fields == record.layout.fields.map(field => field.named(""))
@@ -172,6 +189,7 @@ pub fn Plan.without_names(self) -> Plan {
       layout: record.layout.without_names(),
     }),
     totals: @totals,
+    skips_nines: @skips_nines,
   }
 }
 

@@ -1,3 +1,4 @@
+import ./ach { ach_plan }
 import ./helpers { columns, lines_of }
 
 fn marked(marks: [Text]) -> Plan? {
@@ -26,4 +27,18 @@ test "types are merged and removed, but never the last one" {
   expect plan.merged(1, 1) is none
   expect types_in(plan.without_type(0)?.plan) == [none, 0, 1, none, none]
   expect marked(["A"])?.without_type(0) is none
+}
+
+test "no change to the layouts ticks or clears the skipping of nines" (skips_nines: Bool) {
+  plan = ach_plan().with_skipping(skips_nines)
+  changed: List<Plan?> = [
+    plan.without_names(),
+    plan.without_totals(),
+    plan.with_layout(0, Layout.empty(), [none]).plan,
+    plan.without_marker(1).plan,
+    plan.with_type(RecordType { name: "", marks: ["8"] })?.plan,
+    plan.without_type(0)?.plan,
+    plan.merged(0, 1)?.plan,
+  ]
+  expect changed.all(next => next?.skips_nines == skips_nines)
 }

@@ -64,6 +64,7 @@ pub proof fn totals_move_no_line(plan: Plan, lines: [Line], index: Int) {
 // Says why a stray fits no layout.
 pub fn reason(plan: Plan, line: Line) -> Text {
   if line.is_blank() { return "The line is blank" }
+  if plan.is_padding(line) { return "Skipped as padding" }
   index = plan.type_of(line) else {
     marker = plan.marker else panic("without a marker, every line has a type")
     return "No layout has the marker “{shown_mark(line.cell(marker))}”"

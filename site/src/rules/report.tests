@@ -1,3 +1,4 @@
+import ./ach { ach_plan, padded }
 import ./helpers { columns, layout_of, lines_of }
 import ./plan { RecordType }
 
@@ -31,4 +32,12 @@ test "every other line is a stray, with its reason" {
     "5: No layout has the marker “X”",
     "6: amount_6 is blank",
   ]
+}
+
+test "padding has no row, though its cells would fit, and is listed as skipped" {
+  (plan, lines) = (ach_plan().with_skipping(true), lines_of(padded))
+  expect table_of(ach_plan(), 1, lines).rows.map(row => row.line_number) == [3, 4, 5]
+  expect table_of(plan, 1, lines).rows == [Row { line_number: 3, values: ["02", "35.50"] }]
+  expect strays(plan, lines).map(line => "{line.number}: {reason(plan, line)}")
+    == ["4: Skipped as padding", "5: Skipped as padding"]
 }

@@ -44,6 +44,18 @@ pub fn Line.is_blank(self) -> Bool {
   @chars.all(char => char == ' ')
 }
 
+// One or more nines and nothing else, apart from spaces after them.
+pub fn Line.is_nines(self) -> Bool {
+  claim result == any count in 1..=@chars.size {
+    every column, char in @chars {
+      char == if column < count { '9' } else { ' ' }
+    }
+  }
+
+  nines = @chars.find_where(char => char != '9') else @chars.size
+  nines > 0 and @chars[nines..].all(char => char == ' ')
+}
+
 pub data Sample { name: Text, text: Text, lines: List<Line>, width: Int }
 
 // A sample that's too large is refused, since cutting it short would lose lines without a word.

@@ -65,3 +65,9 @@ test "a cell is its line's columns, whatever the characters and the line ending"
   expect sample.lines.map(line => line.cell(span))
     == drawn.map(row => (row + List.filled(12, Text(" ")))[span.start..span.end].join(""))
 }
+
+test "a line of nines has nothing else, apart from spaces after them" {
+  expect lines_of(["9", "9999", "99   "]).all(line => line.is_nines())
+  expect not lines_of(["", "  ", " 99", "99 9", "998", "899", "99\t", "９"])
+    .any(line => line.is_nines())
+}

@@ -112,6 +112,7 @@ spec fn is_used(line: Line, total: Total, plan: Plan) -> Bool {
 
 spec fn is_to_blame(line: Line, total: Total, plan: Plan) -> Bool {
   not line.is_blank()
+    and not plan.is_padding(line)
     and not fits_some_layout(plan, line)
     and (plan.type_of(line) is none
       or plan.type_of(line) == total.place.layout
