@@ -36,7 +36,13 @@ pub data LayoutEntry {
   fields: List<FieldEntry>,
 }
 
-pub data LayoutFile { marker: Columns? = none, layouts: List<LayoutEntry> }
+// `skips_nines` is only written if it's true.
+pub data LayoutFile {
+  marker: Columns? = none,
+  skips_nines: Bool? = none,
+  layouts: List<LayoutEntry>,
+}
+
 pub LayoutFile is Json
 
 pub data Unusable { reason: Text }
@@ -51,6 +57,7 @@ pub fn read(text: Str) -> Plan {
 pub fn LayoutFile.of(plan: Plan) -> LayoutFile {
   LayoutFile {
     marker: plan.marker.map(span => Columns { from: span.start + 1, to: span.end }),
+    skips_nines: if plan.skips_nines { true } else { none },
     layouts: List.filled_by(plan.types.size, layout => {
       record = plan.types[layout]
       LayoutEntry {
@@ -109,7 +116,7 @@ pub fn LayoutFile.plan(self) -> Plan {
     }
   }
 
-  plan
+  plan.with_skipping(@skips_nines else false)
 }
 
 fn LayoutFile.with_total(self, take plan: Plan, layout: Int, entry: FieldEntry) -> Plan {

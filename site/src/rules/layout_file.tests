@@ -28,6 +28,14 @@ test "a plan is written with its columns from 1, and reads back the same" {
   expect read(write(fees())) == fees()
 }
 
+test "the skipping of nines is written while it's ticked, and reads back" {
+  skipping = fees().with_skipping(true)
+  text = json.encode(LayoutFile.of(skipping))
+  expect text == written.replace(`"layouts"`, `"skips_nines":true,"layouts"`)
+  expect read(text) == skipping and not read(written).skips_nines
+  expect read(text.replace(`"skips_nines":true`, `"skips_nines":false`)) == fees()
+}
+
 // The work is saved in this form too, so a setting that it lost would change values on a reload.
 test "any layout reads back with the same fields" (painted: List<Field>) {
   var layout = Layout.empty()
