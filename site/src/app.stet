@@ -9,6 +9,7 @@ import ./views/hints { Hints }
 import ./views/inspector { Inspector }
 import ./views/intake_dialog { IntakeDialog }
 import ./views/masthead { Masthead }
+import ./views/padding { PaddingChoice }
 import ./views/record_type { TypeSettings }
 import ./views/results { Results }
 import ./views/sheet { Sheet }
@@ -76,6 +77,7 @@ view Easel() {
     <Toolbar/>
     <div class="type-bar"><TypeTabs/><ScopeChoice/></div>
     <tabs.Panel id="types" class="sheet-panel"><Sheet/></tabs.Panel>
+    <PaddingChoice/>
   </section>
 }
 

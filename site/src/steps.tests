@@ -34,6 +34,12 @@ pub fn open_sample(tab: BrowserTab, text: Str) {
   tab.click("Open these lines")
 }
 
+pub fn open_with_layouts(tab: BrowserTab, rows: [Text]) {
+  tab.paste(css("h1"), rows.join("\n"))
+  tab.click("Keep my layouts, and test these lines against them")
+  tab.click("Open these lines")
+}
+
 pub fn open_painted(tab: BrowserTab, rows: [Text], tool: Str, first: Int, last: Int) {
   open_sample(tab, rows.join("\n"))
   paint(tab, tool, first, last)

@@ -43,6 +43,7 @@ pub live failing_lines =
   @lines.filter(line => @unnamed_layout.fields.any(field => not field.fits(line)))
 
 pub live strays = report.strays(@unnamed_plan, @sample.lines)
+pub live padding = @sample.lines.filter(line => @unnamed_plan.is_padding(line))
 pub live selected = @layout.field_at(try @cursor)
 
 pub live selected_place: Place? = Place {
@@ -109,6 +110,8 @@ fn loss_notice(titles: [Text]) -> Text {
 pub fn set_total(total: Total) { set_plan(@plan.with_total(total) else return, @active) }
 
 pub fn remove_total(place: Place) { set_plan(@plan.without_total(place), @active) }
+
+pub fn set_skipping(skips_nines: Bool) { set_plan(@plan.with_skipping(skips_nines), @active) }
 
 pub fn set_plan(next: Plan, next_active: Int) {
   if next == @plan { return }

@@ -29,6 +29,7 @@ h2 { overflow: hidden; white-space: nowrap; text-overflow: ellipsis }
 .stray:hover { background: var(--muted) }
 .number { color: var(--bad); font: 700 11px var(--mono); text-align: right }
 .reason { overflow-wrap: anywhere; white-space: pre-wrap }
+.padding :is(.number, .reason) { color: var(--muted-foreground); font-weight: 400 }
 
 .raw {
   grid-column: 2;

@@ -94,30 +94,37 @@ view ParsedTable() {
   </data_table.Table>
 }
 
+// Padding fits no layout, so it's listed. But it's no failure, and mustn't bury the lines that are.
 view Strays() {
+  live failures = work.strays.filter(line => not work.unnamed_plan.is_padding(line))
+  live listed = @failures + work.padding
+
   <section class="strays" aria-label="Lines that fit no layout">
     <header>
       <h2>"Lines that fit no layout"</h2>
       <span
         class="badge"
-        class.danger={not work.strays.is_empty()}
-        class.success={work.strays.is_empty()}
+        class.danger={not @failures.is_empty()}
+        class.success={@failures.is_empty()}
       >
-        {work.strays.size.with_commas()}
+        {@failures.size.with_commas()}
       </span>
+      if not work.padding.is_empty() {
+        <span class="badge">"{work.padding.size.with_commas()} skipped"</span>
+      }
     </header>
     if work.strays.is_empty() {
       <p class="all-fit"><Icon name={icons.circle_check}/>"Every line fits a layout."</p>
     } else {
       <ul>
-        for line in work.strays row_height 46 { <Stray line={line}/> }
+        for line in @listed row_height 46 { <Stray line={line}/> }
       </ul>
     }
   </section>
 }
 
 view Stray(line: Line) {
-  <li>
+  <li class.padding={work.plan.is_padding(line)}>
     <button class="plain stray" title="Show this line in the sheet" on.click={viewport.spot(line)}>
       <span class="number">"{line.number}"</span>
       <span class="reason">{visible(report.reason(work.plan, line))}</span>

@@ -134,6 +134,7 @@
 .line { display: flex; height: 22px }
 .line:hover { background: var(--muted) }
 .line.other:not(.spotted) .cell { opacity: 0.35 }
+.line.padding .cell { background: var(--border) }
 .line.spotted, .line.spotted .gutter { background: light-dark(#fff0a8, #574a10) }
 .nothing { padding: 16px var(--gutter); font-family: var(--font-sans) }
 .line.failing .gutter { color: var(--bad); font-weight: 700 }

@@ -133,8 +133,9 @@ view Ruler() {
   </div>
 }
 
-// A line of another type is drawn faintly, in its own layout.
+// A line of another type is drawn faintly, in its own layout. Padding has none, and is no failure.
 view SheetLine(line: Line) {
+  live is_padding = work.plan.is_padding(line)
   live index = work.plan.type_of(line)
   live pieces = match @index {
     some(own) if own == work.active => pieces_of(@drawn_layout, line)
@@ -142,10 +143,14 @@ view SheetLine(line: Line) {
     none => pieces_of(Layout.empty(), line)
   }
 
+  live is_failing =
+    not @is_padding and (@index is none or @pieces.any(piece => piece.complaint is not none))
+
   <div
     class="line"
-    class.failing={@index is none or @pieces.any(piece => piece.complaint is not none)}
+    class.failing={@is_failing}
     class.other={@index != work.active}
+    class.padding={@is_padding}
     class.spotted={viewport.spotted_line == line.number}
   >
     <Gutter>"{line.number}"</Gutter>

@@ -2,8 +2,8 @@ import test_tabs { BrowserTab, css, wait }
 import ../rules/layout_file
 import ../rules/ledger { ledger, ledger_plan, ledger_types, ledger_with, plan_of }
 import ../steps {
-  counts, listed_totals, load_layouts, open_planned, open_sample, open_type, paint, parsed_values,
-  select_field,
+  counts, listed_totals, load_layouts, open_planned, open_sample, open_type, open_with_layouts,
+  paint, parsed_values, select_field,
 }
 
 with test_tabs
@@ -20,12 +20,6 @@ const ledger_results: List<Text> = [
 fn open_ledger() -> BrowserTab { open_planned(ledger, ledger_plan()) }
 
 fn notices(tab: BrowserTab) -> Text { tab.texts(css(".toast[data-kind=warning]")).join(" ") }
-
-fn open_with_layouts(tab: BrowserTab, rows: [Text]) {
-  tab.paste(css("h1"), rows.join("\n"))
-  tab.click("Keep my layouts, and test these lines against them")
-  tab.click("Open these lines")
-}
 
 test "the results are counted in every layout, and a cell that differs is no failure" {
   tab = open_ledger()
