@@ -6,14 +6,14 @@ import ./rules/markers
 import ./rules/shifts { Shift, ShiftId }
 import ./work
 
-// The search for a marker depends on the sample alone, so painting doesn't repeat it.
-live found_markers = markers.find(work.sample.lines, work.sample.width)
+// The search for a marker depends on the lines alone, so painting doesn't repeat it.
+live found_markers = markers.find(work.unpadded_lines, work.unpadded_width)
 
 live found_shifts = shifts.suggest(work.unnamed_layout, work.lines)
 
 pub live suggested_shifts = @found_shifts.map(shift => shift.with_names_of(work.layout))
 pub live suggested_markers = if work.plan.marker is none { @found_markers } else { [] }
-pub live unpainted = gaps.gaps_with_data(work.unnamed_layout, work.lines, work.sample.width)
+pub live unpainted = gaps.gaps_with_data(work.unnamed_layout, work.lines, work.unpadded_width)
 
 // The suggestion that the pointer or the focus is on. It's looked up, so it's never a stale one.
 var pointed_at: ShiftId? = none
@@ -28,6 +28,6 @@ pub fn accept(shift: Shift) {
 }
 
 pub fn draft_fields() {
-  drafted = draft.drafted(work.layout, work.plan.marker, work.lines, work.sample.width)
+  drafted = draft.drafted(work.layout, work.plan.marker, work.lines, work.unpadded_width)
   work.set_layout(drafted, work.layout.fields.map(field => drafted.fields.find(field)))
 }

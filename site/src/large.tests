@@ -158,6 +158,21 @@ test "a search for offers that's cut short by a click leaves none behind" with t
   expect tab.texts(css(".offer")) == ["Use the sum of amount (Type D), which agrees"]
 }
 
+test "letters keep up while half of ten thousand lines are skipped" with test_tabs {
+  set_time_limit(120s)
+  text = "{ledger.join("\n{"9".repeat(400)}\n")}\n9\n".repeat(625)
+  tab = open_tab("/")
+  tab.add_file("BIG.DAT", "text/plain", text.bytes)
+  tab.drop_files(css(".sheet"), ["BIG.DAT"])
+  tab.click("Open these lines")
+  load_layouts(tab, layout_file.write(ledger_plan()))
+  tab.click("Skip lines of nines")
+  expect tab.texts(css(".skipped")) == ["5,000 lines are skipped"]
+  tab.type("Layout name", "long_name_".repeat(20))
+  expect counts(tab) == "3,125 agree, 625 differ, 0 unchecked"
+  expect tab.texts(css(".strays .badge")) == ["0", "5,000 skipped"]
+}
+
 // If each letter checked the totals again, these 400 would take several minutes.
 test "letters keep up while 7,500 results are listed" with test_tabs {
   set_time_limit(90s)

@@ -37,13 +37,18 @@ pub live unnamed_with_totals = @plan.without_names()
 pub live unnamed_plan = @unnamed_with_totals.without_totals()
 pub live unnamed_layout = @unnamed_plan.types[@active].layout
 
+pub live padding = @sample.lines.filter(line => @unnamed_plan.is_padding(line))
+
+// The searches go by the sample as it would be with no padding, which may have been its widest line.
+pub live unpadded_lines = @unnamed_plan.without_padding(@sample.lines)
+pub live unpadded_width = @unpadded_lines.map(line => line.chars.size).max() else 0
+
 pub live lines = @unnamed_plan.lines_of(@active, @sample.lines)
 
 pub live failing_lines =
   @lines.filter(line => @unnamed_layout.fields.any(field => not field.fits(line)))
 
 pub live strays = report.strays(@unnamed_plan, @sample.lines)
-pub live padding = @sample.lines.filter(line => @unnamed_plan.is_padding(line))
 pub live selected = @layout.field_at(try @cursor)
 
 pub live selected_place: Place? = Place {

@@ -70,6 +70,12 @@ pub fn Plan.is_padding(self, line: Line) -> Bool {
   @skips_nines and line.is_nines()
 }
 
+pub fn Plan.without_padding(self, lines: [Line]) -> List<Line> {
+  claim result == lines.filter(line => not @is_padding(line))
+
+  lines.filter(line => not @is_padding(line))
+}
+
 // Whether the line is of this type, going by its marker alone. A blank line is of no type, and nor
 // is padding.
 pub spec fn Plan.is_of_type(self, index: Int, line: Line) -> Bool {

@@ -28,7 +28,9 @@ pub fn split(plan: Plan, marker: Span, lines: [Line]) -> Revision? {
     }
   }
 
-  kept = commonest(groups(marker, lines))
+  claim if result is some(next) { next.plan.skips_nines == plan.skips_nines }
+
+  kept = commonest(groups(marker, plan.without_padding(lines)))
   var types = kept.map(group => RecordType { name: "", marks: [group.mark] })
   var heirs = List<Int?>.filled(plan.types.size, none)
   for index, record in plan.types {
@@ -82,5 +84,6 @@ fn commonest(take all: List<Group>) -> List<Group> {
 
 // The groups whose mark no type has.
 pub fn unclaimed(plan: Plan, lines: [Line]) -> List<Group> {
-  groups(plan.marker else return [], lines.filter(line => plan.type_of(line) is none))
+  marker = plan.marker else return []
+  groups(marker, plan.without_padding(lines).filter(line => plan.type_of(line) is none))
 }

@@ -31,6 +31,16 @@ test "past twelve marks, the rarest are left unclaimed" {
   expect unclaimed(plan, lines).map(group => group.mark) == ["L", "M"]
 }
 
+test "padding gets no type, isn't unclaimed, and doesn't draw a layout to its mark" {
+  plan = Plan.single(layout_of([(:digits, 2, 3)])).with_skipping(true)
+  lines = lines_of(["999", "D12", "999"])
+  next = split(plan, columns(1, 1), lines) else panic("there are lines")
+  expect summary(next) == ["Type D: digits 2–3"] and next.plan.skips_nines
+  expect unclaimed(next.plan, lines) == []
+  expect summary(split(plan, columns(1, 1), lines_of(["9AB", "999", "D12", "999"])))
+    == ["Type 9: ", "Type D: digits 2–3"]
+}
+
 type Digit = Int where 0 <= it <= 3
 type Place = Int where 0 <= it <= 2
 type Rows = List<(Digit, Digit, Digit)> where it.size >= 1

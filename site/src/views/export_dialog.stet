@@ -101,7 +101,7 @@ fn unpainted_in(index: Int) -> Text? {
   spans = gaps.gaps_with_data(
     record.layout,
     work.plan.lines_of(index, work.sample.lines),
-    work.sample.width,
+    work.unpadded_width,
   )
   if record.layout.fields.is_empty() or spans.is_empty() { return none }
   "{record.title()} leaves out unpainted data, in {gaps.listed(spans)}."

@@ -116,7 +116,7 @@ view Cost(alteration: Alteration) {
 }
 
 view MarkerHint(candidate: Candidate) {
-  live groups = splitting.groups(candidate.span, work.sample.lines)
+  live groups = splitting.groups(candidate.span, work.unpadded_lines)
 
   <article class="hint marker neutral">
     <p class="what">

@@ -1,8 +1,9 @@
-import test_tabs { BrowserTab, css, open_tab }
+import test_tabs { BrowserTab, css, open_tab, wait }
+import ../example { example_sample }
 import ../rules/ach { ach_plan, nines, padded }
 import ../steps {
   counts, listed_totals, load_layouts, open_planned, open_sample, open_type, open_with_layouts,
-  paint, parsed_values, select_field, type_tabs,
+  paint, parsed_values, select_field, spans, type_tabs,
 }
 
 with test_tabs
@@ -128,6 +129,9 @@ test "the choice outlasts a change of marker, and a sample that keeps the layout
   expect skipped(tab) == "3 lines are skipped"
   paint(tab, "Marker", 1, 2)
   expect tab.is_checked(box)
+
+  // The notice that the layouts were loaded covers the menu until it goes.
+  wait(13s)
   tab.click("More for this layout")
   tab.click("Remove the marker, and keep only this layout")
   expect tab.is_checked(box) and type_tabs(tab) == ["Records (3)"]
@@ -159,4 +163,46 @@ test "padding is listed as skipped, after the lines that fail" {
     == ["1,Skipped as padding,9999999999", "3,No layout has the marker “X”,X"]
   tab.click(css(".padding .stray"))
   expect tab.texts(css(".line.spotted .gutter")) == ["1"]
+}
+
+// What the page suggests and picks, as the lines are painted, split and drafted.
+fn advice_on(rows: [Text], skips_nines: Bool) -> List<List<Text>> {
+  tab = open_tab("/")
+  open_sample(tab, rows.join("\n"))
+  if skips_nines { tab.click(box) }
+  paint(tab, "Date", 19, 26)
+  paint(tab, "Amount", 27, 36)
+  var seen = [tab.texts(css(".hint, .other-reading")), [tab.value("Format")]].list()
+  tab.click("Split by column 7")
+  seen.push(type_tabs(tab) + tab.texts(css(".hint, [aria-label=Layout] p")))
+  tab.click("Export")
+  seen.push(tab.texts(css(".omissions li")).filter(text => text.contains("unpainted")))
+  tab.click("Close")
+  tab.click("Draft")
+  seen + [tab.texts(css(".tag")), parsed_values(tab)]
+}
+
+test "every search goes as it would without the padding, even if that's the widest line" {
+  rows = example_sample().lines.map(line => line.text())
+  filled = rows.flat_map(row => [row, "9".repeat(94)])
+  expect advice_on(filled, true) == advice_on(rows, false)
+}
+
+test "padding doesn't sway the pick of a format" {
+  tab = open_tab("/")
+  open_sample(tab, (["AB", "CD"].list() + List.filled(40, "99")).join("\n"))
+  skips_nines = each(true, false)
+  if skips_nines { tab.click(box) }
+  paint(tab, "Code", 1, 2)
+  expect parsed_values(tab)[0] == if skips_nines { "AB" } else { "99" }
+}
+
+test "a file of nothing but padding has nothing to suggest or split" {
+  tab = open_tab("/")
+  open_sample(tab, "{nines}\n{nines}")
+  tab.click(box)
+  expect skipped(tab) == "2 lines are skipped" and tab.count(css(".hint")) == 0
+  paint(tab, "Marker", 1, 1)
+  paint(tab, "Amount", 2, 10)
+  expect type_tabs(tab) == ["Records (0)"] and spans(tab) == ["2–10"]
 }
