@@ -13,7 +13,7 @@ It's written in Stet, whose pages are experimental. It has only been tried in Ch
 
 It opens on a made-up bank file, with one field painted a column out.
 
-1. **Paste** your own lines anywhere on the page, or drop a file on it.
+1. **Paste** your own lines anywhere on the page, or drop a file on it. If it's padded with nines, tick **Skip lines of nines**, under the sheet.
 2. **Paint.** Pick a brush and drag across some columns. Cells that don't fit turn red. Click a field to name it or change its format, and drag the edge of its tag to resize it. A finger paints along the ruler, and the keyboard with Shift, the arrows and Enter. **Draft** guesses fields for whatever isn't painted yet.
 3. **Apply** a suggested boundary. Point at it or Tab to it first, to see what it would do.
 4. **Split** by a suggested marker column, or paint one with the Marker brush. Each kind of record gets its own layout.
@@ -34,7 +34,7 @@ A boundary between two runs of digits can be wrong with nothing red. A file's ow
 
 **Checking it.** A trailer covers its own line and those above, back to just after the previous line of its layout, or to the start. Each total gets one result for each trailer.
 
-- It's **unchecked** if a covered line is unfit and is the trailer, belongs to a layout that the total uses, or has a marker with no layout. The result names the first such line. Blank lines are passed over, and an unfit trailer still ends its batch.
+- It's **unchecked** if a covered line is unfit and is the trailer, belongs to a layout that the total uses, or has a marker with no layout. The result names the first such line. Blank lines and padding are passed over, and an unfit trailer still ends its batch.
 - Otherwise it **agrees** or **differs**. The difference is stated minus found.
 - If lines of a layout that it uses have no trailer below them, it gets one more unchecked result, which names the first.
 - The arithmetic is exact, for any number of digits. `12.500` equals `12.50`, `-0.00` equals zero, and a blank counts as zero. A found sum and its difference have as many decimals as the most precise value involved, the stated one included.
@@ -98,6 +98,8 @@ Some files, such as ACH's, are filled out with lines of nines. While **Skip line
 | Each trailer gets a true result. | Every trailer of every total has a result, and so do lines that are left with no trailer, where the first is named. A trailer is unchecked just when a line that it covers is to blame, and the first is named. Otherwise its found value and difference are exact. If there are totals, totals.csv has a row for each result. | That no result comes twice, their order, how many decimals a result is given, writing its figures and its note, and all that's drawn. |
 | No total is impossible, or goes without a word. | No plan can hold a total that lacks a field or a layout, or has one of the wrong kind or format. Given where a change has put each field and layout, each total either follows them whole or is reported as lost, and no other appears. What's taken for a field after painting or erasing is that same field, in columns that it had. | That each change says truly where it has put things, that a total is kept whenever it can be, the notice, and layouts.json. |
 | Totals never change a table, the unfit lines or a suggested boundary. | A plan has the same rows and unfit lines without its totals, and making or removing one changes no layout. | That the suggestions stay the same. Their search is given a layout, which holds no totals. |
+| Skipping lines of nines changes no other row. | A line is skipped only while the box is ticked, and only if it's nines and then nothing but spaces. Each such line is in no table, and is listed. With the box ticked, a table has just the rows that the other lines give it while the box is clear, with the same numbers and values. Ticking or clearing it changes no marker, layout or total, and splitting or removing the marker leaves it as it is. | That every other answer is as before while the box is clear, that padding has no part in suggestions, Draft, formats, markers or splitting, the count, the gray, Undo and saving. |
+| Totals take no notice of padding. | No result is for a line of padding, or is unchecked because of one, and padding adds nothing to a count or a sum. That's for lines that each have their own number, as a sample's do. | The offers. |
 
 Reading dates, the search for a marker, other guesses at formats, Draft, saving and everything that's drawn are only tested.
 
@@ -155,7 +157,7 @@ The proofs are about the functions in `site/src/rules/`. That the page gives the
 ## Choices where the brief is silent
 
 - An amount drops the zeros that pad it, so `0012300` with two decimals is `123.00`. It's never turned into a number.
-- A line fits a layout when its marker matches and all its painted cells fit. A line with one bad cell is listed, and left out of the table. A blank line fits nothing, and nor does a layout with no fields.
+- A line fits a layout when its marker matches and all its painted cells fit. A line with one bad cell is listed, and left out of the table. A blank line fits nothing, and nor does padding, or a layout with no fields.
 - Unpainted columns aren't tested or exported. The page says when they hold data.
 - A blank date, amount or code fails, unless its field may be blank. A date of zeros or of nines is blank, and so are `0000-00-00`, `9999-99-99` and `  /  /  ` in a format that has separators there. Nines among spaces aren't, since ` 9/ 9/99` or a cut `9999    ` may be a real date. Filler has to be spaces or zeros, unless you tell it to ignore what's there.
 - Years run from 1900 to 2099, with 9999 too. Two-digit years are 1950 to 2049.
@@ -170,7 +172,7 @@ The proofs are about the functions in `site/src/rules/`. That the page gives the
 ## The code
 
 - `site/src/rules/` has the rules and the searches, with no vars or views. The claims that the table above rests on are in sample, layout, strokes, pieces, field, amounts, formats, guess, shifts, slides, alterations, readings, plan, splitting, report, figures, totals, checks and exports. The longer lemmas are in its `proofs/`.
-- `site/src/` has the state. `work.stet` holds the sample and the plan, `brush.stet` the stroke that's under way, and `audit.stet` the results of the totals. Whatever reads every line should go by `work.unnamed_plan` or `work.unnamed_layout`, or it's done again for each letter of a name. A total refers to fields and layouts by position, so a change that moves any has to go through `Plan.revised`.
+- `site/src/` has the state. `work.stet` holds the sample and the plan, `brush.stet` the stroke that's under way, and `audit.stet` the results of the totals. Whatever reads every line should go by `work.unnamed_plan` or `work.unnamed_layout`, or it's done again for each letter of a name. A search over the whole sample should go by `work.unpadded_lines` and `work.unpadded_width`. A total refers to fields and layouts by position, so a change that moves any has to go through `Plan.revised`.
 - `site/src/views/` draws the page. Each file's tests and styles are beside it.
 
 It uses Stet's look, data_table, panes, code_view, undo, uploads, icons, combobox, dialog, menus, tabs, toasts, tooltips and shortcuts. Two parts that might have fitted are left out. The sheet isn't a data_table or a code_view, since it's painted by character column and not by cell or line. The field for pasting is a plain textarea and not a `CodeField`, since a sample needs no coloring or indenting. The tables' sorting is off, because it would order amounts as text.

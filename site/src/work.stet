@@ -39,7 +39,7 @@ pub live unnamed_layout = @unnamed_plan.types[@active].layout
 
 pub live padding = @sample.lines.filter(line => @unnamed_plan.is_padding(line))
 
-// The searches go by the sample as it would be with no padding, which may have been its widest line.
+// The searches go by these two, since padding may be wider than any other line.
 pub live unpadded_lines = @unnamed_plan.without_padding(@sample.lines)
 pub live unpadded_width = @unpadded_lines.map(line => line.chars.size).max() else 0
 

@@ -64,15 +64,9 @@ pub fn Plan.with_skipping(self, skips_nines: Bool) -> Plan {
   Plan { ..self, skips_nines }
 }
 
-pub fn Plan.is_padding(self, line: Line) -> Bool {
-  claim result == (@skips_nines and line.is_nines())
-
-  @skips_nines and line.is_nines()
-}
+pub fn Plan.is_padding(self, line: Line) -> Bool { @skips_nines and line.is_nines() }
 
 pub fn Plan.without_padding(self, lines: [Line]) -> List<Line> {
-  claim result == lines.filter(line => not @is_padding(line))
-
   lines.filter(line => not @is_padding(line))
 }
 
@@ -201,7 +195,7 @@ pub fn Plan.without_names(self) -> Plan {
 
 // Every line is then of the one type that's kept.
 pub fn Plan.without_marker(self, index: Int) -> Revision {
-  claim result.plan.marker is none
+  claim result.plan.marker is none and result.plan.skips_nines == @skips_nines
   claim result.plan.types == [RecordType { ..@types[index], marks: [] }]
 
   @revised(

@@ -61,6 +61,44 @@ pub proof fn totals_move_no_line(plan: Plan, lines: [Line], index: Int) {
   claim table_of(plan.without_totals(), index, lines).rows == table_of(plan, index, lines).rows
 }
 
+// Padding is in no table, and is listed.
+pub proof fn padding_is_only_listed(plan: Plan, lines: [Line], line: Line, index: Int) {
+  require plan.skips_nines and lines.has(line) and line.is_nines()
+  claim not fitting_lines(plan, index, lines).has(line) and strays(plan, lines).has(line)
+}
+
+// Ticking the box takes the lines of nines out of a table. Every other row stays, in its order,
+// with the same number and values.
+pub proof fn skipping_changes_no_other_row(plan: Plan, lines: [Line], index: Int) {
+  require 0 <= index < plan.types.size and not plan.skips_nines
+  claim if table_of(plan.with_skipping(true), index, lines) returns ticked {
+    if table_of(plan, index, lines.filter(line => not line.is_nines())) returns clear {
+      ticked.rows == clear.rows
+    }
+  }
+
+  same_lines_fit(plan, plan.with_skipping(true), lines, index)
+}
+
+proof fn same_lines_fit(clear: Plan, ticked: Plan, lines: [Line], index: Int) {
+  require not clear.skips_nines and ticked.skips_nines
+  require (ticked.marker, ticked.types) == (clear.marker, clear.types)
+  claim lines.filter(line => fits_layout(ticked, index, line))
+    == lines.filter(line => not line.is_nines()).filter(line => fits_layout(clear, index, line))
+
+  if lines.size > 0 {
+    same_lines_fit(clear, ticked, lines[..lines.size - 1], index)
+  }
+}
+
+// Only a line of nines is ever skipped, and only while the box is ticked.
+pub proof fn nothing_else_is_skipped(plan: Plan, line: Line, index: Int) {
+  require not line.is_blank() and not (plan.skips_nines and line.is_nines())
+  require 0 <= index < plan.types.size
+  claim plan.is_of_type(index, line)
+    == if plan.marker is some(marker) { plan.types[index].marks.has(line.cell(marker)) }
+}
+
 // Says why a stray fits no layout.
 pub fn reason(plan: Plan, line: Line) -> Text {
   if line.is_blank() { return "The line is blank" }

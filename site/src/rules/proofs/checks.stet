@@ -53,6 +53,19 @@ pub proof fn agreement_is_earned(one: Result, total: Total, plan: Plan, lines: [
   }
 }
 
+// No result is for a line of padding, or is left unchecked because of one.
+pub proof fn padding_gets_no_result(one: Result, total: Total, plan: Plan, lines: [Line]) {
+  require one.is_true_of(total, plan, lines)
+  claim not plan.is_padding(one.line)
+  claim if one.outcome is :spoiled(line) { not plan.is_padding(line) }
+}
+
+// Lines come to the same count or sum without their padding.
+pub proof fn padding_adds_nothing(rule: Rule, plan: Plan, lines: [Line], places: Int) {
+  claim comes_to(rule, plan, lines, places)
+    == comes_to(rule, plan, lines.filter(line => not plan.is_padding(line)), places)
+}
+
 proof fn batch_agrees(outcome: Outcome, total: Total, plan: Plan, covered: [Line]) {
   claim if outcome is :checked(comparison)
       and comparison.agrees()
