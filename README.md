@@ -76,34 +76,56 @@ Some files, such as ACH's, are filled out with lines of nines. While **Skip line
 
 ## The rules that it keeps
 
-| Rule | Proved, for every input | Only tested |
+"Proved" means for every input. These gaps are shared by all the rules, so the tables don't repeat them:
+
+- **No proof says that a field has the right columns or format.** The proofs take each field as it's painted. If an amount starts too far to the right, or has the wrong format, its value can be wrong with nothing red. The page's own guesses can do that, as [REVIEWS.md](REVIEWS.md) shows, so check the amounts that Draft or the brush gives you.
+- Draft, the search for a marker, reading dates, and nearly all picking of formats are only tested.
+- So are the buttons, Undo, saving, layouts.json and everything that's drawn. The proofs are about the functions in `site/src/rules/`. That the page gives them the right lines and layouts is only tested, and so is the JavaScript that they're compiled to.
+- The proofs don't rule out a panic, which stops a step with an error. An index or a column that isn't proved to be in range is checked as the page runs.
+
+### Lines, fields and values
+
+| Rule | Proved | Only tested |
 |-|-|-|
 | Every line is read, and a cell is its line's columns. | The sample has every line of the text, whole, in order and numbered from 1, whether lines end in CR, LF or CR LF. A text is refused only if it's blank or too large. A cell has just its line's characters in those columns, with spaces past the line's end. | Pasting, and turning a file's bytes into text. |
-| Within a layout, each character position belongs to at most one field. | No layout that breaks this can be made, whether by painting, resizing, a suggestion or a loaded file. Painting adds its field. Painting and erasing leave alone the fields that they don't touch. Resizing keeps every other field, apart from a neighbor's nearer edge. | What's left of a field that's partly painted over or erased. |
-| Cells that don't fit light up. | Of the pieces that a line is cut into for drawing, just those cells are marked as unfit. | Drawing them, and which cells fit a date, a code, text or filler. |
-| Codes keep their leading zeros. | A code's value is its cell without the spaces around it, and a cell of digits is always accepted as a Digits code. | Writing the value to the screen. |
-| Amounts keep every digit. | An amount's value is exactly what its cell states: all its digits apart from zeros in front, the digit that an overpunch stands for, its sign, and its point where the cell or the field's Decimals put it. A cell with a character that its format doesn't use is refused, and so is one with no decimal mark that stops two or more columns short. Two or more columns filled with digits are accepted, along with the sign or overpunch that Digits, Sign last or Overpunch has. | Writing the value to the screen, and which other arrangements of digits, spaces, signs and marks count as amounts. |
-| A suggested boundary reduces the failures. | The suggested layout has fewer failing cells than the current one, over all of that layout's lines, and the two counts that come with it are the true ones. It mends more of its own field's cells than it alters. Its example is the first line whose cell doesn't fit now and would fit afterward. This holds for Overpunch cards too, because each suggestion is checked, by counting, before it's offered. | That the search finds the right boundary, or any, that the card shows its example's value, and the Apply button. |
-| A suggestion says which good values it would change. | It lists every field, its own or a neighbor, in which a cell that fits now would get another value or stop fitting. Each comes with the true count of those cells, and the first of them. | Drawing them on the card. |
-| A suggestion keeps the layout's other fields. | No field is added or dropped. The one that it names keeps its name, kind and settings, though a date or an amount may change format, and each of its edges moves three columns at most. A neighbor that it touched, or would overlap, may have its nearer edge moved to meet it. Nothing else changes. | The page searches without the names, and puts them back on each card. |
-| An amount that could end in an overpunch is never offered only the move that cuts it off. | If Overpunch, in the columns that the amount has, would alter no value that fits now and would mend two lines, or the only line, with an overpunch among them, then it's offered, and before any other suggestion that changes that amount. No suggestion for another field cuts off an overpunch that's being read already. | The card for an amount that's painted too wide, that a lone cell among several gets no card, and the order on the screen. |
-| Where a slide is allowed, the move that leaves the sign behind is never offered alone. | If a card trims an amount's front, and a slide is allowed, on the terms below, in that card's format, in Sign last or in Overpunch, then an earlier card slides the amount that far and reads a sign in the columns that it takes in. That's for lines that each have their own number, as a sample's do. | A slide that needs Point or Comma where its card has neither or the other, which format a slide takes, that it's the very card before, and that none is offered where it isn't allowed. |
-| Overpunch isn't offered where there is none. | If a suggestion makes an amount an Overpunch, some cell that it mends ends in one. That's checked before each is offered. | |
-| A date or a decimal mark that can be read in two ways says so. | The formats that are found are exactly those that fit every cell that the field's own does, and give a different value for some. A date is compared with every other date format, and Point and Comma with each other. Each comes with a line that it reads differently, and its true value there. | That it's the first such line, how each format reads a cell, and drawing them in the panel. |
-| Of Point and Comma, the page picks the one that fits more. | When it picks either for an amount that's painted or resized, the other fits no more of the cells. Resizing never swaps one that you chose or loaded for the other. | The same pick in Draft and on a card, and that the page picks one of the two at all. |
-| A split loses no work. | After a split, every layout that was painted or named is still there, with its fields and its name. Removing the marker keeps the open layout's fields and name. | That a split goes ahead at all, and which lines each layout gets. |
-| Lines that fit no layout are always listed. | The list has exactly the lines that fit no layout, and every other line is in just one table. | Drawing the list, and the reason that it gives for each line. |
-| The exported CSV has the tables and the unfit lines. | Each layout has a file in which a CSV reader finds a row for each line that fits, in order, with the line's number and the value of every field but filler. The last file has the number and whole text of every unfit line. In a file for a spreadsheet, that's so once the `'` marks are taken off. No two files have the same name. | The headings and the tables' file names, which cells get a `'`, layouts.json and layouts.csv, and downloading or copying. |
-| A total agrees only if the exported rows that it covers come to exactly what it states. | Where a result agrees, the trailer and every covered line of a layout that the total uses is in its table, and their count, or the sum of their values there, is exactly the stated value, with no decimal lost. That's for lines that each have their own number, as a sample's do. | Finding the offers, and that the page gives the check the true list of unfit lines. |
-| Each trailer gets a true result. | Every trailer of every total has a result, and so do lines that are left with no trailer, where the first is named. A trailer is unchecked just when a line that it covers is to blame, and the first is named. Otherwise its found value and difference are exact. If there are totals, totals.csv has a row for each result. | That no result comes twice, their order, how many decimals a result is given, writing its figures and its note, and all that's drawn. |
-| No total is impossible, or goes without a word. | No plan can hold a total that lacks a field or a layout, or has one of the wrong kind or format. Given where a change has put each field and layout, each total either follows them whole or is reported as lost, and no other appears. What's taken for a field after painting or erasing is that same field, in columns that it had. | That each change says truly where it has put things, that a total is kept whenever it can be, the notice, and layouts.json. |
-| Totals never change a table, the unfit lines or a suggested boundary. | A plan has the same rows and unfit lines without its totals, and making or removing one changes no layout. | That the suggestions stay the same. Their search is given a layout, which holds no totals. |
-| Skipping lines of nines changes no other row. | A line is skipped only while the box is ticked, and only if it's nines and then nothing but spaces. Each such line is in no table, and is listed. With the box ticked, a table has just the rows that the other lines give it while the box is clear, with the same numbers and values. Ticking or clearing it changes no marker, layout or total, and splitting or removing the marker leaves it as it is. | That every other answer is as before while the box is clear, that padding has no part in suggestions, Draft, formats, markers or splitting, the count, the gray, Undo and saving. |
-| Totals take no notice of padding. | No result is for a line of padding, or is unchecked because of one, and padding adds nothing to a count or a sum. That's for lines that each have their own number, as a sample's do. | The offers. |
+| Within a layout, each character position belongs to at most one field. | No layout that breaks this can be made or loaded. Painting adds its field. Painting and erasing leave alone the fields that they don't touch. Resizing keeps every other field, though it may move a neighbor's nearer edge. | What's left of a field that's partly painted over or erased. |
+| Cells that don't fit light up. | Just those cells are marked to be drawn in red. | Which cells fit a date, a code, text or filler. |
+| Codes keep their leading zeros. | A code's value is its cell without the spaces around it. A cell of digits always fits a Digits code. | |
+| Amounts keep every digit. | An amount's value is exactly what its painted cell states in its format: its sign, its point, and every digit but the zeros in front, including one that an overpunch stands for. A cell is refused if it has a character that its format doesn't use, or if it has no decimal mark and stops two or more columns short. A cell that's filled with two or more digits fits, though Sign last needs a column for the sign too. | Which other arrangements of digits, spaces, signs and marks count as amounts. |
+| A date or a decimal mark that can be read in two ways says so. | The page finds just the other formats that fit every cell that fits now, and give some cell another value. Each comes with such a line, and its true value there. This compares a date with the other date formats, and Point with Comma. It doesn't compare an amount's other formats, such as Point with Sign last. | That the line is the first such one. |
+| Of Point and Comma, the page picks the one that fits more. | When it picks either for an amount that's painted or resized, the other fits no more of the cells. Resizing never swaps one that you chose or loaded for the other. | The same pick in Draft and on a card, and whether the amount should have either format. |
 
-Reading dates, the search for a marker, other guesses at formats, Draft, saving and everything that's drawn are only tested.
+### Suggestions
 
-The proofs are about the functions in `site/src/rules/`. That the page gives them the right lines and layout is only tested, and so is the JavaScript that they're compiled to. They cover the calls that return, and don't rule out a panic: an index or a column that isn't proved to be in range is checked at run time.
+Each suggestion is shown on a card. It *mends* a cell that fails now and would fit afterward. It *alters* a cell that fits now and would get another value, or stop fitting. An *overpunch* is a last character that stands for both a digit and a sign: `{`, `}`, or a letter from A to R. A *slide* moves an amount to the right, to take in a sign that's just past its end.
+
+| Rule | Proved | Only tested |
+|-|-|-|
+| A suggested boundary reduces the failures. | Each suggestion is checked on all of its layout's lines before it's offered. It leaves fewer failing cells, and its counts before and after are true. In its own field it mends more cells than it alters, and its example is the first that it mends. | That the search finds the right boundary, or any. |
+| A suggestion says which good values it would change. | It lists every field in which it alters a cell, whether its own or a neighbor. Each comes with the true count of those cells, and the first of them. | |
+| A suggestion keeps the layout's other fields. | No field is added or dropped. Its own field keeps its name, kind and settings, though a date or an amount may change format. Each of that field's edges moves three columns at most. A neighbor that it touched, or would overlap, may have its nearer edge moved to meet it. Nothing else changes. | That each card has the right names, which are put back after the search. |
+| An amount that could end in an overpunch is never offered only the move that cuts it off. | Overpunch is offered, ahead of any other change to that amount, if in the same columns it alters no cell and mends two, or the layout's only one. A cell that it mends has to end in an overpunch. No suggestion for another field cuts off an overpunch that's being read already. | The card for an amount that's painted too wide, and that a lone cell among several gets no card. |
+| Where a slide is allowed, the move that leaves the sign behind is never offered alone. | If a card trims an amount's front, an earlier card slides the amount that far and reads its sign. That holds wherever "Where the cells can't settle it", below, allows a slide in Sign last, in Overpunch or in the trimming card's format. | A slide in any other format, which format a slide takes, that it comes just before the other card, and that none is offered where it isn't allowed. |
+| Overpunch isn't offered where there is none. | Each card that makes an amount an Overpunch is checked first: some cell that it mends ends in an overpunch character. That may still be a flag, or the E of EUR. | |
+
+### Layouts and exports
+
+| Rule | Proved | Only tested |
+|-|-|-|
+| A split loses no work. | Every layout that was painted or named is still there, with its fields and its name, though it may be left with no lines. Removing the marker keeps the open layout's fields and name, and drops the other layouts. | That a split goes ahead at all, which lines each layout gets, and which totals are kept. |
+| Lines that fit no layout are always listed. | The list has exactly the lines that fit no layout, and every other line is in just one table. | The reason that's given for each line. |
+| The exported CSV has the tables and the unfit lines. | Each layout's file has a row for each line that fits, in order, with the line's number and the value of every field but filler. unfit-lines.csv has the number and whole text of every unfit line. In a file for a spreadsheet, that's so once the `'` marks are taken off. No two files have the same name. | The headings, the tables' file names, which cells get a `'`, layouts.csv, and downloading or copying. |
+
+### Totals and padding
+
+| Rule | Proved | Only tested |
+|-|-|-|
+| A total agrees only if the exported rows that it covers come to exactly what it states. | Where a result agrees, the trailer and every covered line of a layout that the total uses is in its table. Their count or sum there is exactly the stated value, with no decimal lost. | Finding the offers. |
+| Each trailer gets a true result. | Every trailer of every total has a result. So do lines that are left with no trailer, and the first is named. A trailer's result has no figures just when it covers an unfit line of a kind given under "Checking it", and the first is named. Otherwise its found value and difference are exact. totals.csv has a row for each result. | Which results are called "differs" or "unchecked", and that every exact match is called "agrees". Also that no result comes twice, their order and decimals, and what's written in each row of totals.csv. |
+| No total is impossible, or goes without a word. | No total can lack a field or a layout, or have one of the wrong kind or format. When a change moves fields or layouts, each total either follows them whole or is reported as lost, and no other appears. After painting or erasing, a field is never mistaken for another. | That each change says truly where things moved, that a total is kept whenever it can be, and the notice. Also that making or removing one total leaves the others alone. |
+| Totals never change a table, the unfit lines or a suggested boundary. | The rows and the unfit lines are the same without the totals. Making or removing one changes no layout. | That the suggestions stay the same. |
+| Skipping lines of nines changes no other row. | A line is skipped just when the box is ticked and the line is nines and then nothing but spaces. It's then in no table, and is listed. Every other row stays, with the same number and values. Ticking or clearing the box changes no marker, layout or total. Splitting or removing the marker leaves the box as it is. | That every other answer is unchanged while the box is clear, and the count of skipped lines. Also that padding has no part in suggestions, Draft, formats, markers or splitting. |
+| Totals take no notice of padding. | No result is for a line of padding, or is unchecked because of one. Padding adds nothing to a count or a sum. | The offers. |
 
 ## Where the cells can't settle it
 
@@ -171,7 +193,7 @@ The proofs are about the functions in `site/src/rules/`. That the page gives the
 
 ## The code
 
-- `site/src/rules/` has the rules and the searches, with no vars or views. The claims that the table above rests on are in sample, layout, strokes, pieces, field, amounts, formats, guess, shifts, slides, alterations, readings, plan, splitting, report, figures, totals, checks and exports. The longer lemmas are in its `proofs/`.
+- `site/src/rules/` has the rules and the searches, with no vars or views. The claims that the tables of rules rest on are in sample, layout, strokes, pieces, field, amounts, formats, guess, shifts, slides, alterations, readings, plan, splitting, report, figures, totals, checks and exports. The longer lemmas are in its `proofs/`.
 - `site/src/` has the state. `work.stet` holds the sample and the plan, `brush.stet` the stroke that's under way, and `audit.stet` the results of the totals. Whatever reads every line should go by `work.unnamed_plan` or `work.unnamed_layout`, or it's done again for each letter of a name. A search over the whole sample should go by `work.unpadded_lines` and `work.unpadded_width`. A total refers to fields and layouts by position, so a change that moves any has to go through `Plan.revised`.
 - `site/src/views/` draws the page. Each file's tests and styles are beside it.
 
