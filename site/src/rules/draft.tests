@@ -36,3 +36,50 @@ test "a draft paints every column, and leaves what was painted" (rows: List<List
   draft = drafted(painted, columns(4, 5), lines, 16)
   expect gaps(draft, 16) == [] and draft.fields.has(painted.fields[0])
 }
+
+fn draft_of(rows: [Text]) -> Layout {
+  drafted(Layout.empty(), none, lines_of(rows), rows.map(row => row.size).max() else 0)
+}
+
+// Each line's first amount as it would be exported, or "unfit".
+fn drafted_amounts(rows: [Text]) -> List<Text> {
+  fields = draft_of(rows).fields
+  amount = fields.first_where(field => field.format.kind == :amount) else return []
+  lines_of(rows).map(line => {
+    value = amount.value_in(line) else return "unfit"
+    if fields.all(field => field.fits(line)) { value } else { "unfit" }
+  })
+}
+
+test "an amount keeps its first digits, though no column of spaces parts it from the names" {
+  var rows: List<Text> = [
+    "SMITH         12.50",
+    "JONES        310.00",
+    "MACALLISTER 1450.75",
+    "OKAFOR     12500.00",
+  ]
+  expect drafted_amounts(rows) == ["12.50", "310.00", "1450.75", "12500.00"]
+  rows[2] = "MACALLISTERS 450.75"
+  expect drafted_amounts(rows) == ["12.50", "310.00", "unfit", "12500.00"]
+}
+
+test "one large amount and one debit in a thousand lines keep their digits and sign" {
+  var rows: List<Text> = List.filled_by(1000, at => {
+    if at % 2 == 0 { "ACME LTD           12.50" } else { "NORTHERN BANK     310.00" }
+  })
+
+  rows[204] = "ACME LTD       125000.00"
+  rows[332] = "ACME LTD         -450.00"
+  amounts = drafted_amounts(rows)
+  expect (amounts[204], amounts[332]) == ("125000.00", "-450.00") and not amounts.has("unfit")
+}
+
+test "an amount that's padded with zeros, or follows a code of digits, takes nothing from it" {
+  zeros: List<Text> = ["ACME LTD    0001250-", "INVOICE 12340031000+", "CITY WATER  0145075+"]
+  expect described(draft_of(zeros)) == ["printable 1–12", "sign_last 13–20"]
+  expect drafted_amounts(zeros) == ["-12.50", "310.00", "1450.75"]
+
+  coded: List<Text> = ["004417  310.00", "00441812500.00", "004419   12.50"]
+  expect described(draft_of(coded)) == ["digits 1–6", "point 7–14"]
+  expect drafted_amounts(coded) == ["310.00", "12500.00", "12.50"]
+}
