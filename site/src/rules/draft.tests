@@ -83,3 +83,80 @@ test "an amount that's padded with zeros, or follows a code of digits, takes not
   expect described(draft_of(coded)) == ["digits 1–6", "point 7–14"]
   expect drafted_amounts(coded) == ["310.00", "12500.00", "12.50"]
 }
+
+table Payee | name: Str {
+  short     | "LEE"
+  spaced    | "ACME LTD"
+  long      | "MACALLISTER"
+  numbered  | "SHOP 24"
+  dashed    | "RENT - MAY 2027"
+}
+
+type Style = point | grouped | comma | sign_last | sign_apart | implied
+type Units = Int where -999 <= it <= 999
+type Zeros = Int where 0 <= it <= 5
+type Slack = Int where 0 <= it <= 3
+type Entries = List<(Payee, Units, Zeros)> where it.size <= 12
+
+fn plain(cents: Int) -> Text {
+  "{if cents < 0 { "-" } else { "" }}{cents.abs() / 100}.{(cents.abs() % 100).zero_pad(2)}"
+}
+
+fn styled(style: Style, cents: Int) -> Text {
+  (sign, column) = if cents < 0 { ("-", "-") } else { ("", " ") }
+  (whole, fraction) = (cents.abs() / 100, (cents.abs() % 100).zero_pad(2))
+  match style {
+    :point => plain(cents)
+    :grouped => "{sign}{whole.with_commas()}.{fraction}"
+    :comma => "{sign}{whole.with_commas().replace(",", ".")},{fraction}"
+    :sign_last => "{whole}.{fraction}{column}"
+    :sign_apart => "{column}{plain(cents.abs()).pad_start(10)}"
+    :implied => "{cents}"
+  }
+}
+
+// The amounts are aligned to the right, as close to the names as leaves a space on every line.
+test "a drafted ledger has its true amounts, and a line is unfit only if its name is among them" (
+  entries: Entries,
+  style: Style,
+  slack: Slack,
+  is_long: Bool,
+  is_dated: Bool,
+) {
+  // A few lines from across a long file would miss the drawn ones.
+  usual = List.filled_by(if is_long { 600 } else { 2 }, at => {
+    (Payee.short, if at % 2 == 0 { 1250 } else { 31_000 })
+  })
+
+  ledger = usual + entries.map(((payee, units, zeros)) => (payee, units * Int(10).pow(zeros)))
+  cells = ledger.map(((payee, cents)) => (payee.name, styled(style, cents)))
+  end = (cells.map(((name, amount)) => name.size + 1 + amount.size).max() else 0) + slack
+  start = end - (cells.map(((_, amount)) => amount.size).max() else 0)
+  date = if is_dated { "2026-11-02 " } else { "" }
+  rows = cells.map(((name, amount)) => "{date}{name}{amount.pad_start(end - name.size)}")
+
+  fields = draft_of(rows).fields
+
+  // README.md gives this as a limit: a name's digits among the amounts can split them in two.
+  numbered = entries.map(entry => entry.0).filter(payee => payee is :numbered | :dashed)
+  numbers = fields.count(field => field.format.kind == :amount or field.format == :digits)
+  if numbered.any(payee => payee.name.size > start) and numbers > 1 { return }
+
+  amount = fields.last_where(field => field.format.kind != :filler) else panic("it has data")
+  drafted_start = amount.span.start - date.size
+  for at, line in lines_of(rows) {
+    (payee, cents) = ledger[at]
+
+    // A rare sign after the digits is left to the filler there, which turns red.
+    if cents < 0 and style == :sign_last and amount.span.end < rows[at].size {
+      expect fields.any(field => field.format.kind == :filler and not field.fits(line))
+      continue
+    }
+
+    is_reached = payee.name.size > drafted_start
+    expect amount.value_in(line) == if is_reached { none } else { some(plain(cents)) }
+
+    // It takes no more of a name than it has to, but for digits, and names as rare as typos.
+    if is_reached and numbered.is_empty() and not is_long { expect payee.name.size > start }
+  }
+}
