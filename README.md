@@ -129,6 +129,15 @@ Each suggestion is shown on a card. It *mends* a cell that fails now and would f
 
 ## Where the cells can't settle it
 
+**Digits or a sign between text and an amount** may belong to either. Draft gives them to the amount wherever a space comes before them.
+
+- It reads every line for this, and starts the amount at the first column that any line's amount has. The text or filler before it gives up those columns, and a line whose text reaches them turns red.
+- An amount that's padded with zeros takes nothing from the text. It counts as padded if over one line in twenty begins with a spare zero. Nor does an amount take anything from a date, a code of digits, another amount or a field that you painted.
+- Plain digits are only taken for an amount if none begins with a spare zero, and either some line has two spaces before its longer number, or more lines have a longer number than would turn red. Otherwise they're a code.
+- A sign with spaces after it is the amount's if no text reaches its column, or any between them. So a dash that ends the longest text is read as a minus, and so is one that ends a text in the amount's own first column.
+- It can't settle an amount that has no space before it, as in `MACALLISTER12500.00` or `$12500.00`, unless another line's amount is as wide. Text that ends in digits and touches the amount is read as part of it.
+- Where a text's own digits lie among the amounts' columns, Draft may split the amounts into two numbers. Where many amounts are blank, it drafts them as text.
+
 **A letter after an amount's digits** may be an overpunch, a flag or the start of a currency, so the page shows both readings.
 
 - Overpunch is suggested for every amount where, in the columns that it has, that would reduce the failures and alter no value that fits now. It isn't suggested to mend one lone cell among several, or unless some cell that it mends ends in an overpunch.

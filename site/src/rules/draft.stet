@@ -1,13 +1,17 @@
 // Drafts fields for the columns that aren't painted yet. It's only a first try, for the analyst to
 // correct: two numbers side by side, for one, look like a single number.
 import ./field { Field }
+import ./formats { Kind }
 import ./gaps { gaps }
 import ./guess
 import ./layout { Layout }
 import ./sample { Line, spread }
 import ./span { Span }
 
+part fronts
+
 const lines_to_try = 100
+const widest_amount = 24
 
 // What a column holds in nearly every line. `padding` has digits in some and spaces in the rest.
 type Texture = blank | digits | padding | other
@@ -27,7 +31,7 @@ pub fn drafted(layout: Layout, marker: Span?, lines: [Line], width: Int) -> Layo
   }
 
   for gap in gaps(draft, width) {
-    for field in fields_in(gap, tried) { draft.paint(guess.with_best_mark(field, lines)) }
+    for field in fields_in(gap, tried, lines) { draft.paint(guess.with_best_mark(field, lines)) }
   }
 
   draft
@@ -83,12 +87,19 @@ fn texture(column: Int, lines: [Line]) -> Texture {
   if digits > 0 and digits + spaces >= nearly_all { :padding } else { :other }
 }
 
-fn fields_in(gap: Span, lines: [Line]) -> List<Field> {
-  var fields = List<Field>(), start = gap.start
+// An amount may overlap the fields before it, and takes their columns when it's painted. It takes
+// none from another number.
+fn fields_in(gap: Span, tried: [Line], lines: [Line]) -> List<Field> {
+  var fields = List<Field>(), start = gap.start, numbers_end = gap.start
   while start < gap.end {
-    field = first_field(Span { ..gap, start }, lines)
-    fields.push(field)
-    start = field.span.end
+    first = first_field(Span { ..gap, start }, tried)
+    amount = whole_amount(first, Span { ..gap, start: numbers_end }, tried, lines)
+    fields.push(first)
+    if amount is some(whole) { fields.push(whole) }
+    start = amount?.span.end else first.span.end
+    if amount is not none or first.format.kind == :amount or first.format == :digits {
+      numbers_end = start
+    }
   }
 
   fields
@@ -126,16 +137,27 @@ fn number(room: Span, lines: [Line]) -> Field {
 
 // The longest amount at the start of the room that has more to it than digits.
 fn amount_with_marks(room: Span, lines: [Line]) -> Field? {
-  for width in reverse 3..=min(room.width(), 24) {
+  for width in reverse 3..=min(room.width(), widest_amount) {
     span = Span { ..room, end: room.start + width }
     if texture(span.end - 1, lines) == :blank { continue }
     amount = guess.field_for(:amount, span, lines)
     has_marks = amount.format != :sign_first
       or lines.any(line => line.cell(span).trim_start().starts_with("-"))
-    if has_marks and mostly_fits(amount, lines) { return amount }
+    if has_marks and mostly_fits(amount, lines) {
+      return if is_cut_short(span, lines) { none } else { amount }
+    }
   }
 
   none
+}
+
+// The end of a rare long name can pass for a typo in an amount's padding. An amount that begins
+// there may use up its width on spaces, and not reach its own last digits.
+fn is_cut_short(span: Span, lines: [Line]) -> Bool {
+  span.width() >= widest_amount - 1
+    and lines.size / 2 < lines.count(line => {
+      line.at(span.start + widest_amount / 2) == ' ' and line.at(span.end) is '0'..='9' | '.' | ','
+    })
 }
 
 // Text runs up to the next number, or up to where every line starts a word after some have a space.

@@ -84,6 +84,29 @@ test "an amount that's padded with zeros, or follows a code of digits, takes not
   expect drafted_amounts(coded) == ["310.00", "12500.00", "12.50"]
 }
 
+test "an amount of plain digits keeps its first ones, but a code takes none from the text" {
+  expect drafted_amounts(["SMITH         1250", "MACALLISTER 145075", "OKAFOR     1250000"])
+    == ["12.50", "1450.75", "12500.00"]
+  expect described(draft_of(["ACME LTD    4417820", "INVOICE 12344417821", "CITY WATER  4417822"]))
+    == ["printable 1–12", "digits 13–19"]
+}
+
+test "a sign in a column of its own is the amount's, and a dash among the names isn't" {
+  expect drafted_amounts(["MACALLISTER  1450.75", "SMITH      -   12.50"]) == ["1450.75", "-12.50"]
+  expect drafted_amounts(["MACALLISTER  1450.75", "REFUND -       12.50"]) == ["1450.75", "12.50"]
+}
+
+test "a line of nines or a trailer that's padded with zeros doesn't widen an amount" {
+  rows: List<Text> = List.filled(99, "NORTHERN BANK  310.00")
+  odd = each("9".repeat(21), "TOTAL 000000030690.00")
+  expect drafted_amounts(rows + [odd])[..99] == List.filled(99, "310.00")
+}
+
+test "an amount isn't cut short for beginning at the end of a rare long name" {
+  rows: List<Text> = List.filled(99, "LEE{"12.50".pad_start(31)}")
+  expect drafted_amounts(rows + ["RENT FOR MAY{"310.00".pad_start(22)}"])[0] == "12.50"
+}
+
 table Payee | name: Str {
   short     | "LEE"
   spaced    | "ACME LTD"

@@ -1,5 +1,5 @@
 import test_tabs { css, open_tab }
-import ../steps { open_painted, open_type, paint, parsed_values, spans, type_tabs }
+import ../steps { open_painted, open_sample, open_type, paint, parsed_values, spans, type_tabs }
 
 with test_tabs
 
@@ -65,6 +65,14 @@ test "drafting each layout leaves just the two lines that have typos" {
   }
 
   expect tab.texts(css(".stray .number")) == ["14", "31"]
+}
+
+test "a name that reaches a drafted amount's columns is listed, and the other amounts are whole" {
+  tab = open_tab("/")
+  open_sample(tab, "SMITH         12.50\nMACALLISTERS 450.75\nOKAFOR     12500.00")
+  tab.click("Draft")
+  expect parsed_values(tab) == ["SMITH", "12.50", "OKAFOR", "12500.00"]
+  expect tab.texts(css(".stray .number")) == ["2"]
 }
 
 test "pointing at a suggestion shows it on the sheet, and changes nothing" {
