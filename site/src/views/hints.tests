@@ -266,3 +266,29 @@ test "a card and its preview follow the names as they're typed, and applying it 
   tab.reload()
   expect spans(tab) == ["1–5", "6–13"] and tab.texts(css(".tag .name")) == ["fee", "due"]
 }
+
+fn under_header(mark: Str) -> List<Text> {
+  ["H ACME CORP{mark} 20261102", "D10000001250 ", "D10000031000 ", "D10000145075 "]
+}
+
+test "a point or a comma in a header doesn't make whole amounts of the lines below" {
+  tab = open_tab("/")
+  open_painted(tab, under_header(each(".", ",")), "Amount", 6, 13)
+  expect tab.value("Format") == "sign_first" and tab.count(css(".cell.bad")) == 4
+  expect tab.texts(css(".shift .what")) == ["Move amount_6 from 6–13 to 6–12"]
+  expect tab.texts(css(".gain")) == ["Failing cells: 4 → 1"]
+  tab.click("Apply to amount_6")
+  expect parsed_values(tab) == ["12.50", "310.00", "1450.75"]
+}
+
+test "an amount that's resized under a header's point keeps its format and its decimals" {
+  tab = open_tab("/")
+  open_painted(tab, under_header("."), "Amount", 6, 12)
+  tab.type("Decimals", "3")
+  tab.type("To", "13")
+  tab.press("enter")
+  expect spans(tab) == ["6–13"]
+  expect (tab.value("Format"), tab.value("Decimals")) == ("sign_first", "3")
+  tab.click("Apply to amount_6")
+  expect parsed_values(tab) == ["1.250", "31.000", "145.075"]
+}
