@@ -14,6 +14,7 @@ const lines_to_try = 200
 pub fn field_for(kind: Kind, span: Span, lines: [Line]) -> Field {
   claim result.span == span and result.format.kind == kind
   claim has_best_mark(result, lines)
+  claim has_grounds_for_mark(result.format, span, lines)
 
   if kind == :amount { return amount_for(span, lines) }
   formats = best_formats(kind, span, lines)
@@ -27,6 +28,7 @@ pub fn field_for(kind: Kind, span: Span, lines: [Line]) -> Field {
 fn amount_for(span: Span, lines: [Line]) -> Field {
   claim result.span == span and result.format.kind == :amount
   claim has_best_mark(result, lines)
+  claim has_grounds_for_mark(result.format, span, lines)
 
   formats = best_formats(:amount, span, lines)
   first = Field { span, format: formats.first() else panic("Digits is always tried") }
@@ -60,6 +62,16 @@ pub spec fn has_best_mark(field: Field, lines: [Line]) -> Bool {
   }
 }
 
+// If it's Point or Comma, some cell has a point or a comma in it and is an amount in one of them.
+pub spec fn has_grounds_for_mark(format: Format, span: Span, lines: [Line]) -> Bool {
+  format is not (:point | :comma) or any line in lines {
+    cell = line.cell(span)
+    (cell.has('.') or cell.has(','))
+      and (Field { span, format: :point }.value_of(cell) is not none
+        or Field { span, format: :comma }.value_of(cell) is not none)
+  }
+}
+
 // How many more of the field's cells fit Point than Comma.
 spec fn lead_of_point(field: Field, lines: [Line]) -> Int {
   unfit_cells(Field { ..field, format: :comma }, lines)
@@ -72,6 +84,7 @@ pub fn reformatted(field: Field, kind: Kind, lines: [Line]) -> Field {
   claim result == Field { ..field, format: result.format, is_guessed: result.is_guessed }
   claim result.format.kind == kind
   claim has_best_mark(result, lines)
+  claim has_grounds_for_mark(result.format, field.span, lines)
 
   painted = field_for(kind, field.span, lines)
   proof settings_favor_no_mark(field, painted, lines)
@@ -89,6 +102,7 @@ proof fn settings_favor_no_mark(one: Field, other: Field, lines: [Line]) {
 // The formats that fit as well as any does, in their usual order.
 pub fn best_formats(kind: Kind, span: Span, lines: [Line]) -> List<Format> {
   claim every format in result { format.kind == kind }
+  claim every format in result { has_grounds_for_mark(format, span, lines) }
 
   tried = spread(lines, lines_to_try)
   choices = kind.formats()
@@ -140,6 +154,7 @@ pub fn repainted(layout: Layout, kind: Kind, span: Span, lines: [Line]) -> Field
 pub fn moved(field: Field, span: Span, lines: [Line]) -> Field {
   claim result.span == span and keeps_settings(field, result)
   claim if result.is_guessed { has_best_mark(result, lines) }
+  claim field.format is :point | :comma or has_grounds_for_mark(result.format, span, lines)
 
   kept = with_best_mark(field.moved_to(span), lines)
   if field.format.kind is not (:date | :amount) { return kept }
@@ -156,6 +171,7 @@ pub fn moved(field: Field, span: Span, lines: [Line]) -> Field {
 pub fn resized(field: Field, span: Span, lines: [Line]) -> Field {
   claim result.span == span and keeps_settings(field, result)
   claim if result.is_guessed { has_best_mark(result, lines) }
+  claim field.format is :point | :comma or has_grounds_for_mark(result.format, span, lines)
   claim if not field.is_guessed { result.format != field.format.other_mark() }
 
   next = moved(field, span, lines)

@@ -166,3 +166,51 @@ test "however an amount's format is picked, and however few or many its millions
   field = picked_amount(way, lines)
   expect lines.map(line => field.value_in(line) else "") == ledger.map(it => "-{it}")
 }
+
+table Word | text: Str {
+  name     | "ACME"
+  point    | "."
+  comma    | ","
+  space    | " "
+  year     | " 2026 "
+}
+
+table Written | cell: Str {
+  digits      | "00001250"
+  spaced      | "0001250 "
+  debit       | "0001250-"
+  padded      | "   -1250"
+  overpunch   | "0000125}"
+  point       | "   12.50"
+  comma       | "  12,50 "
+}
+
+type Nudge = Int where -2 <= it <= 2
+
+// The amounts that come of painting near columns 4–11, of resizing to there, of each card, and of
+// Draft.
+fn picked_amounts(span: Span, lines: [Line]) -> List<Field> {
+  var painted = Layout.empty(), narrow = Layout.empty()
+  painted.paint(field_for(:amount, span, lines))
+  narrow.paint(field_for(:amount, columns(7, 8), lines))
+  layouts = shifts.suggest(painted, lines).map(shift => shift.layout) + [
+    painted,
+    strokes.resized(narrow, 0, span, lines) else panic("it has no neighbors"),
+    draft.drafted(Layout.empty(), none, lines, 14),
+  ]
+  layouts.flat_map(layout => layout.fields.filter(field => field.format.kind == :amount))
+}
+
+test "however an amount is picked, the marks in a header count for no more than its letters" (
+  words: List<Word>,
+  style: Written,
+  start: Nudge,
+  end: Nudge,
+  is_long: Bool,
+) {
+  header = words.map(word => word.text).join("")
+  rows: List<Text> = List.filled(if is_long { 30 } else { 3 }, "DXY{style.cell} Z")
+  span = columns(4 + start, 11 + end)
+  expect picked_amounts(span, lines_of([header] + rows))
+    == picked_amounts(span, lines_of([header.replace(".", "X").replace(",", "X")] + rows))
+}

@@ -153,6 +153,8 @@ fn without_marks(text: Str) -> Str {
 // of record often come in a repeating pattern, which even steps could miss altogether. So after the
 // first line, each is picked from its stretch at random, though in the same way every time.
 pub fn spread(lines: [Line], count: Int) -> List<Line> {
+  claim every line in result { lines.has(line) }
+
   if lines.size <= count { return lines.list() }
   var rng = random.new(1)
   List.filled_by(count, step => {
