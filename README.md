@@ -94,6 +94,7 @@ Some files, such as ACH's, are filled out with lines of nines. While **Skip line
 | Amounts keep every digit. | An amount's value is exactly what its painted cell states in its format: its sign, its point, and every digit but the zeros in front, including one that an overpunch stands for. A cell is refused if it has a character that its format doesn't use, or if it has no decimal mark and stops two or more columns short. A cell that's filled with two or more digits fits, though Sign last needs a column for the sign too. | Which other arrangements of digits, spaces, signs and marks count as amounts. |
 | A date or a decimal mark that can be read in two ways says so. | The page finds just the other formats that fit every cell that fits now, and give some cell another value. Each comes with such a line, and its true value there. This compares a date with the other date formats, and Point with Comma. It doesn't compare an amount's other formats, such as Point with Sign last. | That the line is the first such one. |
 | Of Point and Comma, the page picks the one that fits more. | When it picks either for an amount that's painted or resized, the other fits no more of the cells. Resizing never swaps one that you chose or loaded for the other. | The same pick in Draft and on a card, and whether the amount should have either format. |
+| A mark in a cell that's no amount never picks Point or Comma. | When an amount is painted, or resized from another format, it only gets Point or Comma if some cell has a point or a comma and fits one of the two. | The same in Draft and on a card, and that such a mark changes the pick in no other way. |
 
 ### Suggestions
 
@@ -156,6 +157,7 @@ Each suggestion is shown on a card. It *mends* a cell that fails now and would f
 
 **The mark in `1,234` or `1.234`** may be a decimal mark, or come between thousands.
 
+- A point or a comma only counts in a cell that fits Point or Comma, so one in a header's words picks neither. A header's `1.0` that has the amount's columns to itself does count.
 - Where a field has just one kind of mark, the page picks the format that takes it as the decimal mark. But wherever it picks Point or Comma, it takes the other if more of the layout's cells fit that, so one `1,012,500` settles a column of `1,234`. The other also beats Digits if it clearly fits more, as when every amount has millions.
 - With nothing to settle it, `1,234` reads as 1.234, which is wrong for whole amounts. The field's panel names the other format for as long as that fits too.
 - The page picks when you paint or draft an amount, and again when you resize it or apply a suggestion. Point or Comma that you chose or loaded is only swapped for the other if you apply a card that says so. After a reload, it counts as loaded.

@@ -64,6 +64,8 @@ pub spec fn has_best_mark(field: Field, lines: [Line]) -> Bool {
 
 // If it's Point or Comma, some cell has a point or a comma in it and is an amount in one of them.
 pub spec fn has_grounds_for_mark(format: Format, span: Span, lines: [Line]) -> Bool {
+  opaque
+
   format is not (:point | :comma) or any line in lines {
     cell = line.cell(span)
     (cell.has('.') or cell.has(','))
@@ -105,9 +107,16 @@ pub fn best_formats(kind: Kind, span: Span, lines: [Line]) -> List<Format> {
   claim every format in result { has_grounds_for_mark(format, span, lines) }
 
   tried = spread(lines, lines_to_try)
-  choices = kind.formats()
-    .filter(format => is_plausible(format, span, tried))
-    .map(format => (format, Field { span, format }.failures(tried)))
+  var plausible = List<Format>()
+  for format in kind.formats() {
+    invariant every done in plausible {
+      done.kind == kind and has_grounds_for_mark(done, span, lines)
+    }
+
+    if is_plausible(format, span, tried) { plausible.push(format) }
+  }
+
+  choices = plausible.map(format => (format, Field { span, format }.failures(tried)))
   fewest = choices.map(((_, failures)) => failures).min() else 0
   choices
     .filter(((_, failures)) => failures <= fewest + likely_typos(tried))
@@ -182,12 +191,14 @@ pub fn resized(field: Field, span: Span, lines: [Line]) -> Field {
 // Some formats would fit an amount or a filler that has run into its neighbor, and so hide the
 // wrong boundary. Those are only guessed on evidence.
 fn is_plausible(format: Format, span: Span, lines: [Line]) -> Bool {
+  claim if result { has_grounds_for_mark(format, span, lines) }
+
   if format.kind == :date and format.label.size != span.width() { return false }
   match format {
     :overpunch => lines.any(line => line.at(span.end - 1) is '{' | '}')
     :sign_last => lines.any(line => line.at(span.end - 1) is '+' | '-')
-    :point => lines.any(line => line.cell(span).has('.'))
-    :comma => lines.any(line => line.cell(span).has(','))
+    :point => has_marked_amount('.', span, lines)
+    :comma => has_marked_amount(',', span, lines)
     :ddmmmyy => lines.any(line => line.at(span.start + 2).upper_ascii() is 'A'..='Z')
     // YYYYMMDD without its last column always reads as one of the year's first 123 days.
     :yyyyddd | :yyddd => lines.any(line => {
@@ -196,4 +207,12 @@ fn is_plausible(format: Format, span: Span, lines: [Line]) -> Bool {
     :ignored => false
     else => true
   }
+}
+
+// A mark in a header's words says nothing of how the amounts are written.
+fn has_marked_amount(mark: u8, span: Span, lines: [Line]) -> Bool {
+  lines.any(line => {
+    line.cell(span).has(mark)
+      and (Field { span, format: :point }.fits(line) or Field { span, format: :comma }.fits(line))
+  })
 }
