@@ -292,3 +292,36 @@ test "an amount that's resized under a header's point keeps its format and its d
   tab.click("Apply to amount_6")
   expect parsed_values(tab) == ["1.250", "31.000", "145.075"]
 }
+
+test "an amount that's painted a column to the left is first offered its last digit" {
+  tab = open_tab("/")
+  open_painted(tab, ["D   12.50 RENT", "D    0.75 FEE", "D  310.99 SALARY"], "Amount", 1, 8)
+  expect tab.texts(css(".shift .what")) == [
+    "Move amount_1 from 1–8 to 2–9, as Point (1,234.56)",
+    "Move amount_1 from 1–8 to 2–8, as Point (1,234.56)",
+  ]
+  expect tab.texts(css(".gain")) == ["Failing cells: 3 → 0", "Failing cells: 3 → 0"]
+  tab.click(css(".shift:nth-of-type(1) button"))
+  expect parsed_values(tab) == ["12.50", "0.75", "310.99"]
+}
+
+test "an amount that's painted up to its point is first offered its decimals" {
+  tab = open_tab("/")
+  open_painted(tab, ["  6424.91 X", "   274.17 Y", " 17369.06 Z"], "Amount", 1, 7)
+  expect tab.texts(css(".shift .what"))
+    == ["Move amount_1 from 1–7 to 1–9, as Point (1,234.56)", "Move amount_1 from 1–7 to 1–6"]
+  tab.click(css(".shift:nth-of-type(1) button"))
+  expect parsed_values(tab) == ["6424.91", "274.17", "17369.06"]
+}
+
+test "plain digits are offered their last one, unless they run on" {
+  tab = open_tab("/")
+  open_painted(tab, ["D0001250 RENT", "D0000075 FEE", "D0031099 SALARY"], "Amount", 1, 7)
+  expect tab.texts(css(".shift .what"))
+    == ["Move amount_1 from 1–7 to 2–8", "Move amount_1 from 1–7 to 2–7"]
+  tab.click(css(".shift:nth-of-type(1) button"))
+  expect parsed_values(tab) == ["12.50", "0.75", "310.99"]
+
+  open_painted(tab, ["D000125020261102", "D000007520261103", "D003109920261115"], "Amount", 1, 8)
+  expect tab.texts(css(".shift .what")) == ["Move amount_1 from 1–8 to 2–8"]
+}
