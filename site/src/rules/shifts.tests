@@ -430,3 +430,61 @@ test "every card is different, and a slide is only added where it's allowed" (
       and slide.failures_after <= next.failures_after
   }
 }
+
+// Each writes an amount in eleven columns.
+type Style = zeros | spaces | sign_last | overpunch | point | grouped | comma | point_sign_last
+
+fn styled(style: Style, cents: Cents) -> Text {
+  sign = if cents < 0 { "-" } else { " " }
+  text = match style {
+    :zeros => "{if cents < 0 { "-" } else { "0" }}{cents.abs().zero_pad(10)}"
+    :spaces => "{sign}{cents.abs().zero_pad(5)}"
+    :sign_last => "{cents.abs().zero_pad(10)}{sign}"
+    :overpunch => "0000{overpunched(cents)}"
+    :point => in_pounds(cents)
+    :grouped => "{sign}{(cents.abs() / 100).with_commas()}.{(cents.abs() % 100).zero_pad(2)}"
+    :comma => in_pounds(cents).replace(".", ",")
+    :point_sign_last => "{in_pounds(cents.abs())}{sign}"
+  }
+
+  text.pad_start(11)
+}
+
+type Shortfall = Int where 0 <= it <= 3
+type Ledger = List<Cents> where 1 <= it.size <= 8
+
+// Each amount is in columns 4–14 of a block of 20, with a space after it. Both of its edges may be
+// painted too far to the left.
+test "no card leaves an amount's last digits behind, unless an earlier one gives the true amounts" (
+  ledger: Ledger,
+  style: Style,
+  start: Shortfall,
+  end: Shortfall,
+  copies: Copies,
+  has_neighbor: Bool,
+  is_long: Bool,
+) {
+  amounts = List.filled(if is_long { 200 } else { 0 }, ledger[0]) + ledger
+  lines = lines_of(amounts.map(cents => "XYZ{styled(style, cents)} RENT#".repeat(copies)))
+  var layout = Layout.empty()
+  for at in 0..copies * 20 by 20 {
+    if has_neighbor and start < 3 {
+      layout.paint(guess.field_for(:code, columns(at + 1, at + 3 - start), lines))
+    }
+
+    layout.paint(guess.field_for(:amount, columns(at + 4 - start, at + 14 - end), lines))
+  }
+
+  shifts = suggest(layout, lines)
+  for index, field in layout.fields {
+    if field.format.kind != :amount { continue }
+    last_digit = field.span.end + end - if style is :sign_last | :point_sign_last { 1 } else { 0 }
+    cut = shifts.find_where(shift => {
+      shift.layout.fields[index] != field and shift.layout.fields[index].span.end < last_digit
+    }) else continue
+
+    expect shifts[..cut].any(shift => {
+      lines.map(line => shift.layout.fields[index].value_in(line) else "") == amounts.map(in_pounds)
+    })
+  }
+}
