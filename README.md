@@ -98,7 +98,7 @@ Some files, such as ACH's, are filled out with lines of nines. While **Skip line
 
 ### Suggestions
 
-Each suggestion is shown on a card. It *mends* a cell that fails now and would fit afterward. It *alters* a cell that fits now and would get another value, or stop fitting. An *overpunch* is a last character that stands for both a digit and a sign: `{`, `}`, or a letter from A to R. A *slide* moves an amount to the right, to take in a sign that's just past its end.
+Each suggestion is shown on a card. It *mends* a cell that fails now and would fit afterward. It *alters* a cell that fits now and would get another value, or stop fitting. An *overpunch* is a last character that stands for both a digit and a sign: `{`, `}`, or a letter from A to R. A *slide* moves an amount to the right, to take in a sign that's just past its end, and an *extension* takes in its last digits.
 
 | Rule | Proved | Only tested |
 |-|-|-|
@@ -107,6 +107,7 @@ Each suggestion is shown on a card. It *mends* a cell that fails now and would f
 | A suggestion keeps the layout's other fields. | No field is added or dropped. Its own field keeps its name, kind and settings, though a date or an amount may change format. Each of that field's edges moves three columns at most. A neighbor that it touched, or would overlap, may have its nearer edge moved to meet it. Nothing else changes. | That each card has the right names, which are put back after the search. |
 | An amount that could end in an overpunch is never offered only the move that cuts it off. | Overpunch is offered, ahead of any other change to that amount, if in the same columns it alters no cell and mends two, or the layout's only one. A cell that it mends has to end in an overpunch. No suggestion for another field cuts off an overpunch that's being read already. | The card for an amount that's painted too wide, and that a lone cell among several gets no card. |
 | Where a slide is allowed, the move that leaves the sign behind is never offered alone. | If a card trims an amount's front, an earlier card slides the amount that far and reads its sign. That holds wherever "Where the cells can't settle it", below, allows a slide in Sign last, in Overpunch or in the trimming card's format. | A slide in any other format, which format a slide takes, that it comes just before the other card, and that none is offered where it isn't allowed. |
+| A card that leaves an amount's last digits behind comes after an extension, where one is allowed. | An extension keeps all the rules in this table. | That one is offered just where "Where the cells can't settle it" allows it, and comes just before the other card. |
 | Overpunch isn't offered where there is none. | Each card that makes an amount an Overpunch is checked first: some cell that it mends ends in an overpunch character. That may still be a flag, or the E of EUR. | |
 
 ### Layouts and exports
@@ -153,6 +154,12 @@ Each suggestion is shown on a card. It *mends* a cell that fails now and would f
 - It takes the first format that does all that, of the other card's own, Sign last, Overpunch and the one that the brush would pick. Point and Comma would read `0012345-` as a whole amount, so they're only tried where you chose them or some cell has their marks.
 - The other card may be a neighbor's that grows into the amount. If two cards would get the same slide, it's shown once, before the first.
 
+**Digits just past an amount's last column** may be its own, if it's painted short. So where a card would leave them behind, an extension comes just before it. That starts the amount where the card does, and takes in those digits, with any sign or overpunch.
+
+- It ends within three unpainted columns of the amount as you painted it, and as soon as it can. Every cell that would fit has to have a space or the line's end after it, and it may leave no more failures than the other card. The rules for every suggestion apply to it too.
+- It picks its format as a slide does. The other card may be a neighbor's that trims the amount's front. An extension is shown once, and not at all if that card's slide reaches as far. If a card has both, the extension comes first.
+- A card that only reads an amount as Overpunch gets none, since it has to be the first to change that amount.
+
 **A boundary between two runs of digits** may be wrong for both of its fields, or for neither. So a suggestion may give a neighbor a digit or take one away, and its card says how many values that changes and shows the first.
 
 **The mark in `1,234` or `1.234`** may be a decimal mark, or come between thousands.
@@ -180,7 +187,8 @@ Each suggestion is shown on a card. It *mends* a cell that fails now and would f
 
 - A real record that's all nines can't be told from padding, so "Skip lines of nines" skips it too. It's still listed with the lines that fit no layout.
 - The E of EUR, or any other letter from A to R just after an amount, can pass for an overpunch, so it gets a slide too.
-- A slide keeps the amount's width, and only goes with a card that keeps its end. So other cards can still leave a sign behind: `T0012345-` painted at 1–7 is only trimmed to 2–7. And if a code has taken the sign from `0012345-SAV`, and every cell of that code fits, the only card reads the amount as Digits.
+- A slide keeps the amount's width, and only goes with a card that keeps its end. So other cards can still leave a sign behind: `T0012345-SAV` painted at 1–7 is only trimmed to 2–7. And if a code has taken the sign from `0012345-SAV`, and every cell of that code fits, the only card reads the amount as Digits.
+- A card can still leave last digits behind if they run on into the next field, as in `D000125020261102`, or if they or their sign end more than three columns out. An amount that's painted short and has nothing red gets no card at all.
 - One `-0001234` among overpunched amounts leaves only the move that cuts the overpunches off, since Overpunch would alter that value.
 - A move that changes a neighbor's good values is offered, and its card says so.
 - The closest dates win, even if a few then fail. So a hundred of `021126` with `131126` and `271126` are read month first, and those two turn red. Otherwise one impossible date could turn a whole column around, with nothing red.
@@ -197,14 +205,14 @@ Each suggestion is shown on a card. It *mends* a cell that fails now and would f
 - A column is a character, not a byte, and a short line reads as if padded with spaces. Byte-order marks at the start of a file are dropped. A file that isn't UTF-8 is read as Latin-1. EBCDIC and packed decimals have to be converted first.
 - A sample may have 10,000 lines of 2,000 characters, and a larger one is refused whole. At that size, with every column painted, a change takes about 4 seconds, and at 3,000 lines of 400 about half a second. Typing a name tests no line again, so a letter takes under a tenth of a second at the largest size, and is saved at once. In a large sample a panel's offers come in over a few seconds, while you work. An amount that's 2,000 digits wide takes about 4 seconds to add up over 10,000 lines.
 - A split makes layouts for the 12 commonest marks, and you can add others. A layout that you've painted or named goes to the mark where its own lines fit best. If other layouts have taken those marks, it's kept with no lines.
-- A boundary is suggested up to three columns away, for up to three fields at a time, not counting the Overpunch cards and the slides. It isn't suggested to mend one lone cell among several, or if it would alter as many of its own field's good values as it mends. In a long sample the search tries some 70 lines, and what it finds is then checked on all of them.
+- A boundary is suggested up to three columns away, for up to three fields at a time, not counting the Overpunch cards, the slides and the extensions. It isn't suggested to mend one lone cell among several, or if it would alter as many of its own field's good values as it mends. In a long sample the search tries some 70 lines, and what it finds is then checked on all of them.
 - CSV is written exactly, for programs. A spreadsheet would drop zeros, round long amounts or run formulas as it opened such a file, so tick "For a spreadsheet" for one.
 - The browser keeps a sample of up to about 5 MB. After a larger one, a reload or another tab shows your layouts over the sample before it, and says so.
 - Two tabs show the same work, and a change in one clears the other's Undo.
 
 ## The code
 
-- `site/src/rules/` has the rules and the searches, with no vars or views. The claims that the tables of rules rest on are in sample, layout, strokes, pieces, field, amounts, formats, guess, shifts, slides, alterations, readings, plan, splitting, report, figures, totals, checks and exports. The longer lemmas are in its `proofs/`.
+- `site/src/rules/` has the rules and the searches, with no vars or views. The claims that the tables of rules rest on are in sample, layout, strokes, pieces, field, amounts, formats, guess, shifts, slides, extensions, alterations, readings, plan, splitting, report, figures, totals, checks and exports. The longer lemmas are in its `proofs/`.
 - `site/src/` has the state. `work.stet` holds the sample and the plan, `brush.stet` the stroke that's under way, and `audit.stet` the results of the totals. Whatever reads every line should go by `work.unnamed_plan` or `work.unnamed_layout`, or it's done again for each letter of a name. A search over the whole sample should go by `work.unpadded_lines` and `work.unpadded_width`. A total refers to fields and layouts by position, so a change that moves any has to go through `Plan.revised`.
 - `site/src/views/` draws the page. Each file's tests and styles are beside it.
 

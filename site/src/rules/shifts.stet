@@ -8,7 +8,7 @@ import ./layout { Layout, all_unfit_cells, keeps_other_fields }
 import ./sample { Line, are_numbered_apart, spread }
 import ./span { Span, max_width }
 
-part slides, proofs/shifts, proofs/slides
+part slides, extensions, proofs/shifts, proofs/slides
 
 // How many columns a boundary may move.
 const reach = 3
@@ -99,7 +99,8 @@ pub fn Shift.with_names_of(self, layout: Layout) -> Shift {
 }
 
 // The best suggestion comes first, except that an amount is offered as Overpunch before any move
-// that changes it, and a slide just before the move that would leave its sign behind.
+// that changes it, and a slide or an extension just before the card that would leave its sign or
+// its last digits behind.
 pub fn suggest(layout: Layout, lines: [Line]) -> List<Shift> {
   // Each suggestion reduces the failures of the whole layout, and what it says of itself is true.
   claim every shift in result {
@@ -180,7 +181,7 @@ pub fn suggest(layout: Layout, lines: [Line]) -> List<Shift> {
     put_ahead(edit shifts, card)
   }
 
-  offered = with_slides(shifts, layout, counted, lines)
+  offered = with_companions(shifts, layout, counted, lines)
   prove every card in in_place { card.is_in_place(layout) and card.leads(offered) } by {
     leader_is_listed(card, shifts)
   }

@@ -431,6 +431,56 @@ test "every card is different, and a slide is only added where it's allowed" (
   }
 }
 
+const short_of_end: List<Text> = ["D0001250 ", "D0000075 ", "D0031099 "]
+
+test "an extension takes no move's place, and comes just before its own" {
+  shifts = suggest(
+    layout_of(List.filled_by(4, at => (Format.sign_first, at * 9 + 1, at * 9 + 7))),
+    lines_of(short_of_end.map(cell => cell.repeat(4))),
+  )
+  expect shifts.map(shift => shift.now.span.label())
+    == ["2–8", "2–7", "11–17", "11–16", "20–26", "20–25"]
+}
+
+test "an extension takes in a sign too, and reaches three unpainted columns at most" {
+  signed: List<Text> = ["D0001250-", "D0000075 "]
+  expect suggested([(:sign_first, 1, 6)], signed)
+    == ["sign_last 2–9: 2 to 0", "sign_first 2–6: 2 to 0"]
+  expect suggested([(:sign_first, 1, 5)], signed) == ["sign_first 2–5: 2 to 0"]
+  expect suggested([(:sign_first, 1, 4)], short_of_end) == ["sign_first 2–4: 3 to 0"]
+  expect suggested([(:sign_first, 1, 6), (:ignored, 8, 9)], short_of_end)
+    == ["sign_first 2–6, ignored 8–9: 3 to 0"]
+}
+
+test "an extension needs a space after every cell that fits, and no more failures than its card" {
+  expect suggested([(:sign_first, 1, 7)], short_of_end + ["D0001250X"])
+    == ["sign_first 2–7: 4 to 0"]
+  expect suggested([(:sign_first, 1, 7)], short_of_end + ["D000125X "])
+    == ["sign_first 2–7: 4 to 0"]
+  expect suggested([(:sign_first, 1, 7)], short_of_end + ["HEADER RECORD"])
+    == ["sign_first 2–8: 4 to 1", "sign_first 2–7: 4 to 1"]
+}
+
+test "a slide that takes in the last digits needs no extension beside it" {
+  expect suggested([(:sign_first, 1, 7)], ["TX001234-", "TX004021 "])
+    == ["sign_last 3–9: 2 to 0", "sign_first 3–7: 2 to 0"]
+  expect suggested([(:point, 1, 8)], ["TXY123.45- ", "TXY 40.21  "])
+    == ["point 4–11: 2 to 0", "point 4–8: 2 to 0"]
+}
+
+test "a neighbor's card that trims an amount comes after its extension too" {
+  expect suggested([(:letters, 1, 2), (:sign_first, 3, 9)], short_of_end.map(cell => "AB{cell}"))
+    == ["letters 1–3, sign_first 4–10: 3 to 0", "letters 1–3, sign_first 4–9: 3 to 0"]
+}
+
+test "no extension swallows a neighbor that its card moves out of the way" {
+  expect suggested([(:letters, 3, 3), (:sign_first, 4, 9)], ["AB   12.50 X", "CD  310.99 Y"]) == [
+    "letters 2, sign_first 3–9: 4 to 2",
+    "letters 3, point 4–10: 4 to 2",
+    "letters 3, point 4–9: 4 to 2",
+  ]
+}
+
 // Each writes an amount in eleven columns.
 type Style = zeros | spaces | sign_last | overpunch | point | grouped | comma | point_sign_last
 

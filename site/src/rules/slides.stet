@@ -2,8 +2,9 @@
 // sign behind. So it's also offered a slide to the right, by as many columns.
 part of shifts
 
-// Puts each card's slide just before it. The search for moves may have found the same one.
-fn with_slides(
+// Puts each card's extension and slide just before it. The search for moves may have found the same
+// ones.
+fn with_companions(
   cards: [Shift],
   layout: Layout,
   counted: Map<Field, Int>,
@@ -32,8 +33,18 @@ fn with_slides(
       }
     }
 
+    found = slide_for(card, layout, counted, lines)
+    spec earlier = shifts
+
+    // A slide that reaches as far has taken the digits in already.
+    if extension_for(card, layout, counted, lines) is some(extension)
+        and extension.now.span.end > (found?.now.span.end else 0) {
+      push_once(edit shifts, extension)
+      proof after_adding_companion(earlier, shifts, extension, card, layout, lines)
+    }
+
     spec before = shifts
-    if slide_for(card, layout, counted, lines) is some(slide) {
+    if found is some(slide) {
       push_once(edit shifts, slide)
       proof after_adding_slide(before, shifts, slide, card, layout, lines)
     }
@@ -47,7 +58,9 @@ fn with_slides(
           == first_to_change(cards[..done + 1], leader.index, leader.was)
       }
     } by {
-      still_leads(leader, cards, done, before, between, shifts, layout, lines)
+      is_not_overtaken(leader, cards, done, earlier, before, layout)
+      is_not_overtaken(leader, cards, done, before, between, layout)
+      still_leads(leader, cards, done, between, shifts, layout, lines)
     }
   }
 
@@ -102,6 +115,7 @@ fn slide_to(
 ) -> Shift? {
   proved require every field, failures in counted { failures == unfit_cells(field, lines) }
   proved require card.is_sound(layout, lines) and has_room(now, card, index, layout)
+  proved require now.span.width() == layout.fields[index].span.width()
   claim if result is some(slide) {
     slide.index == index and slide.is_sound(layout, lines) and slide.goes_with(card, layout, lines)
   }
@@ -110,9 +124,35 @@ fn slide_to(
     result is not none
   }
 
-  was = layout.fields[index]
-  taken = Span { start: was.span.end, end: now.span.end }
+  taken = Span { start: layout.fields[index].span.end, end: now.span.end }
   if not lines.any(line => has_last_sign(line, taken) and now.fits(line)) { return none }
+  in_place_of(card, now, index, layout, counted, lines)
+}
+
+// The suggestion that makes the amount at `index` into `now`, if it does as well as the card.
+fn in_place_of(
+  card: Shift,
+  now: Field,
+  index: Int,
+  layout: Layout,
+  counted: Map<Field, Int>,
+  lines: [Line],
+) -> Shift? {
+  proved require every field, failures in counted { failures == unfit_cells(field, lines) }
+  proved require card.is_sound(layout, lines) and has_room(now, card, index, layout)
+  claim if result is some(shift) {
+    (shift.index, shift.now) == (index, now)
+      and shift.is_sound(layout, lines)
+      and shift.may_precede(card, layout, lines)
+  }
+
+  claim if are_numbered_apart(lines)
+      and layout.fields[index].span.start < now.span.start
+      and is_allowed_slide(now, card, index, layout, lines) {
+    result is not none
+  }
+
+  was = layout.fields[index]
   effect = Effect.of(was, now, lines)
   if not effect.is_convincing() { return none }
 
@@ -124,14 +164,16 @@ fn slide_to(
     gain: effect.mended,
   }
 
-  slide = try Shift.checked(proposal, layout, counted, lines)
-  if slide.failures_after <= card.failures_after { slide } else { none }
+  shift = try Shift.checked(proposal, layout, counted, lines)
+  if shift.failures_after <= card.failures_after { shift } else { none }
 }
 
 fn slid_layout(now: Field, card: Shift, index: Int, layout: Layout) -> Layout {
   proved require card.changes_one_field_of(layout) and has_room(now, card, index, layout)
   claim keeps_other_fields(layout.fields, result.fields, index) and result.fields[index] == now
-  claim result.fields == with_slide(now, card, index, layout)
+  claim if layout.fields[index].span.start < now.span.start {
+    result.fields == with_slide(now, card, index, layout)
+  }
 
   pulls_neighbor = card.layout.fields.get(index - 1)?.span.end == now.span.start
   var changed = layout.reshaped(index, now.span, pulls_neighbor) else panic("it covers no field")

@@ -233,8 +233,12 @@ test "an amount is slid to its overpunch, but not to a plain digit" {
   tab.click(css(".shift:nth-of-type(1) button"))
   expect parsed_values(tab) == ["-1234.55", "402.11", "-9999.99"]
 
-  open_painted(tab, ["T00123456", "T00040217", "T00999998"], "Amount", 1, 8)
+  open_painted(tab, ["T00123456X", "T00040217X", "T00999998X"], "Amount", 1, 8)
   expect tab.texts(css(".shift .what")) == [without_sign]
+
+  // Where the digits end the line, it's an extension that takes them in.
+  open_painted(tab, ["T00123456", "T00040217", "T00999998"], "Amount", 1, 8)
+  expect tab.texts(css(".shift .what")) == ["Move amount_1 from 1–8 to 2–9", without_sign]
 }
 
 test "an amount with a point is slid to its sign, unless that column is painted" {

@@ -1,25 +1,31 @@
-// Why a slide always comes before its card, and gets ahead of no Overpunch card.
+// Why a slide always comes before its card, and neither it nor an extension gets ahead of an
+// Overpunch card.
 part of shifts
 
-// The slid field starts where the card has it start, and runs into no field on its right.
-spec fn has_room(slid: Field, card: Shift, index: Int, layout: Layout) -> Bool {
+// The card is for the amount at `index` or trims its front, and isn't an Overpunch card. `now`
+// starts where the card has it start, ends later than it did, and runs into no field on its right.
+spec fn has_room(now: Field, card: Shift, index: Int, layout: Layout) -> Bool {
   0 <= index < layout.fields.size
-    and is_candidate(layout.fields[index], slid)
-    and layout.fields[index].span.start < slid.span.start == card.layout.fields[index].span.start
-    and slid.span.width() == layout.fields[index].span.width()
-    and every at in index + 1..layout.fields.size { slid.span.end <= layout.fields[at].span.start }
+    and is_candidate(layout.fields[index], now)
+    and (index == card.index or layout.fields[index].span.start < now.span.start)
+    and not card.is_in_place(layout)
+    and now.span.start == card.layout.fields[index].span.start
+    and now.span.end > layout.fields[index].span.end
+    and every at in index + 1..layout.fields.size { now.span.end <= layout.fields[at].span.start }
 }
 
-// It's the card's slide. It changes no field that the card leaves alone, and trims none itself.
-spec fn Shift.goes_with(self, card: Shift, layout: Layout, lines: [Line]) -> Bool {
+// It changes no field that the card leaves alone, and needs no slide itself.
+spec fn Shift.may_precede(self, card: Shift, layout: Layout, lines: [Line]) -> Bool {
   opaque
 
-  @reads_sign_left_by(card, @index, layout, lines)
-    and card.layout.fields.get(@index)?.span != @was.span
-    and every at, field in layout.fields {
-      (not @changes(at, field) or card.changes(at, field))
-        and not may_slide(self, at, layout, lines)
-    }
+  not card.is_in_place(layout) and every at, field in layout.fields {
+    (not @changes(at, field) or card.changes(at, field)) and not may_slide(self, at, layout, lines)
+  }
+}
+
+// It's the card's slide.
+spec fn Shift.goes_with(self, card: Shift, layout: Layout, lines: [Line]) -> Bool {
+  @reads_sign_left_by(card, @index, layout, lines) and @may_precede(card, layout, lines)
 }
 
 spec fn is_pushed_once(before: [Shift], after: [Shift], shift: Shift) -> Bool {
@@ -35,6 +41,21 @@ proof fn are_alike(one: Shift, other: Shift, layout: Layout, lines: [Line]) {
     == reads_sign_after(one.was.span.end, other.now, lines)
 }
 
+proof fn after_adding_companion(
+  before: [Shift],
+  after: [Shift],
+  companion: Shift,
+  card: Shift,
+  layout: Layout,
+  lines: [Line],
+) {
+  require is_pushed_once(before, after, companion) and companion.may_precede(card, layout, lines)
+  claim if offers_slides(before, layout, lines) { offers_slides(after, layout, lines) }
+  claim adds_companion_of(card, before, after, layout)
+
+  after_adding_card(before, after, companion, layout, lines)
+}
+
 proof fn after_adding_slide(
   before: [Shift],
   after: [Shift],
@@ -48,17 +69,17 @@ proof fn after_adding_slide(
   require every shift in before { shift.is_sound(layout, lines) }
   claim if offers_slides(before, layout, lines) { offers_slides(after, layout, lines) }
   claim any shift in after { shift.reads_sign_left_by(card, slide.index, layout, lines) }
-  claim adds_slide_of(card, before, after, layout)
+  claim adds_companion_of(card, before, after, layout)
 
-  after_adding_card(before, after, slide, layout, lines)
+  after_adding_companion(before, after, slide, card, layout, lines)
   if before.first_where(other => other.id() == slide.id()) is some(twin) {
     are_alike(twin, slide, layout, lines)
     prove twin.reads_sign_left_by(card, slide.index, layout, lines)
   }
 }
 
-// What's added, if anything, changes only fields that the card does, and the card is a move.
-spec fn adds_slide_of(card: Shift, before: [Shift], after: [Shift], layout: Layout) -> Bool {
+// What's added, if anything, changes only fields that the card does, and that's no Overpunch card.
+spec fn adds_companion_of(card: Shift, before: [Shift], after: [Shift], layout: Layout) -> Bool {
   after == before
     or (after.size == before.size + 1
       and after[..before.size] == before
@@ -85,21 +106,36 @@ proof fn after_adding_card(
   }
 }
 
+proof fn is_not_overtaken(
+  leader: Shift,
+  cards: [Shift],
+  done: Int,
+  before: [Shift],
+  after: [Shift],
+  layout: Layout,
+) {
+  require 0 <= done < cards.size and adds_companion_of(cards[done], before, after, layout)
+  claim if leader.is_in_place(layout)
+      and leader.leads(cards)
+      and first_to_change(before, leader.index, leader.was)
+        == first_to_change(cards[..done], leader.index, leader.was) {
+    first_to_change(after, leader.index, leader.was)
+      == first_to_change(cards[..done], leader.index, leader.was)
+  }
+}
+
 proof fn still_leads(
   leader: Shift,
   cards: [Shift],
   done: Int,
   before: [Shift],
-  between: [Shift],
   after: [Shift],
   layout: Layout,
   lines: [Line],
 ) {
-  require 0 <= done < cards.size
-  require adds_slide_of(cards[done], before, between, layout)
-    and is_pushed_once(between, after, cards[done])
+  require 0 <= done < cards.size and is_pushed_once(before, after, cards[done])
   require cards[done].is_sound(layout, lines)
-    and every shift in between { shift.is_sound(layout, lines) }
+    and every shift in before { shift.is_sound(layout, lines) }
   claim if leader.is_in_place(layout)
       and leader.leads(cards)
       and first_to_change(before, leader.index, leader.was)
@@ -109,7 +145,7 @@ proof fn still_leads(
   }
 
   card = cards[done]
-  if between.first_where(other => other.id() == card.id()) is some(twin) {
+  if before.first_where(other => other.id() == card.id()) is some(twin) {
     are_alike(twin, card, layout, lines)
   }
 }
