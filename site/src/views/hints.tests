@@ -329,3 +329,27 @@ test "plain digits are offered their last one, unless they run on" {
   open_painted(tab, ["D000125020261102", "D000007520261103", "D003109920261115"], "Amount", 1, 8)
   expect tab.texts(css(".shift .what")) == ["Move amount_1 from 1–8 to 2–8"]
 }
+
+test "days of the year in January are read as they're painted" {
+  tab = open_tab("/")
+  january: List<Text> = ["2027-01-04", "2027-01-05", "2027-01-08"]
+  open_painted(tab, ["D2027004 SMITH", "D2027005 JONES", "D2027008 PATEL"], "Date", 2, 8)
+  expect tab.value("Format") == "yyyyddd" and tab.count(css(".cell.bad")) == 0
+  expect parsed_values(tab) == january
+
+  open_painted(tab, ["D27004001250", "D27005031000", "D27008145075"], "Date", 2, 6)
+  expect tab.value("Format") == "yyddd" and parsed_values(tab) == january
+}
+
+test "a date that's painted a column short stays red, and its card shows what it would read as" {
+  tab = open_tab("/")
+  open_painted(tab, ["20261102 A", "20261103 B", "20261115 C"], "Date", 1, 7)
+  expect tab.count(css(".cell.bad")) == 3
+  expect tab.texts(css(".shift .what")) == ["Move date_1 from 1–7 to 1–8"]
+  expect tab.texts(css(".shift .example")) == ["Line 1: 20261102 would read as 2026-11-02"]
+
+  open_painted(tab, ["261102 A", "261103 B", "261115 C"], "Date", 2, 6)
+  expect tab.count(css(".cell.bad")) == 3
+  expect tab.texts(css(".shift .what")) == ["Move date_2 from 2–6 to 1–6, as YYMMDD"]
+  expect tab.texts(css(".shift .example")) == ["Line 1: 261102 would read as 2026-11-02"]
+}
