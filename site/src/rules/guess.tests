@@ -126,6 +126,55 @@ test "however a date's format is picked, its dates are no further apart than the
   expect days_across(read.map(date => Int(date.day_number()))) <= days_across(days)
 }
 
+type Days = List<Offset> where 1 <= it.size <= 6
+
+test "days of the year are read at any time of year, and Draft alone doesn't look for them" (
+  way: Way,
+  has_century: Bool,
+  start: Start,
+  offsets: Days,
+) {
+  first = time.Date.of(2001, 1, 1) else panic("it's a date")
+  dates = offsets.map(day => first.plus_days(start + day % 30) else panic("it's before 2030"))
+  cells = dates.map(date => {
+    new_year = time.Date.of(date.year, 1, 1) else panic("it's a date")
+    year = if has_century { "{date.year}" } else { Int(date.year % 100).zero_pad(2) }
+    "{year}{(Int(date.day_number()) - new_year.day_number() + 1).zero_pad(3)}"
+  })
+
+  lines = lines_of(cells.map(cell => "X{cell}Y"))
+  if way == :drafted {
+    fields = draft.drafted(Layout.empty(), none, lines, 9).fields
+    expect fields.all(field => field.format.kind != :date)
+    return
+  }
+
+  field = picked(way, columns(2, cells[0].size + 1), lines)
+  expect lines.map(line => field.value_in(line) else "") == dates.map(date => "{date}")
+}
+
+test "a date that's a column short is only taken for a day of the year from May on" (
+  format: Format,
+  start: Start,
+  offsets: Days,
+  lacks_first: Bool,
+  has_header: Bool,
+) {
+  if format.kind != :date or format.label.contains("MMM") or format.label.contains("DDD") { return }
+  first = time.Date.of(2001, 1, 1) else panic("it's a date")
+  dates = offsets.map(day => first.plus_days(start + day % 30) else panic("it's before 2030"))
+  header: List<Text> = if has_header { ["HEADER RECORD"] } else { [] }
+  lines = lines_of(header + dates.map(date => "X{written(format, date)}Y"))
+
+  width = format.label.size
+  span = if lacks_first { columns(3, width + 1) } else { columns(2, width) }
+  if field_for(:date, span, lines).format is :yyyyddd | :yyddd {
+    expect lines.any(line => {
+      (line.cell(columns(span.end - 2, span.end)).to_int() else 0) is 124..=366
+    })
+  }
+}
+
 type Thousands = Int where 1000 <= it < 1_000_000
 type Millions = Int where 1_000_000 <= it < 10_000_000
 
