@@ -144,7 +144,7 @@ Each suggestion is shown on a card. It *mends* a cell that fails now and would f
 
 - Overpunch is suggested for every amount where, in the columns that it has, that would reduce the failures and alter no value that fits now. It isn't suggested to mend one lone cell among several, or unless some cell that it mends ends in an overpunch.
 - That card comes before any move of the amount, and the move is still suggested after it.
-- Each card for an amount shows the first cell that it mends, and the value that it would get.
+- Each card for an amount or a date shows the first cell that it mends, and the value that it would get.
 - If an amount is painted too wide, and a suggested move would cut off what could be an overpunch, a move that keeps it comes first, on the same terms. No move takes an overpunch from a neighbor that's reading it already.
 - It can be wrong both ways. Debit and credit flags, or the E of EUR, get an Overpunch card too, and it comes first.
 
@@ -183,6 +183,12 @@ Each suggestion is shown on a card. It *mends* a cell that fails now and would f
 - When another format fits every cell that the field's own does, and gives a different date for any, the field's panel names it, with what the first such cell would read as.
 - The pick can be wrong when the true dates are far apart, or few. The first of each month, `01/01/2026` to `01/12/2026`, is read as twelve days in January. Birthdays or a lone date may be misread.
 
+**A day of the year such as `2027011`** may be whole, or another date that's painted a column short.
+
+- Wherever the page picks a date's format, YYYYDDD and YYDDD count at any time of year. Draft doesn't look for them.
+- The exception is where one more column, on either side, would make the cells dates of another format. That means the cells that fit as days of the year, but for one in twenty. There they only count if some day is from 124 to 366.
+- So `2027011` before a digit stays red, and is offered YYYYMMDD, until you choose its format. And in under twenty lines, one impossible date such as `20261131` lets a YYYYMMDD that's painted short pass for days of the year.
+
 ## Limits
 
 - A real record that's all nines can't be told from padding, so "Skip lines of nines" skips it too. It's still listed with the lines that fit no layout.
@@ -192,6 +198,7 @@ Each suggestion is shown on a card. It *mends* a cell that fails now and would f
 - One `-0001234` among overpunched amounts leaves only the move that cuts the overpunches off, since Overpunch would alter that value.
 - A move that changes a neighbor's good values is offered, and its card says so.
 - The closest dates win, even if a few then fail. So a hundred of `021126` with `131126` and `271126` are read month first, and those two turn red. Otherwise one impossible date could turn a whole column around, with nothing red.
+- Part of a date may be a shorter date by chance, and a card takes the nearest. `2001001` painted a column to the right is offered `001001`, as 2000-10-01, so check the value on the card.
 - `991231` is 1999-12-31, though a file may mean "never" by it.
 - A zero keeps its minus sign, and is exported as `-0.00`.
 

@@ -200,13 +200,25 @@ fn is_plausible(format: Format, span: Span, lines: [Line]) -> Bool {
     :point => has_marked_amount('.', span, lines)
     :comma => has_marked_amount(',', span, lines)
     :ddmmmyy => lines.any(line => line.at(span.start + 2).upper_ascii() is 'A'..='Z')
-    // YYYYMMDD without its last column always reads as one of the year's first 123 days.
-    :yyyyddd | :yyddd => lines.any(line => {
-      (line.cell(Span { ..span, start: span.end - 3 }).to_int() else 0) is 124..=366
-    })
+    :yyyyddd | :yyddd => has_late_day(span, lines) or not is_part_of_date(format, span, lines)
     :ignored => false
     else => true
   }
+}
+
+// YYYYMMDD without its last column always reads as one of the year's first 123 days.
+fn has_late_day(span: Span, lines: [Line]) -> Bool {
+  lines.any(line => (line.cell(Span { ..span, start: span.end - 3 }).to_int() else 0) is 124..=366)
+}
+
+// With one more column on either side, the cells that fit would be dates of another format.
+fn is_part_of_date(format: Format, span: Span, lines: [Line]) -> Bool {
+  fitting = lines.filter(line => Field { span, format }.fits(line))
+  [Span.checked(span.start - 1, span.end), Span.checked(span.start, span.end + 1)].any(wider => {
+    wider is some(whole) and Kind.date.formats().any(other => {
+      Field { span: whole, format: other }.failures(fitting) <= likely_typos(fitting)
+    })
+  })
 }
 
 // A mark in a header's words says nothing of how the amounts are written.

@@ -41,8 +41,14 @@ test "one typo doesn't loosen a code" {
 test "filler that holds data is left to fail" { expect guessed(:filler, ["AB"]) == :unused }
 
 test "a date that's a column short isn't taken for a day of the year" {
-  expect guessed(:date, ["2026031", "2026123"]) == :yyyymmdd
-  expect guessed(:date, ["2026031", "2026124"]) == :yyyyddd
+  short = columns(1, 7)
+  expect field_for(:date, short, lines_of(["20260314", "20261231"])).format == :yyyymmdd
+  expect field_for(:date, short, lines_of(["20260314", "20261241"])).format == :yyyyddd
+  expect guessed(:date, ["2026031", "2026123"]) == :yyyyddd
+
+  // One impossible date among many doesn't change that.
+  november: List<Text> = List.filled(30, "20261102")
+  expect field_for(:date, short, lines_of(november + ["20261131"])).format == :yyyymmdd
 }
 
 test "a year of day-first dates isn't read as 28 years" {
@@ -149,7 +155,16 @@ test "days of the year are read at any time of year, and Draft alone doesn't loo
     return
   }
 
-  field = picked(way, columns(2, cells[0].size + 1), lines)
+  // From further to the right, a card may find a shorter date by chance, as README.md says.
+  span = columns(2, cells[0].size + 1)
+  var too_wide = Layout.empty()
+  too_wide.paint(field_for(:date, Span { ..span, start: 0 }, lines))
+  field = if way == :suggested {
+    shifts.suggest(too_wide, lines).first()?.now else panic("there's a card")
+  } else {
+    picked(way, span, lines)
+  }
+
   expect lines.map(line => field.value_in(line) else "") == dates.map(date => "{date}")
 }
 

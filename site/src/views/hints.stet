@@ -62,7 +62,7 @@ view ShiftHint(shift: Shift) {
         <strong>{shift.now.format.label}</strong>
       }
     </p>
-    if shift.now.format.kind == :amount { <Example shift={shift}/> }
+    if shift.now.format.kind is :amount | :date { <Example shift={shift}/> }
     for alteration in shift.alterations { <Cost alteration={alteration}/> }
     <footer class="row">
       <span class="gain">
