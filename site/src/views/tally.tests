@@ -1,9 +1,10 @@
 import test_tabs { BrowserTab, css, wait }
 import ../rules/layout_file
-import ../rules/ledger { ledger, ledger_plan, ledger_types, ledger_with, plan_of }
+import ../rules/ledger { ledger, ledger_plan, ledger_types, ledger_with, plan_of, record }
+import ../rules/totals { Place, Term, Total }
 import ../steps {
   counts, listed_totals, load_layouts, open_planned, open_sample, open_type, open_with_layouts,
-  paint, parsed_values, select_field,
+  paint, parsed_values, select_field, spans,
 }
 
 with test_tabs
@@ -109,6 +110,43 @@ test "erasing a code removes its total, which only Undo brings back" {
   tab.click("Undo")
   tab.click("Undo")
   expect listed_totals(tab) == ledger_results
+}
+
+// The amount of Type D is painted a column too wide, and Type T has its sum.
+fn open_wide_amount() -> BrowserTab {
+  tab = open_planned(
+    ["D00025507", "D00010003", "T0003550"],
+    plan_of(
+      [record("D", [("", :sign_first, 2, 9)]), record("T", [("gross", :sign_first, 2, 8)])],
+      [
+        Total {
+          place: Place { layout: 1, field: 0 },
+          rule: :sum([Term { amount: Place { layout: 0, field: 0 } }]),
+        },
+      ],
+    ),
+  )
+  expect listed_totals(tab) == ["3 gross (Type T) differs 35.50 355.10 -319.60"]
+  open_type(tab, "Type D")
+  tab
+}
+
+test "a total goes with a field that's mostly painted over by another of its kind" {
+  tab = open_wide_amount()
+  paint(tab, "Amount", 2, 8)
+  expect counts(tab) == "" and notices(tab).starts_with("The total of gross was removed")
+  select_field(tab, "Type T", "gross")
+  expect tab.texts(css(".offer")) == ["Use the sum of amount_2 (Type D), which agrees"]
+  tab.click("Undo")
+  expect listed_totals(tab) == ["3 gross (Type T) differs 35.50 355.10 -319.60"]
+  open_type(tab, "Type D")
+  expect spans(tab) == ["2–9"]
+}
+
+test "a total stays with a field that keeps most of its columns" {
+  tab = open_wide_amount()
+  paint(tab, "Amount", 8, 9)
+  expect listed_totals(tab) == ["3 gross (Type T) differs 35.50 3.55 31.95"]
 }
 
 test "a total is removed if its field's format no longer suits it, or a layout goes" {
