@@ -117,6 +117,14 @@ pub fn Layout.heirs_in(self, next: Layout, swept: Span) -> List<Int?> {
     }
   }
 
+  // Where a field of its own kind was painted, an heir has most of the columns that it had.
+  claim every at, was in @fields {
+    if result[at] is some(heir)
+        and next.fields.any(new => new.span == swept and new.format.kind == was.format.kind) {
+      next.fields[heir].span.width() * 2 > was.span.width()
+    }
+  }
+
   @fields.map(field => next.fields.find(field.moved_to(try left_of(field.span, swept))))
 }
 
