@@ -49,7 +49,7 @@ A boundary between two runs of digits can be wrong with nothing red. A file's ow
 
 - A total follows its fields when they're renamed, resized or moved by a suggestion, or shortened by painting or erasing over one end. It follows its layouts through a split.
 - If a field or layout that it needs goes, or no longer has a suitable kind or format, the whole total is removed and the page says so. It never passes to another field.
-- A field that's cut in two counts as gone, since neither half is the field. So does a layout whose lines are read as another's, and one that has no name or fields when the marker changes.
+- A field that's cut in two counts as gone, since neither half is the field. So does one that loses half its columns or more to one newly painted field of its own kind, though painting over exactly the field keeps its totals. So does a layout whose lines are read as another's, and one that has no name or fields when the marker changes.
 - Loading a file replaces your totals along with your layouts, and the page says so.
 
 **What totals can't check.**
@@ -124,7 +124,7 @@ Each suggestion is shown on a card. It *mends* a cell that fails now and would f
 |-|-|-|
 | A total agrees only if the exported rows that it covers come to exactly what it states. | Where a result agrees, the trailer and every covered line of a layout that the total uses is in its table. Their count or sum there is exactly the stated value, with no decimal lost. | Finding the offers. |
 | Each trailer gets a true result. | Every trailer of every total has a result. So do lines that are left with no trailer, and the first is named. A trailer's result has no figures just when it covers an unfit line of a kind given under "Checking it", and the first is named. Otherwise its found value and difference are exact. totals.csv has a row for each result. | Which results are called "differs" or "unchecked", and that every exact match is called "agrees". Also that no result comes twice, their order and decimals, and what's written in each row of totals.csv. |
-| No total is impossible, or goes without a word. | No total can lack a field or a layout, or have one of the wrong kind or format. When a change moves fields or layouts, each total either follows them whole or is reported as lost, and no other appears. After painting or erasing, a field is never mistaken for another. | That each change says truly where things moved, that a total is kept whenever it can be, and the notice. Also that making or removing one total leaves the others alone. |
+| No total is impossible, or goes without a word. | No total can lack a field or a layout, or have one of the wrong kind or format. When a change moves fields or layouts, each total either follows them whole or is reported as lost, and no other appears. After painting or erasing, a field is never mistaken for another, and one that loses half its columns or more to a field of its own kind counts as gone. | That each change says truly where things moved, that a total is kept whenever it can be, and the notice. Also that making or removing one total leaves the others alone. |
 | Totals never change a table, the unfit lines or a suggested boundary. | The rows and the unfit lines are the same without the totals. Making or removing one changes no layout. | That the suggestions stay the same. |
 | Skipping lines of nines changes no other row. | A line is skipped just when the box is ticked and the line is nines and then nothing but spaces. It's then in no table, and is listed. Every other row stays, with the same number and values. Ticking or clearing the box changes no marker, layout or total. Splitting or removing the marker leaves the box as it is. | That every other answer is unchanged while the box is clear, and the count of skipped lines. Also that padding has no part in suggestions, Draft, formats, markers or splitting. |
 | Totals take no notice of padding. | No result is for a line of padding, or is unchecked because of one. Padding adds nothing to a count or a sum. | The offers. |

@@ -105,6 +105,7 @@ pub fn Layout.paint(edit self, field: Field) {
 
 // Where each field is in `next`, which is this layout once `swept` has been painted over or erased.
 // A field that was cut in two has no heir, since neither half is more that field than the other.
+// Nor has one that lost half its columns or more to a field of its own kind, which replaces it.
 pub fn Layout.heirs_in(self, next: Layout, swept: Span) -> List<Int?> {
   // An heir is the field itself, with its name and its settings, in columns that it had.
   claim result.size == @fields.size and every at, was in @fields {
@@ -125,7 +126,12 @@ pub fn Layout.heirs_in(self, next: Layout, swept: Span) -> List<Int?> {
     }
   }
 
-  @fields.map(field => next.fields.find(field.moved_to(try left_of(field.span, swept))))
+  painted = next.fields.first_where(field => field.span == swept)
+  @fields.map(field => {
+    rest = try left_of(field.span, swept)
+    is_replaced = painted?.format.kind == field.format.kind and rest.width() * 2 <= field.span.width()
+    if is_replaced { none } else { next.fields.find(field.moved_to(rest)) }
+  })
 }
 
 // Painting exactly over a field with its own brush leaves it as it is.

@@ -79,6 +79,17 @@ test "a total goes with a field that's erased, covered, cut in two or given anot
   expect lost_by(:sweep(:erase, 4, 4)) == ["closing", "gross"]
 }
 
+test "a total goes with a field that loses half its columns or more, but only to its own kind" {
+  expect lost_by(:sweep(:paint(:amount), 4, 7)) == ["closing", "gross"]
+  expect lost_by(:sweep(:paint(:amount), 5, 7)) == []
+  expect lost_by(:sweep(:paint(:text), 1, 6)) == []
+  expect lost_by(:sweep(:erase, 1, 6)) == []
+
+  // The count has two columns.
+  plan = ledger_plan()
+  expect lost_from(plan, stroked(plan, 2, :sweep(:paint(:code), 0, 1))) == ["items"]
+}
+
 test "a total follows its layouts, and goes with any one of them" {
   plan = ledger_plan()
   expect lost_from(plan, plan.with_type(RecordType { name: "", marks: ["X"] })) == []
