@@ -180,6 +180,6 @@ test "a drafted ledger has its true amounts, and a line is unfit only if its nam
     expect amount.value_in(line) == if is_reached { none } else { some(plain(cents)) }
 
     // It takes no more of a name than it has to, but for digits, and names as rare as typos.
-    if is_reached and numbered.is_empty() and not is_long { expect payee.name.size > start }
+    if numbered.is_empty() and not is_long { expect is_reached == (payee.name.size > start) }
   }
 }

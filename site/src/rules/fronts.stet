@@ -14,15 +14,20 @@ fn whole_amount(field: Field, room: Span, tried: [Line], lines: [Line]) -> Field
   padded = lines.count(line => is_padded_with_zeros(line, digits_start(line, last_part, room)))
   if padded > (if is_amount { guess.likely_typos(lines) } else { 0 }) { return none }
 
-  var starts = List<Int>(), has_padding = false
+  var start = last_part.start, longer_lines = 0, has_padding = false
   for line in lines {
     column = earlier_start(line, last_part, room) else continue
-    starts.push(column)
+    longer_lines += 1
     if line.at(column - 2) == ' ' { has_padding = true }
+    if column < start and is_any_amount(line, Span { ..last_part, start: column }) {
+      start = column
+    }
   }
 
-  if starts.is_empty() and not is_amount { return none }
-  start = starts.min() else return with_sign_column(field, room, lines)
+  if start == last_part.start {
+    return if is_amount { with_sign_column(field, room, lines) } else { none }
+  }
+
   span = Span { ..last_part, start }
   amount = match amount_with_marks(Span { ..room, start }, tried) {
     some(longer) if longer.span.end > span.end => longer
@@ -30,7 +35,7 @@ fn whole_amount(field: Field, room: Span, tried: [Line], lines: [Line]) -> Field
   }
 
   // Plain digits may be a code, after text that ends in a number of its own.
-  is_code = not is_amount and not has_padding and amount.failures(lines) >= starts.size
+  is_code = not is_amount and not has_padding and amount.failures(lines) >= longer_lines
   if is_code { none } else { with_sign_column(amount, room, lines) }
 }
 
@@ -53,27 +58,30 @@ fn is_padded_with_zeros(line: Line, start: Int) -> Bool {
   line.at(start) == '0' and line.at(start + 1).is_digit()
 }
 
-// Where the line's amount begins, if that's before the span and just after a space.
+// Where the line's number begins, if that's before the span and just after a space.
 fn earlier_start(line: Line, span: Span, room: Span) -> Int? {
   if line.at(span.start) == ' ' { return none }
   digits = digits_start(line, span, room)
   start = if line.at(digits - 1) is '+' | '-' { digits - 1 } else { digits }
   if not (max(room.start, 1) <= start < span.start) or line.at(start - 1) != ' ' { return none }
-  if is_padded_with_zeros(line, digits) { return none }
+  if is_padded_with_zeros(line, digits) { none } else { start }
+}
 
-  whole = Span { ..span, start }
-  is_amount = Kind.amount.formats().any(format => Field { span: whole, format }.fits(line))
-  if is_amount { start } else { none }
+fn is_any_amount(line: Line, span: Span) -> Bool {
+  Kind.amount.formats().any(format => Field { span, format }.fits(line))
 }
 
 // A sign may stand apart from its digits. It's told from a dash in the text by having its column to
 // itself.
 fn with_sign_column(amount: Field, room: Span, lines: [Line]) -> Field {
   for column in reverse max(room.start, 1)..amount.span.start {
-    marked = lines.filter(line => line.at(column) != ' ')
-    if marked.any(line => line.at(column) is not ('+' | '-') and amount.fits(line)) { break }
+    if lines.any(line => line.at(column) is not (' ' | '+' | '-') and amount.fits(line)) { break }
     signed = amount.moved_to(Span { ..amount.span, start: column })
-    if marked.any(line => line.at(column - 1) == ' ' and signed.fits(line)) { return signed }
+    has_sign = lines.any(line => {
+      line.at(column) != ' ' and line.at(column - 1) == ' ' and signed.fits(line)
+    })
+
+    if has_sign { return signed }
   }
 
   amount
