@@ -52,8 +52,6 @@ proof fn after_adding_companion(
   require is_pushed_once(before, after, companion) and companion.may_precede(card, layout, lines)
   claim if offers_slides(before, layout, lines) { offers_slides(after, layout, lines) }
   claim adds_companion_of(card, before, after, layout)
-
-  after_adding_card(before, after, companion, layout, lines)
 }
 
 proof fn after_adding_slide(
