@@ -129,7 +129,8 @@ pub fn Layout.heirs_in(self, next: Layout, swept: Span) -> List<Int?> {
   painted = next.fields.first_where(field => field.span == swept)
   @fields.map(field => {
     rest = try left_of(field.span, swept)
-    is_replaced = painted?.format.kind == field.format.kind and rest.width() * 2 <= field.span.width()
+    is_replaced =
+      painted?.format.kind == field.format.kind and rest.width() * 2 <= field.span.width()
     if is_replaced { none } else { next.fields.find(field.moved_to(rest)) }
   })
 }
