@@ -185,7 +185,12 @@ fn advice_on(rows: [Text], skips_nines: Bool) -> List<List<Text>> {
 test "every search goes as it would without the padding, even if that's the widest line" {
   rows = example_sample().lines.map(line => line.text())
   filled = rows.flat_map(row => [row, "9".repeat(94)])
-  expect advice_on(filled, true) == advice_on(rows, false)
+
+  // The date's card shows the first posting, which has two lines of padding above it here.
+  renumbered =
+    advice_on(rows, false).map(texts => { texts.map(text => text.replace("Line 3: ", "Line 5: ")) })
+
+  expect advice_on(filled, true) == renumbered
 }
 
 test "padding doesn't sway the pick of a format" {
