@@ -107,7 +107,7 @@ Each suggestion is shown on a card. It *mends* a cell that fails now and would f
 | A suggestion keeps the layout's other fields. | No field is added or dropped. Its own field keeps its name, kind and settings, though a date or an amount may change format. Each of that field's edges moves three columns at most. A neighbor that it touched, or would overlap, may have its nearer edge moved to meet it. Nothing else changes. | That each card has the right names, which are put back after the search. |
 | An amount that could end in an overpunch is never offered only the move that cuts it off. | Overpunch is offered, ahead of any other change to that amount, if in the same columns it alters no cell and mends two, or the layout's only one. A cell that it mends has to end in an overpunch. No suggestion for another field cuts off an overpunch that's being read already. | The card for an amount that's painted too wide, and that a lone cell among several gets no card. |
 | Where a slide is allowed, the move that leaves the sign behind is never offered alone. | If a card trims an amount's front, an earlier card slides the amount that far and reads its sign. That holds wherever "Where the cells can't settle it", below, allows a slide in Sign last, in Overpunch or in the trimming card's format. | A slide in any other format, which format a slide takes, that it comes just before the other card, and that none is offered where it isn't allowed. |
-| A card that leaves an amount's last digits behind comes after an extension, where one is allowed. | An extension keeps all the rules in this table. | That one is offered just where "Where the cells can't settle it" allows it, and comes just before the other card. |
+| A card that leaves an amount's last digits behind comes after an extension, where one is allowed. | What this table says is proved of every suggestion holds for an extension too. | That one is offered just where "Where the cells can't settle it" allows it, and comes just before the other card. |
 | Overpunch isn't offered where there is none. | Each card that makes an amount an Overpunch is checked first: some cell that it mends ends in an overpunch character. That may still be a flag, or the E of EUR. | |
 
 ### Layouts and exports
