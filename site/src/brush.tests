@@ -1,5 +1,5 @@
 import test_tabs { css, open_tab }
-import ./steps { paint, point_at_column, spans, sweep }
+import ./steps { open_painted, paint, parsed_values, point_at_column, spans, sweep }
 
 with test_tabs
 
@@ -111,4 +111,22 @@ test "Backspace removes the selected field, as it's the Delete key of a Mac" {
   sweep(tab, 2, 2)
   tab.press("backspace")
   expect spans(tab) == at_first[1..]
+}
+
+// This goes by the keys, since 400 steps of the pointer are slow.
+test "Undo takes back the last 200 changes, and no more" {
+  set_time_limit(300s)
+  tab = open_tab("/")
+  open_painted(tab, ["12"], "Amount", 1, 2)
+  for turn in 0..200 {
+    tab.press(if turn % 2 == 0 { "c" } else { "t" })
+    tab.press("shift+left")
+    tab.press("enter")
+  }
+
+  for _ in 0..199 { tab.press("ctrl+z") }
+  expect tab.count(css(".tag.code")) == 1 and spans(tab) == ["1–2"]
+  tab.click("Undo")
+  expect tab.is_disabled("Undo")
+  expect tab.count(css(".tag.amount")) == 1 and parsed_values(tab) == ["0.12"]
 }

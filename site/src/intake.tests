@@ -26,6 +26,13 @@ test "a sample that's empty or too wide can't be opened, and Cancel changes noth
   expect tab.is_disabled("Undo") and spans(tab).size == 4
 }
 
+test "a sample with one line too many can't be opened" {
+  tab = open_tab("/")
+  tab.paste(css("h1"), "A\n".repeat(10_001))
+  expect tab.is_visible("That's 10,001 lines. Take a sample of up to 10,000.")
+  expect tab.is_disabled("Open these lines")
+}
+
 test "a dropped Latin-1 file keeps its columns, and can be tested against the layouts" {
   tab = open_tab("/")
   tab.click("Apply to posted")

@@ -51,6 +51,36 @@ fn drafted_amounts(rows: [Text]) -> List<Text> {
   })
 }
 
+// The values of one drafted field, from every line.
+fn drafted_values(rows: [Text], index: Int) -> List<Text> {
+  field = draft_of(rows).fields[index]
+  lines_of(rows).map(line => field.value_in(line) else "unfit")
+}
+
+test "dates with a month's name are drafted, and a sequence number isn't taken for one" {
+  rows: List<Text> = [
+    "14-MAR-2026 02NOV26 000101",
+    "25-APR-2026 13NOV26 000102",
+    "01-MAY-2026 27DEC26 000103",
+  ]
+  expect described(draft_of(rows))
+    == ["dd_mmm_yyyy 1–11", "unused 12", "ddmmmyy 13–19", "unused 20", "digits 21–26"]
+  expect [0, 2, 4].map(index => drafted_values(rows, index)[0])
+    == ["2026-03-14", "2026-11-02", "000101"]
+  expect draft_of(rows).failures(lines_of(rows)) == 0
+}
+
+test "two amounts on a line each keep their own digits and sign" {
+  rows: List<Text> = [
+    "RENT        -1,250.00    8,750.00",
+    "SALARY      12,500.00   21,250.00",
+    "FEE             -0.75   21,249.25",
+  ]
+  expect described(draft_of(rows)) == ["mixed 1–12", "point 13–21", "unused 22–24", "point 25–33"]
+  expect drafted_values(rows, 1) == ["-1250.00", "12500.00", "-0.75"]
+  expect drafted_values(rows, 3) == ["8750.00", "21250.00", "21249.25"]
+}
+
 test "an amount keeps its first digits, though no column of spaces parts it from the names" {
   var rows: List<Text> = [
     "SMITH         12.50",

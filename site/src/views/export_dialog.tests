@@ -1,7 +1,7 @@
 import csv
 import test_tabs { BrowserTab, css, open_tab, wait }
 import ../example { example_sample }
-import ../steps { open_type, paint, type_tabs }
+import ../steps { open_painted, open_type, paint, type_tabs }
 
 with test_tabs
 
@@ -77,4 +77,16 @@ test "exported layouts load again, and a damaged file changes nothing" {
   tab.add_file("layouts.json", "application/json", saved.bytes)
   tab.drop_files(css(".sheet"), ["layouts.json"])
   expect type_tabs(tab).size == 4 and tab.texts(css(".strays .badge")) == ["10"]
+}
+
+test "a long table's preview is cut short and says so, but its download is whole" {
+  tab = open_tab("/")
+  open_painted(tab, List.filled(250, "0012500"), "Amount", 1, 7)
+  tab.click("Export")
+  expect tab.texts(css(".entry small"))[2] == "250 rows"
+  tab.click(css(".entry .name", text: "table-records.csv"))
+  expect tab.texts(css(".preview > :last-child")) == ["The file has 51 more lines."]
+  tab.click("Download this file")
+  expect downloaded(tab, "table-records.csv").lines().map(line => Text(line))
+    == ["line,amount_1"] + List.filled_by(250, at => "{at + 1},125.00")
 }

@@ -1,4 +1,4 @@
-import test_tabs { css, open_tab }
+import test_tabs { BrowserTab, css, open_tab }
 import ../steps { open_painted, open_sample, open_type, paint, parsed_values, spans, type_tabs }
 
 with test_tabs
@@ -352,4 +352,36 @@ test "a date that's painted a column short stays red, and its card shows what it
   expect tab.count(css(".cell.bad")) == 3
   expect tab.texts(css(".shift .what")) == ["Move date_2 from 2–6 to 1–6, as YYMMDD"]
   expect tab.texts(css(".shift .example")) == ["Line 1: 261102 would read as 2026-11-02"]
+}
+
+// The table's values once the card in this position is applied. Undo then takes it back.
+fn values_by_card(tab: BrowserTab, position: Int) -> List<Text> {
+  tab.click(css(".shift:nth-of-type({position}) button"))
+  values = parsed_values(tab)
+  tab.click("Undo")
+  values
+}
+
+test "a card that has both comes after its extension and then its slide" {
+  tab = open_tab("/")
+  open_painted(tab, ["T12.5-  X", "T12.345 Y"], "Amount", 1, 5)
+  expect tab.texts(css(".shift .what")) == [
+    "Move amount_1 from 1–5 to 2–7, as Point (1,234.56)",
+    "Move amount_1 from 1–5 to 2–6, as Point (1,234.56)",
+    "Move amount_1 from 1–5 to 2–5, as Point (1,234.56)",
+  ]
+  expect tab.texts(css(".gain")) == List.filled(3, "Failing cells: 2 → 0")
+  expect values_by_card(tab, 1) == ["-12.5", "12.345"]
+  expect values_by_card(tab, 2) == ["-12.5", "12.34"]
+  expect values_by_card(tab, 3) == ["12.5", "12.3"]
+}
+
+test "an amount that's painted short of its overpunch is first offered that" {
+  tab = open_tab("/")
+  open_painted(tab, ["D001234N RENT", "D000402A FEE"], "Amount", 1, 6)
+  expect tab.texts(css(".shift .what"))
+    == ["Move amount_1 from 1–6 to 2–8, as Overpunch (001234N)", "Move amount_1 from 1–6 to 2–6"]
+  expect tab.texts(css(".gain"))[0] == "Failing cells: 2 → 0"
+  expect values_by_card(tab, 1) == ["-123.45", "40.21"]
+  expect values_by_card(tab, 2) == ["1.23", "0.40"]
 }
