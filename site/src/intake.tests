@@ -1,5 +1,5 @@
 import test_tabs { css, open_tab }
-import ./steps { open_sample, spans, type_tabs }
+import ./steps { drop_file, open_sample, spans, type_tabs }
 
 with test_tabs
 
@@ -36,8 +36,7 @@ test "a sample with one line too many can't be opened" {
 test "a dropped Latin-1 file keeps its columns, and can be tested against the layouts" {
   tab = open_tab("/")
   tab.click("Apply to posted")
-  tab.add_file("OLD.DAT", "text/plain", concat(["000001", [u8(0xdc)], "000441782020261102"]))
-  tab.drop_files(css(".sheet"), ["OLD.DAT"])
+  drop_file(tab, "OLD.DAT", concat(["000001", [u8(0xdc)], "000441782020261102"]))
   expect tab.is_visible("OLD.DAT isn't UTF-8, so it was read as Latin-1.")
   tab.click("Keep my layouts, and test these lines against them")
   tab.click("Open these lines")

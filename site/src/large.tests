@@ -1,12 +1,13 @@
 // The largest sample that the page takes. `stet profile` on this file times each step.
-import test_tabs { BrowserTab, css, open_tab, wait }
+import test_tabs { BrowserTab, css, wait }
 import ./example { example_sample }
 import ./rules/layout_file
 import ./rules/ledger { amount, gross, ledger, ledger_plan }
 import ./rules/plan { Plan }
 import ./rules/totals { Term, Total }
 import ./steps {
-  counts, listed_totals, load_layouts, paint, parsed_values, select_field, sweep, type_tabs,
+  counts, listed_totals, load_layouts, open_file, paint, parsed_values, select_field, sweep,
+  type_tabs,
 }
 
 test "ten thousand lines are split, drafted and exported" with test_tabs {
@@ -14,11 +15,7 @@ test "ten thousand lines are split, drafted and exported" with test_tabs {
   lines = example_sample().lines
   text = List.filled_by(10_000, index => lines[index % 50 + 1].text()).join("\n")
 
-  tab = open_tab("/")
-  tab.add_file("BIG.DAT", "text/plain", text.bytes)
-  tab.drop_files(css(".sheet"), ["BIG.DAT"])
-  tab.click("Keep my layouts, and test these lines against them")
-  tab.click("Open these lines")
+  tab = open_file("BIG.DAT", text, keeps_layouts: true)
   expect tab.texts(css(".gain")) == ["Failing cells: 10,000 → 1,400"]
   tab.click("Apply to posted")
   expect tab.texts(css(".strays .badge")) == ["1,400"]
@@ -39,10 +36,7 @@ test "the widest lines are drafted" with test_tabs {
   postings = example_sample().lines.filter(line => line.at(6) == 'T' and line.number > 31)
   text = List.filled_by(400, index => postings[index % postings.size].text().repeat(26)).join("\n")
 
-  tab = open_tab("/")
-  tab.add_file("WIDE.DAT", "text/plain", text.bytes)
-  tab.drop_files(css(".sheet"), ["WIDE.DAT"])
-  tab.click("Open these lines")
+  tab = open_file("WIDE.DAT", text)
   expect tab.texts(css(".file")) == ["WIDE.DAT · 400 lines · 1,976 columns"]
   tab.click("Draft")
   expect tab.count(css(".tag.date")) == 26 and tab.count(css(".tag.amount")) == 26
@@ -56,10 +50,7 @@ test "the last two of ten thousand lines settle a date's order and an overpunch"
   set_time_limit(120s)
   rows: List<Text> = List.filled(9998, "021126 0012345") + ["031126 000402J", "041126 000150N"]
 
-  tab = open_tab("/")
-  tab.add_file("BIG.DAT", "text/plain", rows.join("\n").bytes)
-  tab.drop_files(css(".sheet"), ["BIG.DAT"])
-  tab.click("Open these lines")
+  tab = open_file("BIG.DAT", rows.join("\n"))
   paint(tab, "Date", 1, 6)
   expect tab.texts(css(".other-reading")) == [
     "YYMMDD fits too, and would read line 1 as 2002-11-26",
@@ -78,10 +69,7 @@ fn open_accounts() -> BrowserTab {
     "20261102{(at * 7).zero_pad(11)}-NORTHERNBANK{(at % 1000).zero_pad(3)}".repeat(12)
   })
 
-  tab = open_tab("/")
-  tab.add_file("BIG.DAT", "text/plain", rows.join("\n").bytes)
-  tab.drop_files(css(".sheet"), ["BIG.DAT"])
-  tab.click("Open these lines")
+  tab = open_file("BIG.DAT", rows.join("\n"))
   tab.click("Draft")
   expect tab.texts(css(".file")) == ["BIG.DAT · 10,000 lines · 420 columns"]
   expect tab.count(css(".tag")) == 48
@@ -132,10 +120,7 @@ test "letters keep up whatever else is on show" with test_tabs {
 
 // The ledger 1,250 times over.
 fn open_ledgers(plan: Plan) -> BrowserTab {
-  tab = open_tab("/")
-  tab.add_file("BIG.DAT", "text/plain", "{ledger.join("\n")}\n".repeat(1250).bytes)
-  tab.drop_files(css(".sheet"), ["BIG.DAT"])
-  tab.click("Open these lines")
+  tab = open_file("BIG.DAT", "{ledger.join("\n")}\n".repeat(1250))
   load_layouts(tab, layout_file.write(plan))
   tab
 }
@@ -161,10 +146,7 @@ test "a search for offers that's cut short by a click leaves none behind" with t
 test "letters keep up while half of ten thousand lines are skipped" with test_tabs {
   set_time_limit(120s)
   text = "{ledger.join("\n{"9".repeat(400)}\n")}\n9\n".repeat(625)
-  tab = open_tab("/")
-  tab.add_file("BIG.DAT", "text/plain", text.bytes)
-  tab.drop_files(css(".sheet"), ["BIG.DAT"])
-  tab.click("Open these lines")
+  tab = open_file("BIG.DAT", text)
   load_layouts(tab, layout_file.write(ledger_plan()))
   tab.click("Skip lines of nines")
   expect tab.texts(css(".skipped")) == ["5,000 lines are skipped"]

@@ -1,5 +1,5 @@
 import test_tabs { css, open_blank_tab, open_tab, role }
-import ./steps { open_sample, paint, spans, type_tabs }
+import ./steps { open_file, open_sample, paint, spans, type_tabs }
 
 with test_tabs
 
@@ -49,10 +49,7 @@ test "when the browser won't save, the page says so and goes on" {
 
 test "when a sample was too large to keep, the page says so until another is opened" {
   set_time_limit(120s)
-  tab = open_tab("/")
-  tab.add_file("BIG.DAT", "text/plain", "{"7".repeat(600)}\n".repeat(10_000).bytes)
-  tab.drop_files(css(".sheet"), ["BIG.DAT"])
-  tab.click("Open these lines")
+  tab = open_file("BIG.DAT", "{"7".repeat(600)}\n".repeat(10_000))
   tab.click("Draft")
   expect tab.has_text(css(".unsaved"), "This sample is too large for the browser to keep.")
 

@@ -34,6 +34,23 @@ pub fn open_sample(tab: BrowserTab, text: Str) {
   tab.click("Open these lines")
 }
 
+pub fn drop_file(tab: BrowserTab, name: Str, bytes: [u8], media_type: Str = "text/plain") {
+  tab.add_file(name, media_type, bytes)
+  tab.drop_files(css(".sheet"), [name])
+}
+
+// A new tab, in which a file has been dropped and opened.
+pub fn open_file(name: Str, text: Str, keeps_layouts: Bool = false) -> BrowserTab {
+  tab = open_tab("/")
+  drop_file(tab, name, text.bytes)
+  if keeps_layouts {
+    tab.click("Keep my layouts, and test these lines against them")
+  }
+
+  tab.click("Open these lines")
+  tab
+}
+
 pub fn open_with_layouts(tab: BrowserTab, rows: [Text]) {
   tab.paste(css("h1"), rows.join("\n"))
   tab.click("Keep my layouts, and test these lines against them")
@@ -47,9 +64,23 @@ pub fn open_painted(tab: BrowserTab, rows: [Text], tool: Str, first: Int, last: 
 
 pub fn parsed_values(tab: BrowserTab) -> List<Text> { tab.texts(css(".parsed .value")) }
 
-pub fn load_layouts(tab: BrowserTab, text: Str) {
-  tab.add_file("layouts.json", "application/json", text.bytes)
-  tab.drop_files(css(".sheet"), ["layouts.json"])
+pub fn load_layouts(tab: BrowserTab, text: Str, name: Str = "layouts.json") {
+  drop_file(tab, name, text.bytes, media_type: "application/json")
+}
+
+// The text of the latest download that has this name.
+pub fn downloaded(tab: BrowserTab, name: Str) -> Text {
+  file = tab.downloads().last_where(file => file.name == name) else panic("no such download")
+  file.text()
+}
+
+// Opens Export, downloads one file, and closes it again.
+pub fn exported(tab: BrowserTab, name: Str) -> Text {
+  tab.click("Export")
+  tab.click(css(".entry .name", text: name))
+  tab.click("Download this file")
+  tab.click("Close")
+  downloaded(tab, name)
 }
 
 pub fn open_planned(rows: [Text], plan: Plan) -> BrowserTab {

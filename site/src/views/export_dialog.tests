@@ -1,7 +1,7 @@
 import csv
 import test_tabs { BrowserTab, css, open_tab, wait }
 import ../example { example_sample }
-import ../steps { open_painted, open_type, paint, type_tabs }
+import ../steps { downloaded, exported, load_layouts, open_painted, open_type, paint, type_tabs }
 
 with test_tabs
 
@@ -12,11 +12,6 @@ fn exporting() -> BrowserTab {
   paint(tab, "Amount", 26, 36)
   tab.click("Export")
   tab
-}
-
-fn downloaded(tab: BrowserTab, name: Str) -> Text {
-  file = tab.downloads().last_where(file => file.name == name) else panic("no such download")
-  file.text()
 }
 
 test "the files account for all 52 lines, and the dialog says what the tables leave out" {
@@ -42,11 +37,8 @@ test "the unfit lines are those of the whole file, whichever layout and lines ar
   tab.click("Close")
   open_type(tab, each("Type T", "Type A"))
   tab.click("Failing")
-  tab.click("Export")
-  tab.click(css(".entry .name", text: "unfit-lines.csv"))
-  tab.click("Download this file")
   lines = example_sample().text.lines()
-  expect csv.rows(downloaded(tab, "unfit-lines.csv"), ',')[1..].map(row => "{row[0]}: {row[2]}")
+  expect csv.rows(exported(tab, "unfit-lines.csv"), ',')[1..].map(row => "{row[0]}: {row[2]}")
     == [1, 2, 10, 14, 20, 27, 31, 35, 44, 52].map(number => "{number}: {lines[number - 1]}")
 }
 
@@ -69,13 +61,11 @@ test "exported layouts load again, and a damaged file changes nothing" {
   tab.click("More")
   tab.click("Start over with the example")
 
-  tab.add_file("bad.json", "application/json", saved.replace(`"from": 26`, `"from": 25`).bytes)
-  tab.drop_files(css(".sheet"), ["bad.json"])
+  load_layouts(tab, saved.replace(`"from": 26`, `"from": 25`), name: "bad.json")
   expect tab.is_visible("bad.json wasn't loaded: two fields of Type T overlap.")
   expect type_tabs(tab) == ["Records (52)"]
 
-  tab.add_file("layouts.json", "application/json", saved.bytes)
-  tab.drop_files(css(".sheet"), ["layouts.json"])
+  load_layouts(tab, saved)
   expect type_tabs(tab).size == 4 and tab.texts(css(".strays .badge")) == ["10"]
 }
 

@@ -2,8 +2,8 @@ import test_tabs { BrowserTab, css, open_tab, wait }
 import ../example { example_sample }
 import ../rules/ach { ach_plan, nines, padded }
 import ../steps {
-  counts, listed_totals, load_layouts, open_planned, open_sample, open_type, open_with_layouts,
-  paint, parsed_values, select_field, spans, type_tabs,
+  counts, exported, listed_totals, load_layouts, open_planned, open_sample, open_type,
+  open_with_layouts, paint, parsed_values, select_field, spans, type_tabs,
 }
 
 with test_tabs
@@ -30,14 +30,6 @@ fn skipped(tab: BrowserTab) -> Text { tab.texts(css(".skipped")).join("") }
 fn row_numbers(tab: BrowserTab, layout: Str) -> List<Text> {
   open_type(tab, layout)
   tab.texts(css(".parsed td .muted"))
-}
-
-fn exported(tab: BrowserTab, name: Str) -> Text {
-  tab.click("Export")
-  tab.click(css(".entry .name", text: name))
-  tab.click("Download this file")
-  tab.click("Close")
-  tab.downloads().last()?.text() else panic("it was downloaded")
 }
 
 fn expect_nines_read(tab: BrowserTab) {

@@ -3,8 +3,8 @@ import ../rules/layout_file
 import ../rules/ledger { ledger, ledger_plan, ledger_types, ledger_with, plan_of, record }
 import ../rules/totals { Place, Term, Total }
 import ../steps {
-  counts, listed_totals, load_layouts, open_planned, open_sample, open_type, open_with_layouts,
-  paint, parsed_values, select_field, spans,
+  counts, downloaded, listed_totals, load_layouts, open_planned, open_sample, open_type,
+  open_with_layouts, paint, parsed_values, select_field, spans,
 }
 
 with test_tabs
@@ -63,11 +63,11 @@ test "the results outlast a reload, and come back from the exported layouts" {
   tab.click("Export")
   expect tab.texts(css(".entry small"))[6] == "6 results"
   tab.click("Download this file")
-  exported = tab.downloads()[0].text()
+  saved = downloaded(tab, "layouts.json")
   tab.click("Close")
   open_sample(tab, ledger.join("\n"))
   expect counts(tab) == "" and tab.count(css(".checks")) == 0
-  load_layouts(tab, exported)
+  load_layouts(tab, saved)
   expect listed_totals(tab) == ledger_results and notices(tab) == ""
 }
 
