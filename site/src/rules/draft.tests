@@ -1,5 +1,6 @@
 import ../example { example_sample }
 import ./helpers { columns, described, layout_of, lines_of }
+import ./styles { Style, plain, styled }
 
 fn example_draft(mark: Char) -> Text {
   lines = example_sample().lines.filter(line => line.at(6) == mark)
@@ -145,33 +146,19 @@ table Payee | name: Str {
   dashed    | "RENT - MAY 2027"
 }
 
-type Style = point | grouped | comma | sign_last | sign_apart | implied
+// None of these pads an amount with zeros, so larger ones reach further to the left.
+type Ragged = Style
+  where it is :point | :grouped | :grouped_comma | :point_sign_last | :sign_apart | :implied
+
 type Units = Int where -999 <= it <= 999
 type Zeros = Int where 0 <= it <= 5
 type Slack = Int where 0 <= it <= 3
 type Entries = List<(Payee, Units, Zeros)> where it.size <= 12
 
-fn plain(cents: Int) -> Text {
-  "{if cents < 0 { "-" } else { "" }}{cents.abs() / 100}.{(cents.abs() % 100).zero_pad(2)}"
-}
-
-fn styled(style: Style, cents: Int) -> Text {
-  (sign, column) = if cents < 0 { ("-", "-") } else { ("", " ") }
-  (whole, fraction) = (cents.abs() / 100, (cents.abs() % 100).zero_pad(2))
-  match style {
-    :point => plain(cents)
-    :grouped => "{sign}{whole.with_commas()}.{fraction}"
-    :comma => "{sign}{whole.with_commas().replace(",", ".")},{fraction}"
-    :sign_last => "{whole}.{fraction}{column}"
-    :sign_apart => "{column}{plain(cents.abs()).pad_start(10)}"
-    :implied => "{cents}"
-  }
-}
-
 // The amounts are aligned to the right, as close to the names as leaves a space on every line.
 test "a drafted ledger has its true amounts, and a line is unfit only if its name is among them" (
   entries: Entries,
-  style: Style,
+  style: Ragged,
   slack: Slack,
   is_long: Bool,
   is_dated: Bool,
@@ -201,7 +188,7 @@ test "a drafted ledger has its true amounts, and a line is unfit only if its nam
     (payee, cents) = ledger[at]
 
     // A rare sign after the digits is left to the filler there, which turns red.
-    if cents < 0 and style == :sign_last and amount.span.end < rows[at].size {
+    if cents < 0 and style == :point_sign_last and amount.span.end < rows[at].size {
       expect fields.any(field => field.format.kind == :filler and not field.fits(line))
       continue
     }

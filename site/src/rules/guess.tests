@@ -79,23 +79,38 @@ test "among many blanks, a format doesn't win by reading one date or none" {
   expect guessed(:date, blanks + ["021199", "131199"]) == :ddmmyy
 }
 
-// Every way in which the page comes to pick a date's format.
+// Every way in which the page comes to pick a format.
 type Way = painted | drafted | widened | slid | suggested
 
-// The date is in `span`, and has a letter on each side of it.
-fn picked(way: Way, span: Span, lines: [Line]) -> Field {
-  if way == :painted { return field_for(:date, span, lines) }
+// Where a field is painted before it gets to `span`, and where it's resized to on the way.
+fn detour(way: Way, kind: Kind, span: Span) -> List<Span> {
+  (start, end) = (span.start, span.end)
+  match (kind, way) {
+    (:date, :widened) => [Span { start: start + 1, end: end - 1 }]
+    (:date, _) => [Span { start: start + 1, end: end + 1 }]
+    (_, :widened) => [Span { start: start + 3, end: end + 1 }, Span { start: start + 3, end }]
+    else => [Span { start, end: end + 1 }]
+  }
+}
 
+// The date or the amount is in `span`, and has a letter after it.
+fn picked(way: Way, kind: Kind, span: Span, lines: [Line]) -> Field {
+  if way == :painted { return field_for(kind, span, lines) }
+
+  stops = detour(way, kind, span)
   var layout = Layout.empty()
-  end = if way == :widened { span.end - 1 } else { span.end + 1 }
-  layout.paint(field_for(:date, Span { start: span.start + 1, end }, lines))
+  layout.paint(field_for(kind, stops[0], lines))
+  for stop in stops[1..] {
+    layout = strokes.resized(layout, 0, stop, lines) else panic("it has no neighbors")
+  }
+
   changed = match way {
     :drafted => some(draft.drafted(Layout.empty(), none, lines, span.end + 1))
     :suggested => shifts.suggest(layout, lines).first()?.layout
     else => strokes.resized(layout, 0, span, lines)
   }
 
-  changed?.fields.first_where(field => field.span == span) else panic("the date wasn't found")
+  changed?.fields.first_where(field => field.span == span) else panic("the field wasn't found")
 }
 
 fn written(format: Format, date: time.Date) -> Text {
@@ -126,7 +141,7 @@ test "however a date's format is picked, its dates are no further apart than the
   dates = days.map(day => first.plus_days(start + day) else panic("it's before 2030"))
   lines = lines_of(dates.map(date => "X{written(format, date)}Y"))
 
-  field = picked(way, columns(2, format.label.size + 1), lines)
+  field = picked(way, :date, columns(2, format.label.size + 1), lines)
   read = lines.filter_map(line => time.Date.parse(try field.value_in(line)))
   expect read.size >= lines.size - lines.size / 20
   expect days_across(read.map(date => Int(date.day_number()))) <= days_across(days)
@@ -162,7 +177,7 @@ test "days of the year are read at any time of year, and Draft alone doesn't loo
   field = if way == :suggested {
     shifts.suggest(too_wide, lines).first()?.now else panic("there's a card")
   } else {
-    picked(way, span, lines)
+    picked(way, :date, span, lines)
   }
 
   expect lines.map(line => field.value_in(line) else "") == dates.map(date => "{date}")
@@ -193,26 +208,6 @@ test "a date that's a column short is only taken for a day of the year from May 
 type Thousands = Int where 1000 <= it < 1_000_000
 type Millions = Int where 1_000_000 <= it < 10_000_000
 
-// The amount is in columns 1–10, and has a letter after it.
-fn picked_amount(way: Way, lines: [Line]) -> Field {
-  span = columns(1, 10)
-  if way == :painted { return field_for(:amount, span, lines) }
-
-  var layout = Layout.empty()
-  layout.paint(field_for(:amount, columns(if way == :widened { 4 } else { 1 }, 11), lines))
-  if way == :widened {
-    layout = strokes.resized(layout, 0, columns(4, 10), lines) else layout
-  }
-
-  changed = match way {
-    :drafted => some(draft.drafted(Layout.empty(), none, lines, 11))
-    :suggested => shifts.suggest(layout, lines).first()?.layout
-    else => strokes.resized(layout, 0, span, lines)
-  }
-
-  changed?.fields.first_where(field => field.span == span) else panic("the amount wasn't found")
-}
-
 test "however an amount's format is picked, and however few or many its millions, it keeps them" (
   way: Way,
   small: List<Thousands>,
@@ -227,7 +222,7 @@ test "however an amount's format is picked, and however few or many its millions
   mark = if has_dots { "." } else { "," }
   lines = lines_of(ledger.map(it => "-{it.with_commas().replace(",", mark).pad_start(9)}Y"))
 
-  field = picked_amount(way, lines)
+  field = picked(way, :amount, columns(1, 10), lines)
   expect lines.map(line => field.value_in(line) else "") == ledger.map(it => "-{it}")
 }
 

@@ -11,11 +11,16 @@ pub fn lines_of(rows: [Text]) -> List<Line> {
 // Tests name columns as the page does: from 1, with both ends included.
 pub fn columns(first: Int, last: Int) -> Span { Span { start: first - 1, end: last } }
 
-pub fn layout_of(fields: [(Format, Int, Int)]) -> Layout {
-  Layout.checked(fields.map(((format, first, last)) => Field {
+pub fn named_layout_of(fields: [(Str, Format, Int, Int)]) -> Layout {
+  Layout.checked(fields.map(((name, format, first, last)) => Field {
+    name,
     span: columns(first, last),
     format,
   })) else panic("the test's fields overlap")
+}
+
+pub fn layout_of(fields: [(Format, Int, Int)]) -> Layout {
+  named_layout_of(fields.map(((format, first, last)) => ("", format, first, last)))
 }
 
 pub fn described(layout: Layout) -> List<Text> {

@@ -1,8 +1,6 @@
 // A small file with batch and file trailers, for the tests of totals.
-import ./field { Field }
 import ./formats { Format }
-import ./helpers { columns }
-import ./layout { Layout }
+import ./helpers { columns, named_layout_of }
 import ./plan { Plan, RecordType }
 import ./totals { Filter, Place, Term, Total }
 
@@ -26,13 +24,7 @@ pub const line_count = Place { layout: 3, field: 0 }
 pub const gross = Place { layout: 3, field: 1 }
 
 pub fn record(mark: Str, fields: [(Str, Format, Int, Int)]) -> RecordType {
-  layout = Layout.checked(fields.map(((name, format, first, last)) => Field {
-    name,
-    span: columns(first, last),
-    format,
-  })) else panic("the test's fields overlap")
-
-  RecordType { name: "", marks: [mark], layout }
+  RecordType { name: "", marks: [mark], layout: named_layout_of(fields) }
 }
 
 pub fn plan_of(types: List<RecordType>, totals: [Total]) -> Plan {

@@ -1,4 +1,5 @@
 import ./helpers { columns, described, layout_of, lines_of }
+import ./styles { Style, overpunched, plain, styled }
 
 fn suggested(fields: [(Format, Int, Int)], rows: [Text]) -> List<Text> {
   suggest(layout_of(fields), lines_of(rows)).map(shift => {
@@ -164,15 +165,6 @@ type Cents = Int where -999_999 <= it <= 999_999
 type Slack = Int where 0 <= it <= 2
 type Copies = Int where 1 <= it <= 5
 
-fn overpunched(cents: Cents) -> Text {
-  punches = if cents < 0 { "}JKLMNOPQR" } else { "\{ABCDEFGHI" }
-  "{(cents.abs() / 10).zero_pad(6)}{Char(punches[cents.abs() % 10])}"
-}
-
-fn in_pounds(cents: Cents) -> Text {
-  "{if cents < 0 { "-" } else { "" }}{cents.abs() / 100}.{(cents.abs() % 100).zero_pad(2)}"
-}
-
 // A line has several copies of its amount, each in columns 3–9 of a block of 16. They may be
 // painted too wide at either end, and may have a code next door that would fit if it took the
 // overpunch.
@@ -201,7 +193,8 @@ test "no suggestion cuts off an overpunch, unless an earlier one gives the true 
     cut = shifts.find_where(shift => shift.layout.fields[index].span.end < last) else continue
     expect shifts[..cut].any(shift => {
       now = shift.layout.fields[index]
-      lines.map(line => now.value_of(line.cell(now.span)) else "") == ledger.map(in_pounds)
+      lines.map(line => now.value_of(line.cell(now.span)) else "")
+        == ledger.map(cents => plain(cents))
     })
   }
 }
@@ -481,24 +474,10 @@ test "no extension swallows a neighbor that its card moves out of the way" {
   ]
 }
 
-// Each writes an amount in eleven columns.
-type Style = zeros | spaces | sign_last | overpunch | point | grouped | comma | point_sign_last
-
-fn styled(style: Style, cents: Cents) -> Text {
-  sign = if cents < 0 { "-" } else { " " }
-  text = match style {
-    :zeros => "{if cents < 0 { "-" } else { "0" }}{cents.abs().zero_pad(10)}"
-    :spaces => "{sign}{cents.abs().zero_pad(5)}"
-    :sign_last => "{cents.abs().zero_pad(10)}{sign}"
-    :overpunch => "0000{overpunched(cents)}"
-    :point => in_pounds(cents)
-    :grouped => "{sign}{(cents.abs() / 100).with_commas()}.{(cents.abs() % 100).zero_pad(2)}"
-    :comma => in_pounds(cents).replace(".", ",")
-    :point_sign_last => "{in_pounds(cents.abs())}{sign}"
-  }
-
-  text.pad_start(11)
-}
+// Each of these fits in eleven columns.
+type Narrow = Style
+  where it is :zeros | :spaces | :sign_last | :overpunch | :point | :grouped | :comma
+    | :point_sign_last
 
 type Shortfall = Int where 0 <= it <= 3
 type Ledger = List<Cents> where 1 <= it.size <= 8
@@ -507,7 +486,7 @@ type Ledger = List<Cents> where 1 <= it.size <= 8
 // painted too far to the left.
 test "no card leaves an amount's last digits behind, unless an earlier one gives the true amounts" (
   ledger: Ledger,
-  style: Style,
+  style: Narrow,
   start: Shortfall,
   end: Shortfall,
   copies: Copies,
@@ -515,7 +494,8 @@ test "no card leaves an amount's last digits behind, unless an earlier one gives
   is_long: Bool,
 ) {
   amounts = List.filled(if is_long { 200 } else { 0 }, ledger[0]) + ledger
-  lines = lines_of(amounts.map(cents => "XYZ{styled(style, cents)} RENT#".repeat(copies)))
+  lines =
+    lines_of(amounts.map(cents => "XYZ{styled(style, cents).pad_start(11)} RENT#".repeat(copies)))
   var layout = Layout.empty()
   for at in 0..copies * 20 by 20 {
     if has_neighbor and start < 3 {
@@ -534,7 +514,8 @@ test "no card leaves an amount's last digits behind, unless an earlier one gives
     }) else continue
 
     expect shifts[..cut].any(shift => {
-      lines.map(line => shift.layout.fields[index].value_in(line) else "") == amounts.map(in_pounds)
+      lines.map(line => shift.layout.fields[index].value_in(line) else "")
+        == amounts.map(cents => plain(cents))
     })
   }
 }
