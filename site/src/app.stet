@@ -60,7 +60,7 @@ view Page() {
         <SidePanel/>
       }
     </div>
-    if intake.draft is some(draft) { <IntakeDialog draft={draft}/> }
+    if intake.incoming is some(incoming) { <IntakeDialog incoming={incoming}/> }
     <toasts.ToastList/>
     <tooltips.Tooltips/>
   </main>

@@ -10,20 +10,22 @@ import ./work
 const most_bytes = 80_000_000
 
 // `note` is anything that she should know about how a file was read.
-pub data Draft { name: Text = "Pasted sample", text: Text = "", note: Text = "" }
+pub data Incoming { name: Text = "Pasted sample", text: Text = "", note: Text = "" }
 
-pub var draft: Draft? = none
+pub var incoming: Incoming? = none
 
 pub fn begin(text: Str) {
   read_file.stop()
-  @draft = Draft { text }
+  @incoming = Incoming { text }
 }
 
-pub fn edit_text(text: Str) { @draft = Draft { name: @draft?.name else return, text } }
+pub fn edit_text(text: Str) {
+  @incoming = Incoming { name: @incoming?.name else return, text }
+}
 
 pub fn close() {
   read_file.stop()
-  @draft = none
+  @incoming = none
 }
 
 pub action read_file(file: File) {
@@ -31,19 +33,19 @@ pub action read_file(file: File) {
 
   name = Files.name(file)
   if Files.size(file) > most_bytes {
-    @draft = Draft { note: "{name} is too large. Take a sample of its lines." }
+    @incoming = Incoming { note: "{name} is too large. Take a sample of its lines." }
     return
   }
 
   bytes = await Files.read_bytes(file) else {
-    @draft = Draft { note: "{name} couldn't be read." }
+    @incoming = Incoming { note: "{name} couldn't be read." }
     return
   }
 
   if name.lower_ascii().ends_with(".json") {
     load_layouts(name, bytes.utf8_lossy())
   } else {
-    @draft = decoded(name, bytes)
+    @incoming = decoded(name, bytes)
   }
 }
 
@@ -63,13 +65,13 @@ fn load_layouts(name: Str, text: Str) {
   }
 
   // A sample that's been pasted but not yet opened isn't thrown away.
-  if @draft?.text.is_empty() == true { @draft = none }
+  if @incoming?.text.is_empty() == true { @incoming = none }
 }
 
 // Old systems write one byte to a character, and Latin-1 keeps those in their columns.
-fn decoded(name: Str, bytes: [u8]) -> Draft {
-  if bytes.utf8() is some(text) { return Draft { name, text } }
-  Draft {
+fn decoded(name: Str, bytes: [u8]) -> Incoming {
+  if bytes.utf8() is some(text) { return Incoming { name, text } }
+  Incoming {
     name,
     text: Text.from_latin1(bytes),
     note: "{name} isn't UTF-8, so it was read as Latin-1.",

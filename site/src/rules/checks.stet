@@ -16,9 +16,9 @@ pub type Outcome =
 // `line` is the trailer, or else the first of the lines that have none.
 pub data Result { place: Place, line: Line, outcome: Outcome }
 
-pub type Verdict = agrees | differs | unchecked
+pub type Agreement = agrees | differs | unchecked
 
-pub fn Result.verdict(self) -> Verdict {
+pub fn Result.agreement(self) -> Agreement {
   :checked(comparison) = @outcome else return :unchecked
   if comparison.agrees() { :agrees } else { :differs }
 }

@@ -16,7 +16,7 @@ fn checked(plan: Plan, rows: [Text]) -> List<Text> {
       :no_trailer => "no trailer"
     }
 
-    "{one.line.number} {plan.field(one.place).name} {one.verdict().name}: {details}"
+    "{one.line.number} {plan.field(one.place).name} {one.agreement().name}: {details}"
   })
 }
 

@@ -210,7 +210,7 @@ fn result_row(plan: Plan, one: Result) -> List<Text> {
     "{one.line.number}",
     plan.types[one.place.layout].title(),
     plan.field(one.place).title(),
-    one.verdict().name,
+    one.agreement().name,
     stated,
     found,
     difference,

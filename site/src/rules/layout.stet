@@ -128,15 +128,17 @@ pub fn Layout.heirs_in(self, next: Layout, swept: Span) -> List<Int?> {
 
   painted = next.fields.first_where(field => field.span == swept)
   @fields.map(field => {
-    rest = try left_of(field.span, swept)
+    rest = try remainder_of(field.span, swept)
     is_replaced =
       painted?.format.kind == field.format.kind and rest.width() * 2 <= field.span.width()
     if is_replaced { none } else { next.fields.find(field.moved_to(rest)) }
   })
 }
 
-// Painting exactly over a field with its own brush leaves it as it is.
-fn left_of(span: Span, swept: Span) -> Span? {
+// The columns that a field keeps when `swept` is painted over or erased. It's none if that takes
+// them all, or cuts them in two. But a sweep of exactly its columns leaves them all, since painting
+// over a field with its own brush doesn't change it.
+fn remainder_of(span: Span, swept: Span) -> Span? {
   if span == swept { return span }
   before = Span.checked(span.start, min(span.end, swept.start))
   after = Span.checked(max(span.start, swept.end), span.end)

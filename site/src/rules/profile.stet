@@ -2,19 +2,19 @@
 import ./sample { Line }
 
 // The rest of a column's characters are spaces.
-pub data Tally { digits: Int = 0, others: Int = 0 }
+pub data ColumnCounts { digits: Int = 0, others: Int = 0 }
 
-pub fn profile(lines: [Line], width: Int) -> List<Tally> {
-  var tallies = List.filled(width, Tally {})
+pub fn profile(lines: [Line], width: Int) -> List<ColumnCounts> {
+  var counts = List.filled(width, ColumnCounts {})
   for line in lines {
     for column, char in line.chars {
       if char.is_digit() {
-        tallies[column].digits += 1
+        counts[column].digits += 1
       } else if char != ' ' {
-        tallies[column].others += 1
+        counts[column].others += 1
       }
     }
   }
 
-  tallies
+  counts
 }

@@ -2,5 +2,5 @@ import ./helpers { lines_of }
 
 test "each column's digits and other characters are counted" {
   expect profile(lines_of(["1A ", "2", "-é "]), 3)
-    == [Tally { digits: 2, others: 1 }, Tally { others: 2 }, Tally {}]
+    == [ColumnCounts { digits: 2, others: 1 }, ColumnCounts { others: 2 }, ColumnCounts {}]
 }

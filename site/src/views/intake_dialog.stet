@@ -2,19 +2,19 @@
 import icons { Icon }
 import uploads
 import widgets/dialog
-import ../intake { Draft }
+import ../intake { Incoming }
 import ../rules/sample { Refusal, Sample }
 import ../viewport
 
 type Reading = readable(Sample) | refused(Refusal)
 
-fn reading_of(draft: Draft) -> Reading {
-  :readable(Sample.read(draft.name, draft.text) catch refusal { return :refused(refusal) })
+fn reading_of(incoming: Incoming) -> Reading {
+  :readable(Sample.read(incoming.name, incoming.text) catch refusal { return :refused(refusal) })
 }
 
-pub view IntakeDialog(draft: Draft) {
+pub view IntakeDialog(incoming: Incoming) {
   var keeps_layouts = false
-  live reading = reading_of(draft)
+  live reading = reading_of(incoming)
 
   fn accept() {
     :readable(sample) = @reading else return
@@ -31,7 +31,7 @@ pub view IntakeDialog(draft: Draft) {
         wrap="off"
         spellcheck="false"
         autofocus
-        value={draft.text}
+        value={incoming.text}
         on.input={intake.edit_text(value)}
       ></textarea>
       <p role="status">
@@ -42,7 +42,7 @@ pub view IntakeDialog(draft: Draft) {
           :refused(:empty) => {}
           :refused(refusal) => <span class="danger">"{refusal.message()} "</span>
         }
-        <span class="warning">{draft.note}</span>
+        <span class="warning">{incoming.note}</span>
       </p>
       <label>
         <input type="checkbox" checked={edit @keeps_layouts}/>

@@ -7,14 +7,14 @@ import ../rules/report { Table }
 import ../rules/sample { Line }
 import ../viewport
 import ../work
-import ./tally { ResultList, Tally }
+import ./tally { ResultList, TotalsTally }
 
 pub view Results() {
   <div class="results">
     <section class="parsed" aria-label={if tally.is_listing { "Totals" } else { "Parsed table" }}>
       <header>
         if tally.is_listing { <h2>"Totals"</h2> } else { <TableTitle/> }
-        <Tally/>
+        <TotalsTally/>
       </header>
       if tally.is_listing { <ResultList/> } else { <ParsedTable/> }
     </section>

@@ -114,14 +114,14 @@ view Tag(field: Field) {
 
 // A bar for each column, which shows its share of digits and of other characters.
 view Profile() {
-  live tallies = profile(work.lines, work.width)
+  live columns = profile(work.lines, work.width)
   live count = max(work.lines.size, 1)
 
   <div class="profile" aria-hidden="true">
-    for column, tally in @tallies key column {
+    for column, counts in @columns key column {
       <i
-        style.--digits="{tally.digits * 100 / @count}%"
-        style.--filled="{(tally.digits + tally.others) * 100 / @count}%"
+        style.--digits="{counts.digits * 100 / @count}%"
+        style.--filled="{(counts.digits + counts.others) * 100 / @count}%"
       ></i>
     }
   </div>

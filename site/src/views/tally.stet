@@ -2,7 +2,7 @@
 import fields { Fields }
 import extra/data_table { Column }
 import ../audit
-import ../rules/checks { Result, Verdict }
+import ../rules/checks { Result, Agreement }
 import ../rules/wording { full_title }
 import ../viewport
 import ../work
@@ -11,27 +11,27 @@ var wants_list = false
 
 pub live is_listing = @wants_list and not work.plan.totals.is_empty()
 
-table tone_of(verdict: Verdict) -> Literal {
+table tone_of(agreement: Agreement) -> Literal {
   :agrees    => "success"
   :differs   => "warning"
   :unchecked => ""
 }
 
-fn counted(verdict: Verdict, count: Int) -> Text {
-  match verdict {
+fn counted(agreement: Agreement, count: Int) -> Text {
+  match agreement {
     :agrees => count.with_noun("agrees", "agree")
     :differs => count.with_noun("differs", "differ")
     :unchecked => "{count.with_commas()} unchecked"
   }
 }
 
-pub view Tally() {
+pub view TotalsTally() {
   if not work.plan.totals.is_empty() {
     <div class="totals-tally">
       <span class="counts" role="status" aria-label="Results of the totals">
-        for verdict, count in audit.counts key verdict {
-          <span class="badge {if count > 0 { tone_of(verdict) } else { "" }}">
-            {counted(verdict, count)}
+        for agreement, count in audit.counts key agreement {
+          <span class="badge {if count > 0 { tone_of(agreement) } else { "" }}">
+            {counted(agreement, count)}
           </span>
         }
       </span>
@@ -49,7 +49,7 @@ Row is Fields
 fn row_of(position: Int, one: Result) -> Row {
   (stated, found, difference) = one.figures()
   result = match one.outcome {
-    :checked(_) => Text(one.verdict().name)
+    :checked(_) => Text(one.agreement().name)
     :spoiled(line) => "unchecked: line {line.number} is unfit"
     :no_trailer => "unchecked: no trailer below"
   }
@@ -98,7 +98,7 @@ pub view ResultList() {
       match column {
         "line" => <LineLink one={one}/>
         "total" => "{full_title(work.plan, one.place)}"
-        "result" => <span class={tone_of(one.verdict())}>{row.result}</span>
+        "result" => <span class={tone_of(one.agreement())}>{row.result}</span>
         else => <span class="figure">{@table.cell_text(row, column)}</span>
       }
     }

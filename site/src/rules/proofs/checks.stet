@@ -33,7 +33,7 @@ spec fn Result.is_true_of(self, total: Total, plan: Plan, lines: [Line]) -> Bool
 
 // A total agrees only if the exported rows that it covers come to exactly what it states.
 pub proof fn agreement_is_earned(one: Result, total: Total, plan: Plan, lines: [Line]) {
-  require one.is_true_of(total, plan, lines) and one.verdict() == :agrees
+  require one.is_true_of(total, plan, lines) and one.agreement() == :agrees
   claim any end in 1..=lines.size {
     any start in 0..end {
       is_batch(plan, total.place.layout, lines, start, end)
