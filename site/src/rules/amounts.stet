@@ -18,16 +18,6 @@ const negative_punches = "}JKLMNOPQR"
 
 // Where the notation has no decimal mark, `implied_places` says where the point goes.
 pub fn read(notation: Notation, cell: Str, implied_places: Size) -> Amount? {
-  // The amount has every digit of the cell, in order. An overpunch may add one at the end.
-  claim if result is some(amount) {
-    written = digits_in(cell)
-    if notation == :overpunch {
-      written.is_prefix_of(amount.digits) and amount.digits.size <= written.size + 1
-    } else {
-      amount.digits == written
-    }
-  }
-
   // Its digits, its sign and its point are just what the cell says.
   claim if result is some(amount) {
     amount.digits == digits_stated(notation, cell)
@@ -54,27 +44,11 @@ pub fn read(notation: Notation, cell: Str, implied_places: Size) -> Amount? {
 
 // Writes the amount plainly, as in -1234.50.
 pub fn Amount.text(self) -> Text {
-  // The digits that are written are the amount's own, apart from zeros in front.
-  claim is_same_but_for_padding(digits_in(result), @digits)
-
-  // The point has just `places` digits after it, and the sign is the amount's.
-  claim if @places == 0 {
-    not result.has('.')
-  } else {
-    at = result.size - @places - 1
-    at > 0 and result[at] == '.' and result.bytes[at + 1..].all(byte => byte.is_digit())
-  }
-
-  claim (result[0] == '-') == @is_negative
   claim result == plainly(@is_negative, @digits, @places)
 
   digits = padded_to(@digits, @places + 1)
   whole = digits[..digits.size - @places]
   fraction = digits[digits.size - @places..]
-
-  // Both parts are all digits, so picking the digits out of the text gives them back whole.
-  proof filter_all(whole.as_str().bytes, byte => byte.is_digit())
-  proof filter_all(fraction.as_str().bytes, byte => byte.is_digit())
 
   sign = if @is_negative { "-" } else { "" }
   point = if @places > 0 { "." } else { "" }
@@ -90,9 +64,16 @@ pub spec fn value_stated(notation: Notation, cell: Str, implied_places: Size) ->
   )
 }
 
-pub spec fn digits_in(text: Str) -> [u8] { text.bytes.filter(byte => byte.is_digit()) }
+pub spec fn digits_in(text: [u8]) -> [u8] { text.filter(byte => byte.is_digit()) }
 
 spec fn digits_stated(notation: Notation, cell: Str) -> [u8] {
+  // It has every digit of the cell, in order. An overpunch may add one at the end.
+  claim if notation == :overpunch {
+    digits_in(cell).is_prefix_of(result) and result.size <= digits_in(cell).size + 1
+  } else {
+    result == digits_in(cell)
+  }
+
   if notation != :overpunch or cell.size == 0 { return digits_in(cell) }
   digits_in(cell) + digit_under(cell[cell.size - 1])
 }
@@ -133,7 +114,20 @@ spec fn digits_after(bytes: [u8], mark: u8) -> Int {
 
 // Zeros in front are dropped, but for those that it takes to have a digit before the point.
 spec fn plainly(is_negative: Bool, digits: [u8], places: Int) -> [u8] {
-  require places >= 0
+  require places >= 0 and digits.all(byte => byte.is_digit())
+
+  // No digit is lost or added, apart from zeros in front.
+  claim is_same_but_for_padding(digits_in(result), digits)
+
+  // The point has just `places` digits after it, and only a negative amount begins with a minus.
+  claim if places == 0 {
+    not result.has('.')
+  } else {
+    at = result.size - places - 1
+    at > 0 and result[at] == '.' and result[at + 1..].all(byte => byte.is_digit())
+  }
+
+  claim (result[0] == '-') == is_negative
 
   significant = digits[(digits.find_where(digit => digit != '0') else digits.size)..]
   shown = repeated_byte('0', max(places + 1 - significant.size, 0)) + significant
@@ -171,7 +165,7 @@ pub spec fn stops_short(notation: Notation, cell: Str) -> Bool {
 }
 
 // Whether one row of digits is the other with only zeros put in front.
-pub spec fn is_same_but_for_padding(one: [u8], other: [u8]) -> Bool {
+spec fn is_same_but_for_padding(one: [u8], other: [u8]) -> Bool {
   is_padded(one, other) or is_padded(other, one)
 }
 

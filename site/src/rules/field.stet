@@ -1,8 +1,5 @@
 // A painted field, and the test of whether a cell fits it.
-import ./amounts {
-  digits_in, has_only_known_characters, is_bare_amount, is_same_but_for_padding, stops_short,
-  value_stated,
-}
+import ./amounts { digits_in, has_only_known_characters, is_bare_amount, stops_short, value_stated }
 import ./dates
 import ./formats { Format, notation_of }
 import ./sample { Line }
@@ -50,6 +47,7 @@ pub fn Field.value_of(self, cell: Str) -> Text? {
   // A code is its cell without the spaces around it, so it keeps its leading zeros.
   claim if @format.kind == :code and result is some(code) { code == cell.trim_chars(spaces) }
 
+  // That goes by the code's own `spaces`, so this says that they never take a digit.
   claim if @format.kind == :code and result is some(code) { digits_in(code) == digits_in(cell) }
 
   // A row of digits is always taken as a code, just as it stands.
@@ -60,16 +58,6 @@ pub fn Field.value_of(self, cell: Str) -> Text? {
   // Text loses only the spaces around it.
   claim if @format.kind == :text and result is some(text) {
     text == cell.trim_chars(ascii_set(" "))
-  }
-
-  // An amount has the digits of its cell, apart from zeros in front. An overpunch may add a last
-  // one.
-  claim if @format.kind == :amount and result is some(amount) {
-    digits = digits_in(amount)
-    is_same_but_for_padding(digits, digits_in(cell))
-      or (@format == :overpunch
-        and digits.size > 0
-        and is_same_but_for_padding(digits[..digits.size - 1], digits_in(cell)))
   }
 
   // An amount's value is exactly what its cell states: its sign, its digits and its point. Only a
