@@ -29,6 +29,11 @@ test "a report with spaces between its columns is drafted" {
   ]
 }
 
+test "Draft tries the width of every date's format, but for the days of the year" {
+  formats = Kind.date.formats().filter(format => format is not (:yyyyddd | :yyddd))
+  expect Set.of(formats.map(format => format.label.size)) == Set.of(date_widths)
+}
+
 type Glyph = Int where 0 <= it < 7
 
 test "a draft paints every column, and leaves what was painted" (rows: List<List<Glyph>>) {

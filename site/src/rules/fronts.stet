@@ -1,48 +1,75 @@
 // Draft goes by what nearly all of a few lines have in each column. So where amounts are aligned to
 // the right, the first digits of the largest and the sign of a debit can pass for the end of the
-// text before them. This looks for those on every line.
+// text before them. This looks for those on every line. No amount grows past its `room`.
 part of draft
 
-// The amount that a drafted field is the end of, from the first column that any line gives it. It
-// stays within `room`, and is none if the field is to be left as it is.
-fn whole_amount(field: Field, room: Span, tried: [Line], lines: [Line]) -> Field? {
-  is_amount = field.format.kind == :amount
-  last_part = if is_amount { field.span } else { try last_digits(field.span, tried) }
-  if last_part.start == room.start { return none }
+// The amount, from the first column that any line gives it.
+fn widened(amount: Field, room: Span, tried: [Line], lines: [Line]) -> Field {
+  if amount.span.start == room.start { return amount }
+  if zero_padded_lines(amount.span, room, lines) > guess.likely_typos(lines) { return amount }
 
-  // Zeros fill a number's columns, so any digits before it are the text's own.
-  padded = lines.count(line => is_padded_with_zeros(line, digits_start(line, last_part, room)))
-  if padded > (if is_amount { guess.likely_typos(lines) } else { 0 }) { return none }
+  whole = match Front.of(amount.span, room, lines).whole {
+    some(span) => amount_past(span, room, tried) else amount.moved_to(span)
+    none => amount
+  }
 
-  var start = last_part.start, longer_lines = 0, has_padding = false
+  with_sign_column(whole, room, lines)
+}
+
+// The digits that end a code or a text may be an amount's last ones, if some line has more before
+// them. This is that amount, or none if they're to stay as they are.
+fn amount_ending(span: Span, room: Span, tried: [Line], lines: [Line]) -> Field? {
+  digits = try last_digits(span, tried)
+  if digits.start == room.start or zero_padded_lines(digits, room, lines) > 0 { return none }
+
+  front = Front.of(digits, room, lines)
+  whole = try front.whole
+  amount = amount_past(whole, room, tried) else guess.field_for(:amount, whole, tried)
+
+  // Otherwise it's likelier a code, after text that ends in a number of its own.
+  if front.has_two_spaces or amount.failures(lines) < front.longer_lines {
+    with_sign_column(amount, room, lines)
+  } else {
+    none
+  }
+}
+
+// What the lines have just before a number's columns. `longer_lines` counts those whose number
+// begins earlier, and `has_two_spaces` says that one of them has two spaces before it. `whole` has
+// the columns of the longest that's an amount, if any is.
+data Front { whole: Span? = none, longer_lines: Int = 0, has_two_spaces: Bool = false }
+
+fn Front.of(number: Span, room: Span, lines: [Line]) -> Front {
+  var front = Front {}
   for line in lines {
-    column = earlier_start(line, last_part, room) else continue
-    longer_lines += 1
-    if line.at(column - 2) == ' ' { has_padding = true }
-    if column < start and is_any_amount(line, Span { ..last_part, start: column }) {
-      start = column
+    start = earlier_start(line, number, room) else continue
+    front.longer_lines += 1
+    if line.at(start - 2) == ' ' { front.has_two_spaces = true }
+
+    longer = Span { ..number, start }
+    if start < (front.whole else number).start and is_any_amount(line, longer) {
+      front.whole = longer
     }
   }
 
-  if start == last_part.start {
-    return if is_amount { with_sign_column(field, room, lines) } else { none }
-  }
+  front
+}
 
-  span = Span { ..last_part, start }
-  amount = match amount_with_marks(Span { ..room, start }, tried) {
-    some(longer) if longer.span.end > span.end => longer
-    else => if is_amount { field.moved_to(span) } else { guess.field_for(:amount, span, tried) }
-  }
+// From its true start, an amount may turn out to go further, as when the span ends at its point.
+fn amount_past(span: Span, room: Span, tried: [Line]) -> Field? {
+  amount = try amount_with_marks(Span { ..room, start: span.start }, tried)
+  if amount.span.end > span.end { amount } else { none }
+}
 
-  // Plain digits may be a code, after text that ends in a number of its own.
-  is_code = not is_amount and not has_padding and amount.failures(lines) >= longer_lines
-  if is_code { none } else { with_sign_column(amount, room, lines) }
+// Zeros fill a number's columns, so on these lines any digits before it are the text's own.
+fn zero_padded_lines(number: Span, room: Span, lines: [Line]) -> Int {
+  lines.count(line => is_padded_with_zeros(line, digits_start(line, number, room)))
 }
 
 // The columns of digits that a span ends in.
-fn last_digits(span: Span, lines: [Line]) -> Span? {
+fn last_digits(span: Span, tried: [Line]) -> Span? {
   var start = span.end
-  while start > span.start and texture(start - 1, lines) == :digits { start -= 1 }
+  while start > span.start and texture(start - 1, tried) == :digits { start -= 1 }
   Span.checked(start, span.end)
 }
 
