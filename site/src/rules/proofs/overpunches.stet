@@ -1,29 +1,6 @@
 // Why an Overpunch card is never turned down, and stays ahead once it's placed.
 part of shifts
 
-// All that `suggest` claims of each suggestion by itself.
-spec fn Shift.is_sound(self, layout: Layout, lines: [Line]) -> Bool {
-  is_true_of(self, layout, lines)
-    and @changes_one_field_of(layout)
-    and @lists_alterations_of(layout, lines)
-    and mends_more_than_it_alters(@was, @now, lines)
-    and has_grounds_for_overpunch(@was, @now, lines)
-    and spares_overpunches(layout, @layout, @index, lines)
-}
-
-// It only reads its field as Overpunch.
-spec fn Shift.is_in_place(self, layout: Layout) -> Bool {
-  0 <= @index < layout.fields.size
-    and @was == layout.fields[@index]
-    and @now == Field { ..@was, format: :overpunch }
-    and @layout.fields == layout.fields.with_item_at(@index, @now)
-}
-
-// It's the first of the suggestions to change its field.
-spec fn Shift.leads(self, shifts: [Shift]) -> Bool {
-  first_to_change(shifts, @index, @was) == some(self)
-}
-
 proof fn leader_is_listed(leader: Shift, shifts: [Shift]) {
   claim if leader.leads(shifts) { shifts.has(leader) }
 }
