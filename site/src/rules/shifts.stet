@@ -93,56 +93,11 @@ pub fn suggest(layout: Layout, lines: [Line]) -> List<Shift> {
   // None cuts off an overpunch that another field is reading.
   claim every shift in result { spares_overpunches(layout, shift.layout, shift.index, lines) }
 
-  counted = Map.of(layout.fields, field => (field, field.failures(lines)))
+  search = Search.of(layout, lines)
   proof failures_are_counted(layout, lines)
-  if recount(layout, counted, lines) == 0 { return [] }
+  if search.failures_in(layout) == 0 { return [] }
 
-  var moves = List<Shift>()
-  for proposal in proposals(layout, lines) {
-    invariant every move in moves { move.is_sound(layout, lines) }
-
-    if moves.size == most_moves { break }
-    moves.push(Shift.checked(proposal, layout, counted, lines) else continue)
-  }
-
-  moves.sort_by(move => move.failures_after)
-
-  in_place = overpunches_in_place(layout, counted, lines)
-
-  // One of these cards may cut the amount on its left, so that one's turn comes after it.
-  var shifts = moves
-  for index in reverse 0..layout.fields.size {
-    field = layout.fields[index]
-    if field.format.kind != :amount or counted.get(field) == 0 { continue }
-    if in_place.any(card => card.index == index) { continue }
-    proposal = overpunch_moved(layout, index, shifts, lines) else continue
-    put_ahead(edit shifts, Shift.checked(proposal, layout, counted, lines) else continue)
-  }
-
-  // These change no other field, so going in last they can't get in each other's way.
-  for done, card in in_place {
-    invariant every shift in shifts { shift.is_sound(layout, lines) }
-    invariant every at in 0..done { in_place[at].leads(shifts) }
-
-    prove card.is_in_place(layout)
-    prove every at in 0..done {
-      in_place[at].is_in_place(layout) and in_place[at].index < card.index
-    }
-
-    prove every at in 0..done {
-      not card.changes(in_place[at].index, in_place[at].was)
-        and in_place[at].was.span != card.was.span
-    }
-
-    put_ahead(edit shifts, card)
-  }
-
-  offered = with_companions(shifts, layout, counted, lines)
-  prove every card in in_place { card.is_in_place(layout) and card.leads(offered) } by {
-    leader_is_listed(card, shifts)
-  }
-
-  offered
+  search.with_companions(search.with_overpunches(search.best_moves()))
 }
 
 // All that `suggest` claims of each suggestion by itself.

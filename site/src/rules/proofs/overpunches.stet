@@ -1,10 +1,6 @@
 // Why an Overpunch card is never turned down, and stays ahead once it's placed.
 part of shifts
 
-proof fn leader_is_listed(leader: Shift, shifts: [Shift]) {
-  claim if leader.leads(shifts) { shifts.has(leader) }
-}
-
 proof fn leads_after_dropping(leader: Shift, shifts: [Shift], card: Shift) {
   require leader.leads(shifts) and leader.was.span != card.was.span
   claim leader.leads(shifts.filter(shift => shift.id() != card.id()))

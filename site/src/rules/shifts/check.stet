@@ -2,6 +2,29 @@
 // way to make a Shift.
 part of shifts
 
+// The layout that suggestions are sought for, and its lines. Every amount may have a suggestion, so
+// each field's failures are counted once, and not again for each one that leaves it alone.
+type Search { layout: read Layout, lines: [Line], counted: Map<Field, Int> }
+  claim every field, failures in @counted { failures == unfit_cells(field, @lines) }
+
+fn Search.of(layout: Layout, lines: [Line]) -> Search {
+  claim result.layout == layout and result.lines == lines
+
+  Search { layout, lines, counted: Map.of(layout.fields, field => (field, field.failures(lines))) }
+}
+
+fn Search.failures_of(self, field: Field) -> Int {
+  claim result == unfit_cells(field, @lines)
+
+  @counted.get(field) else field.failures(@lines)
+}
+
+fn Search.failures_in(self, layout: Layout) -> Int {
+  claim result == all_unfit_cells(layout, @lines)
+
+  layout.fields.sum(field => @failures_of(field))
+}
+
 type Proposal { index: Int, was: Field, now: Field, layout: Layout, gain: Int }
   claim @layout.fields.has(@now)
 
@@ -11,45 +34,36 @@ spec fn Proposal.is_for(self, layout: Layout) -> Bool {
     and is_candidate(@was, @now)
 }
 
-fn Shift.checked(
-  proposal: Proposal,
-  layout: Layout,
-  counted: Map<Field, Int>,
-  lines: [Line],
-) -> Shift? {
-  proved require every field, failures in counted { failures == unfit_cells(field, lines) }
-  proved require proposal.is_for(layout)
-  claim if result is some(shift) { is_true_of(shift, layout, lines) }
-  claim if result is some(shift) { shift.changes_one_field_of(layout) }
-  claim if result is some(shift) { shift.lists_alterations_of(layout, lines) }
-  claim if result is some(shift) { mends_more_than_it_alters(shift.was, shift.now, lines) }
-  claim if result is some(shift) { has_grounds_for_overpunch(shift.was, shift.now, lines) }
+fn Search.checked(self, proposal: Proposal) -> Shift? {
+  proved require proposal.is_for(@layout)
+  proved require spares_overpunches(@layout, proposal.layout, proposal.index, @lines)
+  claim if result is some(shift) { shift.is_sound(@layout, @lines) }
   claim if result is some(shift) {
     (shift.index, shift.now, shift.layout) == (proposal.index, proposal.now, proposal.layout)
   }
 
   // It turns down no other proposal that reduces the failures and only mends its own field.
-  claim if has_grounds_for_overpunch(proposal.was, proposal.now, lines)
-      and all_unfit_cells(proposal.layout, lines) < all_unfit_cells(layout, lines)
-      and (every line in lines { not alters(proposal.was, proposal.now, line) })
-      and any line in lines { mends(proposal.was, proposal.now, line) } {
+  claim if has_grounds_for_overpunch(proposal.was, proposal.now, @lines)
+      and all_unfit_cells(proposal.layout, @lines) < all_unfit_cells(@layout, @lines)
+      and (every line in @lines { not alters(proposal.was, proposal.now, line) })
+      and any line in @lines { mends(proposal.was, proposal.now, line) } {
     result is not none
   }
 
   // Nor one that mends more of its cells than it alters, if no line is there twice.
-  claim if has_grounds_for_overpunch(proposal.was, proposal.now, lines)
-      and all_unfit_cells(proposal.layout, lines) < all_unfit_cells(layout, lines)
-      and are_numbered_apart(lines)
-      and mends_more_than_it_alters(proposal.was, proposal.now, lines) {
+  claim if has_grounds_for_overpunch(proposal.was, proposal.now, @lines)
+      and all_unfit_cells(proposal.layout, @lines) < all_unfit_cells(@layout, @lines)
+      and are_numbered_apart(@lines)
+      and mends_more_than_it_alters(proposal.was, proposal.now, @lines) {
     result is not none
   }
 
-  if invents_overpunch(proposal.was, proposal.now, lines) { return none }
-  effect = Effect.of(proposal.was, proposal.now, lines)
+  if invents_overpunch(proposal.was, proposal.now, @lines) { return none }
+  effect = Effect.of(proposal.was, proposal.now, @lines)
   if effect.mended <= effect.altered { return none }
 
-  failures_before = recount(layout, counted, lines)
-  failures_after = recount(proposal.layout, counted, lines)
+  failures_before = @failures_in(@layout)
+  failures_after = @failures_in(proposal.layout)
   if failures_after >= failures_before { return none }
   Shift {
     index: proposal.index,
@@ -58,17 +72,9 @@ fn Shift.checked(
     layout: proposal.layout,
     failures_before,
     failures_after,
-    example: try first_mended(proposal.was, proposal.now, lines),
-    alterations: alterations.between(layout.fields, proposal.layout.fields, lines),
+    example: try first_mended(proposal.was, proposal.now, @lines),
+    alterations: alterations.between(@layout.fields, proposal.layout.fields, @lines),
   }
-}
-
-// Every amount may have a suggestion, so the fields that one leaves alone aren't counted again.
-fn recount(layout: Layout, counted: Map<Field, Int>, lines: [Line]) -> Int {
-  proved require every field, failures in counted { failures == unfit_cells(field, lines) }
-  claim result == all_unfit_cells(layout, lines)
-
-  layout.fields.sum(field => counted.get(field) else field.failures(lines))
 }
 
 fn first_mended(was: Field, now: Field, lines: [Line]) -> Line? {

@@ -4,6 +4,20 @@ part of shifts
 const most_moves = 3
 const lines_to_try = 60
 
+// The most promising moves that pass the check, with the fewest failures first.
+fn Search.best_moves(self) -> List<Shift> {
+  claim every move in result { move.is_sound(@layout, @lines) }
+
+  var moves = List<Shift>()
+  for proposal in proposals(@layout, @lines) {
+    if moves.size == most_moves { break }
+    moves.push(@checked(proposal) else continue)
+  }
+
+  moves.sort_by(move => move.failures_after)
+  moves
+}
+
 // The most promising come first.
 fn proposals(layout: Layout, lines: [Line]) -> List<Proposal> {
   claim every proposal in result { proposal.is_for(layout) }

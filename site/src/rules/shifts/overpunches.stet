@@ -2,42 +2,73 @@
 // Also what keeps other cards from inventing an overpunch, or cutting one off.
 part of shifts
 
-fn overpunches_in_place(layout: Layout, counted: Map<Field, Int>, lines: [Line]) -> List<Shift> {
-  proved require every field, failures in counted { failures == unfit_cells(field, lines) }
-  claim every card in result { is_true_of(card, layout, lines) }
-  claim every card in result { card.lists_alterations_of(layout, lines) }
-  claim every card in result { mends_more_than_it_alters(card.was, card.now, lines) }
-  claim every card in result { has_grounds_for_overpunch(card.was, card.now, lines) }
-  claim every card in result {
-    card.changes_one_field_of(layout) and card.is_in_place(layout)
+// The moves, with each Overpunch card put ahead of any that changes its amount.
+fn Search.with_overpunches(self, take moves: List<Shift>) -> List<Shift> {
+  proved require every move in moves { move.is_sound(@layout, @lines) }
+  claim every shift in result { shift.is_sound(@layout, @lines) }
+  claim offers_overpunches(result, @layout, @lines)
+
+  in_place = @overpunches_in_place()
+
+  // One of these cards may cut the amount on its left, so that one's turn comes after it.
+  var shifts = moves
+  for index in reverse 0..@layout.fields.size {
+    field = @layout.fields[index]
+    if field.format.kind != :amount or @failures_of(field) == 0 { continue }
+    if in_place.any(card => card.index == index) { continue }
+    proposal = overpunch_moved(@layout, index, shifts, @lines) else continue
+    put_ahead(edit shifts, @checked(proposal) else continue)
   }
 
+  // These change no other field, so going in last they can't get in each other's way.
+  for done, card in in_place {
+    invariant every shift in shifts { shift.is_sound(@layout, @lines) }
+    invariant every at in 0..done { in_place[at].leads(shifts) }
+
+    prove card.is_in_place(@layout)
+    prove every at in 0..done {
+      in_place[at].is_in_place(@layout) and in_place[at].index < card.index
+    }
+
+    prove every at in 0..done {
+      not card.changes(in_place[at].index, in_place[at].was)
+        and in_place[at].was.span != card.was.span
+    }
+
+    put_ahead(edit shifts, card)
+  }
+
+  shifts
+}
+
+fn Search.overpunches_in_place(self) -> List<Shift> {
+  claim every card in result { card.is_sound(@layout, @lines) and card.is_in_place(@layout) }
   claim every later in 0..result.size {
     every earlier in 0..later { result[earlier].index < result[later].index }
   }
 
-  claim every index, field in layout.fields {
-    if could_be_overpunch(field, lines) { result.any(card => card.index == index) }
+  claim every index, field in @layout.fields {
+    if could_be_overpunch(field, @lines) { result.any(card => card.index == index) }
   }
 
   var cards = List<Shift>()
-  for index, field in layout.fields {
+  for index, field in @layout.fields {
     invariant every card in cards { card.index < index }
     invariant every done in 0..index {
-      if could_be_overpunch(layout.fields[done], lines) { cards.any(card => card.index == done) }
+      if could_be_overpunch(@layout.fields[done], @lines) { cards.any(card => card.index == done) }
     }
 
-    if field.format.kind != :amount or counted.get(field) == 0 { continue }
-    proposal = overpunch_in_place(layout, index, lines) else continue
+    if field.format.kind != :amount or @failures_of(field) == 0 { continue }
+    proposal = overpunch_in_place(@layout, index, @lines) else continue
 
     // So the check can't turn it down.
-    prove if could_be_overpunch(field, lines) {
-      has_grounds_for_overpunch(proposal.was, proposal.now, lines)
-        and (every line in lines { not alters(proposal.was, proposal.now, line) })
-        and any line in lines { mends(proposal.was, proposal.now, line) }
+    prove if could_be_overpunch(field, @lines) {
+      has_grounds_for_overpunch(proposal.was, proposal.now, @lines)
+        and (every line in @lines { not alters(proposal.was, proposal.now, line) })
+        and any line in @lines { mends(proposal.was, proposal.now, line) }
     }
 
-    cards.push(Shift.checked(proposal, layout, counted, lines) else continue)
+    cards.push(@checked(proposal) else continue)
   }
 
   cards
@@ -149,6 +180,17 @@ fn reads_overpunch(field: Field, lines: [Line]) -> Bool {
   field.format == :overpunch and lines.any(line => {
     line.at(field.span.end - 1) is not ('0'..='9' | ' ') and field.fits(line)
   })
+}
+
+// Each amount that could be an Overpunch as it stands has that card, and no earlier one changes it.
+spec fn offers_overpunches(shifts: [Shift], layout: Layout, lines: [Line]) -> Bool {
+  every index, field in layout.fields {
+    if could_be_overpunch(field, lines) {
+      any card in shifts {
+        card.index == index and card.is_in_place(layout) and card.leads(shifts)
+      }
+    }
+  }
 }
 
 // As Overpunch, in the columns that it has, an amount would keep every value that fits now. It

@@ -4,63 +4,57 @@ part of shifts
 
 // Puts each card's extension and slide just before it. The search for moves may have found the same
 // ones.
-fn with_companions(
-  cards: [Shift],
-  layout: Layout,
-  counted: Map<Field, Int>,
-  lines: [Line],
-) -> List<Shift> {
-  proved require every field, failures in counted { failures == unfit_cells(field, lines) }
-  proved require every card in cards { card.is_sound(layout, lines) }
-  claim every shift in result { shift.is_sound(layout, lines) }
-  claim if are_numbered_apart(lines) { offers_slides(result, layout, lines) }
+fn Search.with_companions(self, cards: [Shift]) -> List<Shift> {
+  proved require every card in cards { card.is_sound(@layout, @lines) }
+  claim every shift in result { shift.is_sound(@layout, @lines) }
+  claim if are_numbered_apart(@lines) { offers_slides(result, @layout, @lines) }
 
   // An Overpunch card is still the first to change its amount.
   claim every card in cards {
-    if card.is_in_place(layout) and card.leads(cards) { card.leads(result) }
+    if card.is_in_place(@layout) and card.leads(cards) { card.leads(result) }
   }
 
   var shifts = List<Shift>()
   for done, card in cards {
-    invariant every shift in shifts { shift.is_sound(layout, lines) }
+    invariant every shift in shifts { shift.is_sound(@layout, @lines) }
 
     // No card goes in until its slide is there.
-    invariant if are_numbered_apart(lines) { offers_slides(shifts, layout, lines) }
+    invariant if are_numbered_apart(@lines) { offers_slides(shifts, @layout, @lines) }
     invariant every leader in cards {
-      if leader.is_in_place(layout) and leader.leads(cards) {
+      if leader.is_in_place(@layout) and leader.leads(cards) {
         first_to_change(shifts, leader.index, leader.was)
           == first_to_change(cards[..done], leader.index, leader.was)
       }
     }
 
-    found = slide_for(card, layout, counted, lines)
+    found = @slide_for(card)
     spec earlier = shifts
 
     // A slide that reaches as far has taken the digits in already.
-    if extension_for(card, layout, counted, lines) is some(extension)
+    if @extension_for(card) is some(extension)
         and extension.now.span.end > (found?.now.span.end else 0) {
       push_once(edit shifts, extension)
-      proof after_adding_companion(earlier, shifts, extension, card, layout, lines)
+      proof after_adding_companion(earlier, shifts, extension, card, @layout, @lines)
     }
 
     spec before = shifts
     if found is some(slide) {
       push_once(edit shifts, slide)
-      proof after_adding_slide(before, shifts, slide, card, layout, lines)
+      proof after_adding_slide(before, shifts, slide, card, @layout, @lines)
     }
 
     spec between = shifts
     push_once(edit shifts, card)
-    proof after_adding_card(between, shifts, card, layout, lines)
+    proof after_adding_card(between, shifts, card, @layout, @lines)
     prove every leader in cards {
-      if leader.is_in_place(layout) and leader.leads(cards) {
+      if leader.is_in_place(@layout) and leader.leads(cards) {
         first_to_change(shifts, leader.index, leader.was)
           == first_to_change(cards[..done + 1], leader.index, leader.was)
       }
     } by {
-      is_not_overtaken(leader, cards, done, earlier, before, layout)
-      is_not_overtaken(leader, cards, done, before, between, layout)
-      still_leads(leader, cards, done, between, shifts, layout, lines)
+      is_not_overtaken(leader, cards, done, earlier, before, @layout)
+      is_not_overtaken(leader, cards, done, before, between, @layout)
+      still_leads(leader, cards, done, between, shifts, @layout, @lines)
     }
   }
 
@@ -73,98 +67,83 @@ fn push_once(edit shifts: List<Shift>, shift: Shift) {
   if not shifts.any(other => other.id() == shift.id()) { shifts.push(shift) }
 }
 
-fn slide_for(card: Shift, layout: Layout, counted: Map<Field, Int>, lines: [Line]) -> Shift? {
-  proved require every field, failures in counted { failures == unfit_cells(field, lines) }
-  proved require card.is_sound(layout, lines)
+fn Search.slide_for(self, card: Shift) -> Shift? {
+  proved require card.is_sound(@layout, @lines)
   claim if result is some(slide) {
-    slide.is_sound(layout, lines) and slide.goes_with(card, layout, lines)
+    slide.is_sound(@layout, @lines) and slide.goes_with(card, @layout, @lines)
   }
 
-  claim every at in 0..layout.fields.size {
-    if are_numbered_apart(lines) and may_slide(card, at, layout, lines) {
+  claim every at in 0..@layout.fields.size {
+    if are_numbered_apart(@lines) and may_slide(card, at, @layout, @lines) {
       result is some(slide) and slide.index == at
     }
   }
 
   // A card may trim its own field's front, or that of a neighbor that it grows into.
   index = if card.now.span.end == card.was.span.end { card.index } else { card.index + 1 }
-  (was, cut) = (try layout.fields.get(index), card.layout.fields[index])
+  (was, cut) = (try @layout.fields.get(index), card.layout.fields[index])
   span = try Span.checked(cut.span.start, cut.span.start + was.span.width())
   if was.format.kind != :amount or span.end <= was.span.end { return none }
-  if layout.fields.get(index + 1) is some(right) and right.span.start < span.end { return none }
+  if @layout.fields.get(index + 1) is some(right) and right.span.start < span.end { return none }
 
-  ways = ways_to_read(cut.moved_to(span), lines)
+  ways = ways_to_read(cut.moved_to(span), @lines)
   for at, now in ways {
     invariant every tried in ways[..at] {
-      not (are_numbered_apart(lines) and is_allowed_slide(tried, card, index, layout, lines))
+      not (are_numbered_apart(@lines) and is_allowed_slide(tried, card, index, @layout, @lines))
     }
 
-    if slide_to(now, card, index, layout, counted, lines) is some(slide) { return slide }
+    if @slide_to(now, card, index) is some(slide) { return slide }
   }
 
   none
 }
 
-fn slide_to(
-  now: Field,
-  card: Shift,
-  index: Int,
-  layout: Layout,
-  counted: Map<Field, Int>,
-  lines: [Line],
-) -> Shift? {
-  proved require every field, failures in counted { failures == unfit_cells(field, lines) }
-  proved require card.is_sound(layout, lines) and has_room(now, card, index, layout)
-  proved require now.span.width() == layout.fields[index].span.width()
+fn Search.slide_to(self, now: Field, card: Shift, index: Int) -> Shift? {
+  proved require card.is_sound(@layout, @lines) and has_room(now, card, index, @layout)
+  proved require now.span.width() == @layout.fields[index].span.width()
   claim if result is some(slide) {
-    slide.index == index and slide.is_sound(layout, lines) and slide.goes_with(card, layout, lines)
+    slide.index == index
+      and slide.is_sound(@layout, @lines)
+      and slide.goes_with(card, @layout, @lines)
   }
 
-  claim if are_numbered_apart(lines) and is_allowed_slide(now, card, index, layout, lines) {
+  claim if are_numbered_apart(@lines) and is_allowed_slide(now, card, index, @layout, @lines) {
     result is not none
   }
 
-  taken = Span { start: layout.fields[index].span.end, end: now.span.end }
-  if not lines.any(line => has_last_sign(line, taken) and now.fits(line)) { return none }
-  in_place_of(card, now, index, layout, counted, lines)
+  taken = Span { start: @layout.fields[index].span.end, end: now.span.end }
+  if not @lines.any(line => has_last_sign(line, taken) and now.fits(line)) { return none }
+  @in_place_of(card, now, index)
 }
 
 // The suggestion that makes the amount at `index` into `now`, if it does as well as the card.
-fn in_place_of(
-  card: Shift,
-  now: Field,
-  index: Int,
-  layout: Layout,
-  counted: Map<Field, Int>,
-  lines: [Line],
-) -> Shift? {
-  proved require every field, failures in counted { failures == unfit_cells(field, lines) }
-  proved require card.is_sound(layout, lines) and has_room(now, card, index, layout)
+fn Search.in_place_of(self, card: Shift, now: Field, index: Int) -> Shift? {
+  proved require card.is_sound(@layout, @lines) and has_room(now, card, index, @layout)
   claim if result is some(shift) {
     (shift.index, shift.now) == (index, now)
-      and shift.is_sound(layout, lines)
-      and shift.may_precede(card, layout, lines)
+      and shift.is_sound(@layout, @lines)
+      and shift.may_precede(card, @layout, @lines)
   }
 
-  claim if are_numbered_apart(lines)
-      and layout.fields[index].span.start < now.span.start
-      and is_allowed_slide(now, card, index, layout, lines) {
+  claim if are_numbered_apart(@lines)
+      and @layout.fields[index].span.start < now.span.start
+      and is_allowed_slide(now, card, index, @layout, @lines) {
     result is not none
   }
 
-  was = layout.fields[index]
-  effect = Effect.of(was, now, lines)
+  was = @layout.fields[index]
+  effect = Effect.of(was, now, @lines)
   if not effect.is_convincing() { return none }
 
   proposal = Proposal {
     index,
     was,
     now,
-    layout: slid_layout(now, card, index, layout),
+    layout: slid_layout(now, card, index, @layout),
     gain: effect.mended,
   }
 
-  shift = try Shift.checked(proposal, layout, counted, lines)
+  shift = try @checked(proposal)
   if shift.failures_after <= card.failures_after { shift } else { none }
 }
 
