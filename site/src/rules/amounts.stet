@@ -15,6 +15,7 @@ pub data Amount { is_negative: Bool, digits: List<Ascii>, places: Size }
 // The overpunched forms of the digits 0 to 9.
 const positive_punches = "\{ABCDEFGHI"
 const negative_punches = "}JKLMNOPQR"
+const punches = ascii_set_where(byte => punched(byte) is not none)
 
 // Where the notation has no decimal mark, `implied_places` says where the point goes.
 pub fn read(notation: Notation, cell: Str, implied_places: Size) -> Amount? {
@@ -196,6 +197,12 @@ pub fn digits_of(bytes: [u8]) -> List<Ascii> {
   }
 
   digits
+}
+
+pub fn is_overpunch(char: Char) -> Bool {
+  claim result == (char is '{' | '}' | 'A'..='R')
+
+  u8.of(char) is some(byte) and punches.has(byte)
 }
 
 // The digit that a character stands for, and whether it makes the amount negative.

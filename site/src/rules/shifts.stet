@@ -2,6 +2,7 @@
 // suggestion is, the order that they come in, and what's claimed of each. Its parts search for
 // them, but only propose, and the check has the last word.
 import ./alterations { Alteration, alters, are_all_alterations }
+import ./amounts { is_overpunch }
 import ./field { Field, keeps_settings, unfit_cells }
 import ./formats { Format }
 import ./guess

@@ -33,7 +33,15 @@ fn Search.extension_for(self, card: Shift) -> Shift? {
 fn takes_last_digits(now: Field, start: Int, lines: [Line]) -> Bool {
   taken = Span { ..now.span, start }
   not lines.any(line => line.at(now.span.end) != ' ' and now.fits(line))
-    and lines.any(line => line.cell(taken).bytes.any(is_digit_or_overpunch) and now.fits(line))
+    and lines.any(line => has_digit(line, taken) and now.fits(line))
 }
 
-fn is_digit_or_overpunch(byte: u8) -> Bool { byte is '0'..='9' | '{' | '}' | 'A'..='R' }
+// An overpunch counts, since it stands for one.
+fn has_digit(line: Line, span: Span) -> Bool {
+  for column in span.start..span.end {
+    char = line.at(column)
+    if char.is_digit() or is_overpunch(char) { return true }
+  }
+
+  false
+}

@@ -161,7 +161,7 @@ fn invents_overpunch(was: Field, now: Field, lines: [Line]) -> Bool {
   claim result == not has_grounds_for_overpunch(was, now, lines)
 
   now.format == :overpunch and was.format != :overpunch and not lines.any(line => {
-    line.at(now.span.end - 1) is '{' | '}' | 'A'..='R' and now.fits(line) and not was.fits(line)
+    is_overpunch(line.at(now.span.end - 1)) and now.fits(line) and not was.fits(line)
   })
 }
 
@@ -178,7 +178,7 @@ fn first_free_column(layout: Layout, index: Int, lines: [Line]) -> Int {
 // Whether the field takes a digit and a sign from the last character of any of its cells.
 fn reads_overpunch(field: Field, lines: [Line]) -> Bool {
   field.format == :overpunch and lines.any(line => {
-    line.at(field.span.end - 1) is not ('0'..='9' | ' ') and field.fits(line)
+    is_overpunch(line.at(field.span.end - 1)) and field.fits(line)
   })
 }
 

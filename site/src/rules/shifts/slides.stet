@@ -166,7 +166,7 @@ fn has_last_sign(line: Line, span: Span) -> Bool {
 
   for column in reverse span.start..span.end {
     char = line.at(column)
-    if char != ' ' { return char is '+' | '-' | '{' | '}' | 'A'..='R' }
+    if char != ' ' { return char is '+' | '-' or is_overpunch(char) }
   }
 
   false
