@@ -10,8 +10,9 @@ import ./layout { Layout, all_unfit_cells, keeps_other_fields }
 import ./sample { Line, are_numbered_apart, spread }
 import ./span { Span, max_width }
 
-part shifts/check, shifts/moves, shifts/overpunches, shifts/slides, shifts/extensions
-part proofs/overpunches, proofs/slides
+part shifts/check, shifts/moves, shifts/overpunches
+part shifts/companions, shifts/slides, shifts/extensions
+part proofs/overpunches, proofs/companions
 
 // How many columns a boundary may move.
 const reach = 3

@@ -25,6 +25,7 @@ fn Search.failures_in(self, layout: Layout) -> Int {
   layout.fields.sum(field => @failures_of(field))
 }
 
+// A change that a search has found, and that isn't checked yet. `gain` is what it seems to mend.
 type Proposal { index: Int, was: Field, now: Field, layout: Layout, gain: Int }
   claim @layout.fields.has(@now)
 

@@ -9,19 +9,12 @@ fn Search.extension_for(self, card: Shift) -> Shift? {
     extension.is_sound(@layout, @lines) and extension.may_precede(card, @layout, @lines)
   }
 
-  // Nothing goes ahead of a card that only reads its amount as Overpunch.
-  if card.now == Field { ..card.was, format: :overpunch } { return none }
-
-  // A card may change its own field, or trim the front of a neighbor that it grows into.
-  for index in card.index..min(card.index + 2, @layout.fields.size) {
-    (was, cut) = (@layout.fields[index], card.layout.fields[index])
-    if was.format.kind != :amount { continue }
-    if index != card.index and cut.span.start <= was.span.start { continue }
-    room = @layout.fields.get(index + 1)?.span.start else max_width
-    for end in max(was.span.end, cut.span.end) + 1..=min(was.span.end + reach, room) {
-      for now in ways_to_read(cut.moved_to(Span { ..cut.span, end }), @lines) {
-        if not takes_last_digits(now, cut.span.end, @lines) { continue }
-        if @in_place_of(card, now, index) is some(found) { return found }
+  for amount in changed_amounts(card, @layout) {
+    (was, cut) = (amount.was.span, amount.cut.span)
+    for end in max(was.end, cut.end) + 1..=min(was.end + reach, amount.room_end) {
+      for now in amount.ways_to_read(end, @lines) {
+        if not takes_last_digits(now, cut.end, @lines) { continue }
+        if @companion(now, card, amount.index) is some(extension) { return extension }
       }
     }
   }

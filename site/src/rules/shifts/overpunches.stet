@@ -1,5 +1,5 @@
-// The two kinds of card that read an amount as Overpunch: in the columns that it has, or moved.
-// Also what keeps other cards from inventing an overpunch, or cutting one off.
+// Two kinds of card read an amount as Overpunch: in place, which means in the columns that it has,
+// or moved. This also has what keeps other cards from inventing an overpunch, or cutting one off.
 part of shifts
 
 // The moves, with each Overpunch card put ahead of any that changes its amount.
@@ -25,9 +25,9 @@ fn Search.with_overpunches(self, take moves: List<Shift>) -> List<Shift> {
     invariant every shift in shifts { shift.is_sound(@layout, @lines) }
     invariant every at in 0..done { in_place[at].leads(shifts) }
 
-    prove card.is_in_place(@layout)
+    prove card.is_overpunch_in_place(@layout)
     prove every at in 0..done {
-      in_place[at].is_in_place(@layout) and in_place[at].index < card.index
+      in_place[at].is_overpunch_in_place(@layout) and in_place[at].index < card.index
     }
 
     prove every at in 0..done {
@@ -42,7 +42,10 @@ fn Search.with_overpunches(self, take moves: List<Shift>) -> List<Shift> {
 }
 
 fn Search.overpunches_in_place(self) -> List<Shift> {
-  claim every card in result { card.is_sound(@layout, @lines) and card.is_in_place(@layout) }
+  claim every card in result {
+    card.is_sound(@layout, @lines) and card.is_overpunch_in_place(@layout)
+  }
+
   claim every later in 0..result.size {
     every earlier in 0..later { result[earlier].index < result[later].index }
   }
@@ -187,7 +190,7 @@ spec fn offers_overpunches(shifts: [Shift], layout: Layout, lines: [Line]) -> Bo
   every index, field in layout.fields {
     if could_be_overpunch(field, lines) {
       any card in shifts {
-        card.index == index and card.is_in_place(layout) and card.leads(shifts)
+        card.index == index and card.is_overpunch_in_place(layout) and card.leads(shifts)
       }
     }
   }
@@ -206,7 +209,7 @@ spec fn could_be_overpunch(field: Field, lines: [Line]) -> Bool {
 }
 
 // It only reads its field as Overpunch.
-spec fn Shift.is_in_place(self, layout: Layout) -> Bool {
+spec fn Shift.is_overpunch_in_place(self, layout: Layout) -> Bool {
   0 <= @index < layout.fields.size
     and @was == layout.fields[@index]
     and @now == Field { ..@was, format: :overpunch }

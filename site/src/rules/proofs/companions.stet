@@ -2,32 +2,6 @@
 // Overpunch card.
 part of shifts
 
-// The card is for the amount at `index` or trims its front, and isn't an Overpunch card. `now`
-// starts where the card has it start, ends later than it did, and runs into no field on its right.
-spec fn has_room(now: Field, card: Shift, index: Int, layout: Layout) -> Bool {
-  0 <= index < layout.fields.size
-    and is_candidate(layout.fields[index], now)
-    and (index == card.index or layout.fields[index].span.start < now.span.start)
-    and not card.is_in_place(layout)
-    and now.span.start == card.layout.fields[index].span.start
-    and now.span.end > layout.fields[index].span.end
-    and every at in index + 1..layout.fields.size { now.span.end <= layout.fields[at].span.start }
-}
-
-// It changes no field that the card leaves alone, and needs no slide itself.
-spec fn Shift.may_precede(self, card: Shift, layout: Layout, lines: [Line]) -> Bool {
-  opaque
-
-  not card.is_in_place(layout) and every at, field in layout.fields {
-    (not @changes(at, field) or card.changes(at, field)) and not may_slide(self, at, layout, lines)
-  }
-}
-
-// It's the card's slide.
-spec fn Shift.goes_with(self, card: Shift, layout: Layout, lines: [Line]) -> Bool {
-  @reads_sign_left_by(card, @index, layout, lines) and @may_precede(card, layout, lines)
-}
-
 spec fn is_pushed_once(before: [Shift], after: [Shift], shift: Shift) -> Bool {
   after == if any other in before { other.id() == shift.id() } { before } else { before + [shift] }
 }
@@ -81,7 +55,7 @@ spec fn adds_companion_of(card: Shift, before: [Shift], after: [Shift], layout: 
   after == before
     or (after.size == before.size + 1
       and after[..before.size] == before
-      and not card.is_in_place(layout)
+      and not card.is_overpunch_in_place(layout)
       and every at, field in layout.fields {
         if after[before.size].changes(at, field) { card.changes(at, field) }
       })
@@ -113,7 +87,7 @@ proof fn is_not_overtaken(
   layout: Layout,
 ) {
   require 0 <= done < cards.size and adds_companion_of(cards[done], before, after, layout)
-  claim if leader.is_in_place(layout)
+  claim if leader.is_overpunch_in_place(layout)
       and leader.leads(cards)
       and first_to_change(before, leader.index, leader.was)
         == first_to_change(cards[..done], leader.index, leader.was) {
@@ -134,7 +108,7 @@ proof fn still_leads(
   require 0 <= done < cards.size and is_pushed_once(before, after, cards[done])
   require cards[done].is_sound(layout, lines)
     and every shift in before { shift.is_sound(layout, lines) }
-  claim if leader.is_in_place(layout)
+  claim if leader.is_overpunch_in_place(layout)
       and leader.leads(cards)
       and first_to_change(before, leader.index, leader.was)
         == first_to_change(cards[..done], leader.index, leader.was) {
