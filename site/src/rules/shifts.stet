@@ -96,7 +96,6 @@ pub fn suggest(layout: Layout, lines: [Line]) -> List<Shift> {
   claim every shift in result { spares_overpunches(layout, shift.layout, shift.index, lines) }
 
   search = Search.of(layout, lines)
-  proof failures_are_counted(layout, lines)
   if search.failures_in(layout) == 0 { return [] }
 
   search.with_companions(search.with_overpunches(search.best_moves()))

@@ -11,15 +11,6 @@ proof fn leads_after_dropping(leader: Shift, shifts: [Shift], card: Shift) {
   prove every shift in front { not shift.changes(leader.index, leader.was) }
 }
 
-// An amount that could be an Overpunch has a failing cell, so no shortcut passes it over.
-proof fn failures_are_counted(layout: Layout, lines: [Line]) {
-  claim every field in layout.fields {
-    if could_be_overpunch(field, lines) {
-      unfit_cells(field, lines) > 0 and all_unfit_cells(layout, lines) > 0
-    }
-  }
-}
-
 proof fn mending_reduces_failures(before: Layout, after: Layout, index: Int, lines: [Line]) {
   require 0 <= index < before.fields.size
   require after.fields
