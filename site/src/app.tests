@@ -1,5 +1,5 @@
 import test_tabs { css, open_tab }
-import ./steps { open_sample, paint }
+import ./steps { exported, open_sample, paint }
 
 with test_tabs
 
@@ -7,6 +7,34 @@ test "the example opens painted, with the cells that don't fit lit" {
   tab = open_tab("/")
   expect tab.texts(css(".tag .name")) == ["sequence", "account", "posted", "narrative"]
   expect tab.texts(css(".cell.bad"))[..3] == ["20261201WE", "TMARCH S", "DEYEMI,"]
+}
+
+test "README.md's first file comes out as it says" {
+  tab = open_tab("/")
+  rows: List<Text> = [
+    "004417 20261102  0012550-",
+    "004418 20261103  0310000+",
+    "004419 20261109  00045O0-",
+    "004420 20261115  0000075+",
+  ]
+  open_sample(tab, "{rows.join("\n")}\n")
+  paint(tab, "Code", 1, 6)
+  paint(tab, "Date", 9, 16)
+  paint(tab, "Amount", 18, 25)
+  expect tab.count(css(".cell.date.bad")) == 4
+    and tab.texts(css(".cell.amount.bad")) == ["00045O0-"]
+  expect tab.texts(css(".shift .what")) == ["Move date_9 from 9–16 to 8–15"]
+  expect tab.texts(css(".gain")) == ["Failing cells: 5 → 1"]
+
+  tab.click("Apply to date_9")
+  expect exported(tab, "table-records.csv").lines() == [
+    "line,code_1,date_8,amount_18",
+    "1,004417,2026-11-02,-125.50",
+    "2,004418,2026-11-03,3100.00",
+    "4,004420,2026-11-15,0.75",
+  ]
+  expect exported(tab, "unfit-lines.csv").lines()
+    == ["line,reason,text", "3,amount_18 “00045O0-” isn't an amount,004419 20261109  00045O0-"]
 }
 
 test "a cell is drawn under its field's tag, whatever characters come before it" {
